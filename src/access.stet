@@ -1,0 +1,28 @@
+// Who is calling, and what they may see.
+import net
+import server/auth_throttle
+import server/config
+
+pub type Caller = team(name: Text) | organizer(name: Text)
+
+pub type Roster { teams: config.Tokens, organizers: config.Tokens }
+
+pub fn Roster.from_env() -> Roster {
+  Roster {
+    teams: config.tokens_from_env("TEAMS"),
+    organizers: config.tokens_from_env("ORGANIZERS"),
+  }
+}
+
+// A token that's on both lists gets only a team's rights.
+pub fn Roster.identify(self, socket: net.Conn, token: Str) -> auth_throttle.Outcome<Caller> {
+  match auth_throttle.verify_token_text(socket, token, @teams) {
+    :valid(name) => :valid(:team(name))
+    :try_later => :try_later
+    :invalid => match auth_throttle.verify_token_text(socket, token, @organizers) {
+      :valid(name) => :valid(:organizer(name))
+      :try_later => :try_later
+      :invalid => :invalid
+    }
+  }
+}

@@ -1,0 +1,38 @@
+import cli
+import net
+import system
+import tasks
+import server/listener
+import server/saved_state
+import server/saved_state_disk
+import ./access { Roster }
+import ./state { database }
+import ./talk
+
+// Takes folders from teams in evenly sized parcels, and hands them to organizers.
+// TEAMS and ORGANIZERS each hold name:token pairs, with commas between them.
+data Options is cli.Cli {
+  listen: net.Address,  // where clients connect
+  data: cli.File,       // the folder that holds the submissions
+}
+
+fn serve(address: net.Address, roster: Roster) {
+  has_listened = listener.serve(
+    address.host,
+    address.port,
+    talk.options,
+    port => Console.line("listening on {address.line_with_port(port)}"),
+    connection => talk.handle_connection(edit connection, roster),
+    talk.send_goodbye,
+  )
+  if not has_listened { tasks.quit(1) }
+}
+
+fn main() {
+  system.private_file_modes()  // so that this machine's other users can't read what it saves
+  options = cli.read<Options>("server")
+  roster = Roster.from_env()
+  with saved_state.Store = saved_state_disk.open_in(database, options.data.path()) {
+    database.upkeep().run(() => serve(options.listen, roster))
+  }
+}

@@ -1,0 +1,90 @@
+// The entries of a listing, and the pieces that they're cut into. A piece is the smallest thing
+// that can be checked, and so the smallest thing that a parcel can hold.
+import sha256
+
+pub const block_size = 256 << 10
+pub const max_path_size = 4_096
+pub const max_file_size = 16 << 30
+
+pub type Digest = [u8; 32]
+pub type FileSize = Int where 0 <= it <= max_file_size
+pub type BlockLength = Int where 0 <= it <= block_size
+
+// A path below the submitted folder. It can't lead out of it, and has only one spelling.
+pub type EntryPath = Text where is_entry_path(it)
+
+fn is_entry_path(text: Str) -> Bool {
+  text.size <= max_path_size
+    and not text.bytes.has(0)
+    and text.split('/').all(name => name is not "" | "." | "..")
+}
+
+// What can be wrong with an entry.
+pub type Fault =
+  | changed      // Its bytes aren't the ones that were listed.
+  | unreadable   // The team's machine can't read it.
+  | unsupported  // It's neither a file nor a folder, or it's beyond the limits above.
+
+pub type Content =
+  | folder
+  | file(size: FileSize, digests: List<Digest>)  // There's a SHA-256 digest for each block.
+  | omitted(Fault)                               // It's in the folder, but couldn't be described.
+
+pub data Entry { path: EntryPath, content: Content }
+  where if content is :file(size, digests) { digests.size == block_count(size) }
+
+pub fn block_count(size: FileSize) -> Int { size.ceil_div(block_size) }
+
+pub type Kind = folder | file
+
+// One block of a file. A folder or an empty file is one piece with no bytes, so that it's planned,
+// sent and delivered like any other.
+pub data Piece {
+  kind: Kind,
+  path: EntryPath,
+  offset: FileSize,
+  length: BlockLength,
+  digest: Digest,
+}
+
+const empty_digest: Digest = sha256.sha256([])
+
+pub fn Entry.pieces(self) -> List<Piece> {
+  claim every piece in result {
+    piece.path == @path and (piece.kind is :folder) == (@content is :folder)
+  }
+
+  // No folder or file is left out, however empty.
+  claim result.is_empty() == (@content is :omitted(_))
+
+  // A file's pieces run from its first byte to its last, with no gap and no overlap.
+  claim if @content is :file(size, _) {
+    result[0].offset == 0
+      and result[result.size - 1].offset + result[result.size - 1].length == size
+      and every i in 1..result.size {
+        result[i].offset == result[i - 1].offset + result[i - 1].length
+      }
+  }
+
+  match @content {
+    :omitted(_) => []
+    :folder => [empty_piece(:folder, @path)]
+    :file(0, _) => [empty_piece(:file, @path)]
+    :file(size, digests) => List.filled_by(digests.size, i => {
+      offset = i * block_size
+      Piece {
+        kind: :file,
+        path: @path,
+        offset,
+        length: min(block_size, size - offset),
+        digest: digests[i],
+      }
+    })
+  }
+}
+
+fn empty_piece(kind: Kind, path: EntryPath) -> Piece {
+  Piece { kind, path, offset: 0, length: 0, digest: empty_digest }
+}
+
+pub fn total_length(pieces: [Piece]) -> Size { pieces.sum(piece => piece.length) }

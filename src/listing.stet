@@ -1,0 +1,53 @@
+// Checks that a team's entries form a tree, and puts them in the order that they'll be sent in.
+import /share/entries { Entry, EntryPath, Fault, Piece }
+import ./rejection { Rejection }
+
+// The most that the footprints of a listing's entries may add up to.
+pub const max_footprint = 32 << 20
+
+// An entry that was faulty already when it was listed. It has no bytes to plan.
+pub data Omission { path: EntryPath, fault: Fault }
+
+pub type Listing {
+  pub readonly pieces: List<Piece>,
+  pub readonly omissions: List<Omission>,
+  pub readonly footprint: Size,
+}
+
+// About how many bytes it takes to store the entry's description. Each piece repeats the path.
+pub fn footprint(entry: Entry) -> Size {
+  piece_count = if entry.content is :file(_, digests) { max(digests.size, 1) } else { 1 }
+  piece_count * (entry.path.size + 64)
+}
+
+pub fn Listing.new(unsorted: [Entry]) -> Listing fails Rejection {
+  sorted = in_tree_order(unsorted)
+  check_tree(sorted)
+  Listing {
+    pieces: sorted.flat_map(entry => entry.pieces()),
+    omissions: sorted.filter_map(entry => omission_of(entry)),
+    footprint: sorted.sum(entry => footprint(entry)),
+  }
+}
+
+fn omission_of(entry: Entry) -> Omission? {
+  if entry.content is :omitted(fault) { Omission { path: entry.path, fault } } else { none }
+}
+
+// Each folder is followed by all that's in it. Plain text order would put "a.txt" between "a" and
+// "a/b", so a slash is sorted as NUL, which no path has.
+fn in_tree_order(unsorted: [Entry]) -> List<Entry> {
+  var keyed = unsorted.map(entry => (entry.path.replace("/", "\u{0}"), entry))
+  keyed.sort_by(pair => pair.0[..])
+  keyed.map(pair => pair.1)
+}
+
+fn check_tree(sorted: [Entry]) {
+  var folders = Set<Text>()
+  for i, entry in sorted {
+    if i > 0 and entry.path == sorted[i - 1].path { fail Rejection.duplicate(entry.path) }
+    (parent, name) = entry.path.cut_last('/')
+    if name is not none and not folders.has(parent) { fail Rejection.orphan(entry.path) }
+    if entry.content is :folder { folders.add(entry.path) }
+  }
+}

@@ -35,7 +35,9 @@ pub fn plan(pieces: [Piece]) -> List<Span> {
   claim tiles(result, pieces.size)
   claim result.size == total_weight(pieces).ceil_div(target_weight)
   claim every span in result { is_even(span, pieces, result.size) }
-  claim every span in result { total_weight(pieces[span.first..span.end]) <= max_parcel_weight }
+  claim every span in result {
+    total_weight(pieces[span.first..span.end]) <= max_parcel_weight
+  }
 
   // Nothing is left behind, and nothing has to be sent twice.
   claim every i in 0..pieces.size { result.count(span => span.first <= i < span.end) == 1 }

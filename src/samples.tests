@@ -10,3 +10,8 @@ pub fn file(path: Str, bytes: [u8]) -> Entry {
     content: :file(bytes.size, bytes.chunks(block_size).map(block => sha256.sha256(block))),
   }
 }
+
+// Files named 0000, 0001 and so on, each of which holds its own name.
+pub fn tiny_files(count: Size) -> List<Entry> {
+  List.filled_by(count, i => file(i.zero_pad(4), i.zero_pad(4)))
+}

@@ -1,11 +1,38 @@
-// The stored tables, and the rules that every change to them has to follow.
+// The stored tables, and the only ways to change them. Each edit runs on a draft, which is
+// discarded if the edit fails.
 import server/saved_state
-import server/store
+import server/store { OnDisk, Table }
+import /share/entries { Piece }
+import /share/ids { Span, SubmissionId }
+import ./listing { Listing, Omission }
+import ./parcels { Parcel }
+import ./planner
+import ./rejection { Rejection }
+import ./state_rules
 
-pub data Submission { piece_count: Size, verified_count: Size = 0, completed_at: Moment? = none }
+// A listing's pieces are saved in pages, so that a large listing is a few rows and a small parcel
+// is a small read.
+const page_size = 128
+
+pub data Page { pieces: List<Piece> }
+
+pub data Submission {
+  piece_count: Size,
+  omission_count: Size,
+  verified_count: Size = 0,  // the pieces in stored parcels
+  completed_at: Moment? = none,
+}
+
+// A team, the number of its submission, and a position in that submission.
+pub type PartKey = (Text, Int, Int)
 
 pub type State {
-  pub readonly submissions: store.Table<(Text, Int), Submission, store.OnDisk> = store.Table(),
+  pub readonly submissions: Table<(Text, Int), Submission, OnDisk> = Table(),
+  pub readonly pages: Table<PartKey, Page, OnDisk> = Table(),
+  pub readonly omissions: Table<PartKey, Omission, OnDisk> = Table(),
+
+  // The active parcels, each at the position of its first piece.
+  pub readonly parcels: Table<PartKey, Parcel, OnDisk> = Table(),
 }
 
 pub State is store.Tables
@@ -13,5 +40,61 @@ pub State is store.Tables
 pub const database = saved_state.Database<State>.new()
 
 pub State is saved_state.Stored {
-  fn rules(_before: State, _after: State, edit _tx: saved_state.Tx) {}
+  fn rules(before: State, after: State, edit tx: saved_state.Tx) {
+    state_rules.guard(before, after, edit tx)
+  }
+}
+
+fn key(id: SubmissionId) -> (Text, Int) { (id.team, id.number) }
+fn part_key(id: SubmissionId, position: Int) -> PartKey { (id.team, id.number, position) }
+
+// ## Reading
+
+pub fn State.submission(self, id: SubmissionId) -> Submission {
+  @submissions.get(key(id)) else fail Rejection.no_submission
+}
+
+pub fn State.plan(self, id: SubmissionId) -> List<Parcel> {
+  _ = @submission(id)
+  @parcels.all().under(key(id)).values()
+}
+
+fn State.parcel(self, id: SubmissionId, span: Span) -> Parcel {
+  _ = @submission(id)
+  parcel = @parcels.get(part_key(id, span.first)) else fail Rejection.no_parcel
+  if parcel.span != span { fail Rejection.no_parcel }
+  parcel
+}
+
+pub fn State.contents(self, id: SubmissionId, span: Span) -> List<Piece> {
+  _ = @parcel(id, span)
+  pages = @pages.all()
+    .from(part_key(id, span.first / page_size))
+    .through(part_key(id, (span.end - 1) / page_size))
+    .values()
+  skipped = span.first % page_size
+  pieces = pages.flat_map(page => page.pieces)
+  copy pieces[skipped..skipped + span.size()]
+}
+
+// ## Submitting
+
+pub fn State.submit(edit self, team: Str, listing: Listing) -> SubmissionId {
+  id = SubmissionId { team, number: @submissions.count_under(team) + 1 }
+  @submissions.insert(key(id), Submission {
+    piece_count: listing.pieces.size,
+    omission_count: listing.omissions.size,
+  })
+
+  for number, pieces in listing.pieces.chunks(page_size).list() {
+    @pages.insert(part_key(id, number), Page { pieces: copy pieces })
+  }
+
+  for number, omission in listing.omissions { @omissions.insert(part_key(id, number), omission) }
+  for span in planner.plan(listing.pieces) { @put_parcel(id, Parcel { span }) }
+  id
+}
+
+fn State.put_parcel(edit self, id: SubmissionId, parcel: Parcel) {
+  @parcels.put(part_key(id, parcel.span.first), parcel)
 }

@@ -1,0 +1,45 @@
+import ./samples { tiny_files }
+
+const red = SubmissionId { team: "red", number: 1 }
+
+fn span(first: Size, end: Size) -> Span { Span { first, end } }
+
+test "the parcels of a submission hold its whole listing, in order" {
+  listing = Listing(tiny_files(each(0, 1, page_size, 2_500)))
+  var state = State {}
+  expect state.submit("red", listing) == red
+  expect state.plan(red).flat_map(parcel => state.contents(red, parcel.span)) == listing.pieces
+}
+
+// ## The rules, broken on purpose
+
+// Returns whether the rules allow this edit to a submission whose parcels are 0-600 and 600-1200.
+fn is_allowed(make_edit: fn(edit State)) -> Bool {
+  var before = State {}
+  _ = before.submit("red", Listing(tiny_files(1_200)))
+
+  var after = copy before, tx = saved_state.fake_tx("", Moment.epoch())
+  make_edit(edit after)
+  saved_state.run_rules(before, after, edit tx)
+  tx.broken_rule is none
+}
+
+fn may_put(spans: [Span]) -> Bool {
+  is_allowed(state => for each_span in spans { state.put_parcel(red, Parcel { span: each_span }) })
+}
+
+test "parcels can't leave a gap or overlap" {
+  expect may_put([span(0, 7), span(7, 600)])
+  expect not may_put([
+    each(span(0, 7), span(7, 600), span(0, 601), span(600, 1_199), span(600, 1_201)),
+  ])
+  expect not is_allowed(state => state.parcels.remove(part_key(red, 600)))
+  expect not is_allowed(state => state.submissions.put(("red", 2), Submission {
+    piece_count: 1,
+    omission_count: 0,
+  }))
+}
+
+test "a listing can't be changed" {
+  expect not is_allowed(state => state.pages.put(part_key(red, 0), Page { pieces: [] }))
+}

@@ -1,0 +1,37 @@
+// The rules that are checked after every change to the store. If one is broken, nothing is saved.
+import server/saved_state
+import ./parcels { Parcel }
+import ./state { PartKey, State }
+
+pub fn guard(before: State, after: State, edit tx: saved_state.Tx) {
+  tx.guard_rule("a listing is never changed or removed", listings_are_fixed(before, after))
+  tx.guard_rule("every listed piece is in exactly one parcel", parcels_tile(before, after))
+}
+
+fn listings_are_fixed(before: State, after: State) -> Bool {
+  after.pages.all_old_rows(before.pages, _ => false)
+    and after.omissions.all_old_rows(before.omissions, _ => false)
+}
+
+// If a submission has a first parcel, and each parcel that's written meets both of its neighbors,
+// then there's never a gap or an overlap.
+fn parcels_tile(before: State, after: State) -> Bool {
+  have_begun = after.submissions.all_changes(before.submissions, ((team, number), _, row) => {
+    row is some(submission)
+      and (submission.piece_count == 0 or after.parcels.has((team, number, 0)))
+  })
+
+  have_begun and after.parcels.all_changes(before.parcels, (key, _, row) => {
+    row is some(parcel) and meets_neighbors(after, key, parcel)
+  })
+}
+
+fn meets_neighbors(state: State, key: PartKey, parcel: Parcel) -> Bool {
+  (team, number, position) = key
+  submission = state.submissions.get((team, number)) else return false
+  previous = state.parcels.all().under((team, number)).before(key).reversed().limit(1).values()
+  next = state.parcels.all().under((team, number)).after(key).limit(1).values()
+  parcel.span.first == position
+    and parcel.span.first == (previous.first()?.span.end else 0)
+    and parcel.span.end == (next.first()?.span.first else submission.piece_count)
+}

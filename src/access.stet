@@ -2,6 +2,8 @@
 import net
 import server/auth_throttle
 import server/config
+import /share/ids { SubmissionId }
+import ./rejection { Rejection }
 
 pub type Caller = team(name: Text) | organizer(name: Text)
 
@@ -25,4 +27,16 @@ pub fn Roster.identify(self, socket: net.Conn, token: Str) -> auth_throttle.Outc
       :invalid => :invalid
     }
   }
+}
+
+// Returns the team that the caller submits for.
+pub fn Caller.own_team(self) -> Text {
+  :team(name) = self else fail Rejection.denied
+  name
+}
+
+pub fn Caller.check_may_see(self, id: SubmissionId) {
+  claim succeeds == (self is :organizer(_) or self == :team(id.team))
+
+  if self is :team(name) and name != id.team { fail Rejection.denied }
 }

@@ -1,5 +1,8 @@
 // These tests speak the protocol to the real main, on a simulated network, disk and clock.
 import server/scenarios { checkpoint, send_sigterm, write_bytes }
+import /share/entries { Entry }
+import /share/wire
+import ./samples { file, folder, tiny_files }
 
 with scenarios
 
@@ -32,6 +35,15 @@ fn send(connection: Str, bytes: [u8]) -> Text {
 
 fn ask(connection: Str, line: Str) -> Text { send(connection, "{line}\n") }
 
+fn submit(connection: Str, listed: [Entry]) -> Text {
+  send(
+    connection,
+    "SUBMIT {listed.size}\n" + listed.map(entry => "{wire.entry_line(entry)}\n").join(""),
+  )
+}
+
+// ## Connections
+
 test "a token says who is calling" {
   with_server(() => {
     expect ask("a", "HELLO red-0123456789abcdef") == "OK team red"
@@ -62,5 +74,50 @@ test "a shutdown doesn't wait for an idle client" {
     send_sigterm()
     expect since.exit_codes() == [0]
     expect checkpoint().at - since.at < 1000
+  })
+}
+
+// ## Listings
+
+test "a listing is planned into parcels" {
+  with_server(() => {
+    expect submit("red", tiny_files(1_200)) == "OK red/1"
+    expect ask("red", "PLAN red/1") == "OK\n0-600 waiting\n600-1200 waiting\nEND"
+    expect ask("red", "PARCEL red/1 600-1200").starts_with("OK\nfile 0600 0 4 ")
+    expect ask("red", "PARCEL red/1 0-599") == "ERR no_parcel"
+    expect ask("red", "PLAN red/2") == "ERR no_submission"
+  })
+}
+
+test "a listing that isn't a tree is refused with the path at fault" {
+  with_server(() => {
+    expect submit("red", [folder("a b"), file("a b", "")]) == "ERR duplicate a%20b"
+    expect submit("red", [file("a/b", "")]) == "ERR orphan a/b"
+    expect ask("red", "LIST") == "OK\nEND"
+  })
+}
+
+test "the lines after a bad entry aren't run as requests" {
+  with_server(() => {
+    reply = write_bytes("red", "SUBMIT 3\nfolder a\nfolder ../b\nLIST\n", 1s)
+    expect reply.bytes() == "ERR bad_entry 2\n"
+    expect reply.is_closed()
+  })
+}
+
+// ## Access
+
+test "a submission is seen only by its team and the organizers" {
+  with_server(() => {
+    expect submit("red", [file("a", "1")]) == "OK red/1"
+    for line in ["PLAN red/1", "PARCEL red/1 0-1"] {
+      expect ask("blue", line) == "ERR denied"
+      expect ask("ann", line).starts_with("OK")
+    }
+
+    expect ask("blue", "PLAN red/2") == "ERR denied"
+    expect ask("blue", "LIST") == "OK\nEND"
+    expect ask("ann", "LIST") == "OK\nred/1 incomplete 0/1\nEND"
+    expect submit("ann", [file("a", "1")]) == "ERR denied"
   })
 }

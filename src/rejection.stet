@@ -1,9 +1,33 @@
 import /share/entries { EntryPath }
+import /share/wire
 
 // Why a request was refused. A refused request changes nothing.
 pub type Rejection =
-  | too_large             // The listing is over its limit.
+  | malformed             // The line isn't a request.
+  | bad_entry(Int)        // This line of the listing, counted from 1, isn't an entry.
+  | too_large             // A listing or a parcel is over its limit.
+  | busy                  // The server has no room for the request just now.
+  | denied                // The caller may not do this.
   | duplicate(EntryPath)  // The listing has this path twice.
   | orphan(EntryPath)     // The listing doesn't have this path's parent as a folder.
-  | no_submission         // There's no such submission, or it's another team's.
+  | no_submission         // There's no such submission.
   | no_parcel             // No active parcel has this span.
+
+pub fn Rejection.line(self) -> Text {
+  match self {
+    :malformed => "ERR malformed"
+    :bad_entry(number) => "ERR bad_entry {number}"
+    :too_large => "ERR too_large"
+    :busy => "ERR busy"
+    :denied => "ERR denied"
+    :duplicate(path) => "ERR duplicate {wire.path_word(path)}"
+    :orphan(path) => "ERR orphan {wire.path_word(path)}"
+    :no_submission => "ERR no_submission"
+    :no_parcel => "ERR no_parcel"
+  }
+}
+
+// After these, part of the request may be unread, and it mustn't be taken for more requests.
+pub fn Rejection.ends_connection(self) -> Bool {
+  self is :malformed | :bad_entry(_) | :too_large | :busy
+}

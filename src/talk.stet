@@ -2,11 +2,12 @@
 import error
 import net
 import server/listener { Connection }
-import server/store
+import /share/wire { max_line_size }
 import ./access { Caller, Roster }
-import ./state { database }
-
-const max_line_size = 1_024
+import ./queries
+import ./rejection { Rejection }
+import ./request
+import ./uploads
 
 pub const options: listener.Options = listener.Options {
   idle_timeout: 5m,
@@ -19,11 +20,32 @@ pub fn handle_connection(edit connection: Connection, roster: Roster) {
   caller = sign_in(edit connection, roster) else return
   loop {
     connection.mark_idle()
-    if connection.read_line(max_line_size) != "LIST" { return connection.send("ERR malformed\n") }
-    list(edit connection, caller) catch error.Error(failure) {
-      Log.line("can't use the store: {failure}")
-      return connection.send("ERR down\n")
+    answer_request(edit connection, caller) catch e {
+      match e {
+        Rejection(reason) => {
+          connection.send("{reason.line()}\n")
+          if reason.ends_connection() { return }
+        }
+        error.Error(failure) => {
+          Log.line("can't use the stored data: {failure}")
+          return connection.send("ERR down\n")
+        }
+        listener.EndReason(reason) => fail reason
+      }
     }
+  }
+}
+
+fn answer_request(edit connection: Connection, caller: Caller) {
+  line = connection.read_line(max_line_size)
+  match request.parse(line) else fail Rejection.malformed {
+    :submit(entry_count) => {
+      id = uploads.submit(edit connection, caller, entry_count)
+      connection.send("OK {id}\n")
+    }
+    :plan(id) => queries.plan(edit connection, caller, id)
+    :contents(id, span) => queries.contents(edit connection, caller, id, span)
+    :list => queries.list(edit connection, caller)
   }
 }
 
@@ -44,22 +66,6 @@ fn sign_in(edit connection: Connection, roster: Roster) -> Caller? {
   })
 
   if outcome is :valid(caller) { caller } else { none }
-}
-
-fn list(edit connection: Connection, caller: Caller) {
-  rows = store.read_state(database.state(), state => match caller {
-    :team(name) => state.submissions.all().under(name).to_list()
-    :organizer(_) => state.submissions.all().to_list()
-  })
-
-  connection.send("OK\n")
-  for ((team, number), submission) in rows {
-    connection.send(
-      "{team.percent_encode()}/{number} {submission.verified_count}/{submission.piece_count}\n"
-    )
-  }
-
-  connection.send("END\n")
 }
 
 pub fn send_goodbye(socket: net.Conn, reason: listener.EndReason) {

@@ -1,0 +1,41 @@
+# The protocol
+
+A request is one line of words, with one space between them. Some are followed by more lines or by bytes. A reply begins with `OK` or `ERR`. Where it has *rows*, each follows on its own line, and then `END`.
+
+## Terms
+- A **path** is UTF-8, relative to the submitted folder, and has no empty name, `.`, `..` or NUL. Paths and team names are percent-encoded, as in `my%20notes/100%25.txt`.
+- A **block** is 256 KiB of a file, or what's left at its end. A **digest** is a block's SHA-256, in hex.
+- A **piece** is a block, an empty file or a folder. The server sorts a listing so that each folder is followed by its contents, and numbers the pieces from 0.
+- A **parcel** is a run of pieces, and is named by its **span**: `600-1200` is pieces 600 to 1199.
+- A submission's **id** is its team and its number, as in `red/1`.
+
+## Signing in
+`HELLO token` has to come first. The reply is `OK team name` or `OK organizer name`. A team can read and change only its own submissions. An organizer can read all of them, and change none.
+
+## Listing a folder
+`SUBMIT count` is followed by that many entries, in any order, and the reply is `OK id`. Every entry's parent has to be listed as a folder.
+
+    folder path
+    file path size digest…    a digest for each block, so none for an empty file
+    unreadable path           it's there, but couldn't be listed. So too: changed, unsupported
+
+## Reading
+| Request | Rows |
+|-|-|
+| `LIST` | `id complete time`, or `id incomplete verified/total`, which counts pieces |
+| `PLAN id` | `span progress`, for each active parcel |
+| `PARCEL id span` | `kind path offset length digest`, for each piece. The kind is `file` or `folder` |
+
+## Errors
+A refused request changes nothing. The server closes the connection after those marked *, and after a `HELLO` that fails.
+
+| `ERR` | Meaning |
+|-|-|
+| `malformed` * | The line isn't a request. |
+| `bad_entry n` * | Line n of the listing isn't an entry. |
+| `too_large` * | A line, a listing or a parcel is over its limit. |
+| `busy` * | Try again later. |
+| `down` * | The server can't use its disk. Unlike with the others, a change may have been saved. |
+| `denied` | The token is wrong, or its owner may not do this. |
+| `duplicate path`, `orphan path` | The path is listed twice, or its parent isn't a listed folder. |
+| `no_submission`, `no_parcel` | There's no such submission, or no active parcel with that span. |

@@ -1,0 +1,69 @@
+// The lines that one side writes and the other reads. PROTOCOL.md describes them.
+import codec
+import ./entries { BlockLength, Content, Digest, Entry, EntryPath, Fault, FileSize, Kind, Piece }
+import ./ids { parse_size }
+
+// Room for any line but an entry, even if every byte of its path is escaped.
+pub const max_line_size = 3 * entries.max_path_size + 256
+
+// An entry's line also has a space and 64 digits for each block.
+pub const max_entry_line_size = max_line_size + 65 * entries.block_count(entries.max_file_size)
+
+const plain_in_path = ascii_set_where(c => c is '!'..='~' and c != '%')
+
+pub fn path_word(path: Str) -> Text { path.percent_encode(plain_in_path) }
+
+fn parse_path(word: Str) -> EntryPath? { EntryPath.of(try word.percent_decode()) }
+
+fn parse_digest(word: Str) -> Digest? {
+  bytes = try codec.from_hex(word)
+  if bytes.size != 32 { return none }
+  var digest: Digest = [0; 32]
+  for i, byte in bytes { digest[i] = byte }
+  digest
+}
+
+pub fn entry_line(entry: Entry) -> Text {
+  path = path_word(entry.path)
+  match entry.content {
+    :folder => "folder {path}"
+    :file(size, digests) =>
+      "file {path} {size}" + digests.map(digest => " {codec.hex(digest)}").join("")
+    :omitted(fault) => "{fault.name} {path}"
+  }
+}
+
+pub fn parse_entry(line: [u8]) -> Entry? {
+  words = (try line.utf8()).split(' ').list()
+  content: Content = match words[..] {
+    ["folder", _] => :folder
+    ["file", _, size, ..] => try parse_file(size, words[3..])
+    [fault, _] => :omitted(try Fault.from_name(fault))
+    else => return none
+  }
+
+  Entry { path: try parse_path(words[1]), content }
+}
+
+fn parse_file(size_word: Str, digest_words: [Str]) -> Content? {
+  size = try FileSize.of(try parse_size(size_word))
+  if digest_words.size != entries.block_count(size) { return none }
+  var digests = List<Digest>()
+  for word in digest_words { digests.push(try parse_digest(word)) }
+  :file(size, digests)
+}
+
+pub fn piece_line(piece: Piece) -> Text {
+  "{piece.kind.name} {path_word(piece.path)} {piece.offset} {piece.length} {codec.hex(piece.digest)}"
+}
+
+pub fn parse_piece(line: Str) -> Piece? {
+  [kind, path, offset, length, digest] = line.split(' ').list() else return none
+  Piece {
+    kind: try Kind.from_name(kind),
+    path: try parse_path(path),
+    offset: try FileSize.of(try parse_size(offset)),
+    length: try BlockLength.of(try parse_size(length)),
+    digest: try parse_digest(digest),
+  }
+}

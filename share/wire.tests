@@ -1,0 +1,46 @@
+import ./ids { Span, SubmissionId }
+
+test "an entry reads back as it was written" (
+  path: EntryPath,
+  size: u32,
+  digest: Digest,
+  fault: Fault,
+) {
+  file_size = Int(size) % (4 * entries.block_size)
+  digests = List.filled(entries.block_count(file_size), digest)
+  for content in [Content.folder, Content.file(file_size, digests), Content.omitted(fault)] {
+    entry = Entry { path, content }
+    expect not entry_line(entry).contains("\n")
+    expect parse_entry(entry_line(entry)) == entry
+  }
+}
+
+test "a piece reads back as it was written" (piece: Piece) {
+  expect parse_piece(piece_line(piece)) == piece
+}
+
+test "ids read back as they were written" (span: Span, team: Text, number: Size) {
+  id = SubmissionId { team, number }
+  expect Span.read("{span}") == span
+  expect SubmissionId.read("{id}") == id
+}
+
+test "a malformed entry is refused" {
+  digest = "ab".repeat(32)
+  line: Text = each(
+    "",
+    "folder",
+    "folder a b",
+    "folder %2E%2E/a",
+    "folder %FF",
+    "link a",
+    "file a",
+    "file a -1",
+    "file a 1",
+    "file a 0 {digest}",
+    "file a 1 abcd",
+    "file a 262145 {digest}",
+    "file a 99999999999999999999 {digest}",
+  )
+  expect parse_entry(line) is none
+}

@@ -1,0 +1,18 @@
+// The first line of a request. PROTOCOL.md describes each.
+import /share/ids { parse_size, Span, SubmissionId }
+
+pub type Request =
+  | submit(entry_count: Size)
+  | plan(SubmissionId)
+  | contents(SubmissionId, Span)
+  | list
+
+pub fn parse(line: [u8]) -> Request? {
+  match (try line.utf8()).split(' ').list()[..] {
+    ["SUBMIT", count] => :submit(try parse_size(count))
+    ["PLAN", id] => :plan(try SubmissionId.read(id))
+    ["PARCEL", id, span] => :contents(try SubmissionId.read(id), try Span.read(span))
+    ["LIST"] => :list
+    else => none
+  }
+}

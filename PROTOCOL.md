@@ -19,6 +19,14 @@ A request is one line of words, with one space between them. Some are followed b
     file path size digest…    a digest for each block, so none for an empty file
     unreadable path           it's there, but couldn't be listed. So too: changed, unsupported
 
+## Sending parcels
+`PUT id span length` is followed by that many bytes, which are those of the parcel's pieces, one after another. Parcels may be sent in any order, on any number of connections.
+
+| Reply | Meaning |
+|-|-|
+| `OK stored` | The parcel has passed its check, and is on disk. |
+| `OK retry` | It failed its check. Read it again, and send it again. |
+
 ## Reading
 | Request | Rows |
 |-|-|

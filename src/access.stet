@@ -40,3 +40,9 @@ pub fn Caller.check_may_see(self, id: SubmissionId) {
 
   if self is :team(name) and name != id.team { fail Rejection.denied }
 }
+
+pub fn Caller.check_may_change(self, id: SubmissionId) {
+  claim succeeds == (self == :team(id.team))
+
+  if @own_team() != id.team { fail Rejection.denied }
+}

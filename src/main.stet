@@ -6,6 +6,7 @@ import server/listener
 import server/saved_state
 import server/saved_state_disk
 import ./access { Roster }
+import ./packs { Packs }
 import ./state { database }
 import ./talk
 
@@ -16,13 +17,13 @@ data Options is cli.Cli {
   data: cli.File,       // the folder that holds the submissions
 }
 
-fn serve(address: net.Address, roster: Roster) {
+fn serve(address: net.Address, roster: Roster, packs: Packs) {
   has_listened = listener.serve(
     address.host,
     address.port,
     talk.options,
     port => Console.line("listening on {address.line_with_port(port)}"),
-    connection => talk.handle_connection(edit connection, roster),
+    connection => talk.handle_connection(edit connection, roster, packs),
     talk.send_goodbye,
   )
   if not has_listened { tasks.quit(1) }
@@ -33,6 +34,7 @@ fn main() {
   options = cli.read<Options>("server")
   roster = Roster.from_env()
   with saved_state.Store = saved_state_disk.open_in(database, options.data.path()) {
-    database.upkeep().run(() => serve(options.listen, roster))
+    packs = Packs.open_in(options.data.path())
+    database.upkeep().run(() => serve(options.listen, roster, packs))
   }
 }

@@ -1,5 +1,6 @@
 // These tests speak the protocol to the real main, on a simulated network, disk and clock.
-import server/scenarios { checkpoint, send_sigterm, write_bytes }
+import tasks
+import server/scenarios { set_disk_fault, checkpoint, send_sigterm, write_bytes }
 import /share/entries { Entry }
 import /share/wire
 import ./samples { file, folder, tiny_files }
@@ -40,6 +41,15 @@ fn submit(connection: Str, listed: [Entry]) -> Text {
     connection,
     "SUBMIT {listed.size}\n" + listed.map(entry => "{wire.entry_line(entry)}\n").join(""),
   )
+}
+
+// `parcel` is a submission's id and a span.
+fn put(connection: Str, parcel: Str, bytes: Str) -> Text {
+  send(connection, "PUT {parcel} {bytes.size}\n{bytes}")
+}
+
+fn pack_count() -> Size {
+  scenarios.main_host().edit_disk(disk => disk.files.count((path, _) => path.contains("packs/")))
 }
 
 // ## Connections
@@ -105,7 +115,62 @@ test "the lines after a bad entry aren't run as requests" {
   })
 }
 
+// ## Storing
+
+test "a submission is complete only once its last parcel has passed" {
+  with_server(() => {
+    expect submit("red", tiny_files(1_200)) == "OK red/1"
+    names = List.filled_by(1_200, i => i.zero_pad(4))
+    expect put("red", "red/1 600-1200", names[600..].join("")) == "OK stored"
+    expect put("red", "red/1 600-1200", names[600..].join("")) == "OK stored"
+    expect put("red", "red/1 0-600", names[600..].join("")) == "OK retry"
+    expect ask("ann", "LIST") == "OK\nred/1 incomplete 600/1200\nEND"
+
+    expect put("red", "red/1 0-600", names[..600].join("")) == "OK stored"
+    expect ask("ann", "LIST").starts_with("OK\nred/1 complete 2027-03-01T09:")
+  })
+}
+
+test "a parcel that several connections send at once is stored once" {
+  with_server(() => {
+    expect submit("red", [file("a", "one")]) == "OK red/1"
+    for i in 0..3 { sign_in("red-{i}", "red") }
+    replies = simulate(only: [], () => tasks.map_index(3, i => put("red-{i}", "red/1 0-1", "one")))
+    expect replies.all(reply => reply == "OK stored")
+    expect ask("ann", "LIST").starts_with("OK\nred/1 complete ")
+    expect pack_count() == 1
+  })
+}
+
+test "a parcel that the server can't save is still waiting" {
+  with_server(() => {
+    expect submit("red", [file("a", "one")]) == "OK red/1"
+    set_disk_fault(:full)
+    expect put("red", "red/1 0-1", "one") == "ERR down"
+    expect ask("ann", "PLAN red/1") == "OK\n0-1 waiting\nEND"
+
+    set_disk_fault(:ok)
+    sign_in("again", "red")
+    expect put("again", "red/1 0-1", "one") == "OK stored"
+  })
+}
+
+test "a parcel that's larger than any plan's is refused before it's read" {
+  with_server(() => {
+    expect ask("red", "PUT red/1 0-1 99999999999") == "ERR too_large"
+  })
+}
+
 // ## Access
+
+test "only its own team can send a submission's parcels" {
+  with_server(() => {
+    expect submit("red", [file("a", "1")]) == "OK red/1"
+    for other in ["blue", "ann"] { expect put(other, "red/1 0-1", "1") == "ERR denied" }
+
+    expect ask("red", "PLAN red/1") == "OK\n0-1 waiting\nEND"
+  })
+}
 
 test "a submission is seen only by its team and the organizers" {
   with_server(() => {

@@ -3,6 +3,7 @@ import /share/ids { parse_size, Span, SubmissionId }
 
 pub type Request =
   | submit(entry_count: Size)
+  | put(SubmissionId, Span, length: Size)
   | plan(SubmissionId)
   | contents(SubmissionId, Span)
   | list
@@ -10,6 +11,8 @@ pub type Request =
 pub fn parse(line: [u8]) -> Request? {
   match (try line.utf8()).split(' ').list()[..] {
     ["SUBMIT", count] => :submit(try parse_size(count))
+    ["PUT", id, span, length] =>
+      :put(try SubmissionId.read(id), try Span.read(span), try parse_size(length))
     ["PLAN", id] => :plan(try SubmissionId.read(id))
     ["PARCEL", id, span] => :contents(try SubmissionId.read(id), try Span.read(span))
     ["LIST"] => :list

@@ -2,9 +2,10 @@
 // discarded if the edit fails.
 import server/saved_state
 import server/store { OnDisk, Table }
-import /share/entries { Piece }
+import /share/entries { Digest, Piece }
 import /share/ids { Span, SubmissionId }
 import ./listing { Listing, Omission }
+import ./packs { Location, PackName }
 import ./parcels { Parcel }
 import ./planner
 import ./rejection { Rejection }
@@ -33,6 +34,10 @@ pub type State {
 
   // The active parcels, each at the position of its first piece.
   pub readonly parcels: Table<PartKey, Parcel, OnDisk> = Table(),
+
+  // The verified bytes that each team has sent, by their digest. Teams don't share them, or one
+  // could submit another's file by knowing only its digests.
+  pub readonly blocks: Table<(Text, Digest), Location, OnDisk> = Table(),
 }
 
 pub State is store.Tables
@@ -79,7 +84,7 @@ pub fn State.contents(self, id: SubmissionId, span: Span) -> List<Piece> {
 
 // ## Submitting
 
-pub fn State.submit(edit self, team: Str, listing: Listing) -> SubmissionId {
+pub fn State.submit(edit self, team: Str, listing: Listing, now: Moment) -> SubmissionId {
   id = SubmissionId { team, number: @submissions.count_under(team) + 1 }
   @submissions.insert(key(id), Submission {
     piece_count: listing.pieces.size,
@@ -92,9 +97,43 @@ pub fn State.submit(edit self, team: Str, listing: Listing) -> SubmissionId {
 
   for number, omission in listing.omissions { @omissions.insert(part_key(id, number), omission) }
   for span in planner.plan(listing.pieces) { @put_parcel(id, Parcel { span }) }
+  @count_verified(id, 0, now)
   id
 }
 
 fn State.put_parcel(edit self, id: SubmissionId, parcel: Parcel) {
   @parcels.put(part_key(id, parcel.span.first), parcel)
+}
+
+// ## Storing
+
+// Records that `pack` has the parcel's verified bytes. Returns false if another pack already did.
+pub fn State.store_parcel(
+  edit self,
+  id: SubmissionId,
+  span: Span,
+  pack: PackName,
+  now: Moment,
+) -> Bool {
+  if @parcel(id, span).progress is :stored { return false }
+
+  var offset: Size = 0
+  for piece in @contents(id, span) {
+    @blocks.put((id.team, piece.digest), Location { pack, offset })
+    offset += piece.length
+  }
+
+  @put_parcel(id, Parcel { span, progress: :stored })
+  @count_verified(id, span.size(), now)
+  true
+}
+
+fn State.count_verified(edit self, id: SubmissionId, count: Size, now: Moment) {
+  var submission = @submission(id)
+  submission.verified_count += count
+  if submission.verified_count == submission.piece_count and submission.omission_count == 0 {
+    submission.completed_at = now
+  }
+
+  @submissions.put(key(id), submission)
 }

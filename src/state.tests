@@ -1,22 +1,25 @@
 import ./samples { tiny_files }
 
 const red = SubmissionId { team: "red", number: 1 }
+const now = Moment.epoch()
+const pack = PackName("pack")
 
 fn span(first: Size, end: Size) -> Span { Span { first, end } }
 
 test "the parcels of a submission hold its whole listing, in order" {
   listing = Listing(tiny_files(each(0, 1, page_size, 2_500)))
   var state = State {}
-  expect state.submit("red", listing) == red
+  expect state.submit("red", listing, now) == red
   expect state.plan(red).flat_map(parcel => state.contents(red, parcel.span)) == listing.pieces
 }
 
 // ## The rules, broken on purpose
 
 // Returns whether the rules allow this edit to a submission whose parcels are 0-600 and 600-1200.
-fn is_allowed(make_edit: fn(edit State)) -> Bool {
+fn is_allowed(stored: [Span] = [], make_edit: fn(edit State) fails Rejection) -> Bool {
   var before = State {}
-  _ = before.submit("red", Listing(tiny_files(1_200)))
+  _ = before.submit("red", Listing(tiny_files(1_200)), now)
+  for each_span in stored { _ = before.store_parcel(red, each_span, pack, now) }
 
   var after = copy before, tx = saved_state.fake_tx("", Moment.epoch())
   make_edit(edit after)
@@ -42,4 +45,22 @@ test "parcels can't leave a gap or overlap" {
 
 test "a listing can't be changed" {
   expect not is_allowed(state => state.pages.put(part_key(red, 0), Page { pieces: [] }))
+}
+
+test "a submission can't be marked complete early" {
+  expect is_allowed([span(0, 600)], state => {
+    _ = state.store_parcel(red, span(600, 1_200), pack, now)
+  })
+
+  expect not is_allowed([span(0, 600)], state => state.count_verified(red, 600, now))
+}
+
+test "what's stored or complete stays so" {
+  expect not is_allowed([span(0, 600)], state => state.put_parcel(red, Parcel {
+    span: span(0, 600),
+  }))
+
+  expect not is_allowed([span(0, 600), span(600, 1_200)], state => {
+    state.submissions.put(key(red), Submission { piece_count: 1_200, omission_count: 0 })
+  })
 }

@@ -6,6 +6,25 @@ import ./state { PartKey, State }
 pub fn guard(before: State, after: State, edit tx: saved_state.Tx) {
   tx.guard_rule("a listing is never changed or removed", listings_are_fixed(before, after))
   tx.guard_rule("every listed piece is in exactly one parcel", parcels_tile(before, after))
+
+  stay_stored = after.parcels.all_old_rows(before.parcels, parcel => parcel.progress is not :stored)
+  tx.guard_rule("a stored parcel stays stored", stay_stored)
+
+  stay_complete =
+    after.submissions.all_old_rows(before.submissions, row => row.completed_at is none)
+  tx.guard_rule("a complete submission stays complete", stay_complete)
+
+  are_verified = after.submissions.all_changes(before.submissions, (key, _, row) => {
+    row?.completed_at is none or is_all_verified(after, key)
+  })
+
+  tx.guard_rule("a submission is complete only when all of it is verified", are_verified)
+}
+
+// This goes by the rows themselves, and not by the counts that decide when to mark a submission.
+fn is_all_verified(state: State, key: (Text, Int)) -> Bool {
+  state.omissions.count_under(key) == 0
+    and state.parcels.all().under(key).values().all(parcel => parcel.progress is :stored)
 }
 
 fn listings_are_fixed(before: State, after: State) -> Bool {

@@ -4,6 +4,7 @@ import net
 import server/listener { Connection }
 import /share/wire { max_line_size }
 import ./access { Caller, Roster }
+import ./packs { Packs }
 import ./queries
 import ./rejection { Rejection }
 import ./request
@@ -16,11 +17,11 @@ pub const options: listener.Options = listener.Options {
   shutdown_timeout: 4s,
 }
 
-pub fn handle_connection(edit connection: Connection, roster: Roster) {
+pub fn handle_connection(edit connection: Connection, roster: Roster, packs: Packs) {
   caller = sign_in(edit connection, roster) else return
   loop {
     connection.mark_idle()
-    answer_request(edit connection, caller) catch e {
+    answer_request(edit connection, caller, packs) catch e {
       match e {
         Rejection(reason) => {
           connection.send("{reason.line()}\n")
@@ -36,12 +37,17 @@ pub fn handle_connection(edit connection: Connection, roster: Roster) {
   }
 }
 
-fn answer_request(edit connection: Connection, caller: Caller) {
+fn answer_request(edit connection: Connection, caller: Caller, packs: Packs) {
   line = connection.read_line(max_line_size)
   match request.parse(line) else fail Rejection.malformed {
     :submit(entry_count) => {
       id = uploads.submit(edit connection, caller, entry_count)
       connection.send("OK {id}\n")
+    }
+    :put(id, span, length) => {
+      bytes = uploads.read_parcel(edit connection, length)
+      is_stored = uploads.put(caller, id, span, bytes, packs)
+      connection.send(if is_stored { "OK stored\n" } else { "OK retry\n" })
     }
     :plan(id) => queries.plan(edit connection, caller, id)
     :contents(id, span) => queries.contents(edit connection, caller, id, span)

@@ -1,21 +1,26 @@
 // The requests that change a submission. Each returns only once its change is on disk.
 import cores
+import error
 import server/listener { Connection }
 import server/rules
+import server/store
 import /share/entries { Entry }
-import /share/ids { SubmissionId }
+import /share/ids { Span, SubmissionId }
 import /share/wire
 import ./access { Caller }
 import ./listing { footprint, Listing, max_footprint }
+import ./packs { PackName, Packs }
+import ./planner
 import ./rejection { Rejection }
 import ./state { database }
 import ./turns
+import ./verification { passes_check }
 
 pub fn submit(edit connection: Connection, caller: Caller, entry_count: Size) -> SubmissionId {
   turns.one_at_a_time(caller, () => {
     listed = read_listing(edit connection, entry_count)
     team = caller.own_team()
-    database.change(rules.no_caller(), (state, _) => state.submit(team, listed))
+    database.change(rules.no_caller(), (state, tx) => state.submit(team, listed, tx.now))
   })
 }
 
@@ -30,4 +35,33 @@ fn read_listing(edit connection: Connection, entry_count: Size) -> Listing {
   }
 
   cores.compute(() => Listing(listed)) else fail Rejection.busy
+}
+
+pub fn read_parcel(edit connection: Connection, length: Size) -> List<u8> {
+  if length > planner.max_parcel_weight { fail Rejection.too_large }
+  connection.read_exact(length)
+}
+
+pub fn put(caller: Caller, id: SubmissionId, span: Span, bytes: [u8], packs: Packs) -> Bool {
+  claim before Packs.save(_, saved) { passes_check(bytes: saved) returned true }
+  claim before record_pack(pack: recorded) { last Packs.save returned name and name == recorded }
+
+  caller.check_may_change(id)
+  pieces = store.read_state(database.state(), state => state.contents(id, span))
+  if not passes_check(pieces, bytes) { return false }
+  record_pack(id, span, packs.save(bytes), packs)
+  true
+}
+
+fn record_pack(id: SubmissionId, span: Span, pack: PackName, packs: Packs) {
+  is_used = database.change(
+    rules.no_caller(),
+    (state, tx) => state.store_parcel(id, span, pack, tx.now),
+  ) catch e {
+    may_be_saved = e is error.Error(failure) and not failure.had_no_effect()
+    if not may_be_saved { packs.discard(pack) }
+    fail e
+  }
+
+  if not is_used { packs.discard(pack) }
 }

@@ -1,0 +1,33 @@
+// The bytes of stored parcels. Each parcel's are in one file, its pack, so a thousand tiny files
+// cost one sync. A pack is saved before the change that refers to it, and is never changed
+// afterward.
+import codec
+import io
+
+pub type PackName = distinct Text
+
+// Where a piece's bytes are.
+pub data Location { pack: PackName, offset: Size }
+
+pub type Packs { folder: Path }
+
+pub fn Packs.open_in(data: Path) -> Packs {
+  folder: Path = "{data}/packs"
+  io.make_folders(folder)
+  Packs { folder }
+}
+
+fn Packs.path(self, name: PackName) -> Path { "{@folder}/{Text(name)}" }
+
+// The name is random, so that of two clients who send one parcel, the loser can discard its own
+// pack.
+pub fn Packs.save(self, bytes: [u8]) -> PackName {
+  name = PackName(codec.hex(Random.bytes(16)))
+  io.save(@path(name), bytes) catch e { fail e.error() }
+  name
+}
+
+// Removes a pack that nothing refers to. If that fails, it only wastes space.
+pub fn Packs.discard(self, name: PackName) {
+  io.remove(@path(name), durable: false) catch e { Log.line("can't remove an unused pack: {e}") }
+}

@@ -20,18 +20,20 @@ A request is one line of words, with one space between them. Some are followed b
     unreadable path           it's there, but couldn't be listed. So too: changed, unsupported
 
 ## Sending parcels
-`PUT id span length` is followed by that many bytes, which are those of the parcel's pieces, one after another. Parcels may be sent in any order, on any number of connections.
+`PUT id span length` is followed by that many bytes, which are those of the parcel's pieces, one after another. Parcels may be sent in any order, on any number of connections. A client that can't read a parcel's bytes sends `UNREADABLE id span`, which counts as a failed check. A lost connection doesn't count.
 
 | Reply | Meaning |
 |-|-|
 | `OK stored` | The parcel has passed its check, and is on disk. |
 | `OK retry` | It failed its check. Read it again, and send it again. |
+| `OK divided span span` | It has failed twice, and these two parcels have taken its place. |
+| `OK blocked` | It has failed twice or more, and holds only one entry, which is to blame. It's still stored if it ever passes. |
 
 ## Reading
 | Request | Rows |
 |-|-|
 | `LIST` | `id complete time`, or `id incomplete verified/total`, which counts pieces |
-| `PLAN id` | `span progress`, for each active parcel |
+| `PLAN id` | `span progress`, for each active parcel. The progress is `waiting`, `retry`, `blocked` or `stored` |
 | `PARCEL id span` | `kind path offset length digest`, for each piece. The kind is `file` or `folder` |
 
 ## Errors

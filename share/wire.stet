@@ -1,7 +1,7 @@
 // The lines that one side writes and the other reads. PROTOCOL.md describes them.
 import codec
 import ./entries { BlockLength, Content, Digest, Entry, EntryPath, Fault, FileSize, Kind, Piece }
-import ./ids { parse_size }
+import ./ids { parse_size, Span }
 
 // Room for any line but an entry, even if every byte of its path is escaped.
 pub const max_line_size = 3 * entries.max_path_size + 256
@@ -65,5 +65,17 @@ pub fn parse_piece(line: Str) -> Piece? {
     offset: try FileSize.of(try parse_size(offset)),
     length: try BlockLength.of(try parse_size(length)),
     digest: try parse_digest(digest),
+  }
+}
+
+// What became of a parcel that a client sent, or said that it couldn't read.
+pub type Outcome = stored | retry | divided(Span, Span) | blocked
+
+pub fn outcome_words(outcome: Outcome) -> Text {
+  match outcome {
+    :stored => "stored"
+    :retry => "retry"
+    :divided(left, right) => "divided {left} {right}"
+    :blocked => "blocked"
   }
 }

@@ -161,12 +161,58 @@ test "a parcel that's larger than any plan's is refused before it's read" {
   })
 }
 
+// ## Failures
+
+test "a parcel that keeps failing is divided until the bad file is alone" {
+  with_server(() => {
+    expect submit("red", [file("a", "1"), file("b", "2"), file("c", "3")]) == "OK red/1"
+    expect put("red", "red/1 0-3", "1x3") == "OK retry"
+    expect put("red", "red/1 0-3", "13") == "OK divided 0-2 2-3"
+    expect put("red", "red/1 0-3", "123") == "ERR no_parcel"
+    expect put("red", "red/1 2-3", "3") == "OK stored"
+    expect ask("red", "UNREADABLE red/1 0-2") == "OK retry"
+    expect ask("red", "UNREADABLE red/1 0-2") == "OK divided 0-1 1-2"
+    expect put("red", "red/1 0-1", "1") == "OK stored"
+    expect put("red", "red/1 1-2", "x") == "OK retry"
+    expect put("red", "red/1 1-2", "y") == "OK blocked"
+    expect ask("red", "PLAN red/1") == "OK\n0-1 stored\n1-2 blocked\n2-3 stored\nEND"
+    expect ask("ann", "LIST") == "OK\nred/1 incomplete 2/3\nEND"
+
+    // The team puts the file back as it was.
+    expect put("red", "red/1 1-2", "2") == "OK stored"
+    expect ask("ann", "LIST").starts_with("OK\nred/1 complete ")
+  })
+}
+
+test "a parcel that passes on one connection as it fails on another is stored or divided, not both" {
+  with_server(() => {
+    expect submit("red", [file("a", "1"), file("b", "2")]) == "OK red/1"
+    expect put("red", "red/1 0-2", "1x") == "OK retry"
+    sign_in("other", "red")
+    replies = simulate(
+      only: [],
+      () => tasks.all(() => put("red", "red/1 0-2", "12"), () => put("other", "red/1 0-2", "1x")),
+    )
+
+    plan = ask("red", "PLAN red/1")
+    if replies.0 == "OK stored" {
+      expect replies.1 == "OK stored" and plan == "OK\n0-2 stored\nEND" and pack_count() == 1
+    } else {
+      expect replies == ("ERR no_parcel", "OK divided 0-1 1-2")
+      expect plan == "OK\n0-1 waiting\n1-2 waiting\nEND" and pack_count() == 0
+    }
+  })
+}
+
 // ## Access
 
 test "only its own team can send a submission's parcels" {
   with_server(() => {
     expect submit("red", [file("a", "1")]) == "OK red/1"
-    for other in ["blue", "ann"] { expect put(other, "red/1 0-1", "1") == "ERR denied" }
+    for other in ["blue", "ann"] {
+      expect put(other, "red/1 0-1", "1") == "ERR denied"
+      expect ask(other, "UNREADABLE red/1 0-1") == "ERR denied"
+    }
 
     expect ask("red", "PLAN red/1") == "OK\n0-1 waiting\nEND"
   })

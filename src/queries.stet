@@ -4,6 +4,7 @@ import server/store
 import /share/ids { Span, SubmissionId }
 import /share/wire
 import ./access { Caller }
+import ./parcels { progress_word }
 import ./state { database, Submission }
 
 pub fn list(edit connection: Connection, caller: Caller) {
@@ -25,7 +26,7 @@ fn summary(submission: Submission) -> Text {
 pub fn plan(edit connection: Connection, caller: Caller, id: SubmissionId) {
   caller.check_may_see(id)
   parcels = store.read_state(database.state(), state => state.plan(id))
-  send_rows(edit connection, parcels, parcel => "{parcel.span} {parcel.progress.name}")
+  send_rows(edit connection, parcels, parcel => "{parcel.span} {progress_word(parcel.progress)}")
 }
 
 pub fn contents(edit connection: Connection, caller: Caller, id: SubmissionId, span: Span) {

@@ -4,6 +4,7 @@ import /share/ids { parse_size, Span, SubmissionId }
 pub type Request =
   | submit(entry_count: Size)
   | put(SubmissionId, Span, length: Size)
+  | unreadable(SubmissionId, Span)
   | plan(SubmissionId)
   | contents(SubmissionId, Span)
   | list
@@ -13,6 +14,7 @@ pub fn parse(line: [u8]) -> Request? {
     ["SUBMIT", count] => :submit(try parse_size(count))
     ["PUT", id, span, length] =>
       :put(try SubmissionId.read(id), try Span.read(span), try parse_size(length))
+    ["UNREADABLE", id, span] => :unreadable(try SubmissionId.read(id), try Span.read(span))
     ["PLAN", id] => :plan(try SubmissionId.read(id))
     ["PARCEL", id, span] => :contents(try SubmissionId.read(id), try Span.read(span))
     ["LIST"] => :list

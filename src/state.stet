@@ -2,8 +2,9 @@
 // discarded if the edit fails.
 import server/saved_state
 import server/store { OnDisk, Table }
-import /share/entries { Digest, Piece }
+import /share/entries { Digest, Fault, Piece }
 import /share/ids { Span, SubmissionId }
+import /share/wire { Outcome }
 import ./listing { Listing, Omission }
 import ./packs { Location, PackName }
 import ./parcels { Parcel }
@@ -136,4 +137,18 @@ fn State.count_verified(edit self, id: SubmissionId, count: Size, now: Moment) {
   }
 
   @submissions.put(key(id), submission)
+}
+
+// ## Failing
+
+pub fn State.record_failure(edit self, id: SubmissionId, span: Span, fault: Fault) -> Outcome {
+  successors = @parcel(id, span).after_failure(@contents(id, span), fault)
+  for parcel in successors { @put_parcel(id, parcel) }
+
+  if successors is [left, right] { return :divided(left.span, right.span) }
+  match successors[0].progress {
+    :waiting | :retry => :retry
+    :blocked(_) => :blocked
+    :stored => :stored
+  }
 }

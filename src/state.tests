@@ -1,3 +1,4 @@
+import random
 import ./samples { tiny_files }
 
 const red = SubmissionId { team: "red", number: 1 }
@@ -11,6 +12,33 @@ test "the parcels of a submission hold its whole listing, in order" {
   var state = State {}
   expect state.submit("red", listing, now) == red
   expect state.plan(red).flat_map(parcel => state.contents(red, parcel.span)) == listing.pieces
+}
+
+test "whichever files are bad, and in whatever order parcels are sent, just those are blocked" (
+  count: u8,
+  bad: Set<u8>,
+  order: u64,
+) {
+  var state = State {}, rng = random.new(order)
+  _ = state.submit("red", Listing(tiny_files(count)), now)
+  loop {
+    open = state.plan(red).filter(parcel => parcel.progress is :waiting | :retry)
+    next = rng.choice(open)?.span else break
+    if bad.any(index => next.first <= index < next.end) {
+      _ = state.record_failure(red, next, :changed)
+    } else {
+      expect state.store_parcel(red, next, pack, now)
+    }
+  }
+
+  plan = state.plan(red)
+  for index in 0..count {
+    holders = plan.filter(parcel => parcel.span.first <= index < parcel.span.end)
+    expect holders.map(parcel => parcel.progress)
+      == [if bad.has(index) { :blocked(:changed) } else { :stored }]
+  }
+
+  expect (state.submission(red).completed_at is none) == bad.any(index => index < count)
 }
 
 // ## The rules, broken on purpose

@@ -46,8 +46,12 @@ fn answer_request(edit connection: Connection, caller: Caller, packs: Packs) {
     }
     :put(id, span, length) => {
       bytes = uploads.read_parcel(edit connection, length)
-      is_stored = uploads.put(caller, id, span, bytes, packs)
-      connection.send(if is_stored { "OK stored\n" } else { "OK retry\n" })
+      outcome = uploads.put(caller, id, span, bytes, packs)
+      connection.send("OK {wire.outcome_words(outcome)}\n")
+    }
+    :unreadable(id, span) => {
+      outcome = uploads.record_failure(caller, id, span, :unreadable)
+      connection.send("OK {wire.outcome_words(outcome)}\n")
     }
     :plan(id) => queries.plan(edit connection, caller, id)
     :contents(id, span) => queries.contents(edit connection, caller, id, span)

@@ -4,9 +4,9 @@ import error
 import server/listener { Connection }
 import server/rules
 import server/store
-import /share/entries { Entry }
+import /share/entries { Entry, Fault }
 import /share/ids { Span, SubmissionId }
-import /share/wire
+import /share/wire { Outcome }
 import ./access { Caller }
 import ./listing { footprint, Listing, max_footprint }
 import ./packs { PackName, Packs }
@@ -42,15 +42,15 @@ pub fn read_parcel(edit connection: Connection, length: Size) -> List<u8> {
   connection.read_exact(length)
 }
 
-pub fn put(caller: Caller, id: SubmissionId, span: Span, bytes: [u8], packs: Packs) -> Bool {
+pub fn put(caller: Caller, id: SubmissionId, span: Span, bytes: [u8], packs: Packs) -> Outcome {
   claim before Packs.save(_, saved) { passes_check(bytes: saved) returned true }
   claim before record_pack(pack: recorded) { last Packs.save returned name and name == recorded }
 
   caller.check_may_change(id)
   pieces = store.read_state(database.state(), state => state.contents(id, span))
-  if not passes_check(pieces, bytes) { return false }
+  if not passes_check(pieces, bytes) { return record_failure(caller, id, span, :changed) }
   record_pack(id, span, packs.save(bytes), packs)
-  true
+  :stored
 }
 
 fn record_pack(id: SubmissionId, span: Span, pack: PackName, packs: Packs) {
@@ -64,4 +64,9 @@ fn record_pack(id: SubmissionId, span: Span, pack: PackName, packs: Packs) {
   }
 
   if not is_used { packs.discard(pack) }
+}
+
+pub fn record_failure(caller: Caller, id: SubmissionId, span: Span, fault: Fault) -> Outcome {
+  caller.check_may_change(id)
+  database.change(rules.no_caller(), (state, _) => state.record_failure(id, span, fault))
 }

@@ -35,6 +35,8 @@ A request is one line of words, with one space between them. Some are followed b
 | `LIST` | `id complete time`, or `id incomplete verified/total`, which counts pieces |
 | `PLAN id` | `span progress`, for each active parcel. The progress is `waiting`, `retry`, `blocked` or `stored` |
 | `PARCEL id span` | `kind path offset length digest`, for each piece. The kind is `file` or `folder` |
+| `STATUS id` | `reason path offset length`, for each stretch of an entry that isn't stored. The reason is `waiting`, `changed`, `unreadable` or `unsupported`. The `OK` line ends as a row of `LIST` does |
+| `FETCH id` | Every piece of a complete submission, as for `PARCEL`, with its bytes right after its line. If the server can't read one, `ERR down` takes the place of the next row |
 
 ## Errors
 A refused request changes nothing. The server closes the connection after those marked *, and after a `HELLO` that fails.
@@ -49,3 +51,4 @@ A refused request changes nothing. The server closes the connection after those 
 | `denied` | The token is wrong, or its owner may not do this. |
 | `duplicate path`, `orphan path` | The path is listed twice, or its parent isn't a listed folder. |
 | `no_submission`, `no_parcel` | There's no such submission, or no active parcel with that span. |
+| `incomplete` | The submission can't be fetched yet. `STATUS` says why. |

@@ -1,7 +1,11 @@
 // These tests speak the protocol to the real main, on a simulated network, disk and clock.
+import codec
+import sha256
 import tasks
-import server/scenarios { set_disk_fault, checkpoint, send_sigterm, write_bytes }
-import /share/entries { Entry }
+import server/scenarios {
+  checkpoint, main_host, power_loss, send_sigterm, set_disk_fault, start, write_bytes,
+}
+import /share/entries { block_size, Entry }
 import /share/wire
 import ./samples { file, folder, tiny_files }
 
@@ -48,8 +52,10 @@ fn put(connection: Str, parcel: Str, bytes: Str) -> Text {
   send(connection, "PUT {parcel} {bytes.size}\n{bytes}")
 }
 
-fn pack_count() -> Size {
-  scenarios.main_host().edit_disk(disk => disk.files.count((path, _) => path.contains("packs/")))
+fn digest(text: Str) -> Text { codec.hex(sha256.sha256(text)) }
+
+fn pack_paths() -> List<Text> {
+  main_host().edit_disk(disk => disk.files.keys().filter(path => path.contains("packs/")))
 }
 
 // ## Connections
@@ -138,7 +144,7 @@ test "a parcel that several connections send at once is stored once" {
     replies = simulate(only: [], () => tasks.map_index(3, i => put("red-{i}", "red/1 0-1", "one")))
     expect replies.all(reply => reply == "OK stored")
     expect ask("ann", "LIST").starts_with("OK\nred/1 complete ")
-    expect pack_count() == 1
+    expect pack_paths().size == 1
   })
 }
 
@@ -196,11 +202,95 @@ test "a parcel that passes on one connection as it fails on another is stored or
 
     plan = ask("red", "PLAN red/1")
     if replies.0 == "OK stored" {
-      expect replies.1 == "OK stored" and plan == "OK\n0-2 stored\nEND" and pack_count() == 1
+      expect replies.1 == "OK stored" and plan == "OK\n0-2 stored\nEND" and pack_paths().size == 1
     } else {
       expect replies == ("ERR no_parcel", "OK divided 0-1 1-2")
-      expect plan == "OK\n0-1 waiting\n1-2 waiting\nEND" and pack_count() == 0
+      expect plan == "OK\n0-1 waiting\n1-2 waiting\nEND" and pack_paths().size == 0
     }
+  })
+}
+
+test "whatever fails, a confirmed parcel is kept, and any other can be sent again" {
+  with_server(() => {
+    expect submit("red", [file("a", "one")]) == "OK red/1"
+    reply = simulate(() => put("red", "red/1 0-1", "one"))
+    if reply != "OK stored" {
+      sign_in("again", "red")
+      expect put("again", "red/1 0-1", "one") == "OK stored"
+    }
+
+    power_loss()
+    start([])
+    sign_in("later", "ann")
+    expect ask("later", "FETCH red/1") == "OK\nfile a 0 3 {digest("one")}\noneEND"
+  })
+}
+
+test "whatever fails, a division happens whole or not at all" {
+  with_server(() => {
+    expect submit("red", [file("a", "1"), file("b", "2")]) == "OK red/1"
+    expect put("red", "red/1 0-2", "1x") == "OK retry"
+    reply = simulate(() => put("red", "red/1 0-2", "1x"))
+
+    sign_in("later", "ann")
+    plan = ask("later", "PLAN red/1")
+    expect plan == "OK\n0-1 waiting\n1-2 waiting\nEND"
+      or (plan == "OK\n0-2 retry\nEND" and not reply.starts_with("OK"))
+  })
+}
+
+// ## What organizers get
+
+test "a complete tree has its empty files and folders" {
+  with_server(() => {
+    expect submit("red", [folder("logs"), file("empty", ""), file("a", "one")]) == "OK red/1"
+    expect ask("ann", "FETCH red/1") == "ERR incomplete"
+    expect put("red", "red/1 0-3", "one") == "OK stored"
+    expect ask("ann", "FETCH red/1")
+      == "OK\nfile a 0 3 {digest("one")}\nonefile empty 0 0 {digest("")}\nfolder logs 0 0 {digest("")}\nEND"
+  })
+}
+
+test "an empty listing is complete at once" {
+  with_server(() => {
+    expect submit("red", []) == "OK red/1"
+    expect ask("ann", "FETCH red/1") == "OK\nEND"
+  })
+}
+
+test "an entry that couldn't be listed keeps the submission incomplete" {
+  with_server(() => {
+    expect submit("red", [file("a", "1"), Entry { path: "my key", content: :omitted(:unreadable) }])
+      == "OK red/1"
+    expect put("red", "red/1 0-1", "1") == "OK stored"
+    expect ask("ann", "STATUS red/1") == "OK incomplete 1/2\nunreadable my%20key 0 0\nEND"
+    expect ask("ann", "FETCH red/1") == "ERR incomplete"
+  })
+}
+
+test "the status says which bytes of a huge file are missing, and why" {
+  with_server(() => {
+    huge = Entry { path: "demo.mp4", content: :file(45 * block_size, List.filled(45, [u8(0); 32])) }
+    expect submit("red", [huge, folder("empty")]) == "OK red/1"
+    expect ask("red", "PLAN red/1") == "OK\n0-16 waiting\n16-31 waiting\n31-46 waiting\nEND"
+    expect ask("red", "UNREADABLE red/1 0-16") == "OK retry"
+    expect ask("red", "UNREADABLE red/1 0-16") == "OK blocked"
+    expect ask("ann", "STATUS red/1").lines() == [
+      "OK incomplete 0/46",
+      "unreadable demo.mp4 0 4194304",
+      "waiting demo.mp4 4194304 7602176",
+      "waiting empty 0 0",
+      "END",
+    ]
+  })
+}
+
+test "bytes that were damaged on the server's disk aren't handed out" {
+  with_server(() => {
+    expect submit("red", [file("a", "one")]) == "OK red/1"
+    expect put("red", "red/1 0-1", "one") == "OK stored"
+    for path in pack_paths() { main_host().write_file(path, "owe") }
+    expect ask("ann", "FETCH red/1") == "ERR down"
   })
 }
 
@@ -221,14 +311,15 @@ test "only its own team can send a submission's parcels" {
 test "a submission is seen only by its team and the organizers" {
   with_server(() => {
     expect submit("red", [file("a", "1")]) == "OK red/1"
-    for line in ["PLAN red/1", "PARCEL red/1 0-1"] {
+    expect put("red", "red/1 0-1", "1") == "OK stored"
+    for line in ["PLAN red/1", "PARCEL red/1 0-1", "STATUS red/1", "FETCH red/1"] {
       expect ask("blue", line) == "ERR denied"
       expect ask("ann", line).starts_with("OK")
     }
 
     expect ask("blue", "PLAN red/2") == "ERR denied"
     expect ask("blue", "LIST") == "OK\nEND"
-    expect ask("ann", "LIST") == "OK\nred/1 incomplete 0/1\nEND"
+    expect ask("ann", "LIST").lines() is ["OK", row, "END"] and row.starts_with("red/1 complete ")
     expect submit("ann", [file("a", "1")]) == "ERR denied"
   })
 }

@@ -2,7 +2,10 @@
 // cost one sync. A pack is saved before the change that refers to it, and is never changed
 // afterward.
 import codec
+import error
 import io
+import sha256
+import /share/entries { Piece }
 
 pub type PackName = distinct Text
 
@@ -30,4 +33,16 @@ pub fn Packs.save(self, bytes: [u8]) -> PackName {
 // Removes a pack that nothing refers to. If that fails, it only wastes space.
 pub fn Packs.discard(self, name: PackName) {
   io.remove(@path(name), durable: false) catch e { Log.line("can't remove an unused pack: {e}") }
+}
+
+// Checks the bytes again, so that a damaged disk gives an error and not a wrong file.
+pub fn Packs.read(self, piece: Piece, location: Location) -> List<u8> {
+  claim if succeeds { sha256.sha256(result) == piece.digest }
+
+  found = io.open(@path(location.pack)).read_exact(location.offset, piece.length) catch e {
+    fail e.no_effect_error()
+  }
+
+  if found is some(bytes) and sha256.sha256(bytes) == piece.digest { return bytes }
+  fail error.other("the pack {Text(location.pack)} is damaged")
 }

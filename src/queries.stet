@@ -4,8 +4,11 @@ import server/store
 import /share/ids { Span, SubmissionId }
 import /share/wire
 import ./access { Caller }
+import ./obstacles
+import ./packs { Packs }
 import ./parcels { progress_word }
 import ./state { database, Submission }
+import ./turns
 
 pub fn list(edit connection: Connection, caller: Caller) {
   rows = store.read_state(database.state(), state => match caller {
@@ -13,7 +16,7 @@ pub fn list(edit connection: Connection, caller: Caller) {
     :organizer(_) => state.submissions.all().to_list()
   })
 
-  send_rows(edit connection, rows, (((team, number), submission)) => {
+  send_rows(edit connection, "OK", rows, (((team, number), submission)) => {
     "{SubmissionId { team, number }} {summary(submission)}"
   })
 }
@@ -26,21 +29,64 @@ fn summary(submission: Submission) -> Text {
 pub fn plan(edit connection: Connection, caller: Caller, id: SubmissionId) {
   caller.check_may_see(id)
   parcels = store.read_state(database.state(), state => state.plan(id))
-  send_rows(edit connection, parcels, parcel => "{parcel.span} {progress_word(parcel.progress)}")
+  send_rows(
+    edit connection,
+    "OK",
+    parcels,
+    parcel => "{parcel.span} {progress_word(parcel.progress)}",
+  )
 }
 
 pub fn contents(edit connection: Connection, caller: Caller, id: SubmissionId, span: Span) {
   caller.check_may_see(id)
   pieces = store.read_state(database.state(), state => state.contents(id, span))
-  send_rows(edit connection, pieces, wire.piece_line)
+  send_rows(edit connection, "OK", pieces, wire.piece_line)
 }
 
-fn send_rows<T>(edit connection: Connection, rows: [T], line: fn(T) -> Text) {
-  var unsent: Text = "OK\n"
-  for row in rows {
-    unsent.add("{line(row)}\n")
-    if unsent.size >= 64 << 10 { connection.send(replace(edit unsent, "")) }
+pub fn status(edit connection: Connection, caller: Caller, id: SubmissionId) {
+  caller.check_may_see(id)
+  turns.one_at_a_time(caller, () => {
+    (submission, found) =
+      store.read_state(database.state(), state => (state.submission(id), obstacles.find(state, id)))
+    send_rows(edit connection, "OK {summary(submission)}", found, obstacle_line)
+  })
+}
+
+fn obstacle_line(obstacle: obstacles.Obstacle) -> Text {
+  reason = obstacle.fault?.name else "waiting"
+  "{reason} {wire.path_word(obstacle.path)} {obstacle.offset} {obstacle.length}"
+}
+
+// A complete submission never changes, so each page can be read from the latest state.
+pub fn fetch(edit connection: Connection, caller: Caller, id: SubmissionId, packs: Packs) {
+  caller.check_may_see(id)
+  var unsent = copy "OK\n".bytes, number: Size = 0
+  while store.read_state(database.state(), state => state.located_page(id, number)) is some(page) {
+    for (piece, location) in page {
+      unsent.extend("{wire.piece_line(piece)}\n")
+      unsent.extend(packs.read(piece, location))
+      send_if_large(edit connection, edit unsent)
+    }
+
+    number += 1
   }
 
-  connection.send("{unsent}END\n")
+  connection.send(concat([unsent, "END\n"]))
+}
+
+fn send_rows<T>(edit connection: Connection, head: Str, rows: [T], line: fn(T) -> Text) {
+  var unsent = "{head}\n".into_bytes()
+  for row in rows {
+    unsent.extend("{line(row)}\n")
+    send_if_large(edit connection, edit unsent)
+  }
+
+  connection.send(concat([unsent, "END\n"]))
+}
+
+// Rows are gathered, since each send is a system call.
+fn send_if_large(edit connection: Connection, edit unsent: List<u8>) {
+  if unsent.size < 64 << 10 { return }
+  connection.send(unsent)
+  unsent.clear()
 }

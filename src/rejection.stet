@@ -12,6 +12,7 @@ pub type Rejection =
   | orphan(EntryPath)     // The listing doesn't have this path's parent as a folder.
   | no_submission         // There's no such submission.
   | no_parcel             // No active parcel has this span.
+  | incomplete            // Only a complete submission can be fetched.
 
 pub fn Rejection.line(self) -> Text {
   match self {
@@ -24,6 +25,7 @@ pub fn Rejection.line(self) -> Text {
     :orphan(path) => "ERR orphan {wire.path_word(path)}"
     :no_submission => "ERR no_submission"
     :no_parcel => "ERR no_parcel"
+    :incomplete => "ERR incomplete"
   }
 }
 

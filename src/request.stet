@@ -7,6 +7,8 @@ pub type Request =
   | unreadable(SubmissionId, Span)
   | plan(SubmissionId)
   | contents(SubmissionId, Span)
+  | status(SubmissionId)
+  | fetch(SubmissionId)
   | list
 
 pub fn parse(line: [u8]) -> Request? {
@@ -17,6 +19,8 @@ pub fn parse(line: [u8]) -> Request? {
     ["UNREADABLE", id, span] => :unreadable(try SubmissionId.read(id), try Span.read(span))
     ["PLAN", id] => :plan(try SubmissionId.read(id))
     ["PARCEL", id, span] => :contents(try SubmissionId.read(id), try Span.read(span))
+    ["STATUS", id] => :status(try SubmissionId.read(id))
+    ["FETCH", id] => :fetch(try SubmissionId.read(id))
     ["LIST"] => :list
     else => none
   }

@@ -83,6 +83,23 @@ pub fn State.contents(self, id: SubmissionId, span: Span) -> List<Piece> {
   copy pieces[skipped..skipped + span.size()]
 }
 
+pub fn State.all_pieces(self, id: SubmissionId) -> List<Piece> {
+  @pages.all().under(key(id)).values().flat_map(page => page.pieces)
+}
+
+pub fn State.omissions_of(self, id: SubmissionId) -> List<Omission> {
+  @omissions.all().under(key(id)).values()
+}
+
+// Returns one page of a complete submission's pieces, and where each is, or none after the last.
+pub fn State.located_page(self, id: SubmissionId, number: Size) -> List<(Piece, Location)>? {
+  if @submission(id).completed_at is none { fail Rejection.incomplete }
+  page = try @pages.get(part_key(id, number))
+  page.pieces.map(piece => {
+    (piece, @blocks.get((id.team, piece.digest)) else panic("a stored piece has a block"))
+  })
+}
+
 // ## Submitting
 
 pub fn State.submit(edit self, team: Str, listing: Listing, now: Moment) -> SubmissionId {

@@ -55,6 +55,8 @@ fn answer_request(edit connection: Connection, caller: Caller, packs: Packs) {
     }
     :plan(id) => queries.plan(edit connection, caller, id)
     :contents(id, span) => queries.contents(edit connection, caller, id, span)
+    :status(id) => queries.status(edit connection, caller, id)
+    :fetch(id) => queries.fetch(edit connection, caller, id, packs)
     :list => queries.list(edit connection, caller)
   }
 }

@@ -19,6 +19,8 @@ A request is one line of words, with one space between them. Some are followed b
     file path size digest…    a digest for each block, so none for an empty file
     unreadable path           it's there, but couldn't be listed. So too: changed, unsupported
 
+A listing that's the same as the team's newest gets the same id, which is how to resume. Any other begins a new submission, and the older ones take no more parcels. In the new one, a parcel is `stored` from the start if the team has sent all of its pieces before.
+
 ## Sending parcels
 `PUT id span length` is followed by that many bytes, which are those of the parcel's pieces, one after another. Parcels may be sent in any order, on any number of connections. A client that can't read a parcel's bytes sends `UNREADABLE id span`, which counts as a failed check. A lost connection doesn't count.
 
@@ -52,3 +54,5 @@ A refused request changes nothing. The server closes the connection after those 
 | `duplicate path`, `orphan path` | The path is listed twice, or its parent isn't a listed folder. |
 | `no_submission`, `no_parcel` | There's no such submission, or no active parcel with that span. |
 | `incomplete` | The submission can't be fetched yet. `STATUS` says why. |
+| `superseded` | The team has sent a newer listing. |
+| `over_quota` | The listing and its missing bytes would take the team past its quota. |

@@ -1,5 +1,7 @@
 // Checks that a team's entries form a tree, and puts them in the order that they'll be sent in.
-import /share/entries { Entry, EntryPath, Fault, Piece }
+import sha256
+import /share/entries { Digest, Entry, EntryPath, Fault, Piece }
+import /share/wire
 import ./rejection { Rejection }
 
 // The most that the footprints of a listing's entries may add up to.
@@ -12,10 +14,11 @@ pub type Listing {
   pub readonly pieces: List<Piece>,
   pub readonly omissions: List<Omission>,
   pub readonly footprint: Size,
+  pub readonly fingerprint: Digest,  // It's the same whenever the entries are, in any order.
 }
 
 // About how many bytes it takes to store the entry's description. Each piece repeats the path.
-pub fn footprint(entry: Entry) -> Size {
+pub fn footprint_of(entry: Entry) -> Size {
   piece_count = if entry.content is :file(_, digests) { max(digests.size, 1) } else { 1 }
   piece_count * (entry.path.size + 64)
 }
@@ -26,8 +29,15 @@ pub fn Listing.new(unsorted: [Entry]) -> Listing fails Rejection {
   Listing {
     pieces: sorted.flat_map(entry => entry.pieces()),
     omissions: sorted.filter_map(entry => omission_of(entry)),
-    footprint: sorted.sum(entry => footprint(entry)),
+    footprint: sorted.sum(entry => footprint_of(entry)),
+    fingerprint: fingerprint(sorted),
   }
+}
+
+fn fingerprint(sorted: [Entry]) -> Digest {
+  var hash = sha256.Sha256.new()
+  for entry in sorted { hash.add("{wire.entry_line(entry)}\n") }
+  hash.digest()
 }
 
 fn omission_of(entry: Entry) -> Omission? {

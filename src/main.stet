@@ -13,17 +13,18 @@ import ./talk
 // Takes folders from teams in evenly sized parcels, and hands them to organizers.
 // TEAMS and ORGANIZERS each hold name:token pairs, with commas between them.
 data Options is cli.Cli {
-  listen: net.Address,  // where clients connect
-  data: cli.File,       // the folder that holds the submissions
+  listen: net.Address,      // where clients connect
+  data: cli.File,           // the folder that holds the submissions
+  quota_mib: u32 = 32_768,  // how much each team may store, in MiB
 }
 
-fn serve(address: net.Address, roster: Roster, packs: Packs) {
+fn serve(address: net.Address, setup: talk.Setup) {
   has_listened = listener.serve(
     address.host,
     address.port,
     talk.options,
     port => Console.line("listening on {address.line_with_port(port)}"),
-    connection => talk.handle_connection(edit connection, roster, packs),
+    connection => talk.handle_connection(edit connection, setup),
     talk.send_goodbye,
   )
   if not has_listened { tasks.quit(1) }
@@ -35,6 +36,7 @@ fn main() {
   roster = Roster.from_env()
   with saved_state.Store = saved_state_disk.open_in(database, options.data.path()) {
     packs = Packs.open_in(options.data.path())
-    database.upkeep().run(() => serve(options.listen, roster, packs))
+    setup = talk.Setup { roster, packs, quota: Int(options.quota_mib) << 20 }
+    database.upkeep().run(() => serve(options.listen, setup))
   }
 }

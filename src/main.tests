@@ -239,6 +239,42 @@ test "whatever fails, a division happens whole or not at all" {
   })
 }
 
+// ## Submitting again
+
+test "the same listing resumes, even when it's sent on several connections at once" {
+  with_server(() => {
+    listed = [file("a", "1"), file("b", "2")]
+    sign_in("other", "red")
+    replies = simulate(
+      only: [],
+      () => tasks.all(() => submit("red", listed), () => submit("other", listed.reversed())),
+    )
+    expect replies == ("OK red/1", "OK red/1")
+  })
+}
+
+test "a new listing ends an unfinished submission, and leaves a complete one as it was" {
+  with_server(() => {
+    expect submit("red", [file("a", "one")]) == "OK red/1"
+    expect put("red", "red/1 0-1", "one") == "OK stored"
+    expect submit("red", [file("a", "two")]) == "OK red/2"
+    expect submit("red", [file("a", "three")]) == "OK red/3"
+    expect put("red", "red/2 0-1", "two") == "ERR superseded"
+    expect ask("red", "UNREADABLE red/2 0-1") == "ERR superseded"
+    expect pack_paths().size == 1
+    expect ask("ann", "FETCH red/1") == "OK\nfile a 0 3 {digest("one")}\noneEND"
+  })
+}
+
+test "a file that was only renamed needn't be sent again" {
+  with_server(() => {
+    expect submit("red", [file("a", "one"), file("b", "two")]) == "OK red/1"
+    expect put("red", "red/1 0-2", "onetwo") == "OK stored"
+    expect submit("red", [file("c", "two")]) == "OK red/2"
+    expect ask("ann", "FETCH red/2") == "OK\nfile c 0 3 {digest("two")}\ntwoEND"
+  })
+}
+
 // ## What organizers get
 
 test "a complete tree has its empty files and folders" {

@@ -13,6 +13,8 @@ pub type Rejection =
   | no_submission         // There's no such submission.
   | no_parcel             // No active parcel has this span.
   | incomplete            // Only a complete submission can be fetched.
+  | superseded            // The team has sent a newer listing.
+  | over_quota            // The listing would take the team past its quota.
 
 pub fn Rejection.line(self) -> Text {
   match self {
@@ -26,6 +28,8 @@ pub fn Rejection.line(self) -> Text {
     :no_submission => "ERR no_submission"
     :no_parcel => "ERR no_parcel"
     :incomplete => "ERR incomplete"
+    :superseded => "ERR superseded"
+    :over_quota => "ERR over_quota"
   }
 }
 

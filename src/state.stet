@@ -19,11 +19,18 @@ const page_size = 128
 pub data Page { pieces: List<Piece> }
 
 pub data Submission {
+  fingerprint: Digest,
   piece_count: Size,
   omission_count: Size,
   verified_count: Size = 0,  // the pieces in stored parcels
   completed_at: Moment? = none,
 }
+
+// What a team has stored, in listings and packs.
+pub data Usage { bytes: Size }
+
+// Even an empty listing takes up some room.
+const submission_overhead = 4 << 10
 
 // A team, the number of its submission, and a position in that submission.
 pub type PartKey = (Text, Int, Int)
@@ -39,6 +46,7 @@ pub type State {
   // The verified bytes that each team has sent, by their digest. Teams don't share them, or one
   // could submit another's file by knowing only its digests.
   pub readonly blocks: Table<(Text, Digest), Location, OnDisk> = Table(),
+  pub readonly usage: Table<Text, Usage> = Table(),
 }
 
 pub State is store.Tables
@@ -102,9 +110,59 @@ pub fn State.located_page(self, id: SubmissionId, number: Size) -> List<(Piece, 
 
 // ## Submitting
 
-pub fn State.submit(edit self, team: Str, listing: Listing, now: Moment) -> SubmissionId {
-  id = SubmissionId { team, number: @submissions.count_under(team) + 1 }
+// A listing that's the same as the team's newest resumes that submission. Any other begins a new
+// one, in which a parcel is stored from the start if the team has already sent all of its bytes.
+pub fn State.submit(
+  edit self,
+  team: Str,
+  listing: Listing,
+  quota: Size,
+  now: Moment,
+) -> SubmissionId {
+  newest = @newest_id(team)
+  if @submissions.get(key(newest))?.fingerprint == listing.fingerprint { return newest }
+
+  id = SubmissionId { team, number: newest.number + 1 }
+  @add_listing(id, listing)
+
+  var verified_count: Size = 0, missing_bytes: Size = 0
+  for span in planner.plan(listing.pieces) {
+    pieces = listing.pieces[span.first..span.end]
+    if pieces.all(piece => @blocks.has((team, piece.digest))) {
+      @put_parcel(id, Parcel { span, progress: :stored })
+      verified_count += span.size()
+    } else {
+      @put_parcel(id, Parcel { span })
+      missing_bytes += entries.total_length(pieces)
+    }
+  }
+
+  if @used_bytes(team) + missing_bytes > quota { fail Rejection.over_quota }
+  @count_verified(id, verified_count, now)
+  id
+}
+
+// Its number is 0 if the team has no submission.
+fn State.newest_id(self, team: Str) -> SubmissionId {
+  last = @submissions.all().under(team).reversed().limit(1).keys()
+  SubmissionId { team, number: if last is [(_, number)] { number } else { 0 } }
+}
+
+// Only a team's newest submission takes parcels. So room that there was when it was listed is still
+// there for its last parcel.
+fn State.check_is_newest(self, id: SubmissionId) {
+  if id.number < @newest_id(id.team).number { fail Rejection.superseded }
+}
+
+fn State.used_bytes(self, team: Str) -> Size { @usage.get(team)?.bytes else 0 }
+
+fn State.charge(edit self, team: Str, bytes: Size) {
+  @usage.put(team, Usage { bytes: @used_bytes(team) + bytes })
+}
+
+fn State.add_listing(edit self, id: SubmissionId, listing: Listing) {
   @submissions.insert(key(id), Submission {
+    fingerprint: listing.fingerprint,
     piece_count: listing.pieces.size,
     omission_count: listing.omissions.size,
   })
@@ -114,9 +172,7 @@ pub fn State.submit(edit self, team: Str, listing: Listing, now: Moment) -> Subm
   }
 
   for number, omission in listing.omissions { @omissions.insert(part_key(id, number), omission) }
-  for span in planner.plan(listing.pieces) { @put_parcel(id, Parcel { span }) }
-  @count_verified(id, 0, now)
-  id
+  @charge(id.team, submission_overhead + listing.footprint)
 }
 
 fn State.put_parcel(edit self, id: SubmissionId, parcel: Parcel) {
@@ -133,6 +189,7 @@ pub fn State.store_parcel(
   pack: PackName,
   now: Moment,
 ) -> Bool {
+  @check_is_newest(id)
   if @parcel(id, span).progress is :stored { return false }
 
   var offset: Size = 0
@@ -142,6 +199,7 @@ pub fn State.store_parcel(
   }
 
   @put_parcel(id, Parcel { span, progress: :stored })
+  @charge(id.team, offset)
   @count_verified(id, span.size(), now)
   true
 }
@@ -159,6 +217,7 @@ fn State.count_verified(edit self, id: SubmissionId, count: Size, now: Moment) {
 // ## Failing
 
 pub fn State.record_failure(edit self, id: SubmissionId, span: Span, fault: Fault) -> Outcome {
+  @check_is_newest(id)
   successors = @parcel(id, span).after_failure(@contents(id, span), fault)
   for parcel in successors { @put_parcel(id, parcel) }
 

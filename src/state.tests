@@ -1,8 +1,9 @@
 import random
-import ./samples { tiny_files }
+import ./samples { file, tiny_files }
 
 const red = SubmissionId { team: "red", number: 1 }
 const now = Moment.epoch()
+const quota = 1 << 30
 const pack = PackName("pack")
 
 fn span(first: Size, end: Size) -> Span { Span { first, end } }
@@ -10,7 +11,7 @@ fn span(first: Size, end: Size) -> Span { Span { first, end } }
 test "the parcels of a submission hold its whole listing, in order" {
   listing = Listing(tiny_files(each(0, 1, page_size, 2_500)))
   var state = State {}
-  expect state.submit("red", listing, now) == red
+  expect state.submit("red", listing, quota, now) == red
   expect state.plan(red).flat_map(parcel => state.contents(red, parcel.span)) == listing.pieces
 }
 
@@ -20,7 +21,7 @@ test "whichever files are bad, and in whatever order parcels are sent, just thos
   order: u64,
 ) {
   var state = State {}, rng = random.new(order)
-  _ = state.submit("red", Listing(tiny_files(count)), now)
+  _ = state.submit("red", Listing(tiny_files(count)), quota, now)
   loop {
     open = state.plan(red).filter(parcel => parcel.progress is :waiting | :retry)
     next = rng.choice(open)?.span else break
@@ -41,12 +42,40 @@ test "whichever files are bad, and in whatever order parcels are sent, just thos
   expect (state.submission(red).completed_at is none) == bad.any(index => index < count)
 }
 
+test "a new listing needs only the parcels in which something has changed" {
+  var state = State {}, listed = tiny_files(1_200)
+  _ = state.submit("red", Listing(listed), quota, now)
+  for parcel in state.plan(red) { expect state.store_parcel(red, parcel.span, pack, now) }
+
+  listed[700] = file("0700", "edit")
+  second = state.submit("red", Listing(listed), quota, now)
+  expect state.plan(second).map(parcel => parcel.progress) == [:stored, :waiting]
+
+  // Another team has to send everything.
+  copied = state.submit("blue", Listing(listed), quota, now)
+  expect state.plan(copied).map(parcel => parcel.progress) == [:waiting, :waiting]
+}
+
+test "a listing is refused unless it fits in the quota, with all that's stored and still to come" {
+  first = Listing([file("a", "1".repeat(1_000))])
+  second = Listing([file("a", "2".repeat(1_000))])
+  both = 2 * (submission_overhead + first.footprint + 1_000)
+
+  var state = State {}
+  _ = state.submit("red", first, both, now)
+  expect state.store_parcel(red, span(0, 1), pack, now)
+
+  var draft = copy state
+  expect draft.submit("red", second, both - 1, now) fails :over_quota
+  expect state.submit("red", second, both, now).number == 2
+}
+
 // ## The rules, broken on purpose
 
 // Returns whether the rules allow this edit to a submission whose parcels are 0-600 and 600-1200.
 fn is_allowed(stored: [Span] = [], make_edit: fn(edit State) fails Rejection) -> Bool {
   var before = State {}
-  _ = before.submit("red", Listing(tiny_files(1_200)), now)
+  _ = before.submit("red", Listing(tiny_files(1_200)), quota, now)
   for each_span in stored { _ = before.store_parcel(red, each_span, pack, now) }
 
   var after = copy before, tx = saved_state.fake_tx("", Moment.epoch())
@@ -66,6 +95,7 @@ test "parcels can't leave a gap or overlap" {
   ])
   expect not is_allowed(state => state.parcels.remove(part_key(red, 600)))
   expect not is_allowed(state => state.submissions.put(("red", 2), Submission {
+    fingerprint: [0; 32],
     piece_count: 1,
     omission_count: 0,
   }))
@@ -89,6 +119,10 @@ test "what's stored or complete stays so" {
   }))
 
   expect not is_allowed([span(0, 600), span(600, 1_200)], state => {
-    state.submissions.put(key(red), Submission { piece_count: 1_200, omission_count: 0 })
+    state.submissions.put(key(red), Submission {
+      fingerprint: [0; 32],
+      piece_count: 1_200,
+      omission_count: 0,
+    })
   })
 }

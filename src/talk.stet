@@ -17,11 +17,14 @@ pub const options: listener.Options = listener.Options {
   shutdown_timeout: 4s,
 }
 
-pub fn handle_connection(edit connection: Connection, roster: Roster, packs: Packs) {
-  caller = sign_in(edit connection, roster) else return
+// What main gives every connection. `quota` is how many bytes each team may store.
+pub data Setup { roster: Roster, packs: Packs, quota: Size }
+
+pub fn handle_connection(edit connection: Connection, setup: Setup) {
+  caller = sign_in(edit connection, setup.roster) else return
   loop {
     connection.mark_idle()
-    answer_request(edit connection, caller, packs) catch e {
+    answer_request(edit connection, caller, setup) catch e {
       match e {
         Rejection(reason) => {
           connection.send("{reason.line()}\n")
@@ -37,16 +40,16 @@ pub fn handle_connection(edit connection: Connection, roster: Roster, packs: Pac
   }
 }
 
-fn answer_request(edit connection: Connection, caller: Caller, packs: Packs) {
+fn answer_request(edit connection: Connection, caller: Caller, setup: Setup) {
   line = connection.read_line(max_line_size)
   match request.parse(line) else fail Rejection.malformed {
     :submit(entry_count) => {
-      id = uploads.submit(edit connection, caller, entry_count)
+      id = uploads.submit(edit connection, caller, entry_count, setup.quota)
       connection.send("OK {id}\n")
     }
     :put(id, span, length) => {
       bytes = uploads.read_parcel(edit connection, length)
-      outcome = uploads.put(caller, id, span, bytes, packs)
+      outcome = uploads.put(caller, id, span, bytes, setup.packs)
       connection.send("OK {wire.outcome_words(outcome)}\n")
     }
     :unreadable(id, span) => {
@@ -56,7 +59,7 @@ fn answer_request(edit connection: Connection, caller: Caller, packs: Packs) {
     :plan(id) => queries.plan(edit connection, caller, id)
     :contents(id, span) => queries.contents(edit connection, caller, id, span)
     :status(id) => queries.status(edit connection, caller, id)
-    :fetch(id) => queries.fetch(edit connection, caller, id, packs)
+    :fetch(id) => queries.fetch(edit connection, caller, id, setup.packs)
     :list => queries.list(edit connection, caller)
   }
 }

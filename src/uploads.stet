@@ -8,7 +8,7 @@ import /share/entries { Entry, Fault }
 import /share/ids { Span, SubmissionId }
 import /share/wire { Outcome }
 import ./access { Caller }
-import ./listing { footprint, Listing, max_footprint }
+import ./listing { footprint_of, Listing, max_footprint }
 import ./packs { PackName, Packs }
 import ./planner
 import ./rejection { Rejection }
@@ -16,11 +16,16 @@ import ./state { database }
 import ./turns
 import ./verification { passes_check }
 
-pub fn submit(edit connection: Connection, caller: Caller, entry_count: Size) -> SubmissionId {
+pub fn submit(
+  edit connection: Connection,
+  caller: Caller,
+  entry_count: Size,
+  quota: Size,
+) -> SubmissionId {
   turns.one_at_a_time(caller, () => {
     listed = read_listing(edit connection, entry_count)
     team = caller.own_team()
-    database.change(rules.no_caller(), (state, tx) => state.submit(team, listed, tx.now))
+    database.change(rules.no_caller(), (state, tx) => state.submit(team, listed, quota, tx.now))
   })
 }
 
@@ -29,7 +34,7 @@ fn read_listing(edit connection: Connection, entry_count: Size) -> Listing {
   for number in 1..=entry_count {
     entry = wire.parse_entry(connection.read_line(wire.max_entry_line_size))
       else fail Rejection.bad_entry(number)
-    room -= footprint(entry)
+    room -= footprint_of(entry)
     if room < 0 { fail Rejection.too_large }
     listed.push(entry)
   }

@@ -176,8 +176,8 @@ test "a parcel that keeps failing is divided until the bad file is alone" {
     expect put("red", "red/1 0-3", "13") == "OK divided 0-2 2-3"
     expect put("red", "red/1 0-3", "123") == "ERR no_parcel"
     expect put("red", "red/1 2-3", "3") == "OK stored"
-    expect ask("red", "UNREADABLE red/1 0-2") == "OK retry"
-    expect ask("red", "UNREADABLE red/1 0-2") == "OK divided 0-1 1-2"
+    expect ask("red", "FAIL red/1 0-2 unreadable") == "OK retry"
+    expect ask("red", "FAIL red/1 0-2 unreadable") == "OK divided 0-1 1-2"
     expect put("red", "red/1 0-1", "1") == "OK stored"
     expect put("red", "red/1 1-2", "x") == "OK retry"
     expect put("red", "red/1 1-2", "y") == "OK blocked"
@@ -260,7 +260,7 @@ test "a new listing ends an unfinished submission, and leaves a complete one as 
     expect submit("red", [file("a", "two")]) == "OK red/2"
     expect submit("red", [file("a", "three")]) == "OK red/3"
     expect put("red", "red/2 0-1", "two") == "ERR superseded"
-    expect ask("red", "UNREADABLE red/2 0-1") == "ERR superseded"
+    expect ask("red", "FAIL red/2 0-1 unreadable") == "ERR superseded"
     expect pack_paths().size == 1
     expect ask("ann", "FETCH red/1") == "OK\nfile a 0 3 {digest("one")}\noneEND"
   })
@@ -309,8 +309,12 @@ test "the status says which bytes of a huge file are missing, and why" {
     huge = Entry { path: "demo.mp4", content: :file(45 * block_size, List.filled(45, [u8(0); 32])) }
     expect submit("red", [huge, folder("empty")]) == "OK red/1"
     expect ask("red", "PLAN red/1") == "OK\n0-16 waiting\n16-31 waiting\n31-46 waiting\nEND"
-    expect ask("red", "UNREADABLE red/1 0-16") == "OK retry"
-    expect ask("red", "UNREADABLE red/1 0-16") == "OK blocked"
+    expect ask("red", "FAIL red/1 0-16 unreadable") == "OK retry"
+    expect ask("red", "FAIL red/1 0-16 changed") == "OK blocked"
+    expect ask("ann", "STATUS red/1").contains("changed demo.mp4 0 4194304")
+
+    // The latest reason is the one that's given.
+    expect ask("red", "FAIL red/1 0-16 unreadable") == "OK blocked"
     expect ask("ann", "STATUS red/1").lines() == [
       "OK incomplete 0/46",
       "unreadable demo.mp4 0 4194304",
@@ -337,7 +341,7 @@ test "only its own team can send a submission's parcels" {
     expect submit("red", [file("a", "1")]) == "OK red/1"
     for other in ["blue", "ann"] {
       expect put(other, "red/1 0-1", "1") == "ERR denied"
-      expect ask(other, "UNREADABLE red/1 0-1") == "ERR denied"
+      expect ask(other, "FAIL red/1 0-1 unreadable") == "ERR denied"
     }
 
     expect ask("red", "PLAN red/1") == "OK\n0-1 waiting\nEND"

@@ -1,10 +1,11 @@
 // The first line of a request. PROTOCOL.md describes each.
+import /share/entries { Fault }
 import /share/ids { parse_size, Span, SubmissionId }
 
 pub type Request =
   | submit(entry_count: Size)
   | put(SubmissionId, Span, length: Size)
-  | unreadable(SubmissionId, Span)
+  | cannot_send(SubmissionId, Span, Fault)
   | plan(SubmissionId)
   | contents(SubmissionId, Span)
   | status(SubmissionId)
@@ -16,7 +17,8 @@ pub fn parse(line: [u8]) -> Request? {
     ["SUBMIT", count] => :submit(try parse_size(count))
     ["PUT", id, span, length] =>
       :put(try SubmissionId.read(id), try Span.read(span), try parse_size(length))
-    ["UNREADABLE", id, span] => :unreadable(try SubmissionId.read(id), try Span.read(span))
+    ["FAIL", id, span, fault] =>
+      :cannot_send(try SubmissionId.read(id), try Span.read(span), try Fault.from_name(fault))
     ["PLAN", id] => :plan(try SubmissionId.read(id))
     ["PARCEL", id, span] => :contents(try SubmissionId.read(id), try Span.read(span))
     ["STATUS", id] => :status(try SubmissionId.read(id))

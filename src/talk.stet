@@ -52,8 +52,8 @@ fn answer_request(edit connection: Connection, caller: Caller, setup: Setup) {
       outcome = uploads.put(caller, id, span, bytes, setup.packs)
       connection.send("OK {wire.outcome_words(outcome)}\n")
     }
-    :unreadable(id, span) => {
-      outcome = uploads.record_failure(caller, id, span, :unreadable)
+    :cannot_send(id, span, fault) => {
+      outcome = uploads.record_failure(caller, id, span, fault)
       connection.send("OK {wire.outcome_words(outcome)}\n")
     }
     :plan(id) => queries.plan(edit connection, caller, id)

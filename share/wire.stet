@@ -79,3 +79,13 @@ pub fn outcome_words(outcome: Outcome) -> Text {
     :blocked => "blocked"
   }
 }
+
+pub fn parse_outcome(words: Str) -> Outcome? {
+  match words.split(' ').list()[..] {
+    ["stored"] => :stored
+    ["retry"] => :retry
+    ["divided", left, right] => :divided(try Span.read(left), try Span.read(right))
+    ["blocked"] => :blocked
+    else => none
+  }
+}

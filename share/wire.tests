@@ -44,3 +44,7 @@ test "a malformed entry is refused" {
   )
   expect parse_entry(line) is none
 }
+
+test "an outcome reads back as it was written" (outcome: Outcome) {
+  expect parse_outcome(outcome_words(outcome)) == outcome
+}

@@ -1,0 +1,45 @@
+import cli
+import io
+import settings
+import /share/ids { SubmissionId }
+import ./reports
+import ./sending
+import ./session { Server }
+import ./source { Source }
+
+// Sends folders to the parcel server, and gets them back. TOKEN holds your token.
+// The exit code is 1 if a submission is incomplete, 2 for a bad option and 3 for any other failure.
+data Options {
+  server: settings.Peer,  // the server's HOST:PORT
+  command: Action,
+}
+
+Options is cli.Cli { command as "COMMAND" }
+
+type Action =
+  | send(folder: cli.File)    // submit a folder, or carry on with one that was interrupted
+  | list                      // list the submissions that you may see
+  | status(id: SubmissionId)  // say what keeps a submission from being complete
+
+fn main() -> u8 {
+  options = cli.read<Options>("client") catch e { return cli.report(e) }
+  token = settings.secret("TOKEN") else return io.report(2, "client: TOKEN isn't set")
+  run(Server { address: options.server, token }, options.command) catch e {
+    io.report(3, "client: {e}")
+  }
+}
+
+fn run(server: Server, action: Action) -> u8 {
+  match action {
+    :send(folder) => report(server, sending.send(server, Source.scan(folder.path())))
+    :status(id) => report(server, id)
+    :list => {
+      reports.print_list(server)
+      0
+    }
+  }
+}
+
+fn report(server: Server, id: SubmissionId) -> u8 {
+  if reports.print_status(server, id) { 0 } else { 1 }
+}

@@ -1,0 +1,71 @@
+// These tests run the real client against the real server, on simulated machines.
+import tasks
+import server/scenarios { CommandResult, host, main_host, wait }
+import /src/main as server_program
+
+with scenarios
+
+const server_settings: [Str] = [
+  "--listen", "0.0.0.0:8090", "--data", "data",
+  "TEAMS=red:red-0123456789abcdef",
+  "ORGANIZERS=ann:ann-0123456789abcdef",
+]
+
+// The team red and the organizer ann each have a machine. Red's has a folder of eight files.
+fn with_project(scene: fn()) {
+  scenarios.run(server_program.main, settings: server_settings, other_programs: _ => main(), () => {
+    for i in 0..8 { host("red").write_file("app/src/{i}.txt", "file {i}") }
+    scene()
+  })
+}
+
+fn client(name: Str, command: Str) -> CommandResult {
+  arguments = "TOKEN={name}-0123456789abcdef --server server:8090 {command}"
+  host(name).run_command(arguments, program: "client")
+}
+
+test "a folder is sent, and sending it again changes nothing" {
+  with_project(() => {
+    first = client("red", "send app")
+    expect first.exit_code == 0 and first.stdout.starts_with("red/1 complete ")
+    expect client("red", "send app").stdout == first.stdout
+    expect client("ann", "list").stdout == first.stdout
+  })
+}
+
+test "a file that changes after it's listed is named, and all the others are stored" {
+  with_project(() => {
+    // The client lists its folder while the server is paused.
+    main_host().pause(2s)
+    (sent, _) = tasks.all(
+      () => client("red", "send app"),
+      () => {
+        wait(1s)
+        host("red").write_file("app/src/5.txt", each("FILE 5", "file", "file 5 and more"))
+      },
+    )
+
+    expect sent.exit_code == 1
+    expect sent.stdout == "red/1 incomplete 8/9\n  changed: src/5.txt (bytes 0 to 5)\n"
+    expect client("ann", "status red/1").stdout == sent.stdout
+    expect client("red", "send app").stdout.starts_with("red/2 complete ")
+  })
+}
+
+test "an unreadable file is named, and all the others are stored" {
+  with_project(() => {
+    host("red").edit_disk(disk => { disk.denied = ["app/src/2.txt"] })
+    sent = client("red", "send app")
+    expect sent.exit_code == 1
+    expect sent.stdout == "red/1 incomplete 8/9\n  unreadable: src/2.txt\n"
+  })
+}
+
+test "a refusal or a missing folder is an error, and not an incomplete submission" {
+  with_project(() => {
+    refused = client("red", "status blue/1")
+    expect refused.exit_code == 3 and refused.stderr.contains("the server refused: denied")
+    expect client("red", "send nowhere").exit_code == 3
+    expect client("ann", "list").stdout == ""
+  })
+}

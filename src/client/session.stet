@@ -1,0 +1,53 @@
+// A signed-in connection to the server.
+import net
+import settings
+import system
+import server/listener
+import /share/wire
+
+pub data Server { address: settings.Peer, token: settings.Secret }
+
+pub type ServerError =
+  | refused(Text)     // It replied with ERR and these words.
+  | unexpected(Text)  // It sent a line that the protocol doesn't allow there.
+
+pub ServerError is Shown {
+  fn text(self) -> LogLine {
+    match self {
+      :refused(words) => "the server refused: {system.unquoted_line(words)}"
+      :unexpected(line) => "the server sent something unexpected: {line}"
+    }
+  }
+}
+
+// The socket is kept because dropping it would close the connection.
+pub unique type Session { socket: net.Conn, connection: listener.Connection }
+
+pub fn Server.connect(self) -> Session {
+  socket = net.connect(@address.host, @address.port)
+  connection = listener.wrap_outgoing(socket.id(), 2m)
+  var session = Session { socket, connection }
+  _ = session.ask("HELLO {@token.expose()}")
+  session
+}
+
+// Sends a request, and returns the words after the reply's OK.
+pub fn Session.ask(edit self, request: Str, body: [u8] = []) -> Text {
+  @connection.send(concat(["{request}\n", body]))
+  reply = @read_line()
+  (first, rest) = reply.cut(' ')
+  if first != "OK" { fail ServerError.unexpected(reply) }
+  rest else ""
+}
+
+// Returns none after a reply's last row.
+pub fn Session.next_row(edit self) -> Text? {
+  line = @read_line()
+  if line == "END" { none } else { line }
+}
+
+fn Session.read_line(edit self) -> Text {
+  line = @connection.read_line(wire.max_line_size).utf8_lossy()
+  if line.strip_prefix("ERR ") is some(words) { fail ServerError.refused(words) }
+  line
+}

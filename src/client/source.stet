@@ -1,0 +1,63 @@
+// The folder that a team is sending. Trouble with one entry is reported as that entry's fault, and
+// never stops the rest.
+import io
+import sha256
+import /share/entries { block_size, Content, Digest, Entry, Fault, FileSize, max_path_size, Piece }
+
+pub type Source { root: io.Folder, pub readonly listing: List<Entry>, listed_sizes: Map<Text, Int> }
+
+// Each name is looked up by itself, because `walk` gives up on a folder if one lookup in it fails.
+pub fn Source.scan(folder: Path) -> Source {
+  root = io.Folder.open_to_read(folder)
+  var listing = List<Entry>(), listed_sizes = Map<Text, Int>(), pending = root.list_names()
+  while pending.pop() is some(path) {
+    content = describe(root, path, edit pending) catch _ { Content.omitted(:unreadable) }
+    if content is :file(size, _) { listed_sizes[path] = size }
+    listing.push(Entry { path, content })
+  }
+
+  Source { root, listing, listed_sizes }
+}
+
+// If the entry is a folder, this adds what's in it to `pending`.
+fn describe(root: io.Folder, path: Str, edit pending: List<Text>) -> Content {
+  stat = root.stat(path) else return :omitted(:changed)
+  if stat.kind is :file { return describe_file(root, path) }
+  if stat.kind is not :folder { return :omitted(:unsupported) }
+
+  children = root.list_names(path).map(name => "{path}/{name}")
+  if children.any(child => child.size > max_path_size) { return :omitted(:unsupported) }
+  pending.append(children)
+  :folder
+}
+
+fn describe_file(root: io.Folder, path: Str) -> Content {
+  file = root.open(path)
+  size = FileSize.of(file.size()) else return :omitted(:unsupported)
+  var digests = List<Digest>()
+  for offset in 0..size by block_size {
+    block = file.read_exact(offset, min(block_size, size - offset)) else return :omitted(:changed)
+    digests.push(sha256.sha256(block))
+  }
+
+  :file(size, digests)
+}
+
+pub fn Source.read_parcel(self, pieces: [Piece]) -> List<u8> fails Fault {
+  var bytes = List<u8>()
+  for piece in pieces {
+    if piece.kind is :folder { continue }
+    bytes.append(@read_block(piece) catch io.Error(_) { fail Fault.unreadable })
+  }
+
+  bytes
+}
+
+fn Source.read_block(self, piece: Piece) -> List<u8> {
+  file = @root.open(piece.path)
+
+  // The server can't tell that a file has grown, and would accept the first half of a video that's
+  // still being exported.
+  if @listed_sizes.get(piece.path) != file.size() { fail Fault.changed }
+  file.read_exact(piece.offset, piece.length) else fail Fault.changed
+}

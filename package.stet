@@ -9,3 +9,4 @@ limits src/main.stet
 limits src/client/main.stet
   may connect to $--server
   may read args
+  may edit $--into

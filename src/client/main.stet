@@ -2,6 +2,7 @@ import cli
 import io
 import settings
 import /share/ids { SubmissionId }
+import ./fetching
 import ./reports
 import ./sending
 import ./session { Server }
@@ -17,9 +18,14 @@ data Options {
 Options is cli.Cli { command as "COMMAND" }
 
 type Action =
-  | send(folder: cli.File)    // submit a folder, or carry on with one that was interrupted
-  | list                      // list the submissions that you may see
+  | send(folder: cli.File)  // submit a folder, or carry on with one that was interrupted
+  | list  // list the submissions that you may see
   | status(id: SubmissionId)  // say what keeps a submission from being complete
+  | fetch(id: SubmissionId, Destination)  // save a complete submission as a folder
+
+data Destination {
+  into: cli.File,  // the folder to put it in
+}
 
 fn main() -> u8 {
   options = cli.read<Options>("client") catch e { return cli.report(e) }
@@ -33,6 +39,11 @@ fn run(server: Server, action: Action) -> u8 {
   match action {
     :send(folder) => report(server, sending.send(server, Source.scan(folder.path())))
     :status(id) => report(server, id)
+    :fetch(id, Destination { into }) => {
+      if not reports.print_status(server, id) { return 1 }
+      Console.print("saved as {into.text()}/{fetching.fetch(server, id, into.path())}")
+      0
+    }
     :list => {
       reports.print_list(server)
       0

@@ -69,3 +69,41 @@ test "a refusal or a missing folder is an error, and not an incomplete submissio
     expect client("ann", "list").stdout == ""
   })
 }
+
+fn has_project(folder: Str) -> Bool {
+  List.filled_by(8, i => i).all(i => host("ann").read_file("{folder}/src/{i}.txt") == "file {i}")
+}
+
+test "an organizer fetches the tree, but never over one that's there" {
+  with_project(() => {
+    expect client("red", "send app").exit_code == 0
+    host("ann").write_file("inbox/red-1.partial/stale", "from a fetch that was killed")
+    expect client("ann", "fetch red/1 --into inbox").stdout.ends_with("saved as inbox/red-1\n")
+    expect has_project("inbox/red-1")
+    expect host("ann").read_file("inbox/red-1/stale") is none
+    expect client("ann", "fetch red/1 --into inbox").exit_code == 3
+  })
+}
+
+test "an organizer who fetches an incomplete tree gets the list of what's missing" {
+  with_project(() => {
+    host("red").edit_disk(disk => { disk.denied = ["app/src/2.txt"] })
+    sent = client("red", "send app")
+    fetched = client("ann", "fetch red/1 --into inbox")
+    expect fetched.exit_code == 1 and fetched.stdout == sent.stdout
+    expect host("ann").read_file("inbox/red-1/src/0.txt") is none
+  })
+}
+
+test "whatever interrupts an upload, sending again finishes it" {
+  with_project(() => {
+    first = simulate(() => client("red", "send app"))
+
+    // If red's disk failed while an entry was being listed, the second listing is a new one.
+    had_omission = first.stdout.contains("unreadable: ") and not first.stdout.contains("(bytes ")
+    number = if had_omission { 2 } else { 1 }
+    expect client("red", "send app").stdout.starts_with("red/{number} complete ")
+    expect client("ann", "fetch red/{number} --into inbox").exit_code == 0
+    expect has_project("inbox/red-{number}")
+  })
+}

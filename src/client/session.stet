@@ -3,6 +3,7 @@ import net
 import settings
 import system
 import server/listener
+import /share/entries { BlockLength }
 import /share/wire
 
 pub data Server { address: settings.Peer, token: settings.Secret }
@@ -10,12 +11,14 @@ pub data Server { address: settings.Peer, token: settings.Secret }
 pub type ServerError =
   | refused(Text)     // It replied with ERR and these words.
   | unexpected(Text)  // It sent a line that the protocol doesn't allow there.
+  | damaged(Text)     // The bytes that arrived for this path don't match their digest.
 
 pub ServerError is Shown {
   fn text(self) -> LogLine {
     match self {
       :refused(words) => "the server refused: {system.unquoted_line(words)}"
       :unexpected(line) => "the server sent something unexpected: {line}"
+      :damaged(path) => "{path} was damaged on its way from the server"
     }
   }
 }
@@ -44,6 +47,10 @@ pub fn Session.ask(edit self, request: Str, body: [u8] = []) -> Text {
 pub fn Session.next_row(edit self) -> Text? {
   line = @read_line()
   if line == "END" { none } else { line }
+}
+
+pub fn Session.read_bytes(edit self, length: BlockLength) -> List<u8> {
+  @connection.read_exact(length)
 }
 
 fn Session.read_line(edit self) -> Text {

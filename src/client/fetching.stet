@@ -1,0 +1,45 @@
+// Writes a complete submission to disk.
+import io
+import sha256
+import /share/entries { Piece }
+import /share/ids { SubmissionId }
+import /share/wire
+import ./session { Server, ServerError }
+
+// Returns the name of the tree's new folder in `destination`, such as "red-1". It gets that name
+// only once it's whole and synced.
+pub fn fetch(server: Server, id: SubmissionId, destination: Path) -> Text {
+  parent = io.Folder.open_or_create(destination)
+  _lock = parent.lock()  // Otherwise two runs could write to the same draft.
+
+  name = "{id.team.percent_encode()}-{id.number}"
+  if parent.exists(name) { fail parent.error(name, :exists) }
+
+  var session = server.connect()
+  _ = session.ask("FETCH {id}")
+
+  draft_name = "{name}.partial"
+  parent.remove_tree(draft_name)
+  parent.make_folders(draft_name)
+  draft = parent.subfolder(draft_name)
+  while session.next_row() is some(row) {
+    piece = wire.parse_piece(row) else fail ServerError.unexpected(row)
+    bytes = session.read_bytes(piece.length)
+    if sha256.sha256(bytes) != piece.digest { fail ServerError.damaged(piece.path) }
+    write_piece(draft, piece, bytes)
+  }
+
+  draft.sync_tree()
+  parent.rename_new(draft_name, name)
+  name
+}
+
+fn write_piece(tree: io.Folder, piece: Piece, bytes: [u8]) {
+  match piece.kind {
+    :folder => tree.make_folders(piece.path, durable: false)
+
+    // On a disk that ignores case, this fails instead of putting one file over another.
+    :file if piece.offset == 0 => tree.create_new(piece.path, replacing: none).add(bytes)
+    :file => tree.open_to_write(piece.path, create: false).write_at(piece.offset, bytes)
+  }
+}

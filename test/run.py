@@ -1,0 +1,131 @@
+#!/usr/bin/env python3
+"""Runs the built server and client on real sockets and files, and at the largest sizes.
+
+The test runner starts this in an empty folder, and sets PROGRAM, BIN and PORT.
+"""
+import os
+import random
+import socket
+import subprocess
+from concurrent.futures import ThreadPoolExecutor
+from pathlib import Path
+
+PORT = int(os.environ["PORT"])
+ADDRESS = f"127.0.0.1:{PORT}"
+CROWD = [f"team{i}" for i in range(12)]
+DIGEST = "ab" * 32
+
+
+def token(name):
+    return f"{name}-0123456789abcdef"
+
+
+def start_server():
+    teams = ",".join(f"{name}:{token(name)}" for name in ["red", "blue", *CROWD])
+    server = subprocess.Popen(
+        [os.environ["PROGRAM"], "--listen", ADDRESS, "--data", "data"],
+        env={**os.environ, "TEAMS": teams, "ORGANIZERS": f"ann:{token('ann')}"},
+        stdout=subprocess.PIPE,
+    )
+    assert server.stdout.readline().startswith(b"listening")
+    return server
+
+
+def client(name, *arguments, exit_code=0):
+    done = subprocess.run(
+        [f"{os.environ['BIN']}/client", "--server", ADDRESS, *arguments],
+        env={**os.environ, "TOKEN": token(name)},
+        capture_output=True,
+        text=True,
+        timeout=120,
+    )
+    assert done.returncode == exit_code, done
+    return done.stdout.splitlines()
+
+
+def submit(name, lines):
+    with socket.create_connection(("127.0.0.1", PORT), timeout=120) as connection:
+        request = [f"HELLO {token(name)}", f"SUBMIT {len(lines)}", *lines, ""]
+        connection.sendall("\n".join(request).encode())
+        with connection.makefile() as replies:
+            assert replies.readline() == f"OK team {name}\n"
+            return replies.readline().strip()
+
+
+def tree(root):
+    """Maps each path below root to its bytes, or to None for a folder."""
+    return {
+        path.relative_to(root): None if path.is_dir() else path.read_bytes()
+        for path in Path(root).rglob("*")
+    }
+
+
+def make_project(root, packages, video_size):
+    rng = random.Random(1)
+    for package in range(packages):
+        folder = Path(root, "node_modules", f"package{package}")
+        (folder / "empty").mkdir(parents=True)
+        for i in range(100):
+            (folder / f"{i}.js").write_bytes(rng.randbytes(7 * i))
+
+    Path(root, "demo.mp4").write_bytes(rng.randbytes(video_size))
+    for name in ["my notes 100%.txt", "line\nbreak", "é", "END", os.fsdecode(b"latin\xe9")]:
+        Path(root, name).write_text("odd")
+
+
+def check_a_link_is_reported_and_the_rest_is_stored():
+    make_project("app", packages=50, video_size=(40 << 20) + 1)
+    os.symlink("demo.mp4", "app/latest")
+    assert client("red", "send", "app", exit_code=1)[1:] == ["  unsupported: latest"]
+    packs = sorted(os.listdir("data/packs"))
+    assert len(packs) == 16, len(packs)
+
+    os.remove("app/latest")
+    assert client("red", "send", "app")[0].startswith("red/2 complete ")
+    assert sorted(os.listdir("data/packs")) == packs
+
+
+def check_the_tree_arrives_whole():
+    client("ann", "fetch", "red/2", "--into", "inbox")
+    assert tree("inbox/red-2") == tree("app")
+
+
+def check_many_teams_at_once():
+    make_project("small", packages=3, video_size=9 << 20)
+    with ThreadPoolExecutor(2 * len(CROWD)) as pool:
+        # Two members of each team send the same folder.
+        list(pool.map(lambda team: client(team, "send", "small"), 2 * CROWD))
+
+    expected = tree("small")
+    for team in CROWD:
+        client("ann", "fetch", f"{team}/1", "--into", "inbox")
+        assert tree(f"inbox/{team}-1") == expected
+
+
+def check_the_largest_listings():
+    most_files = [f"file {i:05x} 1 {DIGEST}" for i in range((32 << 20) // (5 + 64))]
+    assert submit("blue", most_files) == "OK blue/1"
+    assert len(client("ann", "status", "blue/1", exit_code=1)) == 1 + len(most_files)
+    assert submit("blue", [*most_files, "folder extra"]) == "ERR too_large"
+
+    largest = f"{16 << 30}" + f" {DIGEST}" * 65_536
+    assert submit("blue", [f"file a {largest}"]) == "OK blue/2"
+    assert submit("blue", [f"file a {largest}", f"file b {largest}"]) == "ERR over_quota"
+    assert submit("blue", ["folder " + "%20" * 4_096]) == "OK blue/3"
+
+
+server = start_server()
+try:
+    check_a_link_is_reported_and_the_rest_is_stored()
+    server.kill()
+    server.wait()
+
+    server = start_server()
+    check_the_tree_arrives_whole()
+    check_many_teams_at_once()
+    check_the_largest_listings()
+
+    server.terminate()
+    assert server.wait(30) == 0
+finally:
+    server.kill()

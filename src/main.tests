@@ -275,6 +275,14 @@ test "a file that was only renamed needn't be sent again" {
   })
 }
 
+test "a listing that a dead connection left half sent doesn't lock its team out" {
+  with_server(() => {
+    sign_in("dead", "red")
+    expect send("dead", "SUBMIT 2\nfolder a\n") == ""
+    expect write_bytes("red", "SUBMIT 1\nfolder a\n", 2m).bytes() == "OK red/1\n"
+  })
+}
+
 // ## What organizers get
 
 test "a complete tree has its empty files and folders" {

@@ -283,6 +283,15 @@ test "a listing that a dead connection left half sent doesn't lock its team out"
   })
 }
 
+test "stored bytes don't verify an entry that has their digest but another size" {
+  with_server(() => {
+    expect submit("red", [file("a", "one")]) == "OK red/1"
+    expect put("red", "red/1 0-1", "one") == "OK stored"
+    expect send("red", "SUBMIT 1\nfile a {each(2, 4)} {digest("one")}\n") == "OK red/2"
+    expect ask("ann", "FETCH red/2") == "ERR incomplete"
+  })
+}
+
 // ## What organizers get
 
 test "a complete tree has its empty files and folders" {

@@ -35,6 +35,10 @@ const submission_overhead = 4 << 10
 // A team, the number of its submission, and a position in that submission.
 pub type PartKey = (Text, Int, Int)
 
+// A team, and the digest and length of a piece. A listing may give any length beside a known
+// digest, so the digest alone doesn't show that a piece is verified.
+pub type BlockKey = (Text, Digest, Int)
+
 pub type State {
   pub readonly submissions: Table<(Text, Int), Submission, OnDisk> = Table(),
   pub readonly pages: Table<PartKey, Page, OnDisk> = Table(),
@@ -43,9 +47,9 @@ pub type State {
   // The active parcels, each at the position of its first piece.
   pub readonly parcels: Table<PartKey, Parcel, OnDisk> = Table(),
 
-  // The verified bytes that each team has sent, by their digest. Teams don't share them, or one
+  // The verified bytes that each team has sent. Teams don't share them, or one
   // could submit another's file by knowing only its digests.
-  pub readonly blocks: Table<(Text, Digest), Location, OnDisk> = Table(),
+  pub readonly blocks: Table<BlockKey, Location, OnDisk> = Table(),
   pub readonly usage: Table<Text, Usage> = Table(),
 }
 
@@ -61,6 +65,7 @@ pub State is saved_state.Stored {
 
 fn key(id: SubmissionId) -> (Text, Int) { (id.team, id.number) }
 fn part_key(id: SubmissionId, position: Int) -> PartKey { (id.team, id.number, position) }
+fn block_key(team: Str, piece: Piece) -> BlockKey { (team, piece.digest, piece.length) }
 
 // ## Reading
 
@@ -104,7 +109,7 @@ pub fn State.located_page(self, id: SubmissionId, number: Size) -> List<(Piece, 
   if @submission(id).completed_at is none { fail Rejection.incomplete }
   page = try @pages.get(part_key(id, number))
   page.pieces.map(piece => {
-    (piece, @blocks.get((id.team, piece.digest)) else panic("a stored piece has a block"))
+    (piece, @blocks.get(block_key(id.team, piece)) else panic("a stored piece has a block"))
   })
 }
 
@@ -128,7 +133,7 @@ pub fn State.submit(
   var verified_count: Size = 0, missing_bytes: Size = 0
   for span in planner.plan(listing.pieces) {
     pieces = listing.pieces[span.first..span.end]
-    if pieces.all(piece => @blocks.has((team, piece.digest))) {
+    if pieces.all(piece => @blocks.has(block_key(team, piece))) {
       @put_parcel(id, Parcel { span, progress: :stored })
       verified_count += span.size()
     } else {
@@ -194,7 +199,7 @@ pub fn State.store_parcel(
 
   var offset: Size = 0
   for piece in @contents(id, span) {
-    @blocks.put((id.team, piece.digest), Location { pack, offset })
+    @blocks.put(block_key(id.team, piece), Location { pack, offset })
     offset += piece.length
   }
 

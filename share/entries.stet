@@ -66,6 +66,11 @@ pub fn Entry.pieces(self) -> List<Piece> {
       }
   }
 
+  // Each block is checked against its own digest.
+  claim if @content is :file(_, digests) {
+    every i in 0..digests.size { result[i].digest == digests[i] }
+  }
+
   match @content {
     :omitted(_) => []
     :folder => [empty_piece(:folder, @path)]

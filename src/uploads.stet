@@ -48,7 +48,7 @@ pub fn read_parcel(edit connection: Connection, length: Size) -> List<u8> {
 }
 
 pub fn put(caller: Caller, id: SubmissionId, span: Span, bytes: [u8], packs: Packs) -> Outcome {
-  claim before Packs.save(_, saved) { passes_check(bytes: saved) returned true }
+  claim before Packs.save(_, saved) { saved == bytes and passes_check(bytes: saved) returned true }
   claim before record_pack(pack: recorded) { last Packs.save returned name and name == recorded }
 
   caller.check_may_change(id)

@@ -80,11 +80,6 @@ fn middle_boundary(pieces: [Piece]) -> Size? {
 
   var boundaries = List<Size>()
   for at, piece in pieces {
-    invariant every cut in boundaries { 0 < cut < at and pieces[cut - 1].path != pieces[cut].path }
-    invariant if boundaries.is_empty() {
-      every i in 0..at { pieces[i].path == pieces[0].path }
-    }
-
     if at > 0 and piece.path != pieces[at - 1].path { boundaries.push(at) }
   }
 

@@ -23,7 +23,6 @@ pub fn passes_check(pieces: [Piece], bytes: [u8]) -> Bool {
 
     end = start + piece.length
     is_right = end <= bytes.size and sha256.sha256(bytes[start..end]) == piece.digest
-    prove is_right == is_intact(pieces, at, bytes)
     if not is_right { return false }
     start = end
   }

@@ -12,3 +12,14 @@
 5. Organizers get exactly the tree that was listed, or a precise list of what's missing.
 6. What the server said it stored stays stored, through a crash or a later submission.
 7. No other team can see or change my submission.
+
+## Other rules
+- Only names and bytes arrive. Permissions, including the executable bit, and times don't.
+- A path may have 4,096 bytes, and a file 16 GiB. The client reports a larger file as `unsupported`, and likewise the whole of a folder that directly holds a longer path.
+- A listing may take 32 MiB, counting its path and 64 bytes for each piece. That's about 250,000 files with typical paths.
+- A listing that's too large, or that wouldn't fit in the team's quota, is refused whole, before any parcel is sent.
+- Nothing is ever deleted, so old submissions count toward the quota. The operator can raise it at a restart.
+- A crash while a parcel is being saved may leave an unused file in data/packs. It isn't counted or removed.
+- If a pack is damaged on the server's disk, fetching fails and the log names the pack. Sending the folder again doesn't repair it, so restore it from a backup.
+- A token that's listed for both a team and an organizer has only the team's rights.
+- `fetch` never overwrites a tree, and fails if the organizer's disk can't hold one of its names. It then leaves a folder that ends in `.partial`.

@@ -1,5 +1,8 @@
 import random
+import /share/entries { block_size, Entry }
+import ./obstacles { Obstacle }
 import ./samples { file, tiny_files }
+import ./trees { Health, Node, Nodes, Tree }
 
 const red = SubmissionId { team: "red", number: 1 }
 const now = Moment.epoch()
@@ -68,6 +71,125 @@ test "a listing is refused unless it fits in the quota, with all that's stored a
   var draft = copy state
   expect draft.submit("red", second, both - 1, now) fails :over_quota
   expect state.submit("red", second, both, now).number == 2
+}
+
+// ## Any tree, against a plain model
+
+// What the team has been told about each piece, by its path and offset.
+type Told = Map<(Text, Int), Verdict>
+type Verdict = stored | blocked(Fault)
+
+// What the status should say: each omission, and then each run of a file's blocks that aren't
+// stored and have the same reason.
+fn expected_status(tree: Tree, told: Told) -> List<Obstacle> {
+  var omitted = List<Obstacle>(), missing = List<Obstacle>()
+  for Entry { path, content } in tree.listed {
+    if content is :omitted(fault) {
+      omitted.push(Obstacle { fault, path })
+      continue
+    }
+
+    size = if content is :file(file_size, _) { Int(file_size) } else { 0 }
+    offsets = List.filled_by(max(size.ceil_div(block_size), 1), i => i * block_size)
+    for run in offsets.chunks_by(offset => told.get((path, offset))) {
+      fault: Fault? = match told.get((path, run[0])) {
+        some(:stored) => continue
+        some(:blocked(cause)) => cause
+        none => none
+      }
+
+      length = min(run.size * block_size, size - run[0])
+      missing.push(Obstacle { fault, path, offset: run[0], length })
+    }
+  }
+
+  omitted + missing
+}
+
+fn expect_agreement(state: State, tree: Tree, told: Told) {
+  plan = state.plan(red)
+  expect plan.flat_map(parcel => state.contents(red, parcel.span))
+    == tree.listed.flat_map(entry => entry.pieces())
+
+  status = expected_status(tree, told)
+  expect obstacles.find(state, red) == status
+  expect (state.submission(red).completed_at is not none) == status.is_empty()
+  expect state.submission(red).verified_count == told.count((_, verdict) => verdict is :stored)
+}
+
+// Sends one parcel as a client would, and notes what the reply says of its pieces.
+fn attempt(edit state: State, tree: Tree, sent: Span, edit told: Told) {
+  pieces = state.contents(red, sent)
+  verdict: Verdict = if pieces.filter_map(piece => tree.fault_in(piece)).first() is some(fault) {
+    if state.record_failure(red, sent, fault) is not :blocked { return }
+
+    // No other entry is blamed along with the bad one.
+    expect pieces.all(piece => piece.path == pieces[0].path)
+    :blocked(fault)
+  } else {
+    expect state.store_parcel(red, sent, pack, now)
+    :stored
+  }
+
+  for piece in pieces { told[(piece.path, piece.offset)] = verdict }
+}
+
+fn is_open(parcel: Parcel) -> Bool { parcel.progress is :waiting | :retry }
+
+fn check_isolation(nodes: [Node], order: u64) {
+  tree = Tree.of(nodes)
+  var state = State {}, told: Told = Map(), rng = random.new(order), shuffled = copy tree.listed
+  rng.shuffle(edit shuffled)
+  expect state.submit("red", Listing(shuffled), quota, now) == red
+
+  // Each bad file costs two failures for each halving of each parcel that it's in.
+  var attempts_left = state.plan(red).size + tree.bad_files.size * 4 * 3 * 12
+  while rng.choice(state.plan(red).filter(is_open))?.span is some(next) {
+    attempt(edit state, tree, next, edit told)
+    attempts_left -= 1
+    expect attempts_left >= 0
+    if rng.below(8) == 0 { expect_agreement(state, tree, told) }
+  }
+
+  expect_agreement(state, tree, told)
+  for piece in state.all_pieces(red) {
+    verdict = told.get((piece.path, piece.offset))
+    if not tree.bad_files.has(piece.path) { expect verdict == :stored }
+    if tree.fault_in(piece) is some(fault) { expect verdict == :blocked(fault) }
+  }
+
+  // Once the files are put right, only the blocked parcels have to be sent.
+  mended = Tree { listed: tree.listed }
+  for parcel in state.plan(red) {
+    if parcel.progress is :blocked(_) { attempt(edit state, mended, parcel.span, edit told) }
+  }
+
+  expect told.all((_, verdict) => verdict is :stored)
+  expect_agreement(state, tree, told)
+}
+
+test "in any tree, just the bad files are blocked, and the status names just what's missing" (
+  nodes: Nodes,
+  order: u64,
+) {
+  check_isolation(nodes, order)
+}
+
+test "a bad large file doesn't hold back the neighbors in its first and last parcels" (order: u64) {
+  health: Health = each(:unreadable, :changed(0), :changed(20), :changed(39))
+  nodes: List<Node> = [
+    :tiny_files(30, 0, :good),
+    :open_folder,
+    :empty_file(:good),
+    :large_file(40, health),
+    :open_folder,
+    :large_file(3, :good),
+  ]
+  check_isolation(nodes, order)
+}
+
+test "bad files are found among several parcels of tiny ones" {
+  check_isolation(List.filled_by(4, i => :tiny_files(700, 233 * i, :changed(0))), 1)
 }
 
 // ## The rules, broken on purpose

@@ -5,7 +5,7 @@ import tasks
 import server/scenarios {
   checkpoint, main_host, power_loss, send_sigterm, set_disk_fault, start, write_bytes,
 }
-import /share/entries { block_size, Entry }
+import /share/entries { block_size, Content, Entry }
 import /share/wire
 import ./samples { file, folder, tiny_files }
 
@@ -379,4 +379,106 @@ test "a submission is seen only by its team and the organizers" {
     expect ask("ann", "LIST").lines() is ["OK", row, "END"] and row.starts_with("red/1 complete ")
     expect submit("ann", [file("a", "1")]) == "ERR denied"
   })
+}
+
+// ## Privacy
+
+// There are few projects, so the teams often have the same bytes, listings and numbers.
+type Project = one_file | two_files | renamed
+
+table files_of(project: Project) -> List<(Text, Text)> {
+  :one_file  => [("a", "one")]
+  :two_files => [("a", "one"), ("b", "two")]
+  :renamed   => [("c", "two")]
+}
+
+type Team = red | blue
+type Number = Int where 1 <= it <= 2
+
+type Action =
+  | list_project(Project)
+  | list_and_send(Project)
+  | fill_quota  // This listing fits in 1 MiB only if it's the team's first.
+  | send_project(Team, Number, Project)
+  | give_up(Team, Number, Project)
+
+type Actions = List<(Team, Action)> where it.size <= 10
+
+fn put_project(team: Team, id: Str, project: Project) -> Text {
+  files = files_of(project)
+  put(team.name, "{id} 0-{files.size}", files.map(((_, text)) => text).join(""))
+}
+
+fn act(team: Team, action: Action) -> Text {
+  match action {
+    :list_project(project) =>
+      submit(team.name, files_of(project).map(((path, text)) => file(path, text)))
+    :list_and_send(project) => {
+      listed = act(team, :list_project(project))
+      "{listed}\n{put_project(team, listed.trim_prefix("OK "), project)}"
+    }
+    :fill_quota => {
+      content: Content = :file((1 << 20) - 6_000, List.filled(4, [u8(0); 32]))
+      submit(team.name, [Entry { path: "big", content }])
+    }
+    :send_project(owner, number, project) => put_project(team, "{owner.name}/{number}", project)
+    :give_up(owner, number, project) =>
+      ask(team.name, "FAIL {owner.name}/{number} 0-{files_of(project).size} unreadable")
+  }
+}
+
+// Plays the actions on a new server, and returns all that blue is told.
+fn told_to_blue(actions: [(Team, Action)], data: Str) -> List<Text> {
+  start(["--listen", "127.0.0.1:8090", "--data", data, "--quota-mib", "1"])
+  for team in Team.all { sign_in(team.name, team.name) }
+
+  var replies = List<Text>()
+  for (team, action) in actions {
+    reply = act(team, action)
+    if team is :blue { replies.push(reply) }
+  }
+
+  replies.push(ask("blue", "LIST"))
+  for id in ["blue/1", "blue/2", "red/1", "red/2"] {
+    questions = "PLAN {id}\nPARCEL {id} 0-1\nPARCEL {id} 0-2\nSTATUS {id}\nFETCH {id}"
+    replies.push(ask("blue", questions))
+  }
+
+  for team in Team.all { scenarios.close(team.name) }
+
+  // Red's requests take time, so the times of completion are left out.
+  replies.flat_map(reply => reply.lines().map(line => copy line.cut_text(" 2027-").0))
+}
+
+// Returns what blue was told.
+fn expect_red_makes_no_difference(actions: [(Team, Action)]) -> List<Text> {
+  var told = List<Text>()
+  scenarios.run(main, autostart: false, settings: settings, () => {
+    told = told_to_blue(actions, "together")
+    expect told == told_to_blue(actions.filter(pair => pair.0 is :blue), "alone")
+  })
+
+  told
+}
+
+test "a team is told the same, whatever another team has done" (actions: Actions) {
+  _ = expect_red_makes_no_difference(actions)
+}
+
+test "another team's bytes, numbers and quota don't count as a team's own" {
+  (action, reply): (Action, Text) = each(
+    (:list_project(:two_files), "blue/1 incomplete 0/2"),
+    (:list_project(:renamed), "blue/1 incomplete 0/1"),
+    (:fill_quota, "OK blue/1"),
+  )
+  told = expect_red_makes_no_difference([
+    (:red, :list_and_send(:two_files)),
+    (:blue, action),
+    (:blue, :send_project(:red, 1, :two_files)),
+    (:red, :list_project(:one_file)),
+    (:blue, :give_up(:blue, 1, :two_files)),
+    (:blue, :fill_quota),
+  ])
+  expect told.has(reply)
+  expect told.has("ERR over_quota") == (action is not :fill_quota)
 }

@@ -1,4 +1,6 @@
 // Checks that a team's entries form a tree, and puts them in the order that they'll be sent in.
+part proofs/listing
+
 import sha256
 import /share/entries { Digest, Entry, EntryPath, Fault, Piece }
 import /share/wire
@@ -11,6 +13,7 @@ pub const max_footprint = 32 << 20
 pub data Omission { path: EntryPath, fault: Fault }
 
 pub type Listing {
+  pub readonly entries: ProofOnly<List<Entry>>,  // in tree order
   pub readonly pieces: List<Piece>,
   pub readonly omissions: List<Omission>,
   pub readonly footprint: Size,
@@ -23,10 +26,49 @@ pub fn footprint_of(entry: Entry) -> Size {
   piece_count * (entry.path.size + 64)
 }
 
+spec fn has_parents(listed: [Entry]) -> Bool {
+  every i, entry in listed {
+    if entry.path.cut_last('/') is (parent, some(_)) {
+      any j in 0..i { listed[j].path == parent and listed[j].content is :folder }
+    }
+  }
+}
+
 pub fn Listing.new(unsorted: [Entry]) -> Listing fails Rejection {
+  // Only the order changes. Each entry gives all of its pieces, once and together.
+  claim if succeeds {
+    is_permutation(result.entries, unsorted)
+      and result.pieces == result.entries.flat_map(entry => entry.pieces())
+  }
+
+  // An entry that couldn't be described is never forgotten, and no other is taken for one.
+  claim if succeeds {
+    every entry in unsorted {
+      if entry.content is :omitted(fault) {
+        result.omissions.has(Omission { path: entry.path, fault })
+      }
+    }
+  }
+
+  claim if succeeds {
+    every omission in result.omissions {
+      any entry in unsorted {
+        entry.path == omission.path and entry.content == :omitted(omission.fault)
+      }
+    }
+  }
+
+  // It's a tree: no path is listed twice, and each comes after the folder that it's in.
+  claim if succeeds {
+    unsorted.all_distinct(entry => entry.path) and has_parents(result.entries)
+  }
+
   sorted = in_tree_order(unsorted)
   check_tree(sorted)
+  proof neighbors_suffice(sorted)
+  proof permutation_distinct(unsorted, sorted, entry => entry.path)
   Listing {
+    entries: proof_only(sorted),
     pieces: sorted.flat_map(entry => entry.pieces()),
     omissions: sorted.filter_map(entry => omission_of(entry)),
     footprint: sorted.sum(entry => footprint_of(entry)),
@@ -47,14 +89,30 @@ fn omission_of(entry: Entry) -> Omission? {
 // Each folder is followed by all that's in it. Plain text order would put "a.txt" between "a" and
 // "a/b", so a slash is sorted as NUL, which no path has.
 fn in_tree_order(unsorted: [Entry]) -> List<Entry> {
+  claim is_permutation(result, unsorted)
+  claim is_in_order(result)
+
   var keyed = unsorted.map(entry => (entry.path.replace("/", "\u{0}"), entry))
   keyed.sort_by(pair => pair.0[..])
+  prove every pair in keyed { pair.0.bytes == sort_key(pair.1.path.bytes) }
   keyed.map(pair => pair.1)
 }
 
 fn check_tree(sorted: [Entry]) {
+  claim if succeeds {
+    every i in 1..sorted.size { sorted[i].path != sorted[i - 1].path }
+  }
+
+  claim if succeeds { has_parents(sorted) }
+
   var folders = Set<Text>()
   for i, entry in sorted {
+    invariant every path in folders {
+      any j in 0..i { sorted[j].path == path and sorted[j].content is :folder }
+    }
+
+    invariant has_parents(sorted[..i])
+
     if i > 0 and entry.path == sorted[i - 1].path { fail Rejection.duplicate(entry.path) }
     (parent, name) = entry.path.cut_last('/')
     if name is not none and not folders.has(parent) { fail Rejection.orphan(entry.path) }

@@ -30,6 +30,12 @@ pub fn submit(
 }
 
 fn read_listing(edit connection: Connection, entry_count: Size) -> Listing {
+  // Every line that was read is in the listing.
+  claim before Listing.new(given) {
+    given.size == entry_count
+      and every wire.parse_entry(_) returned parsed { parsed is some(entry) and given.has(entry) }
+  }
+
   var listed = List<Entry>(), room = max_footprint
   for number in 1..=entry_count {
     entry = wire.parse_entry(connection.read_line(wire.max_entry_line_size))

@@ -1,0 +1,40 @@
+// Why comparing neighbors in a sorted listing finds any path that's there twice.
+part of listing
+
+spec fn sort_key(path: [u8]) -> [u8] { path.replace("/", "\u{0}") }
+
+spec fn is_in_order(listed: [Entry]) -> Bool {
+  every j in 0..listed.size {
+    every i in 0..j {
+      sort_key(listed[i].path.bytes) <= sort_key(listed[j].path.bytes)
+    }
+  }
+}
+
+proof fn key_is_bytewise(path: [u8]) {
+  claim sort_key(path).size == path.size
+  claim every i in 0..path.size {
+    sort_key(path)[i] == if path[i] == '/' { 0 } else { path[i] }
+  }
+
+  if path.size > 0 { key_is_bytewise(path[1..]) }
+}
+
+// No path has a NUL of its own, so no two paths have the same key.
+proof fn keys_differ(a: EntryPath, b: EntryPath) {
+  claim if sort_key(a.bytes) == sort_key(b.bytes) { a == b }
+
+  key_is_bytewise(a.bytes)
+  key_is_bytewise(b.bytes)
+}
+
+proof fn neighbors_suffice(sorted: [Entry]) {
+  require is_in_order(sorted), every i in 1..sorted.size { sorted[i].path != sorted[i - 1].path }
+  claim sorted.all_distinct(entry => entry.path)
+
+  prove every j in 0..sorted.size {
+    every i in 0..j { sorted[i].path != sorted[j].path }
+  } by {
+    if j > 0 { keys_differ(sorted[j - 1].path, sorted[j].path) }
+  }
+}

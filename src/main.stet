@@ -7,8 +7,15 @@ import server/saved_state
 import server/saved_state_disk
 import ./access { Roster }
 import ./packs { Packs }
-import ./state { database }
+import ./state { database, State }
 import ./talk
+import ./uploads { was_checked }
+
+// A parcel is recorded as stored only in a pack that's on disk, and whose bytes have passed the
+// check against that parcel's own pieces.
+claim before State.store_parcel(_, id, span, pack, _) inside uploads.put {
+  any Packs.save(_, bytes) returned name { name == pack and was_checked(id, span, bytes, true) }
+}
 
 // Takes folders from teams in evenly sized parcels, and hands them to organizers.
 // TEAMS and ORGANIZERS each hold name:token pairs, with commas between them.

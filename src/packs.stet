@@ -25,6 +25,10 @@ fn Packs.path(self, name: PackName) -> Path { "{@folder}/{Text(name)}" }
 // The name is random, so that of two clients who send one parcel, the loser can discard its own
 // pack.
 pub fn Packs.save(self, bytes: [u8]) -> PackName {
+  claim if succeeds {
+    any io.save(path, saved, _) returned _ { path == @path(result) and saved == bytes }
+  }
+
   name = PackName(codec.hex(Random.bytes(16)))
   io.save(@path(name), bytes) catch e { fail e.error() }
   name

@@ -2,6 +2,7 @@
 import error
 import net
 import server/listener { Connection }
+import server/saved_state
 import /share/wire { max_line_size }
 import ./access { Caller, Roster }
 import ./packs { Packs }
@@ -22,6 +23,10 @@ pub const options: listener.Options = listener.Options {
 pub data Setup { roster: Roster, packs: Packs, quota: Size }
 
 pub fn handle_connection(edit connection: Connection, setup: Setup) {
+  // No request writes or removes a pack in any other way.
+  claim never uses files except [files.read, Packs.save, Packs.discard, saved_state.Store]
+  claim never uses Packs.discard except [uploads.record_pack]
+
   caller = sign_in(edit connection, setup.roster) else return
   loop {
     connection.mark_idle()

@@ -12,7 +12,7 @@ import ./listing { footprint_of, Listing, max_footprint }
 import ./packs { PackName, Packs }
 import ./planner
 import ./rejection { Rejection }
-import ./state { database }
+import ./state { database, State }
 import ./turns
 import ./verification { passes_check }
 
@@ -53,9 +53,23 @@ pub fn read_parcel(edit connection: Connection, length: Size) -> List<u8> {
   connection.read_exact(length)
 }
 
+// The bytes have been checked against the pieces of this very parcel, with this verdict.
+pub spec fn was_checked(id: SubmissionId, span: Span, bytes: [u8], verdict: Bool) -> Bool {
+  any State.contents(_, read_id, read_span) returned pieces {
+    read_id == id and read_span == span and passes_check(pieces, bytes) returned verdict
+  }
+}
+
 pub fn put(caller: Caller, id: SubmissionId, span: Span, bytes: [u8], packs: Packs) -> Outcome {
-  claim before Packs.save(_, saved) { saved == bytes and passes_check(bytes: saved) returned true }
-  claim before record_pack(pack: recorded) { last Packs.save returned name and name == recorded }
+  claim before Packs.save(_, saved) { saved == bytes and was_checked(id, span, bytes, true) }
+  claim before record_pack(for_id, for_span, recorded) {
+    for_id == id and for_span == span and last Packs.save returned name and name == recorded
+  }
+
+  // Bytes that pass are never held against a parcel.
+  claim before record_failure(_, for_id, for_span, _) {
+    for_id == id and for_span == span and was_checked(id, span, bytes, false)
+  }
 
   caller.check_may_change(id)
   pieces = store.read_state(database.state(), state => state.contents(id, span))
@@ -65,16 +79,26 @@ pub fn put(caller: Caller, id: SubmissionId, span: Span, bytes: [u8], packs: Pac
 }
 
 fn record_pack(id: SubmissionId, span: Span, pack: PackName, packs: Packs) {
-  is_used = database.change(
-    rules.no_caller(),
-    (state, tx) => state.store_parcel(id, span, pack, tx.now),
-  ) catch e {
+  // A pack is removed only if the store is known not to refer to it.
+  claim before Packs.discard(_, removed) {
+    removed == pack
+      and (mark_stored returned false or any mark_stored(_) failed e {
+        e is Rejection(_) or (e is error.Error(failure) and failure.had_no_effect())
+      })
+  }
+
+  is_used = mark_stored(id, span, pack) catch e {
     may_be_saved = e is error.Error(failure) and not failure.had_no_effect()
     if not may_be_saved { packs.discard(pack) }
     fail e
   }
 
   if not is_used { packs.discard(pack) }
+}
+
+// Returns false if another pack already had the parcel.
+fn mark_stored(id: SubmissionId, span: Span, pack: PackName) -> Bool {
+  database.change(rules.no_caller(), (state, tx) => state.store_parcel(id, span, pack, tx.now))
 }
 
 pub fn record_failure(caller: Caller, id: SubmissionId, span: Span, fault: Fault) -> Outcome {

@@ -1,5 +1,7 @@
 // The stored tables, and the only ways to change them. Each edit runs on a draft, which is
 // discarded if the edit fails.
+part proofs/state
+
 import server/saved_state
 import server/store { OnDisk, Table }
 import /share/entries { Digest, Fault, Piece }
@@ -60,6 +62,11 @@ pub const database = saved_state.Database<State>.new()
 pub State is saved_state.Stored {
   fn rules(before: State, after: State, edit tx: saved_state.Tx) {
     state_rules.guard(before, after, edit tx)
+
+    // A test that breaks a rule on purpose skips its proof. The server never does.
+    if not tx.skips_proof {
+      proved require if before.is_valid() { after.is_valid() and after.follows(before) }
+    }
   }
 }
 
@@ -86,18 +93,32 @@ fn State.parcel(self, id: SubmissionId, span: Span) -> Parcel {
 }
 
 pub fn State.contents(self, id: SubmissionId, span: Span) -> List<Piece> {
+  claim if succeeds { @lists(id, span.first, span.end, result) }
+
   _ = @parcel(id, span)
-  pages = @pages.all()
-    .from(part_key(id, span.first / page_size))
-    .through(part_key(id, (span.end - 1) / page_size))
-    .values()
-  skipped = span.first % page_size
-  pieces = pages.flat_map(page => page.pieces)
-  copy pieces[skipped..skipped + span.size()]
+  @pieces_between(id, span.first, span.end)
 }
 
 pub fn State.all_pieces(self, id: SubmissionId) -> List<Piece> {
-  @pages.all().under(key(id)).values().flat_map(page => page.pieces)
+  claim if succeeds { @lists(id, 0, @piece_count(id), result) }
+
+  @pieces_between(id, 0, @submission(id).piece_count)
+}
+
+fn State.pieces_between(self, id: SubmissionId, first: Size, end: Size) -> List<Piece> {
+  require first <= end
+  claim @lists(id, first, end, result)
+
+  var pieces = List<Piece>()
+  for number in first / page_size..end.ceil_div(page_size) {
+    invariant @lists(id, first, max(first, min(end, number * page_size)), pieces)
+
+    start = number * page_size
+    page = @pages.get(part_key(id, number)) else panic("a listing has all of its pages")
+    pieces.extend(page.pieces[max(first - start, 0)..min(end - start, page_size)])
+  }
+
+  pieces
 }
 
 pub fn State.omissions_of(self, id: SubmissionId) -> List<Omission> {
@@ -124,24 +145,22 @@ pub fn State.submit(
   quota: Size,
   now: Moment,
 ) -> SubmissionId {
+  claim if succeeds and (old self).is_valid() { @is_valid() and @follows(old self) }
+
+  // A new submission has exactly this listing, and one that's resumed has its fingerprint.
+  claim if succeeds {
+    result.team == team and @row(result)?.fingerprint == listing.fingerprint
+  }
+
+  claim if succeeds and (old self).row(result) is none { @has_listing(result, listing) }
+
   newest = @newest_id(team)
   if @submissions.get(key(newest))?.fingerprint == listing.fingerprint { return newest }
 
   id = SubmissionId { team, number: newest.number + 1 }
   @add_listing(id, listing)
 
-  var verified_count: Size = 0, missing_bytes: Size = 0
-  for span in planner.plan(listing.pieces) {
-    pieces = listing.pieces[span.first..span.end]
-    if pieces.all(piece => @blocks.has(block_key(team, piece))) {
-      @put_parcel(id, Parcel { span, progress: :stored })
-      verified_count += span.size()
-    } else {
-      @put_parcel(id, Parcel { span })
-      missing_bytes += entries.total_length(pieces)
-    }
-  }
-
+  (verified_count, missing_bytes) = @add_parcels(id, listing.pieces)
   if @used_bytes(team) + missing_bytes > quota { fail Rejection.over_quota }
   @count_verified(id, verified_count, now)
   id
@@ -166,18 +185,69 @@ fn State.charge(edit self, team: Str, bytes: Size) {
 }
 
 fn State.add_listing(edit self, id: SubmissionId, listing: Listing) {
+  claim (old self).row(id) is none
+  claim @submissions.differs_only_at(old @submissions, key(id))
+  claim @row(id) is some(added)
+    and added.fingerprint == listing.fingerprint
+    and added.verified_count == 0
+    and added.completed_at is none
+  claim @has_listing(id, listing)
+  claim if (old self).has_whole_listing(id) { @has_whole_listing(id) }
+  claim every other: SubmissionId { other == id or @has_same_listing(old self, other) }
+
   @submissions.insert(key(id), Submission {
     fingerprint: listing.fingerprint,
     piece_count: listing.pieces.size,
     omission_count: listing.omissions.size,
   })
 
-  for number, pieces in listing.pieces.chunks(page_size).list() {
-    @pages.insert(part_key(id, number), Page { pieces: copy pieces })
+  insert_parts(edit @pages, id, into_pages(listing.pieces))
+  insert_parts(edit @omissions, id, listing.omissions)
+  @charge(id.team, submission_overhead + listing.footprint)
+}
+
+fn into_pages(pieces: [Piece]) -> List<Page> {
+  claim result.size == pieces.size.ceil_div(page_size)
+  claim every number, page in result {
+    page.pieces.size == min(pieces.size - number * page_size, page_size)
   }
 
-  for number, omission in listing.omissions { @omissions.insert(part_key(id, number), omission) }
-  @charge(id.team, submission_overhead + listing.footprint)
+  claim every i, piece in pieces { result[i / page_size].pieces.get(i % page_size) == piece }
+
+  List.filled_by(pieces.size.ceil_div(page_size), number => {
+    Page { pieces: copy pieces[number * page_size..].first_items(page_size) }
+  })
+}
+
+// Plans a new submission. Returns how many pieces are stored already, and how many bytes aren't.
+fn State.add_parcels(edit self, id: SubmissionId, listed: [Piece]) -> (Size, Size) {
+  var verified_count: Size = 0, missing_bytes: Size = 0
+  for span in planner.plan(listed) {
+    pieces = listed[span.first..span.end]
+    if pieces.all(piece => @blocks.has(block_key(id.team, piece))) {
+      @put_parcel(id, Parcel { span, progress: :stored })
+      verified_count += span.size()
+    } else {
+      @put_parcel(id, Parcel { span })
+      missing_bytes += entries.total_length(pieces)
+    }
+  }
+
+  (verified_count, missing_bytes)
+}
+
+fn insert_parts<V: store.DiskRow + Equal + Copy + Owned>(
+  edit table: Table<PartKey, V, OnDisk>,
+  id: SubmissionId,
+  take rows: List<V>,
+) {
+  claim has_added(table, old table, id, old rows)
+
+  for number, row in take rows {
+    invariant has_added(table, old table, id, (old rows)[..number])
+
+    table.insert(part_key(id, number), row)
+  }
 }
 
 fn State.put_parcel(edit self, id: SubmissionId, parcel: Parcel) {
@@ -194,6 +264,8 @@ pub fn State.store_parcel(
   pack: PackName,
   now: Moment,
 ) -> Bool {
+  claim if succeeds and (old self).is_valid() { @is_valid() and @follows(old self) }
+
   @check_is_newest(id)
   if @parcel(id, span).progress is :stored { return false }
 
@@ -222,6 +294,8 @@ fn State.count_verified(edit self, id: SubmissionId, count: Size, now: Moment) {
 // ## Failing
 
 pub fn State.record_failure(edit self, id: SubmissionId, span: Span, fault: Fault) -> Outcome {
+  claim if succeeds and (old self).is_valid() { @is_valid() and @follows(old self) }
+
   @check_is_newest(id)
   successors = @parcel(id, span).after_failure(@contents(id, span), fault)
   for parcel in successors { @put_parcel(id, parcel) }

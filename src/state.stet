@@ -221,8 +221,15 @@ fn into_pages(pieces: [Piece]) -> List<Page> {
 
 // Plans a new submission. Returns how many pieces are stored already, and how many bytes aren't.
 fn State.add_parcels(edit self, id: SubmissionId, listed: [Piece]) -> (Size, Size) {
+  claim if (old self).is_tiled(id, 0) { @is_tiled(id, listed.size) }
+  claim every other: SubmissionId { other == id or @has_same_parcels(old self, other) }
+
   var verified_count: Size = 0, missing_bytes: Size = 0
-  for span in planner.plan(listed) {
+  spans = planner.plan(listed)
+  for at, span in spans {
+    invariant if (old self).is_tiled(id, 0) { @is_tiled(id, spans.get(at - 1)?.end else 0) }
+    invariant every other: SubmissionId { other == id or @has_same_parcels(old self, other) }
+
     pieces = listed[span.first..span.end]
     if pieces.all(piece => @blocks.has(block_key(id.team, piece))) {
       @put_parcel(id, Parcel { span, progress: :stored })
@@ -298,9 +305,12 @@ pub fn State.record_failure(edit self, id: SubmissionId, span: Span, fault: Faul
 
   @check_is_newest(id)
   successors = @parcel(id, span).after_failure(@contents(id, span), fault)
-  for parcel in successors { @put_parcel(id, parcel) }
+  @put_parcel(id, successors[0])
+  if successors is [left, right] {
+    @put_parcel(id, right)
+    return :divided(left.span, right.span)
+  }
 
-  if successors is [left, right] { return :divided(left.span, right.span) }
   match successors[0].progress {
     :waiting | :retry => :retry
     :blocked(_) => :blocked

@@ -9,7 +9,9 @@ pub spec fn State.is_valid(self) -> Bool {
 
 pub proof fn new_state_is_valid() { claim State {}.is_valid() }
 
-pub spec fn State.is_sound(self, id: SubmissionId) -> Bool { @has_whole_listing(id) }
+pub spec fn State.is_sound(self, id: SubmissionId) -> Bool {
+  @has_whole_listing(id) and @is_tiled(id, @piece_count(id))
+}
 
 // ## Rows
 
@@ -23,6 +25,10 @@ spec fn State.page_at(self, id: SubmissionId, number: Int) -> Page? {
 
 pub spec fn State.omission_at(self, id: SubmissionId, number: Int) -> Omission? {
   @omissions.row((id.team, id.number, number))
+}
+
+pub spec fn State.parcel_at(self, id: SubmissionId, first: Int) -> Parcel? {
+  @parcels.row((id.team, id.number, first))
 }
 
 pub spec fn State.piece_count(self, id: SubmissionId) -> Int { @row(id)?.piece_count else 0 }
@@ -67,6 +73,50 @@ spec fn State.has_listing(self, id: SubmissionId, listing: Listing) -> Bool {
     and every i, omission in listing.omissions { @omission_at(id, i) == omission }
 }
 
+// ## Parcels
+
+// From 0 to `end`, each parcel begins where the one before it ends, and there are no others.
+spec fn State.is_tiled(self, id: SubmissionId, end: Int) -> Bool {
+  (end == 0 or @parcel_at(id, 0) is not none) and every first: Int {
+    if @parcel_at(id, first) is some(Parcel { span, .. }) {
+      span.first == first
+        and span.end <= end
+        and (span.end == end or @parcel_at(id, span.end) is not none)
+        and every inside in first + 1..span.end { @parcel_at(id, inside) is none }
+    }
+  }
+}
+
+// The last parcel that begins at or before this piece.
+pub spec fn State.holder(self, id: SubmissionId, index: Int) -> Parcel? {
+  decreases index + 1
+
+  if index < 0 or index >= @piece_count(id) { return none }
+  @parcel_at(id, index) else @holder(id, index - 1)
+}
+
+// Every listed piece is in a parcel, and in no other. No parcel has a piece that wasn't listed.
+pub proof fn is_in_one_parcel(state: State, id: SubmissionId, index: Size) {
+  require state.is_valid()
+  claim if index < state.piece_count(id) {
+    state.holder(id, index) is some(parcel)
+      and parcel.span.first <= index < parcel.span.end
+      and state.parcel_at(id, parcel.span.first) == parcel
+  }
+
+  claim every first: Int {
+    if state.parcel_at(id, first) is some(parcel) and parcel.span.first <= index < parcel.span.end {
+      index < state.piece_count(id) and state.holder(id, index) == parcel
+    }
+  }
+
+  if index > 0 { is_in_one_parcel(state, id, index - 1) }
+}
+
+spec fn State.has_same_parcels(self, other: State, id: SubmissionId) -> Bool {
+  every first: Int { @parcel_at(id, first) == other.parcel_at(id, first) }
+}
+
 // ## Changes
 
 // The table is `was` with these rows added to a submission, at positions that count from 0.
@@ -82,10 +132,14 @@ spec fn has_added<V: store.DiskRow + Equal + Copy + Owned>(
   }
 }
 
-// No listing has been changed or removed since `earlier`.
+// Since `earlier`, no listing has been changed or removed, and nor has a stored parcel.
 pub spec fn State.follows(self, earlier: State) -> Bool {
   opaque
   every id: SubmissionId {
-    if earlier.row(id) is not none { @has_same_listing(earlier, id) }
+    (earlier.row(id) is none or @has_same_listing(earlier, id)) and every first: Int {
+      if earlier.parcel_at(id, first)?.progress == :stored {
+        @parcel_at(id, first) == earlier.parcel_at(id, first)
+      }
+    }
   }
 }

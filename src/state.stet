@@ -163,6 +163,7 @@ pub fn State.submit(
   (verified_count, missing_bytes) = @add_parcels(id, listing.pieces)
   if @used_bytes(team) + missing_bytes > quota { fail Rejection.over_quota }
   @count_verified(id, verified_count, now)
+  proof stays_valid(self, old self, id)
   id
 }
 
@@ -221,13 +222,22 @@ fn into_pages(pieces: [Piece]) -> List<Page> {
 
 // Plans a new submission. Returns how many pieces are stored already, and how many bytes aren't.
 fn State.add_parcels(edit self, id: SubmissionId, listed: [Piece]) -> (Size, Size) {
-  claim if (old self).is_tiled(id, 0) { @is_tiled(id, listed.size) }
+  proved require @piece_count(id) == listed.size
+  claim if (old self).is_tiled(id, 0) {
+    @is_tiled(id, listed.size) and result.0 + unstored(@parcels, id, listed.size) == listed.size
+  }
+
   claim every other: SubmissionId { other == id or @has_same_parcels(old self, other) }
 
   var verified_count: Size = 0, missing_bytes: Size = 0
   spans = planner.plan(listed)
+  proof none_unstored(@parcels, id, listed.size)
   for at, span in spans {
-    invariant if (old self).is_tiled(id, 0) { @is_tiled(id, spans.get(at - 1)?.end else 0) }
+    invariant if (old self).is_tiled(id, 0) {
+      end = spans.get(at - 1)?.end else 0
+      @is_tiled(id, end) and verified_count + unstored(@parcels, id, listed.size) == end
+    }
+
     invariant every other: SubmissionId { other == id or @has_same_parcels(old self, other) }
 
     pieces = listed[span.first..span.end]
@@ -258,7 +268,15 @@ fn insert_parts<V: store.DiskRow + Equal + Copy + Owned>(
 }
 
 fn State.put_parcel(edit self, id: SubmissionId, parcel: Parcel) {
+  claim @parcels.differs_only_at(old @parcels, part_key(id, parcel.span.first))
+  claim @parcel_at(id, parcel.span.first) == parcel
+  claim if parcel.span.first < @piece_count(id) {
+    unstored(@parcels, id, @piece_count(id)) - unstored(old @parcels, id, @piece_count(id))
+      == unstored_in(parcel) - unstored_in((old self).parcel_at(id, parcel.span.first))
+  }
+
   @parcels.put(part_key(id, parcel.span.first), parcel)
+  proof unstored_after_put(@parcels, old @parcels, id, parcel.span.first, @piece_count(id))
 }
 
 // ## Storing
@@ -285,6 +303,8 @@ pub fn State.store_parcel(
   @put_parcel(id, Parcel { span, progress: :stored })
   @charge(id.team, offset)
   @count_verified(id, span.size(), now)
+  proof none_unstored(old @parcels, id, @piece_count(id))
+  proof stays_valid(self, old self, id)
   true
 }
 
@@ -306,11 +326,10 @@ pub fn State.record_failure(edit self, id: SubmissionId, span: Span, fault: Faul
   @check_is_newest(id)
   successors = @parcel(id, span).after_failure(@contents(id, span), fault)
   @put_parcel(id, successors[0])
-  if successors is [left, right] {
-    @put_parcel(id, right)
-    return :divided(left.span, right.span)
-  }
+  if successors is [_, right] { @put_parcel(id, right) }
+  proof stays_valid(self, old self, id)
 
+  if successors is [left, right] { return :divided(left.span, right.span) }
   match successors[0].progress {
     :waiting | :retry => :retry
     :blocked(_) => :blocked

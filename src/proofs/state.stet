@@ -10,10 +10,12 @@ pub spec fn State.is_valid(self) -> Bool {
 pub proof fn new_state_is_valid() { claim State {}.is_valid() }
 
 pub spec fn State.is_sound(self, id: SubmissionId) -> Bool {
-  @has_whole_listing(id) and @is_tiled(id, @piece_count(id))
+  @has_whole_listing(id) and @is_tiled(id, @piece_count(id)) and @is_counted(id)
 }
 
 // ## Rows
+
+type Parcels = Table<PartKey, Parcel, OnDisk>
 
 pub spec fn State.row(self, id: SubmissionId) -> Submission? {
   @submissions.row((id.team, id.number))
@@ -31,7 +33,7 @@ pub spec fn State.parcel_at(self, id: SubmissionId, first: Int) -> Parcel? {
   @parcels.row((id.team, id.number, first))
 }
 
-pub spec fn State.piece_count(self, id: SubmissionId) -> Int { @row(id)?.piece_count else 0 }
+pub spec fn State.piece_count(self, id: SubmissionId) -> Size { @row(id)?.piece_count else 0 }
 pub spec fn State.omission_count(self, id: SubmissionId) -> Int { @row(id)?.omission_count else 0 }
 
 pub spec fn State.piece_at(self, id: SubmissionId, index: Int) -> Piece? {
@@ -117,6 +119,81 @@ spec fn State.has_same_parcels(self, other: State, id: SubmissionId) -> Bool {
   every first: Int { @parcel_at(id, first) == other.parcel_at(id, first) }
 }
 
+// ## Completion
+
+pub spec fn State.is_complete(self, id: SubmissionId) -> Bool { @row(id)?.completed_at is not none }
+
+spec fn unstored_in(parcel: Parcel?) -> Int {
+  if parcel is some(Parcel { span, progress }) and progress is not :stored {
+    span.end - span.first
+  } else {
+    0
+  }
+}
+
+// How many pieces are in the unstored parcels that begin before `end`.
+spec fn unstored(parcels: Parcels, id: SubmissionId, end: Size) -> Int {
+  claim result >= 0
+
+  if end == 0 { return 0 }
+  unstored(parcels, id, end - 1) + unstored_in(parcels.row((id.team, id.number, end - 1)))
+}
+
+// The count of verified pieces is right, and the mark goes by it.
+spec fn State.is_counted(self, id: SubmissionId) -> Bool {
+  if @row(id) is some(Submission { piece_count, omission_count, verified_count, .. }) {
+    verified_count + unstored(@parcels, id, piece_count) == piece_count
+      and @is_complete(id) == (verified_count == piece_count and omission_count == 0)
+  }
+}
+
+// A submission is complete exactly when it has no omission, and all of its parcels are stored.
+pub proof fn is_complete_when_verified(state: State, id: SubmissionId) {
+  require state.is_valid(), state.row(id) is not none
+  claim state.is_complete(id)
+    == ((every number: Int { state.omission_at(id, number) is none })
+      and every first: Int { state.parcel_at(id, first)?.progress is none | some(:stored) })
+
+  none_unstored(state.parcels, id, state.piece_count(id))
+  prove (state.omission_at(id, 0) is none) == (state.omission_count(id) == 0)
+}
+
+proof fn none_unstored(parcels: Parcels, id: SubmissionId, end: Size) {
+  claim (unstored(parcels, id, end) == 0)
+    == every first in 0..end { unstored_in(parcels.row((id.team, id.number, first))) == 0 }
+
+  if end > 0 { none_unstored(parcels, id, end - 1) }
+}
+
+proof fn same_unstored(a: Parcels, b: Parcels, id: SubmissionId, end: Size) {
+  claim if every first: Int {
+    a.row((id.team, id.number, first)) == b.row((id.team, id.number, first))
+  } {
+    unstored(a, id, end) == unstored(b, id, end)
+  }
+
+  if end > 0 { same_unstored(a, b, id, end - 1) }
+}
+
+proof fn unstored_after_put(
+  parcels: Parcels,
+  was: Parcels,
+  id: SubmissionId,
+  first: Size,
+  end: Size,
+) {
+  require parcels.differs_only_at(was, (id.team, id.number, first))
+  claim unstored(parcels, id, end) - unstored(was, id, end)
+    == if first < end {
+      unstored_in(parcels.row((id.team, id.number, first)))
+        - unstored_in(was.row((id.team, id.number, first)))
+    } else {
+      0
+    }
+
+  if end > 0 { unstored_after_put(parcels, was, id, first, end - 1) }
+}
+
 // ## Changes
 
 // The table is `was` with these rows added to a submission, at positions that count from 0.
@@ -132,14 +209,39 @@ spec fn has_added<V: store.DiskRow + Equal + Copy + Owned>(
   }
 }
 
-// Since `earlier`, no listing has been changed or removed, and nor has a stored parcel.
+// Since `earlier`, no listing has been changed or removed, and nor has a stored parcel or a
+// complete submission.
 pub spec fn State.follows(self, earlier: State) -> Bool {
   opaque
-  every id: SubmissionId {
-    (earlier.row(id) is none or @has_same_listing(earlier, id)) and every first: Int {
-      if earlier.parcel_at(id, first)?.progress == :stored {
-        @parcel_at(id, first) == earlier.parcel_at(id, first)
-      }
+  every id: SubmissionId { @keeps(earlier, id) }
+}
+
+spec fn State.keeps(self, earlier: State, id: SubmissionId) -> Bool {
+  (earlier.row(id) is none or @has_same_listing(earlier, id))
+    and (not earlier.is_complete(id) or @row(id) == earlier.row(id))
+    and every first: Int {
+      was = earlier.parcel_at(id, first)
+      was?.progress != :stored or @parcel_at(id, first) == was
     }
+}
+
+pub spec fn State.agrees_on(self, other: State, id: SubmissionId) -> Bool {
+  @row(id) == other.row(id) and @has_same_listing(other, id) and @has_same_parcels(other, id)
+}
+
+pub spec fn State.changes_only(self, earlier: State, id: SubmissionId) -> Bool {
+  every other: SubmissionId { other == id or @agrees_on(earlier, other) }
+}
+
+// A change to one submission only has to answer for that one.
+proof fn stays_valid(state: State, earlier: State, id: SubmissionId) {
+  require state.changes_only(earlier, id)
+  require if earlier.is_sound(id) { state.is_sound(id) and state.keeps(earlier, id) }
+  claim if earlier.is_valid() { state.is_valid() and state.follows(earlier) }
+
+  prove every other: SubmissionId {
+    if other != id and earlier.is_sound(other) { state.is_sound(other) }
+  } by {
+    same_unstored(state.parcels, earlier.parcels, other, state.piece_count(other))
   }
 }

@@ -2,6 +2,7 @@
 // discarded if the edit fails.
 part proofs/state
 
+import sha256
 import server/saved_state
 import server/store { OnDisk, Table }
 import /share/entries { Digest, Fault, Piece }
@@ -13,6 +14,7 @@ import ./parcels { Parcel }
 import ./planner
 import ./rejection { Rejection }
 import ./state_rules
+import ./verification { passes_check }
 
 // A listing's pieces are saved in pages, so that a large listing is a few rows and a small parcel
 // is a small read.
@@ -127,6 +129,17 @@ pub fn State.omissions_of(self, id: SubmissionId) -> List<Omission> {
 
 // Returns one page of a complete submission's pieces, and where each is, or none after the last.
 pub fn State.located_page(self, id: SubmissionId, number: Size) -> List<(Piece, Location)>? {
+  claim succeeds == @is_complete(id)
+  claim if succeeds and @is_valid() {
+    (result is not none) == (number * page_size < @piece_count(id))
+  }
+
+  claim if succeeds and @is_valid() and result is some(located) {
+    first = number * page_size
+    @lists(id, first, min(first + page_size, @piece_count(id)), located.map(pair => pair.0))
+      and every (piece, location) in located { @block_for(id.team, piece) == location }
+  }
+
   if @submission(id).completed_at is none { fail Rejection.incomplete }
   page = try @pages.get(part_key(id, number))
   page.pieces.map(piece => {
@@ -146,6 +159,7 @@ pub fn State.submit(
   now: Moment,
 ) -> SubmissionId {
   claim if succeeds and (old self).is_valid() { @is_valid() and @follows(old self) }
+  claim identical(@blocks, old @blocks)
 
   // A new submission has exactly this listing, and one that's resumed has its fingerprint.
   claim if succeeds {
@@ -222,7 +236,8 @@ fn into_pages(pieces: [Piece]) -> List<Page> {
 
 // Plans a new submission. Returns how many pieces are stored already, and how many bytes aren't.
 fn State.add_parcels(edit self, id: SubmissionId, listed: [Piece]) -> (Size, Size) {
-  proved require @piece_count(id) == listed.size
+  proved require @piece_count(id) == listed.size and @lists(id, 0, listed.size, listed)
+  claim if (old self).is_tiled(id, 0) { @has_blocks(id) }
   claim if (old self).is_tiled(id, 0) {
     @is_tiled(id, listed.size) and result.0 + unstored(@parcels, id, listed.size) == listed.size
   }
@@ -235,13 +250,19 @@ fn State.add_parcels(edit self, id: SubmissionId, listed: [Piece]) -> (Size, Siz
   for at, span in spans {
     invariant if (old self).is_tiled(id, 0) {
       end = spans.get(at - 1)?.end else 0
-      @is_tiled(id, end) and verified_count + unstored(@parcels, id, listed.size) == end
+      @is_tiled(id, end)
+        and @has_blocks(id)
+        and verified_count + unstored(@parcels, id, listed.size) == end
     }
 
     invariant every other: SubmissionId { other == id or @has_same_parcels(old self, other) }
 
     pieces = listed[span.first..span.end]
     if pieces.all(piece => @blocks.has(block_key(id.team, piece))) {
+      prove every index in span.first..span.end { @has_bytes(id, index) } by {
+        prove @piece_at(id, index) == pieces[index - span.first]
+      }
+
       @put_parcel(id, Parcel { span, progress: :stored })
       verified_count += span.size()
     } else {
@@ -290,22 +311,65 @@ pub fn State.store_parcel(
   now: Moment,
 ) -> Bool {
   claim if succeeds and (old self).is_valid() { @is_valid() and @follows(old self) }
+  claim if succeeds and (old self).is_valid() {
+    @parcel_at(id, span.first) == Parcel { span, progress: :stored }
+  }
+
+  claim if succeeds and not result { identical(self, old self) }
+
+  // If the pack's bytes passed the parcel's check, each block that's written finds its own there.
+  claim every pieces: List<Piece> {
+    every bytes: List<u8> {
+      if succeeds and @lists(id, span.first, span.end, pieces) and passes_check(pieces, bytes) {
+        @points_into(old self, pack, bytes)
+      }
+    }
+  }
 
   @check_is_newest(id)
   if @parcel(id, span).progress is :stored { return false }
 
-  var offset: Size = 0
-  for piece in @contents(id, span) {
-    @blocks.put(block_key(id.team, piece), Location { pack, offset })
-    offset += piece.length
+  contents = @contents(id, span)
+  length = @add_blocks(id.team, contents, pack)
+  prove every index in span.first..span.end { @has_bytes(id, index) } by {
+    prove @piece_at(id, index) == contents[index - span.first]
   }
 
   @put_parcel(id, Parcel { span, progress: :stored })
-  @charge(id.team, offset)
+  @charge(id.team, length)
   @count_verified(id, span.size(), now)
   proof none_unstored(old @parcels, id, @piece_count(id))
+  prove if (old self).is_sound(id) { @has_whole_listing(id) }
+  prove if (old self).is_sound(id) { @is_tiled(id, @piece_count(id)) }
+  prove if (old self).is_sound(id) { @is_counted(id) }
+  prove if (old self).is_sound(id) { @has_blocks(id) }
+  prove if (old self).is_sound(id) { @keeps(old self, id) }
   proof stays_valid(self, old self, id)
   true
+}
+
+// Returns the length of the pack.
+fn State.add_blocks(edit self, team: Str, pieces: [Piece], pack: PackName) -> Size {
+  claim @keeps_blocks(old self, team)
+  claim every piece in pieces { @block_for(team, piece) is not none }
+  claim every bytes: List<u8> {
+    if passes_check(pieces, bytes) { @points_into(old self, pack, bytes) }
+  }
+
+  var offset: Size = 0
+  for at, piece in pieces {
+    invariant offset == pieces[..at].sum(earlier => earlier.length)
+    invariant @keeps_blocks(old self, team)
+    invariant every i in 0..at { @block_for(team, pieces[i]) is not none }
+    invariant every bytes: List<u8> {
+      if passes_check(pieces, bytes) { @points_into(old self, pack, bytes) }
+    }
+
+    @blocks.put(block_key(team, piece), Location { pack, offset })
+    offset += piece.length
+  }
+
+  offset
 }
 
 fn State.count_verified(edit self, id: SubmissionId, count: Size, now: Moment) {
@@ -322,6 +386,7 @@ fn State.count_verified(edit self, id: SubmissionId, count: Size, now: Moment) {
 
 pub fn State.record_failure(edit self, id: SubmissionId, span: Span, fault: Fault) -> Outcome {
   claim if succeeds and (old self).is_valid() { @is_valid() and @follows(old self) }
+  claim identical(@blocks, old @blocks)
 
   @check_is_newest(id)
   successors = @parcel(id, span).after_failure(@contents(id, span), fault)

@@ -10,7 +10,7 @@ pub spec fn State.is_valid(self) -> Bool {
 pub proof fn new_state_is_valid() { claim State {}.is_valid() }
 
 pub spec fn State.is_sound(self, id: SubmissionId) -> Bool {
-  @has_whole_listing(id) and @is_tiled(id, @piece_count(id)) and @is_counted(id)
+  @has_whole_listing(id) and @is_tiled(id, @piece_count(id)) and @is_counted(id) and @has_blocks(id)
 }
 
 // ## Rows
@@ -194,6 +194,57 @@ proof fn unstored_after_put(
   if end > 0 { unstored_after_put(parcels, was, id, first, end - 1) }
 }
 
+// ## Bytes
+
+pub spec fn State.block_for(self, team: Str, piece: Piece) -> Location? {
+  @blocks.row((team, piece.digest, piece.length))
+}
+
+// The team has sent bytes with this piece's digest and length.
+pub spec fn State.has_bytes(self, id: SubmissionId, index: Int) -> Bool {
+  @piece_at(id, index) is some(piece) and @block_for(id.team, piece) is not none
+}
+
+spec fn State.has_blocks(self, id: SubmissionId) -> Bool {
+  every first: Int {
+    if @parcel_at(id, first) is some(Parcel { span, progress: :stored }) {
+      every index in span.first..span.end { @has_bytes(id, index) }
+    }
+  }
+}
+
+// Organizers are never told that a tree is complete while any piece of it has no bytes to fetch.
+pub proof fn complete_has_all_bytes(state: State, id: SubmissionId, index: Size) {
+  require state.is_valid(), state.is_complete(id), index < state.piece_count(id)
+  claim state.has_bytes(id, index)
+
+  is_in_one_parcel(state, id, index)
+  is_complete_when_verified(state, id)
+}
+
+// No block has been removed since `earlier`, and only this team's have changed.
+spec fn State.keeps_blocks(self, earlier: State, team: Str) -> Bool {
+  every at: BlockKey {
+    if at.0 == team {
+      earlier.blocks.row(at) is none or @blocks.row(at) is not none
+    } else {
+      @blocks.row(at) == earlier.blocks.row(at)
+    }
+  }
+}
+
+// Each block that has been written since `earlier` is in `pack`. If that holds `bytes`, then those
+// at the block's offset have its length and its digest.
+spec fn State.points_into(self, earlier: State, pack: PackName, bytes: [u8]) -> Bool {
+  every at: BlockKey {
+    @blocks.row(at) == earlier.blocks.row(at)
+      or (@blocks.row(at) is some(location)
+        and location.pack == pack
+        and 0 <= at.2 <= bytes.size - location.offset
+        and sha256.sha256(bytes[location.offset..location.offset + at.2]) == at.1)
+  }
+}
+
 // ## Changes
 
 // The table is `was` with these rows added to a submission, at positions that count from 0.
@@ -210,10 +261,12 @@ spec fn has_added<V: store.DiskRow + Equal + Copy + Owned>(
 }
 
 // Since `earlier`, no listing has been changed or removed, and nor has a stored parcel or a
-// complete submission.
+// complete submission. No block has been removed.
 pub spec fn State.follows(self, earlier: State) -> Bool {
   opaque
-  every id: SubmissionId { @keeps(earlier, id) }
+  (every id: SubmissionId { @keeps(earlier, id) }) and every at: BlockKey {
+    earlier.blocks.row(at) is none or @blocks.row(at) is not none
+  }
 }
 
 spec fn State.keeps(self, earlier: State, id: SubmissionId) -> Bool {
@@ -230,7 +283,8 @@ pub spec fn State.agrees_on(self, other: State, id: SubmissionId) -> Bool {
 }
 
 pub spec fn State.changes_only(self, earlier: State, id: SubmissionId) -> Bool {
-  every other: SubmissionId { other == id or @agrees_on(earlier, other) }
+  @keeps_blocks(earlier, id.team)
+    and every other: SubmissionId { other == id or @agrees_on(earlier, other) }
 }
 
 // A change to one submission only has to answer for that one.

@@ -83,8 +83,24 @@ pub fn State.submission(self, id: SubmissionId) -> Submission {
 }
 
 pub fn State.plan(self, id: SubmissionId) -> List<Parcel> {
+  claim succeeds == (@row(id) is not none)
+  claim if succeeds and @is_valid() {
+    (every parcel in result { @parcel_at(id, parcel.span.first) == parcel })
+      and (every first: Int {
+        if @parcel_at(id, first) is some(parcel) { result.has(parcel) }
+      })
+      and every i in 1..result.size { result[i - 1].span.first < result[i].span.first }
+  }
+
   _ = @submission(id)
-  @parcels.all().under(key(id)).values()
+  rows = @parcels.all().under(key(id)).to_list()
+  prove every (at, parcel) in rows { at == part_key(id, at.2) and @parcel_at(id, at.2) == parcel }
+  prove every i in 1..rows.size { rows[i - 1].0.2 < rows[i].0.2 }
+  prove if @is_valid() {
+    every (at, parcel) in rows { parcel.span.first == at.2 }
+  }
+
+  rows.map(row => row.1)
 }
 
 fn State.parcel(self, id: SubmissionId, span: Span) -> Parcel {
@@ -124,7 +140,17 @@ fn State.pieces_between(self, id: SubmissionId, first: Size, end: Size) -> List<
 }
 
 pub fn State.omissions_of(self, id: SubmissionId) -> List<Omission> {
-  @omissions.all().under(key(id)).values()
+  claim every omission in result {
+    any number: Int { @omission_at(id, number) == omission }
+  }
+
+  claim every number: Int {
+    if @omission_at(id, number) is some(omission) { result.has(omission) }
+  }
+
+  rows = @omissions.all().under(key(id)).to_list()
+  prove every (at, omission) in rows { @omission_at(id, at.2) == omission }
+  rows.map(row => row.1)
 }
 
 // Returns one page of a complete submission's pieces, and where each is, or none after the last.

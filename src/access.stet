@@ -7,6 +7,12 @@ import ./rejection { Rejection }
 
 pub type Caller = team(name: Text) | organizer(name: Text)
 
+pub spec fn may_see(caller: Caller, team: Str) -> Bool {
+  caller is :organizer(_) or may_change(caller, team)
+}
+
+pub spec fn may_change(caller: Caller, team: Str) -> Bool { caller is :team(name) and name == team }
+
 pub type Roster { teams: config.Tokens, organizers: config.Tokens }
 
 pub fn Roster.from_env() -> Roster {

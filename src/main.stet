@@ -5,16 +5,39 @@ import tasks
 import server/listener
 import server/saved_state
 import server/saved_state_disk
-import ./access { Roster }
+import ./access { Caller, may_change, may_see, Roster }
 import ./packs { Packs }
 import ./state { database, State }
-import ./talk
+import ./talk { handle_connection }
 import ./uploads { was_checked }
 
 // A parcel is recorded as stored only in a pack that's on disk, and whose bytes have passed the
 // check against that parcel's own pieces.
 claim before State.store_parcel(_, id, span, pack, _) inside uploads.put {
   any Packs.save(_, bytes) returned name { name == pack and was_checked(id, span, bytes, true) }
+}
+
+// Each read and each change is for a submission that the connection's token has a right to.
+claim before State.visible_to(_, caller) inside handle_connection {
+  Roster.identify returned :valid(caller)
+}
+
+claim before State.summary(_, id) inside handle_connection { reader_of(id.team) }
+claim before State.plan(_, id) inside handle_connection { reader_of(id.team) }
+claim before State.contents(_, id, _) inside handle_connection { reader_of(id.team) }
+claim before State.all_pieces(_, id) inside handle_connection { reader_of(id.team) }
+claim before State.omissions_of(_, id) inside handle_connection { reader_of(id.team) }
+claim before State.located_page(_, id, _) inside handle_connection { reader_of(id.team) }
+claim before State.submit(team: team) inside handle_connection { writer_of(team) }
+claim before State.store_parcel(id: id) inside handle_connection { writer_of(id.team) }
+claim before State.record_failure(id: id) inside handle_connection { writer_of(id.team) }
+
+spec fn reader_of(team: Str) -> Bool {
+  any Roster.identify(_) returned outcome { outcome is :valid(caller) and may_see(caller, team) }
+}
+
+spec fn writer_of(team: Str) -> Bool {
+  any Roster.identify(_) returned outcome { outcome is :valid(caller) and may_change(caller, team) }
 }
 
 // Takes folders from teams in evenly sized parcels, and hands them to organizers.
@@ -31,7 +54,7 @@ fn serve(address: net.Address, setup: talk.Setup) {
     address.port,
     talk.options,
     port => Console.line("listening on {address.line_with_port(port)}"),
-    connection => talk.handle_connection(edit connection, setup),
+    connection => handle_connection(edit connection, setup),
     talk.send_goodbye,
   )
   if not has_listened { tasks.quit(1) }

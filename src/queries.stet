@@ -11,11 +11,7 @@ import ./state { database, Submission }
 import ./turns
 
 pub fn list(edit connection: Connection, caller: Caller) {
-  rows = store.read_state(database.state(), state => match caller {
-    :team(name) => state.submissions.all().under(name).to_list()
-    :organizer(_) => state.submissions.all().to_list()
-  })
-
+  rows = store.read_state(database.state(), state => state.visible_to(caller))
   send_rows(edit connection, "OK", rows, (((team, number), submission)) => {
     "{SubmissionId { team, number }} {summary(submission)}"
   })
@@ -47,7 +43,7 @@ pub fn status(edit connection: Connection, caller: Caller, id: SubmissionId) {
   caller.check_may_see(id)
   turns.one_at_a_time(caller, () => {
     (submission, found) =
-      store.read_state(database.state(), state => (state.submission(id), obstacles.find(state, id)))
+      store.read_state(database.state(), state => (state.summary(id), obstacles.find(state, id)))
     send_rows(edit connection, "OK {summary(submission)}", found, obstacle_line)
   })
 }

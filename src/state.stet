@@ -1,6 +1,6 @@
 // The stored tables, and the only ways to change them. Each edit runs on a draft, which is
 // discarded if the edit fails.
-part proofs/state
+part state_rules, proofs/state
 
 import sha256
 import server/saved_state
@@ -8,12 +8,12 @@ import server/store { OnDisk, Table }
 import /share/entries { Digest, Fault, Piece }
 import /share/ids { Span, SubmissionId }
 import /share/wire { Outcome }
+import ./access { Caller, may_see }
 import ./listing { Listing, Omission }
 import ./packs { Location, PackName }
 import ./parcels { Parcel }
 import ./planner
 import ./rejection { Rejection }
-import ./state_rules
 import ./verification { passes_check }
 
 // A listing's pieces are saved in pages, so that a large listing is a few rows and a small parcel
@@ -43,18 +43,19 @@ pub type PartKey = (Text, Int, Int)
 // digest, so the digest alone doesn't show that a piece is verified.
 pub type BlockKey = (Text, Digest, Int)
 
+// The tables are private. Each public method has a rule in main.stet that says who may call it.
 pub type State {
-  pub readonly submissions: Table<(Text, Int), Submission, OnDisk> = Table(),
-  pub readonly pages: Table<PartKey, Page, OnDisk> = Table(),
-  pub readonly omissions: Table<PartKey, Omission, OnDisk> = Table(),
+  submissions: Table<(Text, Int), Submission, OnDisk> = Table(),
+  pages: Table<PartKey, Page, OnDisk> = Table(),
+  omissions: Table<PartKey, Omission, OnDisk> = Table(),
 
   // The active parcels, each at the position of its first piece.
-  pub readonly parcels: Table<PartKey, Parcel, OnDisk> = Table(),
+  parcels: Table<PartKey, Parcel, OnDisk> = Table(),
 
   // The verified bytes that each team has sent. Teams don't share them, or one
   // could submit another's file by knowing only its digests.
-  pub readonly blocks: Table<BlockKey, Location, OnDisk> = Table(),
-  pub readonly usage: Table<Text, Usage> = Table(),
+  blocks: Table<BlockKey, Location, OnDisk> = Table(),
+  usage: Table<Text, Usage> = Table(),
 }
 
 pub State is store.Tables
@@ -63,7 +64,7 @@ pub const database = saved_state.Database<State>.new()
 
 pub State is saved_state.Stored {
   fn rules(before: State, after: State, edit tx: saved_state.Tx) {
-    state_rules.guard(before, after, edit tx)
+    guard_rules(before, after, edit tx)
 
     // A test that breaks a rule on purpose skips its proof. The server never does.
     if not tx.skips_proof {
@@ -78,7 +79,22 @@ fn block_key(team: Str, piece: Piece) -> BlockKey { (team, piece.digest, piece.l
 
 // ## Reading
 
-pub fn State.submission(self, id: SubmissionId) -> Submission {
+pub fn State.visible_to(self, caller: Caller) -> List<((Text, Int), Submission)> {
+  // A team gets all of its own submissions and no others, and an organizer gets them all.
+  claim every (at, row) in result { @submissions.row(at) == row and may_see(caller, at.0) }
+  claim every at: (Text, Int) {
+    if @submissions.row(at) is some(row) and may_see(caller, at.0) { result.has((at, row)) }
+  }
+
+  match caller {
+    :team(name) => @submissions.all().under(name).to_list()
+    :organizer(_) => @submissions.all().to_list()
+  }
+}
+
+pub fn State.summary(self, id: SubmissionId) -> Submission { @submission(id) }
+
+fn State.submission(self, id: SubmissionId) -> Submission {
   @submissions.get(key(id)) else fail Rejection.no_submission
 }
 
@@ -355,7 +371,7 @@ pub fn State.store_parcel(
   @check_is_newest(id)
   if @parcel(id, span).progress is :stored { return false }
 
-  contents = @contents(id, span)
+  contents = @pieces_between(id, span.first, span.end)
   length = @add_blocks(id.team, contents, pack)
   prove every index in span.first..span.end { @has_bytes(id, index) } by {
     prove @piece_at(id, index) == contents[index - span.first]
@@ -415,7 +431,7 @@ pub fn State.record_failure(edit self, id: SubmissionId, span: Span, fault: Faul
   claim identical(@blocks, old @blocks)
 
   @check_is_newest(id)
-  successors = @parcel(id, span).after_failure(@contents(id, span), fault)
+  successors = @parcel(id, span).after_failure(@pieces_between(id, span.first, span.end), fault)
   @put_parcel(id, successors[0])
   if successors is [_, right] { @put_parcel(id, right) }
   proof stays_valid(self, old self, id)

@@ -1,9 +1,7 @@
 // The rules that are checked after every change to the store. If one is broken, nothing is saved.
-import server/saved_state
-import ./parcels { Parcel }
-import ./state { PartKey, State }
+part of state
 
-pub fn guard(before: State, after: State, edit tx: saved_state.Tx) {
+fn guard_rules(before: State, after: State, edit tx: saved_state.Tx) {
   tx.guard_rule("a listing is never changed or removed", listings_are_fixed(before, after))
   tx.guard_rule("every listed piece is in exactly one parcel", parcels_tile(before, after))
 
@@ -14,17 +12,17 @@ pub fn guard(before: State, after: State, edit tx: saved_state.Tx) {
     after.submissions.all_old_rows(before.submissions, row => row.completed_at is none)
   tx.guard_rule("a complete submission stays complete", stay_complete)
 
-  are_verified = after.submissions.all_changes(before.submissions, (key, _, row) => {
-    row?.completed_at is none or is_all_verified(after, key)
+  are_verified = after.submissions.all_changes(before.submissions, (at, _, row) => {
+    row?.completed_at is none or is_all_verified(after, at)
   })
 
   tx.guard_rule("a submission is complete only when all of it is verified", are_verified)
 }
 
 // This goes by the rows themselves, and not by the counts that decide when to mark a submission.
-fn is_all_verified(state: State, key: (Text, Int)) -> Bool {
-  state.omissions.count_under(key) == 0
-    and state.parcels.all().under(key).values().all(parcel => parcel.progress is :stored)
+fn is_all_verified(state: State, at: (Text, Int)) -> Bool {
+  state.omissions.count_under(at) == 0
+    and state.parcels.all().under(at).values().all(parcel => parcel.progress is :stored)
 }
 
 fn listings_are_fixed(before: State, after: State) -> Bool {
@@ -40,16 +38,16 @@ fn parcels_tile(before: State, after: State) -> Bool {
       and (submission.piece_count == 0 or after.parcels.has((team, number, 0)))
   })
 
-  have_begun and after.parcels.all_changes(before.parcels, (key, _, row) => {
-    row is some(parcel) and meets_neighbors(after, key, parcel)
+  have_begun and after.parcels.all_changes(before.parcels, (at, _, row) => {
+    row is some(parcel) and meets_neighbors(after, at, parcel)
   })
 }
 
-fn meets_neighbors(state: State, key: PartKey, parcel: Parcel) -> Bool {
-  (team, number, position) = key
+fn meets_neighbors(state: State, at: PartKey, parcel: Parcel) -> Bool {
+  (team, number, position) = at
   submission = state.submissions.get((team, number)) else return false
-  previous = state.parcels.all().under((team, number)).before(key).reversed().limit(1).values()
-  next = state.parcels.all().under((team, number)).after(key).limit(1).values()
+  previous = state.parcels.all().under((team, number)).before(at).reversed().limit(1).values()
+  next = state.parcels.all().under((team, number)).after(at).limit(1).values()
   parcel.span.first == position
     and parcel.span.first == (previous.first()?.span.end else 0)
     and parcel.span.end == (next.first()?.span.first else submission.piece_count)

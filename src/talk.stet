@@ -47,6 +47,14 @@ pub fn handle_connection(edit connection: Connection, setup: Setup) {
 }
 
 fn answer_request(edit connection: Connection, caller: Caller, setup: Setup) {
+  // A request that's added later can't reach the store without an access check either.
+  claim before saved_state.Database.change(_) { Caller.own_team returned _ }
+  claim before saved_state.Database.state(_) {
+    Caller.check_may_see returned _
+      or Caller.check_may_change returned _
+      or request.parse returned some(:list)
+  }
+
   line = connection.read_line(max_line_size)
   match request.parse(line) else fail Rejection.malformed {
     :submit(entry_count) => {

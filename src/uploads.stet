@@ -7,7 +7,7 @@ import server/store
 import /share/entries { Entry, Fault }
 import /share/ids { Span, SubmissionId }
 import /share/wire { Outcome }
-import ./access { Caller }
+import ./access { Caller, may_change }
 import ./listing { footprint_of, Listing, max_footprint }
 import ./packs { PackName, Packs }
 import ./planner
@@ -102,6 +102,8 @@ fn mark_stored(id: SubmissionId, span: Span, pack: PackName) -> Bool {
 }
 
 pub fn record_failure(caller: Caller, id: SubmissionId, span: Span, fault: Fault) -> Outcome {
+  claim before State.record_failure(id: used) { may_change(caller, used.team) }
+
   caller.check_may_change(id)
   database.change(rules.no_caller(), (state, _) => state.record_failure(id, span, fault))
 }

@@ -86,6 +86,8 @@ pub fn State.visible_to(self, caller: Caller) -> List<((Text, Int), Submission)>
     if @submissions.row(at) is some(row) and may_see(caller, at.0) { result.has((at, row)) }
   }
 
+  claim every i in 1..result.size { result[i - 1].0 < result[i].0 }
+
   match caller {
     :team(name) => @submissions.all().under(name).to_list()
     :organizer(_) => @submissions.all().to_list()
@@ -156,16 +158,32 @@ fn State.pieces_between(self, id: SubmissionId, first: Size, end: Size) -> List<
 }
 
 pub fn State.omissions_of(self, id: SubmissionId) -> List<Omission> {
-  claim every omission in result {
-    any number: Int { @omission_at(id, number) == omission }
-  }
-
-  claim every number: Int {
-    if @omission_at(id, number) is some(omission) { result.has(omission) }
+  claim if @is_valid() {
+    result.size == @omission_count(id)
+      and every i, omission in result { @omission_at(id, i) == omission }
   }
 
   rows = @omissions.all().under(key(id)).to_list()
-  prove every (at, omission) in rows { @omission_at(id, at.2) == omission }
+  prove every (at, omission) in rows {
+    at == part_key(id, at.2) and @omission_at(id, at.2) == omission
+  }
+
+  proof if @is_valid() {
+    numbers = rows.map(row => row.0.2)
+    prove every i in 1..numbers.size { numbers[i - 1] < numbers[i] }
+    prove every number in 0..@omission_count(id) {
+      @omission_at(id, number) is some(omission)
+        and rows.has((part_key(id, number), omission))
+        and numbers.has(number)
+    }
+
+    prove every number in numbers {
+      0 <= number < @omission_count(id) and range_list(0, @omission_count(id))[number] == number
+    }
+
+    same_members_sorted(numbers, range_list(0, @omission_count(id)), (x, y) => x < y)
+  }
+
   rows.map(row => row.1)
 }
 
@@ -201,6 +219,7 @@ pub fn State.submit(
   now: Moment,
 ) -> SubmissionId {
   claim if succeeds and (old self).is_valid() { @is_valid() and @follows(old self) }
+  claim if succeeds { @leaves_other_teams(old self, team) }
   claim identical(@blocks, old @blocks)
 
   // A new submission has exactly this listing, and one that's resumed has its fingerprint.
@@ -353,6 +372,7 @@ pub fn State.store_parcel(
   now: Moment,
 ) -> Bool {
   claim if succeeds and (old self).is_valid() { @is_valid() and @follows(old self) }
+  claim if succeeds { @leaves_other_teams(old self, id.team) }
   claim if succeeds and (old self).is_valid() {
     @parcel_at(id, span.first) == Parcel { span, progress: :stored }
   }
@@ -428,6 +448,7 @@ fn State.count_verified(edit self, id: SubmissionId, count: Size, now: Moment) {
 
 pub fn State.record_failure(edit self, id: SubmissionId, span: Span, fault: Fault) -> Outcome {
   claim if succeeds and (old self).is_valid() { @is_valid() and @follows(old self) }
+  claim if succeeds { @leaves_other_teams(old self, id.team) }
   claim identical(@blocks, old @blocks)
 
   @check_is_newest(id)

@@ -282,6 +282,17 @@ pub spec fn State.agrees_on(self, other: State, id: SubmissionId) -> Bool {
   @row(id) == other.row(id) and @has_same_listing(other, id) and @has_same_parcels(other, id)
 }
 
+// All of the team's rows are the same in both, in every table.
+pub spec fn State.agrees_for(self, other: State, team: Str) -> Bool {
+  @usage.row(team) == other.usage.row(team)
+    and (every id: SubmissionId { id.team != team or @agrees_on(other, id) })
+    and every at: BlockKey { at.0 != team or @blocks.row(at) == other.blocks.row(at) }
+}
+
+spec fn State.leaves_other_teams(self, earlier: State, team: Str) -> Bool {
+  every other: Text { other == team or @agrees_for(earlier, other) }
+}
+
 pub spec fn State.changes_only(self, earlier: State, id: SubmissionId) -> Bool {
   @keeps_blocks(earlier, id.team)
     and every other: SubmissionId { other == id or @agrees_on(earlier, other) }

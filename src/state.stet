@@ -222,6 +222,13 @@ pub fn State.submit(
   claim if succeeds { @leaves_other_teams(old self, team) }
   claim identical(@blocks, old @blocks)
 
+  // It's refused only if it wouldn't fit, had all of its bytes to be sent.
+  claim if fails {
+    used = old @usage.row(team)?.bytes else 0
+    used + submission_overhead + listing.footprint + listing.pieces.sum(piece => piece.length)
+      > quota
+  }
+
   // A new submission has exactly this listing, and one that's resumed has its fingerprint.
   claim if succeeds {
     result.team == team and @row(result)?.fingerprint == listing.fingerprint
@@ -244,6 +251,10 @@ pub fn State.submit(
 
 // Its number is 0 if the team has no submission.
 fn State.newest_id(self, team: Str) -> SubmissionId {
+  claim result.team == team
+    and @is_newest(result)
+    and (result.number == 0 or @row(result) is not none)
+
   last = @submissions.all().under(team).reversed().limit(1).keys()
   SubmissionId { team, number: if last is [(_, number)] { number } else { 0 } }
 }
@@ -251,6 +262,8 @@ fn State.newest_id(self, team: Str) -> SubmissionId {
 // Only a team's newest submission takes parcels. So room that there was when it was listed is still
 // there for its last parcel.
 fn State.check_is_newest(self, id: SubmissionId) {
+  claim if @row(id) is not none { succeeds == @is_newest(id) }
+
   if id.number < @newest_id(id.team).number { fail Rejection.superseded }
 }
 
@@ -262,6 +275,9 @@ fn State.charge(edit self, team: Str, bytes: Size) {
 
 fn State.add_listing(edit self, id: SubmissionId, listing: Listing) {
   claim (old self).row(id) is none
+  claim @usage.differs_only_at(old @usage, id.team)
+    and @usage.row(id.team)?.bytes
+      == (old @usage.row(id.team)?.bytes else 0) + submission_overhead + listing.footprint
   claim @submissions.differs_only_at(old @submissions, key(id))
   claim @row(id) is some(added)
     and added.fingerprint == listing.fingerprint
@@ -298,6 +314,7 @@ fn into_pages(pieces: [Piece]) -> List<Page> {
 // Plans a new submission. Returns how many pieces are stored already, and how many bytes aren't.
 fn State.add_parcels(edit self, id: SubmissionId, listed: [Piece]) -> (Size, Size) {
   proved require @piece_count(id) == listed.size and @lists(id, 0, listed.size, listed)
+  claim result.1 <= listed.sum(piece => piece.length)
   claim if (old self).is_tiled(id, 0) { @has_blocks(id) }
   claim if (old self).is_tiled(id, 0) {
     @is_tiled(id, listed.size) and result.0 + unstored(@parcels, id, listed.size) == listed.size
@@ -309,6 +326,7 @@ fn State.add_parcels(edit self, id: SubmissionId, listed: [Piece]) -> (Size, Siz
   spans = planner.plan(listed)
   proof none_unstored(@parcels, id, listed.size)
   for at, span in spans {
+    invariant missing_bytes <= listed[..spans.get(at - 1)?.end else 0].sum(piece => piece.length)
     invariant if (old self).is_tiled(id, 0) {
       end = spans.get(at - 1)?.end else 0
       @is_tiled(id, end)
@@ -373,6 +391,10 @@ pub fn State.store_parcel(
 ) -> Bool {
   claim if succeeds and (old self).is_valid() { @is_valid() and @follows(old self) }
   claim if succeeds { @leaves_other_teams(old self, id.team) }
+
+  // Nothing that has happened to the other parcels can get this one refused.
+  claim if (old self).is_valid() { succeeds == (old self).takes_parcel(id, span) }
+
   claim if succeeds and (old self).is_valid() {
     @parcel_at(id, span.first) == Parcel { span, progress: :stored }
   }
@@ -449,6 +471,23 @@ fn State.count_verified(edit self, id: SubmissionId, count: Size, now: Moment) {
 pub fn State.record_failure(edit self, id: SubmissionId, span: Span, fault: Fault) -> Outcome {
   claim if succeeds and (old self).is_valid() { @is_valid() and @follows(old self) }
   claim if succeeds { @leaves_other_teams(old self, id.team) }
+  claim if (old self).is_valid() { succeeds == (old self).takes_parcel(id, span) }
+
+  // The parcel becomes just what `after_failure` says, and the others are left alone.
+  claim every pieces: List<Piece> {
+    if succeeds and @lists(id, span.first, span.end, pieces) {
+      (old self).parcel_at(id, span.first) is some(failed)
+        and failed.span == span
+        and every parcel in failed.after_failure(pieces, fault) {
+          @parcel_at(id, parcel.span.first) == parcel
+        }
+    }
+  }
+
+  claim every first: Int {
+    span.first <= first < span.end or @parcel_at(id, first) == (old self).parcel_at(id, first)
+  }
+
   claim identical(@blocks, old @blocks)
 
   @check_is_newest(id)

@@ -115,6 +115,17 @@ pub proof fn is_in_one_parcel(state: State, id: SubmissionId, index: Size) {
   if index > 0 { is_in_one_parcel(state, id, index - 1) }
 }
 
+spec fn State.is_newest(self, id: SubmissionId) -> Bool {
+  every number: Int {
+    number <= id.number or @submissions.row((id.team, number)) is none
+  }
+}
+
+// It's an active parcel of the team's newest submission.
+spec fn State.takes_parcel(self, id: SubmissionId, span: Span) -> Bool {
+  @parcel_at(id, span.first)?.span == span and @is_newest(id)
+}
+
 spec fn State.has_same_parcels(self, other: State, id: SubmissionId) -> Bool {
   every first: Int { @parcel_at(id, first) == other.parcel_at(id, first) }
 }

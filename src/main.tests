@@ -76,6 +76,14 @@ test "nothing runs without a good token" {
   })
 }
 
+test "a token that's on both lists has only the team's rights" {
+  both = settings[..5] + ["ORGANIZERS=ann:red-0123456789abcdef"]
+  scenarios.run(main, settings: both, () => {
+    expect ask("red", "HELLO red-0123456789abcdef") == "OK team red"
+    expect ask("red", "PLAN blue/1") == "ERR denied"
+  })
+}
+
 test "a line that isn't a request closes the connection" {
   with_server(() => {
     reply = write_bytes("red", "DANCE\nLIST\n", 1s)
@@ -101,6 +109,7 @@ test "a listing is planned into parcels" {
     expect ask("red", "PLAN red/1") == "OK\n0-600 waiting\n600-1200 waiting\nEND"
     expect ask("red", "PARCEL red/1 600-1200").starts_with("OK\nfile 0600 0 4 ")
     expect ask("red", "PARCEL red/1 0-599") == "ERR no_parcel"
+    expect ask("red", "PARCEL red/1 1-600") == "ERR no_parcel"
     expect ask("red", "PLAN red/2") == "ERR no_submission"
   })
 }
@@ -190,6 +199,26 @@ test "a parcel that keeps failing is divided until the bad file is alone" {
   })
 }
 
+test "late failures don't take back a stored parcel" {
+  with_server(() => {
+    expect submit("red", [file("a", "1"), file("b", "2")]) == "OK red/1"
+    expect put("red", "red/1 0-2", "12") == "OK stored"
+    expect put("red", "red/1 0-2", "1x") == "OK stored"
+    expect ask("red", "FAIL red/1 0-2 unreadable") == "OK stored"
+    expect ask("ann", "FETCH red/1")
+      == "OK\nfile a 0 1 {digest("1")}\n1file b 0 1 {digest("2")}\n2END"
+  })
+}
+
+test "a parcel's bytes are checked against its own pieces, and not another submission's" {
+  with_server(() => {
+    expect submit("red", [file("a", "one")]) == "OK red/1"
+    expect submit("blue", [file("a", "one")]) == "OK blue/1"
+    expect submit("red", [file("a", "two")]) == "OK red/2"
+    expect put("red", "red/2 0-1", "one") == "OK retry"
+  })
+}
+
 test "a parcel that passes on one connection as it fails on another is stored or divided, not both" {
   with_server(() => {
     expect submit("red", [file("a", "1"), file("b", "2")]) == "OK red/1"
@@ -250,6 +279,37 @@ test "the same listing resumes, even when it's sent on several connections at on
       () => tasks.all(() => submit("red", listed), () => submit("other", listed.reversed())),
     )
     expect replies == ("OK red/1", "OK red/1")
+  })
+}
+
+test "a listing that differs in any way doesn't resume the last one" {
+  with_server(() => {
+    listed = [
+      file("a", ""),
+      folder("a"),
+      folder("b"),
+      Entry { path: "b", content: :omitted(:changed) },
+      Entry { path: "b", content: :omitted(:unreadable) },
+      file("b", "one"),
+      file("b", "two"),
+    ]
+    for i, entry in listed { expect submit("red", [entry]) == "OK red/{i + 1}" }
+  })
+}
+
+test "whatever fails during a later submission, a complete one can still be fetched" {
+  with_server(() => {
+    expect submit("red", [file("a", "one")]) == "OK red/1"
+    expect put("red", "red/1 0-1", "one") == "OK stored"
+
+    // This parcel has the stored block again, so saving it moves that block to a new pack.
+    expect submit("red", [file("a", "one"), file("b", "two")]) == "OK red/2"
+    _ = simulate(() => put("red", "red/2 0-2", "onetwo"))
+
+    power_loss()
+    start([])
+    sign_in("later", "ann")
+    expect ask("later", "FETCH red/1") == "OK\nfile a 0 3 {digest("one")}\noneEND"
   })
 }
 

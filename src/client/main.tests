@@ -52,6 +52,25 @@ test "a file that changes after it's listed is named, and all the others are sto
   })
 }
 
+test "of a large file that changes, only the part in the spoiled parcel is missing" {
+  with_project(() => {
+    video = "v".repeat(5 << 20)
+    host("red").write_file("app/src/3.mp4", video)
+    main_host().pause(2s)
+    (sent, _) = tasks.all(
+      () => client("red", "send app"),
+      () => {
+        wait(1s)
+        host("red").write_file("app/src/3.mp4", "{video[1..]}!")
+      },
+    )
+
+    // Its last nine blocks began in one parcel with the five files that follow it.
+    expect sent.stdout
+      == "red/1 incomplete 20/29\n  changed: src/3.mp4 (bytes 2883584 to 5242879)\n"
+  })
+}
+
 test "an unreadable file is named, and all the others are stored" {
   with_project(() => {
     host("red").edit_disk(disk => { disk.denied = ["app/src/2.txt"] })
@@ -82,6 +101,16 @@ test "an organizer fetches the tree, but never over one that's there" {
     expect has_project("inbox/red-1")
     expect host("ann").read_file("inbox/red-1/stale") is none
     expect client("ann", "fetch red/1 --into inbox").exit_code == 3
+  })
+}
+
+test "a fetch that the server can't finish isn't taken for the tree" {
+  with_project(() => {
+    expect client("red", "send app").exit_code == 0
+    packs = main_host().edit_disk(disk => disk.files.keys().filter(path => path.contains("packs/")))
+    for path in packs { main_host().write_file(path, "file 0") }
+    expect client("ann", "fetch red/1 --into inbox").exit_code == 3
+    expect host("ann").read_file("inbox/red-1/src/0.txt") is none
   })
 }
 

@@ -66,7 +66,6 @@ pub fn Listing.new(unsorted: [Entry]) -> Listing fails Rejection {
   sorted = in_tree_order(unsorted)
   check_tree(sorted)
   proof neighbors_suffice(sorted)
-  proof permutation_distinct(unsorted, sorted, entry => entry.path)
   Listing {
     entries: proof_only(sorted),
     pieces: sorted.flat_map(entry => entry.pieces()),
@@ -94,7 +93,6 @@ fn in_tree_order(unsorted: [Entry]) -> List<Entry> {
 
   var keyed = unsorted.map(entry => (entry.path.replace("/", "\u{0}"), entry))
   keyed.sort_by(pair => pair.0[..])
-  prove every pair in keyed { pair.0.bytes == sort_key(pair.1.path.bytes) }
   keyed.map(pair => pair.1)
 }
 
@@ -110,8 +108,6 @@ fn check_tree(sorted: [Entry]) {
     invariant every path in folders {
       any j in 0..i { sorted[j].path == path and sorted[j].content is :folder }
     }
-
-    invariant has_parents(sorted[..i])
 
     if i > 0 and entry.path == sorted[i - 1].path { fail Rejection.duplicate(entry.path) }
     (parent, name) = entry.path.cut_last('/')

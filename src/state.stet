@@ -360,11 +360,7 @@ fn insert_parts<V: store.DiskRow + Equal + Copy + Owned>(
 ) {
   claim has_added(table, old table, id, old rows)
 
-  for number, row in take rows {
-    invariant has_added(table, old table, id, (old rows)[..number])
-
-    table.insert(part_key(id, number), row)
-  }
+  for number, row in take rows { table.insert(part_key(id, number), row) }
 }
 
 fn State.put_parcel(edit self, id: SubmissionId, parcel: Parcel) {

@@ -11,21 +11,9 @@ spec fn is_in_order(listed: [Entry]) -> Bool {
   }
 }
 
-proof fn key_is_bytewise(path: [u8]) {
-  claim sort_key(path).size == path.size
-  claim every i in 0..path.size {
-    sort_key(path)[i] == if path[i] == '/' { 0 } else { path[i] }
-  }
-
-  if path.size > 0 { key_is_bytewise(path[1..]) }
-}
-
 // No path has a NUL of its own, so no two paths have the same key.
 proof fn keys_differ(a: EntryPath, b: EntryPath) {
   claim if sort_key(a.bytes) == sort_key(b.bytes) { a == b }
-
-  key_is_bytewise(a.bytes)
-  key_is_bytewise(b.bytes)
 }
 
 proof fn neighbors_suffice(sorted: [Entry]) {

@@ -166,7 +166,6 @@ pub proof fn is_complete_when_verified(state: State, id: SubmissionId) {
       and every first: Int { state.parcel_at(id, first)?.progress is none | some(:stored) })
 
   none_unstored(state.parcels, id, state.piece_count(id))
-  prove (state.omission_at(id, 0) is none) == (state.omission_count(id) == 0)
 }
 
 proof fn none_unstored(parcels: Parcels, id: SubmissionId, end: Size) {

@@ -7,7 +7,7 @@ import server/saved_state
 import server/saved_state_disk
 import ./access { Caller, may_change, may_see, Roster }
 import ./packs { Packs }
-import ./privacy
+import ./privacy  // so that it's proved
 import ./state { database, State }
 import ./talk { handle_connection }
 import ./uploads { was_checked }

@@ -222,7 +222,7 @@ pub fn State.submit(
   claim if succeeds { @leaves_other_teams(old self, team) }
   claim identical(@blocks, old @blocks)
 
-  // It's refused only if it wouldn't fit, had all of its bytes to be sent.
+  // A listing is never refused if there's room for it and for all of its bytes.
   claim if fails {
     used = old @usage.row(team)?.bytes else 0
     used + submission_overhead + listing.footprint + listing.pieces.sum(piece => piece.length)
@@ -480,6 +480,7 @@ pub fn State.record_failure(edit self, id: SubmissionId, span: Span, fault: Faul
     }
   }
 
+  claim if succeeds { @changes_only(old self, id) }
   claim every first: Int {
     span.first <= first < span.end or @parcel_at(id, first) == (old self).parcel_at(id, first)
   }

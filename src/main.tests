@@ -224,9 +224,18 @@ test "a parcel that passes on one connection as it fails on another is stored or
     expect submit("red", [file("a", "1"), file("b", "2")]) == "OK red/1"
     expect put("red", "red/1 0-2", "1x") == "OK retry"
     sign_in("other", "red")
+
+    // The good bytes have a pack to save, so they seldom win without a head start.
+    head_start = each(0ms, 1ms, 50ms)
     replies = simulate(
       only: [],
-      () => tasks.all(() => put("red", "red/1 0-2", "12"), () => put("other", "red/1 0-2", "1x")),
+      () => tasks.all(
+        () => put("red", "red/1 0-2", "12"),
+        () => {
+          if head_start > 0ms { scenarios.wait(head_start) }
+          put("other", "red/1 0-2", "1x")
+        },
+      ),
     )
 
     plan = ask("red", "PLAN red/1")

@@ -1,0 +1,40 @@
+// These tests read a folder on a fake disk, while other programs change it.
+import system { FakeDisk, OpenFile }
+import tasks
+
+with Fs, Disk, FileInfo, FileControl = FakeDisk.new()
+
+// ## While it's being listed
+
+// Passes each call on to the disk. After `reads_left` reads, it writes `contents` over `target`.
+type Rewriter { target: io.File, reads_left: Int, contents: Text }
+
+Rewriter is Disk {
+  forward open, open_like, open_to_change, open_above, save_target, draft, draft_in_turn
+  forward draft_like, create_to_replace, publish, copy_range, read_at_yielding, write_at, sync
+  forward sync_yielding, resize, reserve, truncate_and_reopen, size, stat_file, lock, is_locked
+  forward sync_parent, unlink, keep_open, free_space, close, real_path
+
+  fn read_at(edit self, opened: OpenFile, at: Int, edit into: [u8]) -> Disk.read_at {
+    if @reads_left == 0 {
+      @target.write_at(0, @contents) catch e { panic("{e}") }
+    }
+
+    @reads_left -= 1
+    Disk.read_at(opened, at, edit into)
+  }
+}
+
+// If the server has the old blocks, nothing reads them again, so only the listing can tell.
+test "a file that's rewritten as it's read isn't listed half old and half new" {
+  Fs.files["app/scores.db"] = "o".repeat(3 * block_size).into_bytes()
+  _ = tasks.sleep(1s)  // A write shows only once the clock has moved on.
+  rewriter = Rewriter {
+    target: io.open_to_write("app/scores.db"),
+    reads_left: each(1, 2),
+    contents: "n".repeat(each(3, 4) * block_size),
+  }
+
+  listing = with Disk = take rewriter { Source.scan("app").listing }
+  expect listing == [Entry { path: "scores.db", content: :omitted(:changed) }]
+}

@@ -31,8 +31,16 @@ fn describe(root: io.Folder, path: Str, edit pending: List<Text>) -> Content {
   :folder
 }
 
+// Blocks that the server has already aren't read again, so a listing that mixed two versions of a
+// file could pass every check.
 fn describe_file(root: io.Folder, path: Str) -> Content {
   file = root.open(path)
+  file.fail_if_changed(() => hash_blocks(file)) catch io.Error { reason: :changed, .. } {
+    :omitted(:changed)
+  }
+}
+
+fn hash_blocks(file: io.File) -> Content {
   size = FileSize.of(file.size()) else return :omitted(:unsupported)
   var digests = List<Digest>()
   for offset in 0..size by block_size {

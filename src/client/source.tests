@@ -38,3 +38,12 @@ test "a file that's rewritten as it's read isn't listed half old and half new" {
   listing = with Disk = take rewriter { Source.scan("app").listing }
   expect listing == [Entry { path: "scores.db", content: :omitted(:changed) }]
 }
+
+// ## After it's listed
+
+test "a file that's deleted after it's listed has changed, and isn't unreadable" {
+  Fs.files["app/a"] = copy "one".bytes
+  source = Source.scan("app")
+  io.remove("app/a")
+  expect source.read_parcel(source.listing[0].pieces()) fails :changed
+}

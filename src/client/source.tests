@@ -1,4 +1,5 @@
 // These tests read a folder on a fake disk, while other programs change it.
+import file_details
 import system { FakeDisk, OpenFile }
 import tasks
 
@@ -46,4 +47,40 @@ test "a file that's deleted after it's listed has changed, and isn't unreadable"
   source = Source.scan("app")
   io.remove("app/a")
   expect source.read_parcel(source.listing[0].pieces()) fails :changed
+}
+
+table Mishap      | reason: Fault {
+  grown           | :changed
+  emptied         | :changed
+  renamed         | :changed
+  now_a_folder    | :changed
+  now_a_link      | :changed
+  parent_renamed  | :changed
+  parent_now_file | :changed
+  denied          | :unreadable
+  failing_disk    | :unreadable
+}
+
+fn cause(mishap: Mishap) {
+  if mishap is :renamed | :now_a_folder | :now_a_link { io.rename("app/src/a", "app/src/b") }
+  if mishap is :parent_renamed | :parent_now_file { io.rename("app/src", "app/old") }
+  match mishap {
+    :grown => io.save("app/src/a", "one more")
+    :emptied => io.save("app/src/a", "")
+    :renamed | :parent_renamed => {}
+    :now_a_folder => io.make_folders("app/src/a")
+    :now_a_link => file_details.make_symlink("b", "app/src/a")
+    :parent_now_file => io.save("app/src", "")
+    :denied => Fs.denied = ["app/src/a"]
+    :failing_disk => Disk.read_at.answer_next(:failed(:other))
+  }
+}
+
+test "a file is unreadable only if it's still there, and otherwise it has changed" {
+  Fs.files["app/src/a"] = copy "one".bytes
+  source = Source.scan("app")
+  mishap = each(Mishap.all)
+  cause(mishap)
+  expect source.read_parcel(source.listing.flat_map(entry => entry.pieces())) fails reason
+    and reason == mishap.reason
 }

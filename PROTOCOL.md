@@ -22,7 +22,7 @@ A request is one line of words, with one space between them. Some are followed b
 A listing that's the same as the team's newest gets the same id, which is how to resume. Any other begins a new submission, and the older ones take no more parcels. In the new one, a parcel is `stored` from the start if the team has sent all of its pieces before.
 
 ## Sending parcels
-`PUT id span length` is followed by that many bytes, which are those of the parcel's pieces, one after another. Parcels may be sent in any order, on any number of connections. A client that can't read a parcel's bytes sends `FAIL id span unreadable`, and one that sees that a file's size has changed sends `FAIL id span changed`. Either counts as a failed check. A lost connection doesn't count.
+`PUT id span length` is followed by that many bytes, which are those of the parcel's pieces, one after another. Parcels may be sent in any order, on any number of connections. A client that can't read a parcel's bytes sends `FAIL id span unreadable`, and one that sees that a file has gone, or that its size has changed, sends `FAIL id span changed`. Either counts as a failed check. A lost connection doesn't count.
 
 | Reply | Meaning |
 |-|-|

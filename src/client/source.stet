@@ -2,6 +2,7 @@
 // never stops the rest.
 import io
 import sha256
+import system { FsError }
 import /share/entries { block_size, Content, Digest, Entry, Fault, FileSize, max_path_size, Piece }
 
 pub type Source { root: io.Folder, pub readonly listing: List<Entry>, listed_sizes: Map<Text, Int> }
@@ -11,12 +12,20 @@ pub fn Source.scan(folder: Path) -> Source {
   root = io.Folder.open_to_read(folder)
   var listing = List<Entry>(), listed_sizes = Map<Text, Int>(), pending = root.list_names()
   while pending.pop() is some(path) {
-    content = describe(root, path, edit pending) catch _ { Content.omitted(:unreadable) }
+    content = describe(root, path, edit pending) catch e { Content.omitted(fault_of(e.reason)) }
     if content is :file(size, _) { listed_sizes[path] = size }
     listing.push(Entry { path, content })
   }
 
   Source { root, listing, listed_sizes }
+}
+
+// An entry that has gone, or has become something else, has changed.
+fn fault_of(reason: FsError) -> Fault {
+  match reason {
+    :changed | :missing | :is_folder | :not_folder | :not_file | :link => :changed
+    else => :unreadable
+  }
 }
 
 // If the entry is a folder, this adds what's in it to `pending`.
@@ -35,9 +44,7 @@ fn describe(root: io.Folder, path: Str, edit pending: List<Text>) -> Content {
 // file could pass every check.
 fn describe_file(root: io.Folder, path: Str) -> Content {
   file = root.open(path)
-  file.fail_if_changed(() => hash_blocks(file)) catch io.Error { reason: :changed, .. } {
-    :omitted(:changed)
-  }
+  file.fail_if_changed(() => hash_blocks(file))
 }
 
 fn hash_blocks(file: io.File) -> Content {
@@ -55,7 +62,7 @@ pub fn Source.read_parcel(self, pieces: [Piece]) -> List<u8> fails Fault {
   var bytes = List<u8>()
   for piece in pieces {
     if piece.kind is :folder { continue }
-    bytes.append(@read_block(piece) catch io.Error(_) { fail Fault.unreadable })
+    bytes.append(@read_block(piece) catch io.Error(e) { fail fault_of(e.reason) })
   }
 
   bytes

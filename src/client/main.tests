@@ -80,6 +80,15 @@ test "an unreadable file is named, and all the others are stored" {
   })
 }
 
+test "a file whose path is too long is named, and the others in its folder are stored" {
+  with_project(() => {
+    deep = "{"d".repeat(199)}/".repeat(20)
+    too_long = deep + "x".repeat(4_097 - deep.size)
+    for path in [too_long, "{deep}good"] { host("red").write_file("app/{path}", "text") }
+    expect client("red", "send app").stdout == "red/1 incomplete 30/31\n  unsupported: {too_long}\n"
+  })
+}
+
 test "a refusal or a missing folder is an error, and not an incomplete submission" {
   with_project(() => {
     refused = client("red", "status blue/1")

@@ -1,9 +1,57 @@
-// These tests read a folder on a fake disk, while other programs change it.
+// These tests read a folder on a fake disk.
 import file_details
 import system { FakeDisk, OpenFile }
 import tasks
+import /src/samples
 
 with Fs, Disk, FileInfo, FileControl = FakeDisk.new()
+
+// ## Any tree
+
+type NameSize = Int where 2 <= it <= 255
+type Depth = Int where 1 <= it <= 16
+type Step = enter(Depth) | leave | good_file(NameSize) | denied_file(NameSize)
+type Steps = List<Step> where it.size <= 12
+
+// Makes the tree in app/. Returns its entries, but for those inside a folder whose path is too
+// long.
+fn make_tree(steps: [Step]) -> Map<Text, Content> {
+  var contents = Map<Text, Content>(), folders = List<Text>()
+  for i, step in steps {
+    match step {
+      :enter(depth) => for _ in 0..depth {
+        folders.push(i.zero_pad(250))
+        contents[folders.join("/")] = :folder
+        Fs.folders["app/{folders.join("/")}"] = true
+      }
+      :leave => _ = folders.pop()
+      :good_file(size) | :denied_file(size) => {
+        path = (folders + ["f{i.zero_pad(2)}".pad_end(size, '-')]).join("/")
+        Fs.files["app/{path}"] = copy path.bytes
+        contents[path] = samples.file("any", path).content
+        if step is :denied_file(_) {
+          Fs.denied.push("app/{path}")
+          contents[path] = :omitted(:unreadable)
+        }
+      }
+    }
+  }
+
+  contents.retain((path, _) => path.cut_last('/').0.size <= 4_096)
+  Map.of_pairs(contents.map((path, content) => {
+    (path, if path.size > 4_096 { Content.omitted(:unsupported) } else { content })
+  }))
+}
+
+test "each bad entry is listed as bad under its own path, and all the others as they are" (
+  steps: Steps,
+) {
+  io.make_folders("app")
+  expected = make_tree(steps)
+  source = Source.scan("app")
+  expect source.listing.size == expected.size
+  for entry in source.listing { expect expected.get(entry.path) == entry.content }
+}
 
 // ## While it's being listed
 

@@ -15,7 +15,7 @@
 
 ## Other rules
 - Only names and bytes arrive. Permissions, including the executable bit, and times don't.
-- A path may have 4,096 bytes, and a file 16 GiB. The client reports a larger file as `unsupported`, and likewise the whole of a folder that directly holds a longer path.
+- A path may have 4,096 bytes, and a file 16 GiB. The client reports an entry that's over either limit as `unsupported`, and doesn't look inside it.
 - A listing may take 32 MiB, counting its path and 64 bytes for each piece. That's about 250,000 files with typical paths.
 - A file whose size or modification time changes while it's being listed is reported whole as `changed`. A write that leaves both as they were, as one through a memory map may, is noticed only in the parcels that have to be sent.
 - A parcel is never divided inside a file. So if one block of a large file has changed, all of that file's bytes in the same parcel, up to about 4 MiB, are reported as `changed`.

@@ -13,7 +13,7 @@ A request is one line of words, with one space between them. Some are followed b
 `HELLO token` has to come first. The reply is `OK team name` or `OK organizer name`. A team can read and change only its own submissions. An organizer can read all of them, and change none.
 
 ## Listing a folder
-`SUBMIT count` is followed by that many entries, in any order, and the reply is `OK id`. Every entry's parent has to be listed as a folder.
+`SUBMIT count` is followed by that many entries, in any order, and the reply is `OK id`. Every entry's parent has to be listed as a folder. A folder's or a file's path may have 4,096 bytes, and that of an entry which couldn't be listed 8,193.
 
     folder path
     file path size digest…    a digest for each block, so none for an empty file

@@ -4,6 +4,7 @@ import sha256
 
 pub const block_size = 256 << 10
 pub const max_path_size = 4_096
+pub const max_listed_path_size = 2 * max_path_size + 1  // a folder's path, a slash and any name
 pub const max_file_size = 16 << 30
 
 pub type Digest = [u8; 32]
@@ -11,12 +12,13 @@ pub type FileSize = Int where 0 <= it <= max_file_size
 pub type BlockLength = Int where 0 <= it <= block_size
 
 // A path below the submitted folder. It can't lead out of it, and has only one spelling.
-pub type EntryPath = Text where is_entry_path(it)
+pub type EntryPath = Text where it.size <= max_path_size and is_plain_path(it)
 
-fn is_entry_path(text: Str) -> Bool {
-  text.size <= max_path_size
-    and not text.bytes.has(0)
-    and text.split('/').all(name => name is not "" | "." | "..")
+// The same, except that it may be too long to store, so that such an entry can be reported.
+pub type ListedPath = Text where it.size <= max_listed_path_size and is_plain_path(it)
+
+fn is_plain_path(text: Str) -> Bool {
+  not text.bytes.has(0) and text.split('/').all(name => name is not "" | "." | "..")
 }
 
 // What can be wrong with an entry.
@@ -30,8 +32,9 @@ pub type Content =
   | file(size: FileSize, digests: List<Digest>)  // There's a SHA-256 digest for each block.
   | omitted(Fault)                               // It's in the folder, but couldn't be described.
 
-pub data Entry { path: EntryPath, content: Content }
-  where if content is :file(size, digests) { digests.size == block_count(size) }
+pub data Entry { path: ListedPath, content: Content }
+  where path.size <= max_path_size or content is :omitted(_),
+    if content is :file(size, digests) { digests.size == block_count(size) }
 
 pub fn block_count(size: FileSize) -> Int { size.ceil_div(block_size) }
 

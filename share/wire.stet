@@ -1,10 +1,12 @@
 // The lines that one side writes and the other reads. PROTOCOL.md describes them.
 import codec
-import ./entries { BlockLength, Content, Digest, Entry, EntryPath, Fault, FileSize, Kind, Piece }
+import ./entries {
+  BlockLength, Content, Digest, Entry, EntryPath, Fault, FileSize, Kind, ListedPath, Piece,
+}
 import ./ids { parse_size, Span }
 
 // Room for any line but an entry, even if every byte of its path is escaped.
-pub const max_line_size = 3 * entries.max_path_size + 256
+pub const max_line_size = 3 * entries.max_listed_path_size + 256
 
 // An entry's line also has a space and 64 digits for each block.
 pub const max_entry_line_size = max_line_size + 65 * entries.block_count(entries.max_file_size)
@@ -12,8 +14,6 @@ pub const max_entry_line_size = max_line_size + 65 * entries.block_count(entries
 const plain_in_path = ascii_set_where(c => c is '!'..='~' and c != '%')
 
 pub fn path_word(path: Str) -> Text { path.percent_encode(plain_in_path) }
-
-fn parse_path(word: Str) -> EntryPath? { EntryPath.of(try word.percent_decode()) }
 
 fn parse_digest(word: Str) -> Digest? {
   bytes = try codec.from_hex(word)
@@ -42,7 +42,9 @@ pub fn parse_entry(line: [u8]) -> Entry? {
     else => return none
   }
 
-  Entry { path: try parse_path(words[1]), content }
+  path = try ListedPath.of(try words[1].percent_decode())
+  if path.size > entries.max_path_size and content is not :omitted(_) { return none }
+  Entry { path, content }
 }
 
 fn parse_file(size_word: Str, digest_words: [Str]) -> Content? {
@@ -61,7 +63,7 @@ pub fn parse_piece(line: Str) -> Piece? {
   [kind, path, offset, length, digest] = line.split(' ').list() else return none
   Piece {
     kind: try Kind.from_name(kind),
-    path: try parse_path(path),
+    path: try EntryPath.of(try path.percent_decode()),
     offset: try FileSize.of(try parse_size(offset)),
     length: try BlockLength.of(try parse_size(length)),
     digest: try parse_digest(digest),

@@ -15,6 +15,14 @@ test "an entry reads back as it was written" (
   }
 }
 
+test "only an entry that's left out may have a path that's too long to store" {
+  path = "a".repeat(each(entries.max_path_size + 1, entries.max_listed_path_size))
+  expect parse_entry("unsupported {path}") == Entry { path, content: :omitted(:unsupported) }
+  expect parse_entry("folder {path}") is none
+  expect parse_entry("file {path} 0") is none
+  expect parse_entry("unsupported {"a".repeat(entries.max_listed_path_size + 1)}") is none
+}
+
 test "a piece reads back as it was written" (piece: Piece) {
   expect parse_piece(piece_line(piece)) == piece
 }

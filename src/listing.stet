@@ -2,7 +2,7 @@
 part proofs/listing
 
 import sha256
-import /share/entries { Digest, Entry, EntryPath, Fault, Piece }
+import /share/entries { Digest, Entry, ListedPath, Fault, Piece }
 import /share/wire
 import ./rejection { Rejection }
 
@@ -10,7 +10,7 @@ import ./rejection { Rejection }
 pub const max_footprint = 32 << 20
 
 // An entry that was faulty already when it was listed. It has no bytes to plan.
-pub data Omission { path: EntryPath, fault: Fault }
+pub data Omission { path: ListedPath, fault: Fault }
 
 pub type Listing {
   pub readonly entries: ProofOnly<List<Entry>>,  // in tree order

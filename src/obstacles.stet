@@ -1,12 +1,12 @@
 // What keeps a submission from being complete.
-import /share/entries { EntryPath, Fault, Piece }
+import /share/entries { ListedPath, Fault, Piece }
 import /share/ids { SubmissionId }
 import ./listing { Omission }
 import ./parcels { Parcel }
 import ./state { is_complete_when_verified, State }
 
 // A stretch of an entry that isn't stored. If it has no fault, it's only waiting to be sent.
-pub data Obstacle { fault: Fault?, path: EntryPath, offset: Size = 0, length: Size = 0 }
+pub data Obstacle { fault: Fault?, path: ListedPath, offset: Size = 0, length: Size = 0 }
 
 // One byte of an entry, or the entry itself if `byte` is none, and a reason for it to be missing.
 pub data Spot { path: Text, byte: Int?, fault: Fault? }

@@ -1,20 +1,20 @@
-import /share/entries { EntryPath }
+import /share/entries { ListedPath }
 import /share/wire
 
 // Why a request was refused. A refused request changes nothing.
 pub type Rejection =
-  | malformed             // The line isn't a request.
-  | bad_entry(Int)        // This line of the listing, counted from 1, isn't an entry.
-  | too_large             // A listing or a parcel is over its limit.
-  | busy                  // The server has no room for the request just now.
-  | denied                // The caller may not do this.
-  | duplicate(EntryPath)  // The listing has this path twice.
-  | orphan(EntryPath)     // The listing doesn't have this path's parent as a folder.
-  | no_submission         // There's no such submission.
-  | no_parcel             // No active parcel has this span.
-  | incomplete            // Only a complete submission can be fetched.
-  | superseded            // The team has sent a newer listing.
-  | over_quota            // The listing would take the team past its quota.
+  | malformed              // The line isn't a request.
+  | bad_entry(Int)         // This line of the listing, counted from 1, isn't an entry.
+  | too_large              // A listing or a parcel is over its limit.
+  | busy                   // The server has no room for the request just now.
+  | denied                 // The caller may not do this.
+  | duplicate(ListedPath)  // The listing has this path twice.
+  | orphan(ListedPath)     // The listing doesn't have this path's parent as a folder.
+  | no_submission          // There's no such submission.
+  | no_parcel              // No active parcel has this span.
+  | incomplete             // Only a complete submission can be fetched.
+  | superseded             // The team has sent a newer listing.
+  | over_quota             // The listing would take the team past its quota.
 
 pub fn Rejection.line(self) -> Text {
   match self {

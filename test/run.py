@@ -112,6 +112,8 @@ def check_the_largest_listings():
     assert submit("blue", [f"file a {largest}"]) == "OK blue/2"
     assert submit("blue", [f"file a {largest}", f"file b {largest}"]) == "ERR over_quota"
     assert submit("blue", ["folder " + "%20" * 4_096]) == "OK blue/3"
+    assert submit("blue", ["unsupported " + "%20" * 8_193]) == "OK blue/4"
+    assert client("ann", "status", "blue/4", exit_code=1)[1:] == ["  unsupported: " + " " * 8_193]
 
 
 server = start_server()

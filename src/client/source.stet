@@ -30,13 +30,12 @@ fn fault_of(reason: FsError) -> Fault {
 
 // If the entry is a folder, this adds what's in it to `pending`.
 fn describe(root: io.Folder, path: Str, edit pending: List<Text>) -> Content {
+  if path.size > max_path_size { return :omitted(:unsupported) }
   stat = root.stat(path) else return :omitted(:changed)
   if stat.kind is :file { return describe_file(root, path) }
   if stat.kind is not :folder { return :omitted(:unsupported) }
 
-  children = root.list_names(path).map(name => "{path}/{name}")
-  if children.any(child => child.size > max_path_size) { return :omitted(:unsupported) }
-  pending.append(children)
+  pending.append(root.list_names(path).map(name => "{path}/{name}"))
   :folder
 }
 

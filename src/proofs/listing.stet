@@ -12,7 +12,7 @@ spec fn is_in_order(listed: [Entry]) -> Bool {
 }
 
 // No path has a NUL of its own, so no two paths have the same key.
-proof fn keys_differ(a: EntryPath, b: EntryPath) {
+proof fn keys_differ(a: ListedPath, b: ListedPath) {
   claim if sort_key(a.bytes) == sort_key(b.bytes) { a == b }
 }
 

@@ -113,6 +113,16 @@ test "an organizer fetches the tree, but never over one that's there" {
   })
 }
 
+test "two folders aren't fetched as one onto a disk that ignores case" {
+  with_project(() => {
+    host("red").write_file("app/Src/extra.txt", "extra")
+    expect client("red", "send app").exit_code == 0
+    host("ann").edit_disk(disk => { disk.ignores_case = true })
+    expect client("ann", "fetch red/1 --into inbox").exit_code == 3
+    expect host("ann").read_file("inbox/red-1/src/0.txt") is none
+  })
+}
+
 test "a fetch that the server can't finish isn't taken for the tree" {
   with_project(() => {
     expect client("red", "send app").exit_code == 0

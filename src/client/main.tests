@@ -1,4 +1,5 @@
 // These tests run the real client against the real server, on simulated machines.
+import io
 import tasks
 import server/scenarios { CommandResult, host, main_host, wait }
 import /src/main as server_program
@@ -120,6 +121,35 @@ test "two folders aren't fetched as one onto a disk that ignores case" {
     host("ann").edit_disk(disk => { disk.ignores_case = true })
     expect client("ann", "fetch red/1 --into inbox").exit_code == 3
     expect host("ann").read_file("inbox/red-1/src/0.txt") is none
+  })
+}
+
+type Item = empty_folder | empty_file | full_file
+
+fn tree_on(machine: Str, folder: Path) -> List<(Text, Bool)> {
+  walked = host(machine).run_function(() => io.Folder.open_to_read(folder).walk(enter: _ => true))
+  walked.map(entry => (copy entry.name, entry.stat.kind is :folder)).sorted()
+}
+
+test "a fetch saves each entry that was sent, or fails if the disk takes two names for one" {
+  names = each(("ab", "Ab"), ("\u{e9}", "e\u{301}"), ("Ab", "\u{e9}"))
+  are_alike = names != ("Ab", "\u{e9}")
+  with_project(() => {
+    for name in [names.0, names.1] {
+      match each(Item.all) {
+        :empty_folder => host("red").edit_disk(disk => { disk.folders["app/src/{name}"] = true })
+        :empty_file => host("red").write_file("app/src/{name}", "")
+        :full_file => host("red").write_file("app/src/{name}", name)
+      }
+    }
+
+    expect client("red", "send app").exit_code == 0
+    host("ann").edit_disk(disk => { disk.ignores_case = true })
+    exit_code = client("ann", "fetch red/1 --into inbox").exit_code
+    expect exit_code == if are_alike { 3 } else { 0 }
+    if exit_code == 0 {
+      expect tree_on("ann", "inbox/red-1") == tree_on("red", "app")
+    }
   })
 }
 

@@ -24,4 +24,4 @@
 - A crash while a parcel is being saved may leave an unused file in data/packs. It isn't counted or removed.
 - If a pack is damaged on the server's disk, fetching fails and the log names the pack. Sending the folder again doesn't repair it, so restore it from a backup.
 - A token that's listed for both a team and an organizer has only the team's rights.
-- `fetch` never overwrites a tree, and fails if the organizer's disk can't hold one of its names. It then leaves a folder that ends in `.partial`.
+- `fetch` never overwrites a tree, and fails if the organizer's disk can't hold one of its names, or takes two of them for one. It then leaves a folder that ends in `.partial`.

@@ -34,11 +34,11 @@ pub fn fetch(server: Server, id: SubmissionId, destination: Path) -> Text {
   name
 }
 
+// On a disk that ignores case, this fails instead of taking two entries for one.
 fn write_piece(tree: io.Folder, piece: Piece, bytes: [u8]) {
   match piece.kind {
+    :folder if tree.exists(piece.path) => fail tree.error(piece.path, :exists)
     :folder => tree.make_folders(piece.path, durable: false)
-
-    // On a disk that ignores case, this fails instead of putting one file over another.
     :file if piece.offset == 0 => tree.create_new(piece.path, replacing: none).add(bytes)
     :file => tree.open_to_write(piece.path, create: false).write_at(piece.offset, bytes)
   }

@@ -5,9 +5,11 @@ The test runner starts this in an empty folder, and sets PROGRAM, BIN and PORT.
 """
 import os
 import random
+import resource
 import socket
 import subprocess
 from concurrent.futures import ThreadPoolExecutor
+from contextlib import ExitStack
 from pathlib import Path
 
 PORT = int(os.environ["PORT"])
@@ -20,12 +22,17 @@ def token(name):
     return f"{name}-0123456789abcdef"
 
 
-def start_server():
+def start_server(max_files=None):
+    def limit_files():
+        if max_files:
+            resource.setrlimit(resource.RLIMIT_NOFILE, (max_files, max_files))
+
     teams = ",".join(f"{name}:{token(name)}" for name in ["red", "blue", *CROWD])
     server = subprocess.Popen(
         [os.environ["PROGRAM"], "--listen", ADDRESS, "--data", "data"],
         env={**os.environ, "TEAMS": teams, "ORGANIZERS": f"ann:{token('ann')}"},
         stdout=subprocess.PIPE,
+        preexec_fn=limit_files,
     )
     assert server.stdout.readline().startswith(b"listening")
     return server
@@ -116,6 +123,21 @@ def check_the_largest_listings():
     assert client("ann", "status", "blue/4", exit_code=1)[1:] == ["  unsupported: " + " " * 8_193]
 
 
+def hog(connections, name, request):
+    """Opens more connections than the server has room for, and leaves a request on each."""
+    for _ in range(150):
+        connection = connections.enter_context(socket.create_connection(("127.0.0.1", PORT), 120))
+        connection.sendall(f"HELLO {token(name)}\n".encode())
+        if connection.recv(100).startswith(b"OK "):
+            connection.sendall(request)
+
+
+def check_one_team_cannot_shut_out_the_others():
+    with ExitStack() as connections:
+        hog(connections, "blue", b"")
+        assert client("red", "send", "app")[0].startswith("red/2 complete ")
+
+
 server = start_server()
 try:
     check_a_link_is_reported_and_the_rest_is_stored()
@@ -129,5 +151,8 @@ try:
 
     server.terminate()
     assert server.wait(30) == 0
+
+    server = start_server(max_files=300)  # That's room for about 120 connections.
+    check_one_team_cannot_shut_out_the_others()
 finally:
     server.kill()

@@ -132,10 +132,13 @@ def hog(connections, name, request):
             connection.sendall(request)
 
 
-def check_one_team_cannot_shut_out_the_others():
-    with ExitStack() as connections:
-        hog(connections, "blue", b"")
-        assert client("red", "send", "app")[0].startswith("red/2 complete ")
+def check_no_caller_can_shut_out_the_others():
+    unfinished = [b"", b"LI", b"SUBMIT 2\nfolder a\n", b"PUT blue/1 0-1 9\nx", b"FETCH red/2\n"]
+    for name in ["blue", "ann", "stranger"]:
+        for request in unfinished:
+            with ExitStack() as connections:
+                hog(connections, name, request)
+                assert client("red", "send", "small")[0].startswith("red/3 complete ")
 
 
 server = start_server()
@@ -153,6 +156,6 @@ try:
     assert server.wait(30) == 0
 
     server = start_server(max_files=300)  # That's room for about 120 connections.
-    check_one_team_cannot_shut_out_the_others()
+    check_no_caller_can_shut_out_the_others()
 finally:
     server.kill()

@@ -10,7 +10,7 @@ A request is one line of words, with one space between them. Some are followed b
 - A submission's **id** is its team and its number, as in `red/1`.
 
 ## Signing in
-`HELLO token` has to come first. The reply is `OK team name` or `OK organizer name`. A team can read and change only its own submissions. An organizer can read all of them, and change none.
+`HELLO token` has to come first. The reply is `OK team name` or `OK organizer name`. A team can read and change only its own submissions. An organizer can read all of them, and change none. Each team or organizer may have 64 connections open, and one more gets `ERR busy`.
 
 ## Listing a folder
 `SUBMIT count` is followed by that many entries, in any order, and the reply is `OK id`. Every entry's parent has to be listed as a folder. A folder's or a file's path may have 4,096 bytes, and that of an entry which couldn't be listed 8,193.

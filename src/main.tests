@@ -92,6 +92,21 @@ test "a line that isn't a request closes the connection" {
   })
 }
 
+test "a team may have 64 connections, and gets a place back when one ends" {
+  with_server(() => {
+    for i in 1..64 { sign_in("red-{i}", "red") }
+    refused = write_bytes("extra", "HELLO red-0123456789abcdef\nLIST\n", 1s)
+    expect refused.bytes() == "ERR busy\n" and refused.is_closed()
+    expect submit("red-63", []) == "OK red/1"
+    sign_in("other", "blue")
+
+    _ = send("red", each("LIST\n", "DANCE\n", "SUBMIT 2\nfolder a\n"))
+    scenarios.close("red")
+    scenarios.wait(1s)
+    sign_in("later", "red")
+  })
+}
+
 test "a shutdown doesn't wait for an idle client" {
   with_server(() => {
     since = checkpoint()

@@ -9,6 +9,7 @@ import ./packs { Packs }
 import ./queries
 import ./rejection { Rejection }
 import ./request
+import ./turns
 import ./uploads
 
 pub const options: listener.Options = listener.Options {
@@ -28,6 +29,22 @@ pub fn handle_connection(edit connection: Connection, setup: Setup) {
   claim never uses Packs.discard except [uploads.record_pack]
 
   caller = sign_in(edit connection, setup.roster) else return
+  is_seated = turns.with_seat(caller, () => {
+    connection.send(greeting(caller))
+    answer_requests(edit connection, caller, setup)
+  })
+
+  if not is_seated { connection.send("ERR busy\n") }
+}
+
+fn greeting(caller: Caller) -> Text {
+  match caller {
+    :team(name) => "OK team {name.percent_encode()}\n"
+    :organizer(name) => "OK organizer {name.percent_encode()}\n"
+  }
+}
+
+fn answer_requests(edit connection: Connection, caller: Caller, setup: Setup) {
   loop {
     connection.mark_idle()
     answer_request(edit connection, caller, setup) catch e {
@@ -78,6 +95,7 @@ fn answer_request(edit connection: Connection, caller: Caller, setup: Setup) {
   }
 }
 
+// Returns none if the caller has been turned away.
 fn sign_in(edit connection: Connection, roster: Roster) -> Caller? {
   connection.mark_idle()
   line = connection.read_line(max_line_size)
@@ -86,15 +104,13 @@ fn sign_in(edit connection: Connection, roster: Roster) -> Caller? {
     return none
   }
 
-  outcome = roster.identify(connection.socket, token)
-  connection.send(match outcome {
-    :valid(:team(name)) => "OK team {name.percent_encode()}\n"
-    :valid(:organizer(name)) => "OK organizer {name.percent_encode()}\n"
-    :invalid => "ERR denied\n"
-    :try_later => "ERR busy\n"
-  })
+  match roster.identify(connection.socket, token) {
+    :valid(caller) => return caller
+    :invalid => connection.send("ERR denied\n")
+    :try_later => connection.send("ERR busy\n")
+  }
 
-  if outcome is :valid(caller) { caller } else { none }
+  none
 }
 
 pub fn send_goodbye(socket: net.Conn, reason: listener.EndReason) {

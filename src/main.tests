@@ -107,6 +107,22 @@ test "a team may have 64 connections, and gets a place back when one ends" {
   })
 }
 
+test "a team's requests for long lists take turns, and don't hold up anyone else's" {
+  with_server(() => {
+    expect submit("red", [file("a", "1")]) == "OK red/1"
+    sign_in("slow", "red")
+    expect send("slow", "SUBMIT 2\nfolder a\n") == ""
+
+    line = each("STATUS red/1", "LIST", "PLAN red/1")
+    expect ask("red", line) == ""
+    answer = ask("ann", line)
+    expect answer.starts_with("OK")
+
+    scenarios.close("slow")
+    expect send("red", "") == answer
+  })
+}
+
 test "a shutdown doesn't wait for an idle client" {
   with_server(() => {
     since = checkpoint()

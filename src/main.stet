@@ -8,8 +8,10 @@ import server/saved_state_disk
 import ./access { Caller, may_change, may_see, Roster }
 import ./packs { Packs }
 import ./privacy  // so that it's proved
+import ./queries
 import ./state { database, State }
 import ./talk { handle_connection }
+import ./turns
 import ./uploads { was_checked }
 
 // A parcel is recorded as stored only in a pack that's on disk, and whose bytes have passed the
@@ -40,6 +42,15 @@ spec fn reader_of(team: Str) -> Bool {
 spec fn writer_of(team: Str) -> Bool {
   any Roster.identify(_) returned outcome { outcome is :valid(caller) and may_change(caller, team) }
 }
+
+// Whatever grows with a listing, or with the number of submissions, is read only in a turn.
+claim before State.visible_to(_) inside turns.one_at_a_time { true }
+claim before State.plan(_) inside turns.one_at_a_time { true }
+claim before State.all_pieces(_) inside turns.one_at_a_time { true }
+claim before State.omissions_of(_) inside turns.one_at_a_time { true }
+
+// A reply's rows are held until they're sent, so its turn lasts that long. A parcel's are bounded.
+claim before queries.send_rows(_) inside turns.one_at_a_time, queries.contents { true }
 
 // Takes folders from teams in evenly sized parcels, and hands them to organizers.
 // TEAMS and ORGANIZERS each hold name:token pairs, with commas between them.

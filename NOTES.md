@@ -20,6 +20,8 @@
 - A file whose size or modification time changes while it's being listed is reported whole as `changed`. A write that leaves both as they were, as one through a memory map may, is noticed only in the parcels that have to be sent.
 - A parcel is never divided inside a file. So if one block of a large file has changed, all of that file's bytes in the same parcel, up to about 4 MiB, are reported as `changed`.
 - A listing that's too large, or that wouldn't fit in the team's quota, is refused whole, before any parcel is sent.
+- A team's or an organizer's `SUBMIT`, `LIST`, `PLAN` and `STATUS` requests take turns, and one that has waited 90 s is refused as `busy`.
+- A request has to arrive within 10 minutes. The client sends four parcels at once, so it needs about 30 KB/s.
 - Nothing is ever deleted, so old submissions count toward the quota. The operator can raise it at a restart.
 - A crash while a parcel is being saved may leave an unused file in data/packs. It isn't counted or removed.
 - If a pack is damaged on the server's disk, fetching fails and the log names the pack. Sending the folder again doesn't repair it, so restore it from a backup.

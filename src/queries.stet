@@ -6,14 +6,16 @@ import /share/wire
 import ./access { Caller }
 import ./obstacles
 import ./packs { Packs }
-import ./parcels { progress_word }
+import ./parcels { Parcel, progress_word }
 import ./state { database, Submission }
 import ./turns
 
 pub fn list(edit connection: Connection, caller: Caller) {
-  rows = store.read_state(database.state(), state => state.visible_to(caller))
-  send_rows(edit connection, "OK", rows, (((team, number), submission)) => {
-    "{SubmissionId { team, number }} {summary(submission)}"
+  turns.one_at_a_time(caller, () => {
+    rows = store.read_state(database.state(), state => state.visible_to(caller))
+    send_rows(edit connection, "OK", rows, (((team, number), submission)) => {
+      "{SubmissionId { team, number }} {summary(submission)}"
+    })
   })
 }
 
@@ -24,14 +26,13 @@ fn summary(submission: Submission) -> Text {
 
 pub fn plan(edit connection: Connection, caller: Caller, id: SubmissionId) {
   caller.check_may_see(id)
-  parcels = store.read_state(database.state(), state => state.plan(id))
-  send_rows(
-    edit connection,
-    "OK",
-    parcels,
-    parcel => "{parcel.span} {progress_word(parcel.progress)}",
-  )
+  turns.one_at_a_time(caller, () => {
+    parcels = store.read_state(database.state(), state => state.plan(id))
+    send_rows(edit connection, "OK", parcels, parcel_line)
+  })
 }
+
+fn parcel_line(parcel: Parcel) -> Text { "{parcel.span} {progress_word(parcel.progress)}" }
 
 pub fn contents(edit connection: Connection, caller: Caller, id: SubmissionId, span: Span) {
   caller.check_may_see(id)

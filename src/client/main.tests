@@ -173,15 +173,31 @@ test "an organizer who fetches an incomplete tree gets the list of what's missin
   })
 }
 
+fn expect_sending_again_to_finish() {
+  // If red's disk failed while an entry was being listed, the second listing is a new one.
+  status = client("ann", "status red/1").stdout
+  had_omission =
+    status.lines().any(row => row.contains("unreadable: ") and not row.contains("(bytes "))
+  number = if had_omission { 2 } else { 1 }
+  expect client("red", "send app").stdout.starts_with("red/{number} complete ")
+  expect client("ann", "fetch red/{number} --into inbox").exit_code == 0
+  expect has_project("inbox/red-{number}")
+}
+
 test "whatever interrupts an upload, sending again finishes it" {
   with_project(() => {
-    first = simulate(() => client("red", "send app"))
+    _ = simulate(() => client("red", "send app"))
+    expect_sending_again_to_finish()
+  })
+}
 
-    // If red's disk failed while an entry was being listed, the second listing is a new one.
-    had_omission = first.stdout.contains("unreadable: ") and not first.stdout.contains("(bytes ")
-    number = if had_omission { 2 } else { 1 }
-    expect client("red", "send app").stdout.starts_with("red/{number} complete ")
-    expect client("ann", "fetch red/{number} --into inbox").exit_code == 0
-    expect has_project("inbox/red-{number}")
+test "sending again finishes an upload that left a file out, and was then cut off" {
+  with_project(() => {
+    _ = simulate(
+      replay: "error(Fs.stat_path, 1, failed(other)), cut_short(port_8090_reply, 2)",
+      () => client("red", "send app"),
+    )
+    expect_sending_again_to_finish()
+    expect client("ann", "list").stdout.contains("red/2 complete ")
   })
 }

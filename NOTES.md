@@ -3,6 +3,9 @@
 ## Open questions
 - **Should links arrive?** The spec speaks only of files and folders. A link, a pipe or a device is reported as `unsupported`, and keeps the submission incomplete until the team removes it. Dropping it silently would call a partial tree complete, and recreating it would let a team plant links on an organizer's machine.
 - **Which submission counts?** The spec has no deadline. Every submission is kept, with the time at which it became complete, and the organizers choose.
+- **Should a file that doesn't fit hold back the rest?** The spec has no quota or limit. One file can take a listing past either, and then the listing is refused whole, and that file isn't named. The alternative is to report the largest files as `unsupported` until the rest fits.
+- **Should the quota also limit a tree's size, and the number of submissions?** It counts only what the server stores. So a team that has sent one block can list it again and again as a complete tree of over 100 GiB, which fills the disk of an organizer who fetches it. It can also make millions of empty submissions, and `LIST` holds them all in memory at once. The alternative is to refuse a tree that's larger than the quota, and to cap the submissions.
+- **Should sending again repair a damaged pack?** The spec says nothing of the server's disk. Today the team is told `complete`, and only a fetch finds the damage. The alternative is to read stored bytes back before they're reused, which slows every later `send`.
 
 ## Rules that always hold
 1. Every byte that I listed is in exactly one active parcel.
@@ -24,6 +27,6 @@
 - A request has to arrive within 10 minutes. The client sends four parcels at once, so it needs about 30 KB/s.
 - Nothing is ever deleted, so old submissions count toward the quota. The operator can raise it at a restart.
 - A crash while a parcel is being saved may leave an unused file in data/packs. It isn't counted or removed.
-- If a pack is damaged on the server's disk, fetching fails and the log names the pack. Sending the folder again doesn't repair it, so restore it from a backup.
+- If a pack is damaged on the server's disk, fetching fails and the log names the pack. A block is read from the last pack that had it, so that may be a later submission's. Sending the folder again doesn't repair it, so restore it from a backup.
 - A token that's listed for both a team and an organizer has only the team's rights.
 - `fetch` never overwrites a tree, and fails if the organizer's disk can't hold one of its names, or takes two of them for one. It then leaves a folder that ends in `.partial`.

@@ -61,6 +61,7 @@ The proofs take the store, the disk and SHA-256 at their word. They're about cal
 **Access**
 - Each request reads a submission only for its team or an organizer, and changes it only for its team. `LIST` finds all that the caller may see, and no others. Who is calling is whoever the connection's token was found to belong to, and finding that is only tested.
 - What the store gives a team for `LIST`, `PLAN`, `PARCEL`, `STATUS` and `FETCH`, refusals included, depends only on that team's own rows, and no other team's request changes those. That the same goes for the replies as they're sent, and for those to `SUBMIT`, `PUT` and `FAIL`, is only tested. Teams share the server, so they can notice that it's slow, busy or out of disk.
+- The rows for `LIST`, `PLAN` and `STATUS` are read and sent only in the caller's turn. That a caller has just one turn at a time, and at most 64 connections, is only tested.
 
 ## What's checked as it runs
 - A change to the store isn't saved if it would leave a gap or an overlap between parcels, alter a listing, undo a stored parcel or a complete submission, or mark a submission complete while it has an unstored parcel or an entry that couldn't be listed. That these checks never refuse a fair change is only tested.
@@ -71,4 +72,5 @@ Everything else. That includes reading requests and writing replies, the client,
 
 - src/state.tests sends drawn trees, with folders and with tiny, empty and large files that are good or bad, and compares the plan and the status with a plain model.
 - src/main.tests plays drawn requests from two teams, and checks that one is told the same as if it were alone.
-- test/run.py runs the built programs on a real tree, with many teams at once, and with the largest listings.
+- src/client/source.tests lists drawn trees that have bad entries, and changes files while and after they're listed.
+- test/run.py runs the built programs on a real tree, with many teams at once, with the largest listings, and with a caller who tries to take every connection.

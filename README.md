@@ -61,7 +61,7 @@ The proofs take the store, the disk and SHA-256 at their word. They're about cal
 **Access**
 - Each request reads a submission only for its team or an organizer, and changes it only for its team. `LIST` finds all that the caller may see, and no others. Who is calling is whoever the connection's token was found to belong to, and finding that is only tested.
 - What the store gives a team for `LIST`, `PLAN`, `PARCEL`, `STATUS` and `FETCH`, refusals included, depends only on that team's own rows, and no other team's request changes those. That the same goes for the replies as they're sent, and for those to `SUBMIT`, `PUT` and `FAIL`, is only tested. Teams share the server, so they can notice that it's slow, busy or out of disk.
-- The rows for `LIST`, `PLAN` and `STATUS` are read and sent only in the caller's turn. That a caller has just one turn at a time, and at most 64 connections, is only tested.
+- The rows for `LIST`, `PLAN` and `STATUS` are read and sent only during a turn. That each caller has its own turns, one at a time, and at most 64 connections, is only tested.
 
 ## What's checked as it runs
 - A change to the store isn't saved if it would leave a gap or an overlap between parcels, alter a listing, undo a stored parcel or a complete submission, or mark a submission complete while it has an unstored parcel or an entry that couldn't be listed. That these checks never refuse a fair change is only tested.

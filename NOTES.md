@@ -13,7 +13,7 @@
 3. One bad file never keeps my other files from being stored, and they aren't blamed for it.
 4. My submission is marked complete only when every entry that I listed has been verified.
 5. Organizers get exactly the tree that was listed, or a precise list of what's missing.
-6. What the server said it stored stays stored, through a crash or a later submission.
+6. What the server said it stored stays stored, through a crash, a later submission or an upgrade.
 7. No other team can see or change my submission.
 
 ## Other rules

@@ -41,7 +41,7 @@ The proofs take the store, the disk and SHA-256 at their word. They're about cal
 - Each planned parcel is within 260 KiB of the average, counting 4 KiB extra for each piece. That a new submission is saved with the planner's parcels is only tested.
 - A new submission is saved with exactly its listing's pieces, and its entries that couldn't be listed. The store doesn't refuse it if the quota has room for it and all of its bytes. That the quota is enforced, and that only the same listing resumes a submission, are only tested.
 
-**Saved data.** These hold of an empty store, and every change keeps them so, including any that's added later. They're defined in src/proofs/state.stet. Nothing checks them of a data folder that an earlier version wrote.
+**Saved data.** These hold of an empty store, and every change keeps them so, including any that's added later. They're defined in src/proofs/state.stet. Nothing proves them of a data folder that an earlier version wrote.
 - Every listed piece is in exactly one active parcel.
 - A submission is complete exactly when all of its parcels are stored, and it has no entry that couldn't be listed.
 - Each piece of a stored parcel has a record of where its team's bytes with that digest and length are.
@@ -73,4 +73,5 @@ Everything else. That includes reading requests and writing replies, the client,
 - src/state.tests sends drawn trees, with folders and with tiny, empty and large files that are good or bad, and compares the plan and the status with a plain model.
 - src/main.tests plays drawn requests from two teams, and checks that one is told the same as if it were alone.
 - src/client/source.tests lists drawn trees that have bad entries, and changes files while and after they're listed.
+- src/client/main.tests opens a data folder that an earlier version wrote, fetches from it, and finishes its interrupted submission.
 - test/run.py runs the built programs on a real tree, with many teams at once, with the largest listings, and with a caller who tries to take every connection.

@@ -201,3 +201,54 @@ test "sending again finishes an upload that left a file out, and was then cut of
     expect client("ann", "list").stdout.contains("red/2 complete ")
   })
 }
+
+// ## Upgrades
+
+// The server of commit e3e169a wrote this folder. Only the two files with which the store reserves
+// disk space are left out. Never write it again with a later server, which would hide a change.
+const old_data = embed "old_data/"
+
+test "what an earlier version stored can be fetched, and what it began can be finished" {
+  scenarios.run(
+    server_program.main,
+    autostart: false,
+    settings: server_settings,
+    other_programs: _ => main(),
+    () => {
+      for (name, bytes) in old_data { main_host().write_file("data/{name}", bytes) }
+      scenarios.start([])
+      expect client("ann", "list").stdout
+        == "red/1 complete 2027-01-08T16:05:59.821Z\nred/2 incomplete 2/3\n"
+
+      for i in 0..8 { host("red").write_file("app/src/{i}.txt", "file {i}") }
+      host("red").write_file("app/empty", "")
+      host("red").write_file("app/my video.mp4", "v".repeat(256 << 10) + "end")
+      host("red").edit_disk(disk => { disk.folders["app/logs"] = true })
+      expect_fetched_as(1, "app")
+
+      for (name, text) in [("a", "alpha"), ("b", "beta"), ("c", "gamma")] {
+        host("red").write_file("next/{name}.txt", text)
+      }
+
+      expect client("red", "send next").stdout.starts_with("red/2 complete ")
+      expect_fetched_as(2, "next")
+    },
+  )
+}
+
+// Each path below the folder, with its bytes if it's a file.
+fn contents_on(machine: Str, folder: Path) -> List<(Text, List<u8>?)> {
+  host(machine).run_function(() => {
+    root = io.Folder.open_to_read(folder)
+    walked = root.walk(enter: _ => true).sorted_by(entry => entry.name[..])
+    walked.map(entry => {
+      (copy entry.name, if entry.stat.kind is :folder { none } else { some(root.read(entry.name)) })
+    })
+  })
+}
+
+// Fetches one of red's submissions, and compares it with a folder on red's machine.
+fn expect_fetched_as(number: Int, folder: Path) {
+  expect client("ann", "fetch red/{number} --into inbox").exit_code == 0
+  expect contents_on("ann", "inbox/red-{number}") == contents_on("red", folder)
+}

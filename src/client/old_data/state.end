@@ -1,0 +1,2 @@
+
+451790761 7394 18 2 4277

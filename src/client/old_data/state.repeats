@@ -1,0 +1,3 @@
+φή
+"†nΜ§§|
+U©ΰ01ρ±/ς5wΌΫJ{φά<Y¬

@@ -1,8 +1,6 @@
 # Notes
 
 ## Open questions
-- **Should links arrive?** The spec speaks only of files and folders. A link, a pipe or a device is reported as `unsupported`, and keeps the submission incomplete until the team removes it. Dropping it silently would call a partial tree complete, and recreating it would let a team plant links on an organizer's machine.
-- **Which submission counts?** The spec has no deadline. Every submission is kept, with the time at which it became complete, and the organizers choose.
 - **Should a file that doesn't fit hold back the rest?** The spec has no quota or limit. One file can take a listing past either, and then the listing is refused whole, and that file isn't named. The alternative is to report the largest files as `unsupported` until the rest fits.
 - **Should the quota also limit a tree's size, and the number of submissions?** It counts only what the server stores. So a team that has sent one block can list it again and again as a complete tree of over 100 GiB, which fills the disk of an organizer who fetches it. It can also make millions of empty submissions, and `LIST` holds them all in memory at once. The alternative is to refuse a tree that's larger than the quota, and to cap the submissions.
 - **Should sending again repair a damaged pack?** The spec says nothing of the server's disk. Today the team is told `complete`, and only a fetch finds the damage. The alternative is to read stored bytes back before they're reused, which slows every later `send`.
@@ -18,6 +16,8 @@
 
 ## Other rules
 - Only names and bytes arrive. Permissions, including the executable bit, and times don't.
+- A link, a pipe or a device is reported as `unsupported`, and keeps the submission incomplete until the team removes it.
+- Every submission is kept, with the time at which it became complete, and the organizers choose among them.
 - A path may have 4,096 bytes, and a file 16 GiB. The client reports an entry that's over either limit as `unsupported`, and doesn't look inside it.
 - A listing may take 32 MiB, counting its path and 64 bytes for each piece. That's about 250,000 files with typical paths.
 - A file whose size or modification time changes while it's being listed is reported whole as `changed`. A write that leaves both as they were, as one through a memory map may, is noticed only in the parcels that have to be sent.

@@ -1,5 +1,6 @@
 // These tests run the real client against the real server, on simulated machines.
 import io
+import random
 import tasks
 import server/scenarios { CommandResult, host, main_host, wait }
 import /src/main as server_program
@@ -251,4 +252,75 @@ fn contents_on(machine: Str, folder: Path) -> List<(Text, List<u8>?)> {
 fn expect_fetched_as(number: Int, folder: Path) {
   expect client("ann", "fetch red/{number} --into inbox").exit_code == 0
   expect contents_on("ann", "inbox/red-{number}") == contents_on("red", folder)
+}
+
+// ## The quota
+
+// Starts the server with a quota of 10 MiB. Red's machine is empty.
+fn with_small_quota(scene: fn()) {
+  settings = server_settings + ["--quota-mib", "10"]
+  scenarios.run(server_program.main, settings: settings, other_programs: _ => main(), scene)
+}
+
+const mib = 1 << 20
+
+fn write_random(path: Str, size: Size, seed: u64) {
+  var rng = random.new(seed)
+  host("red").write_file(path, rng.bytes(size))
+}
+
+// Each pack's path and size.
+fn packs() -> Map<Text, Int> {
+  main_host().edit_disk(disk => {
+    Map.of_pairs(disk.files.filter_map((path, bytes) => {
+      if path.contains("packs/") { some((copy path, bytes.size)) } else { none }
+    }))
+  })
+}
+
+test "small edits don't use up the quota" {
+  with_small_quota(() => {
+    write_random("app/a", 3 * mib, 1)
+    for number in 1..=20 {
+      host("red").write_file("app/note", [u8(number)])
+      expect client("red", "send app").stdout.starts_with("red/{number} complete ")
+    }
+
+    for number in 1..=20 {
+      host("red").write_file("app/note", [u8(number)])
+      expect_fetched_as(number, "app")
+    }
+
+    expect packs().values().sum() == 3 * mib + 20
+  })
+}
+
+// ## Damage
+
+fn flip_every_bit(pack: Str) {
+  bytes = main_host().read_file_bytes(pack) else panic("the pack is there")
+  main_host().write_file(pack, bytes.map(byte => ~byte))
+}
+
+// Sends first/ as red/1 and second/ as red/2, and damages what the second added.
+fn with_second_pack_damaged(scene: fn()) {
+  with_small_quota(() => {
+    for (folder, text) in [("first", "beta"), ("second", "gamma")] {
+      host("red").write_file("{folder}/a.txt", "alpha")
+      host("red").write_file("{folder}/b.txt", text)
+    }
+
+    expect client("red", "send first").exit_code == 0
+    earlier = packs()
+    expect client("red", "send second").exit_code == 0
+    for path, _ in packs() {
+      if not earlier.has(path) { flip_every_bit(path) }
+    }
+
+    scene()
+  })
+}
+
+test "damage to a later pack doesn't spoil an earlier submission" {
+  with_second_pack_damaged(() => expect_fetched_as(1, "first"))
 }

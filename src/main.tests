@@ -58,6 +58,11 @@ fn pack_paths() -> List<Text> {
   main_host().edit_disk(disk => disk.files.keys().filter(path => path.contains("packs/")))
 }
 
+// Each byte in the packs, in sorted order.
+fn packed_bytes() -> List<u8> {
+  pack_paths().flat_map(path => main_host().read_file_bytes(path) else panic("it's there")).sorted()
+}
+
 // ## Connections
 
 test "a token says who is calling" {
@@ -185,6 +190,47 @@ test "a parcel that several connections send at once is stored once" {
     expect replies.all(reply => reply == "OK stored")
     expect ask("ann", "LIST").starts_with("OK\nred/1 complete ")
     expect pack_paths().size == 1
+  })
+}
+
+// There are few letters, so files often have the same bytes.
+type Letter = a | b | c | d
+type Letters = List<Letter> where 1 <= it.size <= 4
+type Folders = List<Letters> where it.size <= 4
+
+fn letter_files(letters: [Letter]) -> List<Entry> {
+  List.filled_by(letters.size, i => file("{i}", letters[i].name))
+}
+
+fn spell(letters: [Letter]) -> Text { letters.map(letter => letter.name).join("") }
+
+test "the packs hold each block once, however often it's listed and sent" (folders: Folders) {
+  with_server(() => {
+    var sent = Set<u8>()
+    for letters in folders {
+      id = copy submit("red", letter_files(letters)).trim_prefix("OK ")
+      expect put("red", "{id} 0-{letters.size}", spell(letters)) == "OK stored"
+      expect ask("ann", "FETCH {id}").ends_with("END")
+      sent.extend(spell(letters).bytes)
+      expect packed_bytes() == sent.keys().sorted()
+    }
+  })
+}
+
+test "a block that's in two parcels which are sent at once is stored once" {
+  with_server(() => {
+    expect submit("red", letter_files([:a, :b, :c, :a])) == "OK red/1"
+    expect put("red", "red/1 0-4", "") == "OK retry"
+    expect put("red", "red/1 0-4", "") == "OK divided 0-2 2-4"
+    sign_in("other", "red")
+    replies = simulate(
+      only: [],
+      () => tasks.all(() => put("red", "red/1 0-2", "ab"), () => put("other", "red/1 2-4", "ca")),
+    )
+
+    expect replies == ("OK stored", "OK stored")
+    expect packed_bytes() == "abc"
+    expect ask("ann", "FETCH red/1").ends_with("END")
   })
 }
 

@@ -69,6 +69,7 @@ pub State is saved_state.Stored {
     // A test that breaks a rule on purpose skips its proof. The server never does.
     if not tx.skips_proof {
       proved require if before.is_valid() { after.is_valid() and after.follows(before) }
+      proved require after.has_blocks_in_place(before)
     }
   }
 }

@@ -243,6 +243,13 @@ spec fn State.keeps_blocks(self, earlier: State, team: Str) -> Bool {
   }
 }
 
+// Each block that `earlier` had is still read from the same place, so no later pack can spoil it.
+spec fn State.has_blocks_in_place(self, earlier: State) -> Bool {
+  every at: BlockKey {
+    earlier.blocks.row(at) is none or @blocks.row(at) == earlier.blocks.row(at)
+  }
+}
+
 // Each block that has been written since `earlier` is in `pack`. If that holds `bytes`, then those
 // at the block's offset have its length and its digest.
 spec fn State.points_into(self, earlier: State, pack: PackName, bytes: [u8]) -> Bool {

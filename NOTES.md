@@ -11,7 +11,7 @@
 3. One bad file never keeps my other files from being stored, and they aren't blamed for it.
 4. My submission is marked complete only when every entry that I listed has been verified.
 5. Organizers get exactly the tree that was listed, or a precise list of what's missing.
-6. What the server said it stored stays stored, through a crash, a later submission or an upgrade.
+6. What the server said it stored stays stored, through a crash, a later submission or an upgrade. Damage to a pack that's saved later doesn't spoil my complete submission.
 7. No other team can see or change my submission.
 
 ## Other rules
@@ -25,8 +25,9 @@
 - A listing that's too large, or that wouldn't fit in the team's quota, is refused whole, before any parcel is sent.
 - A team's or an organizer's `SUBMIT`, `LIST`, `PLAN` and `STATUS` requests take turns, and one that has waited 90 s is refused as `busy`.
 - A request has to arrive within 10 minutes. The client sends four parcels at once, so it needs about 30 KB/s.
+- A listing needs room for its description and 4 KiB, and for its blocks that the team hasn't stored yet, as often as they're listed. Each block is then stored and counted once.
 - Nothing is ever deleted, so old submissions count toward the quota. The operator can raise it at a restart.
 - A crash while a parcel is being saved may leave an unused file in data/packs. It isn't counted or removed.
-- If a pack is damaged on the server's disk, fetching fails and the log names the pack. A block is read from the last pack that had it, so that may be a later submission's. Sending the folder again doesn't repair it, so restore it from a backup.
+- If a pack is damaged on the server's disk, fetching fails and the log names the pack. Sending the folder again doesn't repair it, so restore it from a backup.
 - A token that's listed for both a team and an organizer has only the team's rights.
 - `fetch` never overwrites a tree, and fails if the organizer's disk can't hold one of its names, or takes two of them for one. It then leaves a folder that ends in `.partial`.

@@ -50,6 +50,28 @@ pub data Piece {
   digest: Digest,
 }
 
+// Pieces with the same block have the same bytes, wherever they are.
+pub type Block = (Digest, Int)
+
+pub fn Piece.block(self) -> Block { (@digest, @length) }
+
+// Leaves out each piece whose block an earlier one has.
+pub fn one_of_each_block(pieces: [Piece]) -> List<Piece> {
+  claim every piece in result { pieces.has(piece) }
+  claim every piece in pieces { result.any(kept => kept.block() == piece.block()) }
+  claim result.all_distinct(piece => piece.block())
+
+  var kept = List<Piece>(), seen = Set<Block>()
+  for at, piece in pieces {
+    invariant every block in seen { kept.any(earlier => earlier.block() == block) }
+    invariant every i in 0..at { seen.has(pieces[i].block()) }
+
+    if seen.add(piece.block()) { kept.push(piece) }
+  }
+
+  kept
+}
+
 const empty_digest: Digest = sha256.sha256([])
 
 pub fn Entry.pieces(self) -> List<Piece> {

@@ -5,19 +5,26 @@ import tasks
 import server/listener
 import server/saved_state
 import server/saved_state_disk
+import /share/entries { Piece }
 import ./access { Caller, may_change, may_see, Roster }
-import ./packs { Packs }
+import ./packs { PackName, Packs }
 import ./privacy  // so that it's proved
 import ./queries
 import ./state { database, State }
 import ./talk { handle_connection }
 import ./turns
 import ./uploads { was_checked }
+import ./verification { passes_check }
 
-// A parcel is recorded as stored only in a pack that's on disk, and whose bytes have passed the
-// check against that parcel's own pieces.
-claim before State.store_parcel(_, id, span, pack, _) inside uploads.put {
-  any Packs.save(_, bytes) returned name { name == pack and was_checked(id, span, bytes, true) }
+// A parcel is recorded as stored only once bytes have passed the check against its own pieces, and
+// with a pack that's on disk and holds just what the store is told that it does.
+claim before State.store_parcel(_, id, span, pack, packed, _) inside uploads.put {
+  (any passes_check(_, bytes) returned _ { was_checked(id, span, bytes, true) })
+    and was_saved(pack, packed)
+}
+
+spec fn was_saved(pack: PackName, packed: [Piece]) -> Bool {
+  any Packs.save(_, bytes) returned name { name == pack and passes_check(packed, bytes) }
 }
 
 // Each read and each change is for a submission that the connection's token has a right to.
@@ -31,6 +38,7 @@ claim before State.contents(_, id, _) inside handle_connection { reader_of(id.te
 claim before State.all_pieces(_, id) inside handle_connection { reader_of(id.team) }
 claim before State.omissions_of(_, id) inside handle_connection { reader_of(id.team) }
 claim before State.located_page(_, id, _) inside handle_connection { reader_of(id.team) }
+claim before State.new_pieces(team: team) inside handle_connection { writer_of(team) }
 claim before State.submit(team: team) inside handle_connection { writer_of(team) }
 claim before State.store_parcel(id: id) inside handle_connection { writer_of(id.team) }
 claim before State.record_failure(id: id) inside handle_connection { writer_of(id.team) }

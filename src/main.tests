@@ -388,7 +388,7 @@ test "whatever fails during a later submission, a complete one can still be fetc
     expect submit("red", [file("a", "one")]) == "OK red/1"
     expect put("red", "red/1 0-1", "one") == "OK stored"
 
-    // This parcel has the stored block again, so saving it moves that block to a new pack.
+    // This parcel has the stored block again, beside a new one.
     expect submit("red", [file("a", "one"), file("b", "two")]) == "OK red/2"
     _ = simulate(() => put("red", "red/2 0-2", "onetwo"))
 

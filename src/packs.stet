@@ -1,6 +1,6 @@
-// The bytes of stored parcels. Each parcel's are in one file, its pack, so a thousand tiny files
-// cost one sync. A pack is saved before the change that refers to it, and is never changed
-// afterward.
+// The bytes of stored parcels. The blocks that a parcel adds are in one file, its pack, so a
+// thousand tiny files cost one sync. A pack is saved before the change that refers to it, and is
+// never changed afterward.
 import codec
 import error
 import io

@@ -3,6 +3,7 @@
 //
 // main.stet proves that a team's requests reach only its own submissions, and each of State's
 // changes claims to leave the other teams' rows as they were.
+import /share/entries { Piece }
 import /share/ids { Span, SubmissionId }
 import ./rejection { Rejection }
 import ./state { State }
@@ -64,4 +65,14 @@ pub fn pages_are_private(a: State, b: State, id: SubmissionId, number: Size) -> 
   claim if look_alike(a, b, id.team) { result }
 
   answer(() => a.located_page(id, number)) == answer(() => b.located_page(id, number))
+}
+
+pub fn blocks_are_private(a: State, b: State, team: Text, pieces: [Piece]) -> Bool fails nothing {
+  claim if look_alike(a, b, team) { result }
+
+  prove if look_alike(a, b, team) {
+    every piece in pieces { a.block_for(team, piece) == b.block_for(team, piece) }
+  }
+
+  a.new_pieces(team, pieces) == b.new_pieces(team, pieces)
 }

@@ -5,7 +5,7 @@ part state_rules, proofs/state
 import sha256
 import server/saved_state
 import server/store { OnDisk, Table }
-import /share/entries { Digest, Fault, Piece }
+import /share/entries { Digest, Fault, one_of_each_block, Piece }
 import /share/ids { Span, SubmissionId }
 import /share/wire { Outcome }
 import ./access { Caller, may_see }
@@ -208,6 +208,13 @@ pub fn State.located_page(self, id: SubmissionId, number: Size) -> List<(Piece, 
   })
 }
 
+// Returns those of the pieces whose blocks the team hasn't stored yet.
+pub fn State.new_pieces(self, team: Str, pieces: [Piece]) -> List<Piece> {
+  claim result == pieces.filter(piece => @block_for(team, piece) is none)
+
+  pieces.filter(piece => not @blocks.has(block_key(team, piece)))
+}
+
 // ## Submitting
 
 // A listing that's the same as the team's newest resumes that submission. Any other begins a new
@@ -243,8 +250,8 @@ pub fn State.submit(
   id = SubmissionId { team, number: newest.number + 1 }
   @add_listing(id, listing)
 
-  (verified_count, missing_bytes) = @add_parcels(id, listing.pieces)
-  if @used_bytes(team) + missing_bytes > quota { fail Rejection.over_quota }
+  if @used_bytes(team) + @unstored_bytes(team, listing.pieces) > quota { fail Rejection.over_quota }
+  verified_count = @add_parcels(id, listing.pieces)
   @count_verified(id, verified_count, now)
   proof stays_valid(self, old self, id)
   id
@@ -269,6 +276,13 @@ fn State.check_is_newest(self, id: SubmissionId) {
 }
 
 fn State.used_bytes(self, team: Str) -> Size { @usage.get(team)?.bytes else 0 }
+
+// A block counts as often as it's listed.
+fn State.unstored_bytes(self, team: Str, pieces: [Piece]) -> Size {
+  claim result <= pieces.sum(piece => piece.length)
+
+  pieces.sum(piece => if @blocks.has(block_key(team, piece)) { 0 } else { piece.length })
+}
 
 fn State.charge(edit self, team: Str, bytes: Size) {
   @usage.put(team, Usage { bytes: @used_bytes(team) + bytes })
@@ -312,22 +326,20 @@ fn into_pages(pieces: [Piece]) -> List<Page> {
   })
 }
 
-// Plans a new submission. Returns how many pieces are stored already, and how many bytes aren't.
-fn State.add_parcels(edit self, id: SubmissionId, listed: [Piece]) -> (Size, Size) {
+// Plans a new submission. Returns how many pieces are stored already.
+fn State.add_parcels(edit self, id: SubmissionId, listed: [Piece]) -> Size {
   proved require @piece_count(id) == listed.size and @lists(id, 0, listed.size, listed)
-  claim result.1 <= listed.sum(piece => piece.length)
   claim if (old self).is_tiled(id, 0) { @has_blocks(id) }
   claim if (old self).is_tiled(id, 0) {
-    @is_tiled(id, listed.size) and result.0 + unstored(@parcels, id, listed.size) == listed.size
+    @is_tiled(id, listed.size) and result + unstored(@parcels, id, listed.size) == listed.size
   }
 
   claim every other: SubmissionId { other == id or @has_same_parcels(old self, other) }
 
-  var verified_count: Size = 0, missing_bytes: Size = 0
+  var verified_count: Size = 0
   spans = planner.plan(listed)
   proof none_unstored(@parcels, id, listed.size)
   for at, span in spans {
-    invariant missing_bytes <= listed[..spans.get(at - 1)?.end else 0].sum(piece => piece.length)
     invariant if (old self).is_tiled(id, 0) {
       end = spans.get(at - 1)?.end else 0
       @is_tiled(id, end)
@@ -347,11 +359,10 @@ fn State.add_parcels(edit self, id: SubmissionId, listed: [Piece]) -> (Size, Siz
       verified_count += span.size()
     } else {
       @put_parcel(id, Parcel { span })
-      missing_bytes += entries.total_length(pieces)
     }
   }
 
-  (verified_count, missing_bytes)
+  verified_count
 }
 
 fn insert_parts<V: store.DiskRow + Equal + Copy + Owned>(
@@ -378,40 +389,48 @@ fn State.put_parcel(edit self, id: SubmissionId, parcel: Parcel) {
 
 // ## Storing
 
-// Records that `pack` has the parcel's verified bytes. Returns false if another pack already did.
+// What the store made of a pack that it was offered.
+pub type PackUse =
+  | used
+  | unneeded  // The parcel is stored without it.
+  | outdated  // Another pack has since stored one of its blocks, so it has to be made again.
+
+// Records that a parcel has passed its check. `pack` has the bytes of `packed`, which is a piece
+// for each of the parcel's blocks that was new when the pack was made.
 pub fn State.store_parcel(
   edit self,
   id: SubmissionId,
   span: Span,
   pack: PackName,
+  packed: [Piece],
   now: Moment,
-) -> Bool {
+) -> PackUse {
   claim if succeeds and (old self).is_valid() { @is_valid() and @follows(old self) }
   claim if succeeds { @leaves_other_teams(old self, id.team) }
+  claim if succeeds { @has_blocks_in_place(old self) }
 
   // Nothing that has happened to the other parcels can get this one refused.
   claim if (old self).is_valid() { succeeds == (old self).takes_parcel(id, span) }
 
-  claim if succeeds and (old self).is_valid() {
+  claim if succeeds and (old self).is_valid() and result is not :outdated {
     @parcel_at(id, span.first) == Parcel { span, progress: :stored }
   }
 
-  claim if succeeds and not result { identical(self, old self) }
+  claim if succeeds and result is :outdated { identical(self, old self) }
+  claim if succeeds and result is not :used { identical(@blocks, old @blocks) }
 
-  // If the pack's bytes passed the parcel's check, each block that's written finds its own there.
-  claim every pieces: List<Piece> {
-    every bytes: List<u8> {
-      if succeeds and @lists(id, span.first, span.end, pieces) and passes_check(pieces, bytes) {
-        @points_into(old self, pack, bytes)
-      }
-    }
+  // If the pack's bytes are those of `packed`, each block that's written finds its own there.
+  claim every bytes: List<u8> {
+    if succeeds and passes_check(packed, bytes) { @points_into(old self, pack, bytes) }
   }
 
   @check_is_newest(id)
-  if @parcel(id, span).progress is :stored { return false }
+  if @parcel(id, span).progress is :stored { return :unneeded }
 
   contents = @pieces_between(id, span.first, span.end)
-  length = @add_blocks(id.team, contents, pack)
+  if packed != one_of_each_block(@new_pieces(id.team, contents)) { return :outdated }
+
+  length = @add_blocks(id.team, packed, pack)
   prove every index in span.first..span.end { @has_bytes(id, index) } by {
     prove @piece_at(id, index) == contents[index - span.first]
   }
@@ -426,13 +445,17 @@ pub fn State.store_parcel(
   prove if (old self).is_sound(id) { @has_blocks(id) }
   prove if (old self).is_sound(id) { @keeps(old self, id) }
   proof stays_valid(self, old self, id)
-  true
+  if packed.is_empty() { :unneeded } else { :used }
 }
 
 // Returns the length of the pack.
 fn State.add_blocks(edit self, team: Str, pieces: [Piece], pack: PackName) -> Size {
   claim @keeps_blocks(old self, team)
   claim every piece in pieces { @block_for(team, piece) is not none }
+  claim every at: BlockKey {
+    @blocks.row(at) == (old @blocks).row(at) or pieces.any(piece => at == block_key(team, piece))
+  }
+
   claim every bytes: List<u8> {
     if passes_check(pieces, bytes) { @points_into(old self, pack, bytes) }
   }

@@ -11,6 +11,14 @@ const pack = PackName("pack")
 
 fn span(first: Size, end: Size) -> Span { Span { first, end } }
 
+// Stores a parcel as an upload does. Returns whether it was unstored before, and is stored now.
+fn State.send(edit self, id: SubmissionId, sent: Span) -> Bool {
+  was_stored = @parcel(id, sent).progress is :stored
+  packed = one_of_each_block(@new_pieces(id.team, @contents(id, sent)))
+  _ = @store_parcel(id, sent, pack, packed, now)
+  not was_stored and @parcel(id, sent).progress is :stored
+}
+
 test "the parcels of a submission hold its whole listing, in order" {
   listing = Listing(tiny_files(each(0, 1, page_size, 2_500)))
   var state = State {}
@@ -31,7 +39,7 @@ test "whichever files are bad, and in whatever order parcels are sent, just thos
     if bad.any(index => next.first <= index < next.end) {
       _ = state.record_failure(red, next, :changed)
     } else {
-      expect state.store_parcel(red, next, pack, now)
+      expect state.send(red, next)
     }
   }
 
@@ -48,7 +56,7 @@ test "whichever files are bad, and in whatever order parcels are sent, just thos
 test "a new listing needs only the parcels in which something has changed" {
   var state = State {}, listed = tiny_files(1_200)
   _ = state.submit("red", Listing(listed), quota, now)
-  for parcel in state.plan(red) { expect state.store_parcel(red, parcel.span, pack, now) }
+  for parcel in state.plan(red) { expect state.send(red, parcel.span) }
 
   listed[700] = file("0700", "edit")
   second = state.submit("red", Listing(listed), quota, now)
@@ -66,7 +74,7 @@ test "a listing is refused unless it fits in the quota, with all that's stored a
 
   var state = State {}
   _ = state.submit("red", first, both, now)
-  expect state.store_parcel(red, span(0, 1), pack, now)
+  expect state.send(red, span(0, 1))
 
   var draft = copy state
   expect draft.submit("red", second, both - 1, now) fails :over_quota
@@ -127,7 +135,7 @@ fn attempt(edit state: State, tree: Tree, sent: Span, edit told: Told) {
     expect pieces.all(piece => piece.path == pieces[0].path)
     :blocked(fault)
   } else {
-    expect state.store_parcel(red, sent, pack, now)
+    expect state.send(red, sent)
     :stored
   }
 
@@ -198,7 +206,7 @@ test "bad files are found among several parcels of tiny ones" {
 fn is_allowed(stored: [Span] = [], make_edit: fn(edit State) fails Rejection) -> Bool {
   var before = State {}
   _ = before.submit("red", Listing(tiny_files(1_200)), quota, now)
-  for each_span in stored { _ = before.store_parcel(red, each_span, pack, now) }
+  for each_span in stored { _ = before.send(red, each_span) }
 
   var after = copy before, tx = saved_state.fake_tx("", Moment.epoch())
   make_edit(edit after)
@@ -228,9 +236,7 @@ test "a listing can't be changed" {
 }
 
 test "a submission can't be marked complete early" {
-  expect is_allowed([span(0, 600)], state => {
-    _ = state.store_parcel(red, span(600, 1_200), pack, now)
-  })
+  expect is_allowed([span(0, 600)], state => { _ = state.send(red, span(600, 1_200)) })
 
   expect not is_allowed([span(0, 600)], state => state.count_verified(red, 600, now))
 }

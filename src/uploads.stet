@@ -4,7 +4,7 @@ import error
 import server/listener { Connection }
 import server/rules
 import server/store
-import /share/entries { Entry, Fault }
+import /share/entries { Entry, Fault, Piece }
 import /share/ids { Span, SubmissionId }
 import /share/wire { Outcome }
 import ./access { Caller, may_change }
@@ -12,9 +12,9 @@ import ./listing { footprint_of, Listing, max_footprint }
 import ./packs { PackName, Packs }
 import ./planner
 import ./rejection { Rejection }
-import ./state { database, State }
+import ./state { database, PackUse, State }
 import ./turns
-import ./verification { passes_check }
+import ./verification { extract, passes_check }
 
 pub fn submit(
   edit connection: Connection,
@@ -61,8 +61,8 @@ pub spec fn was_checked(id: SubmissionId, span: Span, bytes: [u8], verdict: Bool
 }
 
 pub fn put(caller: Caller, id: SubmissionId, span: Span, bytes: [u8], packs: Packs) -> Outcome {
-  claim before Packs.save(_, saved) { saved == bytes and was_checked(id, span, bytes, true) }
-  claim before record_pack(for_id, for_span, recorded) {
+  claim before Packs.save(_, _) { was_checked(id, span, bytes, true) }
+  claim before record_pack(for_id, for_span, recorded, _, _) {
     for_id == id and for_span == span and last Packs.save returned name and name == recorded
   }
 
@@ -74,31 +74,45 @@ pub fn put(caller: Caller, id: SubmissionId, span: Span, bytes: [u8], packs: Pac
   caller.check_may_change(id)
   pieces = store.read_state(database.state(), state => state.contents(id, span))
   if not passes_check(pieces, bytes) { return record_failure(caller, id, span, :changed) }
-  record_pack(id, span, packs.save(bytes), packs)
-  :stored
+
+  // Each further round has fewer new pieces, since a parcel that was sent beside it stored some.
+  loop {
+    new_pieces = store.read_state(database.state(), state => state.new_pieces(id.team, pieces))
+    packed = entries.one_of_each_block(new_pieces)
+    pack = packs.save(extract(packed, pieces, bytes))
+    if record_pack(id, span, pack, packed, packs) is not :outdated { return :stored }
+  }
 }
 
-fn record_pack(id: SubmissionId, span: Span, pack: PackName, packs: Packs) {
+fn record_pack(
+  id: SubmissionId,
+  span: Span,
+  pack: PackName,
+  packed: [Piece],
+  packs: Packs,
+) -> PackUse {
   // A pack is removed only if the store is known not to refer to it.
   claim before Packs.discard(_, removed) {
     removed == pack
-      and (mark_stored returned false or any mark_stored(_) failed e {
+      and (mark_stored returned :unneeded | :outdated or any mark_stored(_) failed e {
         e is Rejection(_) or (e is error.Error(failure) and failure.had_no_effect())
       })
   }
 
-  is_used = mark_stored(id, span, pack) catch e {
+  pack_use = mark_stored(id, span, pack, packed) catch e {
     may_be_saved = e is error.Error(failure) and not failure.had_no_effect()
     if not may_be_saved { packs.discard(pack) }
     fail e
   }
 
-  if not is_used { packs.discard(pack) }
+  if pack_use is not :used { packs.discard(pack) }
+  pack_use
 }
 
-// Returns false if another pack already had the parcel.
-fn mark_stored(id: SubmissionId, span: Span, pack: PackName) -> Bool {
-  database.change(rules.no_caller(), (state, tx) => state.store_parcel(id, span, pack, tx.now))
+fn mark_stored(id: SubmissionId, span: Span, pack: PackName, packed: [Piece]) -> PackUse {
+  database.change(rules.no_caller(), (state, tx) => {
+    state.store_parcel(id, span, pack, packed, tx.now)
+  })
 }
 
 pub fn record_failure(caller: Caller, id: SubmissionId, span: Span, fault: Fault) -> Outcome {

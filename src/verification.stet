@@ -1,6 +1,6 @@
 // The check that a parcel has to pass before it's stored.
 import sha256
-import /share/entries { Piece }
+import /share/entries { Block, Piece }
 
 spec fn start_of(pieces: [Piece], index: Int) -> Int { pieces[..index].sum(piece => piece.length) }
 
@@ -28,4 +28,38 @@ pub fn passes_check(pieces: [Piece], bytes: [u8]) -> Bool {
   }
 
   start == bytes.size
+}
+
+spec fn is_at(block: Block, bytes: [u8], start: Size) -> Bool {
+  (digest, length) = block
+  0 <= length <= bytes.size - start and sha256.sha256(bytes[start..start + length]) == digest
+}
+
+// Returns the bytes of the `wanted` pieces, which have to be among those that `bytes` is made of.
+pub fn extract(wanted: [Piece], pieces: [Piece], bytes: [u8]) -> List<u8> {
+  claim if passes_check(pieces, bytes) { passes_check(wanted, result) }
+
+  var starts = Map<Block, Size>(), next: Size = 0
+  for at, piece in pieces {
+    invariant next == start_of(pieces, at)
+    invariant if passes_check(pieces, bytes) {
+      every block, start in starts { is_at(block, bytes, start) }
+    }
+
+    starts[piece.block()] = next
+    next += piece.length
+  }
+
+  var extracted = List<u8>()
+  for at, piece in wanted {
+    invariant extracted.size == start_of(wanted, at)
+    invariant if passes_check(pieces, bytes) {
+      every i in 0..at { is_intact(wanted, i, extracted) }
+    }
+
+    start = starts.get(piece.block()) else panic("a wanted piece is among the pieces")
+    extracted.extend(bytes[start..start + piece.length])
+  }
+
+  extracted
 }

@@ -295,6 +295,46 @@ test "small edits don't use up the quota" {
   })
 }
 
+fn expect_incomplete(report: Str) {
+  sent = client("red", "send app")
+  expect sent.exit_code == 1 and sent.stdout == report
+}
+
+test "a file that doesn't fit is named, and the others are stored" {
+  with_small_quota(() => {
+    for i in 0..200 { write_random("app/src/{i}", 1_000, u64(i)) }
+    write_random("app/demo.mp4", 12 * mib, 200)
+    for _ in 0..2 {
+      expect_incomplete("red/1 incomplete 201/202\n  no_room: demo.mp4\n")
+    }
+
+    expect client("ann", "fetch red/1 --into inbox").exit_code == 1
+
+    scenarios.start(["--listen", "0.0.0.0:8090", "--data", "data", "--quota-mib", "20"])
+    expect client("red", "send app").stdout.starts_with("red/2 complete ")
+    expect_fetched_as(2, "app")
+  })
+}
+
+test "of two files that are as large, the later one is set aside" {
+  with_small_quota(() => {
+    write_random("app/a", 6 * mib, 1)
+    write_random("app/b", 6 * mib, 2)
+    write_random("app/c", 3 * mib, 3)
+    write_random("app/note", 5, 4)
+    expect_incomplete("red/1 incomplete 37/38\n  no_room: b\n")
+  })
+}
+
+test "a larger file that's already stored isn't set aside for a new one" {
+  with_small_quota(() => {
+    write_random("app/clip", 6 * mib, 1)
+    expect client("red", "send app").stdout.starts_with("red/1 complete ")
+    write_random("app/data", 5 * mib, 2)
+    expect_incomplete("red/2 incomplete 24/25\n  no_room: data\n")
+  })
+}
+
 // ## Damage
 
 fn flip_every_bit(pack: Str) {

@@ -230,11 +230,9 @@ pub fn State.submit(
   claim if succeeds { @leaves_other_teams(old self, team) }
   claim identical(@blocks, old @blocks)
 
-  // A listing is never refused if there's room for it and for all of its bytes.
+  // No file's bytes can get a listing refused, if there's room for its description.
   claim if fails {
-    used = old @usage.row(team)?.bytes else 0
-    used + submission_overhead + listing.footprint + listing.pieces.sum(piece => piece.length)
-      > quota
+    (old @usage.row(team)?.bytes else 0) + submission_overhead + listing.footprint > quota
   }
 
   // A new submission has exactly this listing, and one that's resumed has its fingerprint.

@@ -1,6 +1,7 @@
 import random
 import /share/entries { block_size, Entry }
 import ./obstacles { Obstacle }
+import ./quota_model { File, Files, listing_of, Model, Step, Steps }
 import ./samples { file, tiny_files }
 import ./trees { Health, Node, Nodes, Tree }
 
@@ -198,6 +199,70 @@ test "a bad large file doesn't hold back the neighbors in its first and last par
 
 test "bad files are found among several parcels of tiny ones" {
   check_isolation(List.filled_by(4, i => :tiny_files(700, 233 * i, :changed(0))), 1)
+}
+
+// ## The quota, against a plain model
+
+fn send_parcels(edit state: State, id: SubmissionId) {
+  for parcel in state.plan(id) { _ = state.send(id, parcel.span) }
+}
+
+fn expect_same_answer(edit state: State, edit model: Model, files: [File], limit: Size) {
+  listing = listing_of(files)
+  var draft = copy state
+  number = model.submit(files, limit) else {
+    expect draft.submit("red", listing, limit, now) fails :over_quota
+    return
+  }
+
+  id = state.submit("red", listing, limit, now)
+  aside = model.submitted[number - 1].aside.keys().sorted().map(i => "{i}")
+  expect id.number == number
+  expect state.omissions_of(id).map(omission => "{omission.fault.name} {omission.path}")
+    == aside.map(path => "no_room {path}")
+  expect state.all_pieces(id) == listing.pieces.filter(piece => not aside.has(piece.path))
+}
+
+fn play(steps: [Step]) {
+  var state = State {}, model = Model {}, files = List<File>()
+  for step in steps {
+    match step {
+      :list(next, limit) => {
+        files = next
+        expect_same_answer(edit state, edit model, files, limit.bytes())
+      }
+      :list_again(limit) => expect_same_answer(edit state, edit model, files, limit.bytes())
+      :send_parcels => if model.submitted.last() is some(newest) {
+        id = SubmissionId { team: "red", number: model.submitted.size }
+        send_parcels(edit state, id)
+        expect (state.summary(id).completed_at is none) == (newest.aside.size > 0)
+        model.send_parcels()
+      }
+    }
+  }
+}
+
+test "the files that are set aside, and the ids, are those of the model" (steps: Steps) {
+  play(steps)
+}
+
+test "a listing fits to the byte, whatever is stored already" (first: Files, second: Files) {
+  var state = State {}, model = Model {}
+  expect_same_answer(edit state, edit model, first, quota)
+  send_parcels(edit state, red)
+  model.send_parcels()
+
+  // Each quota is one byte too few for what the last one kept.
+  var most = quota
+  while model.fit(second, most) is some(fitted) {
+    exact = model.used_with(fitted)
+    for limit in [exact, exact - 1] {
+      var tried = copy state, tried_model = copy model
+      expect_same_answer(edit tried, edit tried_model, second, limit)
+    }
+
+    most = exact - 1
+  }
 }
 
 // ## The rules, broken on purpose

@@ -1,7 +1,6 @@
 # Notes
 
 ## Open questions
-- **Should a file that doesn't fit hold back the rest?** The spec has no quota or limit. One file can take a listing past either, and then the listing is refused whole, and that file isn't named. The alternative is to report the largest files as `unsupported` until the rest fits.
 - **Should the quota also limit a tree's size, and the number of submissions?** It counts only what the server stores. So a team that has sent one block can list it again and again as a complete tree of over 100 GiB, which fills the disk of an organizer who fetches it. It can also make millions of empty submissions, and `LIST` holds them all in memory at once. The alternative is to refuse a tree that's larger than the quota, and to cap the submissions.
 - **Should sending again repair a damaged pack?** The spec says nothing of the server's disk. Today the team is told `complete`, and only a fetch finds the damage. The alternative is to read stored bytes back before they're reused, which slows every later `send`.
 
@@ -13,19 +12,22 @@
 5. Organizers get exactly the tree that was listed, or a precise list of what's missing.
 6. What the server said it stored stays stored, through a crash, a later submission or an upgrade. Damage to a pack that's saved later doesn't spoil my complete submission.
 7. No other team can see or change my submission.
+8. A file that doesn't fit is named, and never keeps the files that do from being stored.
+9. A submission with a file set aside is never complete.
 
 ## Other rules
 - Only names and bytes arrive. Permissions, including the executable bit, and times don't.
 - A link, a pipe or a device is reported as `unsupported`, and keeps the submission incomplete until the team removes it.
 - Every submission is kept, with the time at which it became complete, and the organizers choose among them.
 - A path may have 4,096 bytes, and a file 16 GiB. The client reports an entry that's over either limit as `unsupported`, and doesn't look inside it.
-- A listing may take 32 MiB, counting its path and 64 bytes for each piece. That's about 250,000 files with typical paths.
+- A listing may take 32 MiB, counting its path and 64 bytes for each piece. That's about 250,000 files with typical paths. A larger one is refused whole.
 - A file whose size or modification time changes while it's being listed is reported whole as `changed`. A write that leaves both as they were, as one through a memory map may, is noticed only in the parcels that have to be sent.
 - A parcel is never divided inside a file. So if one block of a large file has changed, all of that file's bytes in the same parcel, up to about 4 MiB, are reported as `changed`.
-- A listing that's too large, or that wouldn't fit in the team's quota, is refused whole, before any parcel is sent.
 - A team's or an organizer's `SUBMIT`, `LIST`, `PLAN` and `STATUS` requests take turns, and one that has waited 90 s is refused as `busy`.
 - A request has to arrive within 10 minutes. The client sends four parcels at once, so it needs about 30 KB/s.
 - A listing needs room for its description and 4 KiB, and for its blocks that the team hasn't stored yet, as often as they're listed. Each block is then stored and counted once.
+- If a listing doesn't fit, files are set aside as `no_room` until it does. The one with the most unstored bytes goes first, and on a tie the later one in the sorted listing. Its description then counts as one piece. A listing that wouldn't fit without any of the files that have unstored bytes is refused as `over_quota`.
+- Sending the same folder again begins a new submission only if that one would have fewer files set aside.
 - Nothing is ever deleted, so old submissions count toward the quota. The operator can raise it at a restart.
 - A crash while a parcel is being saved may leave an unused file in data/packs. It isn't counted or removed.
 - If a pack is damaged on the server's disk, fetching fails and the log names the pack. Sending the folder again doesn't repair it, so restore it from a backup.

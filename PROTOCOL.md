@@ -19,7 +19,9 @@ A request is one line of words, with one space between them. Some are followed b
     file path size digest…    a digest for each block, so none for an empty file
     unreadable path           it's there, but couldn't be listed. So too: changed, unsupported
 
-A listing that's the same as the team's newest gets the same id, which is how to resume. Any other begins a new submission, and the older ones take no more parcels. In the new one, a parcel is `stored` from the start if the team has sent all of its pieces before.
+If the listing doesn't fit in the team's quota, the server sets files aside, as NOTES.md describes. Such a file has no pieces, and counts as an entry that couldn't be listed, with the reason `no_room`. A client can't give that reason.
+
+A listing that's the same as the team's newest gets the same id, which is how to resume, unless fewer files would now be set aside. Any other begins a new submission, and the older ones take no more parcels. In the new one, a parcel is `stored` from the start if the team has sent all of its pieces before.
 
 ## Sending parcels
 `PUT id span length` is followed by that many bytes, which are those of the parcel's pieces, one after another. Parcels may be sent in any order, on any number of connections. A client that can't read a parcel's bytes sends `FAIL id span unreadable`, and one that sees that a file has gone, or that its size has changed, sends `FAIL id span changed`. Either counts as a failed check. A lost connection doesn't count.
@@ -37,7 +39,7 @@ A listing that's the same as the team's newest gets the same id, which is how to
 | `LIST` | `id complete time`, or `id incomplete verified/total`, which counts pieces |
 | `PLAN id` | `span progress`, for each active parcel. The progress is `waiting`, `retry`, `blocked` or `stored` |
 | `PARCEL id span` | `kind path offset length digest`, for each piece. The kind is `file` or `folder` |
-| `STATUS id` | `reason path offset length`, for each stretch of an entry that isn't stored. The reason is `waiting`, `changed`, `unreadable` or `unsupported`. The `OK` line ends as a row of `LIST` does |
+| `STATUS id` | `reason path offset length`, for each stretch of an entry that isn't stored. The reason is `waiting`, `changed`, `unreadable`, `unsupported` or `no_room`. The `OK` line ends as a row of `LIST` does |
 | `FETCH id` | Every piece of a complete submission, as for `PARCEL`, with its bytes right after its line. If the server can't read one, `ERR down` takes the place of the next row |
 
 ## Errors
@@ -55,4 +57,4 @@ A refused request changes nothing. The server closes the connection after those 
 | `no_submission`, `no_parcel` | There's no such submission, or no active parcel with that span. |
 | `incomplete` | The submission can't be fetched yet. `STATUS` says why. |
 | `superseded` | The team has sent a newer listing. |
-| `over_quota` | The listing and its missing bytes would take the team past its quota. |
+| `over_quota` | The listing wouldn't fit in the team's quota, even with every file that has unstored bytes set aside. |

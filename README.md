@@ -22,13 +22,14 @@ Once it says that it's listening, a team sends a folder, and an organizer collec
 
 If a submission is incomplete, the client says why, and exits with 1. The counts are of pieces: a folder, a small file, or 256 KiB of a large one.
 
-    red/1 incomplete 5264/5266
+    red/1 incomplete 5264/5267
       unreadable: secrets/key.pem
+      no_room: demo.mp4
       changed: logs/dev.log (bytes 0 to 811)
 
 Run `send` again after an interruption, or after fixing a file. Parcels whose bytes the server already has aren't sent again.
 
-For more teams, put commas between the pairs. Each may store 32 GiB, which `--quota-mib` changes. Connections aren't encrypted, so use a network that you trust, or a tunnel. To make a backup, stop the server and copy the whole data folder. The store's own backup tool, which the log mentions, doesn't know about data/packs, where the files' bytes are.
+For more teams, put commas between the pairs. Each may store 32 GiB, which `--quota-mib` changes. A block counts once, however often it's sent. Files that don't fit are set aside as `no_room`, and the rest are stored. Connections aren't encrypted, so use a network that you trust, or a tunnel. To make a backup, stop the server and copy the whole data folder. The store's own backup tool, which the log mentions, doesn't know about data/packs, where the files' bytes are.
 
 PROTOCOL.md describes the protocol, and NOTES.md has the limits and the open questions.
 

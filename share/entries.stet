@@ -26,15 +26,18 @@ pub type Fault =
   | changed      // Its bytes aren't the ones that were listed.
   | unreadable   // The team's machine can't read it.
   | unsupported  // It's neither a file nor a folder, or it's beyond the limits above.
+  | no_room      // It doesn't fit in the team's quota. Only the server can say so.
 
 pub type Content =
   | folder
   | file(size: FileSize, digests: List<Digest>)  // There's a SHA-256 digest for each block.
-  | omitted(Fault)                               // It's in the folder, but couldn't be described.
+  | omitted(Fault)                               // It's in the folder, but can't be sent.
 
 pub data Entry { path: ListedPath, content: Content }
   where path.size <= max_path_size or content is :omitted(_),
     if content is :file(size, digests) { digests.size == block_count(size) }
+
+pub fn Entry.set_aside(self) -> Entry { Entry { path: @path, content: :omitted(:no_room) } }
 
 pub fn block_count(size: FileSize) -> Int { size.ceil_div(block_size) }
 

@@ -33,12 +33,20 @@ pub fn entry_line(entry: Entry) -> Text {
   }
 }
 
+// Reads one of the faults that a client may report.
+pub fn parse_fault(word: Str) -> Fault? {
+  fault = try Fault.from_name(word)
+  if fault is :no_room { none } else { fault }
+}
+
 pub fn parse_entry(line: [u8]) -> Entry? {
+  claim result?.content != :omitted(:no_room)
+
   words = (try line.utf8()).split(' ').list()
   content: Content = match words[..] {
     ["folder", _] => :folder
     ["file", _, size, ..] => try parse_file(size, words[3..])
-    [fault, _] => :omitted(try Fault.from_name(fault))
+    [fault, _] => :omitted(try parse_fault(fault))
     else => return none
   }
 

@@ -11,7 +11,8 @@ test "an entry reads back as it was written" (
   for content in [Content.folder, Content.file(file_size, digests), Content.omitted(fault)] {
     entry = Entry { path, content }
     expect not entry_line(entry).contains("\n")
-    expect parse_entry(entry_line(entry)) == entry
+    is_for_server = content is :omitted(:no_room)
+    expect parse_entry(entry_line(entry)) == if is_for_server { none } else { some(entry) }
   }
 }
 

@@ -9,16 +9,19 @@ import ./rejection { Rejection }
 // The most that the footprints of a listing's entries may add up to.
 pub const max_footprint = 32 << 20
 
-// An entry that was faulty already when it was listed. It has no bytes to plan.
+// An entry that was faulty when it was listed, or that was set aside. It has no bytes to plan.
 pub data Omission { path: ListedPath, fault: Fault }
 
 pub type Listing {
-  pub readonly entries: ProofOnly<List<Entry>>,  // in tree order
+  pub readonly entries: List<Entry>,  // in tree order
   pub readonly pieces: List<Piece>,
   pub readonly omissions: List<Omission>,
   pub readonly footprint: Size,
   pub readonly fingerprint: Digest,  // It's the same whenever the entries are, in any order.
 }
+  claim @pieces == @entries.flat_map(entry => entry.pieces())
+  claim @omissions == @entries.filter_map(entry => omission_of(entry))
+  claim @footprint == @entries.sum(entry => footprint_of(entry))
 
 // About how many bytes it takes to store the entry's description. Each piece repeats the path.
 pub fn footprint_of(entry: Entry) -> Size {
@@ -66,12 +69,36 @@ pub fn Listing.new(unsorted: [Entry]) -> Listing fails Rejection {
   sorted = in_tree_order(unsorted)
   check_tree(sorted)
   proof neighbors_suffice(sorted)
+  Listing.of_sorted(sorted, fingerprint(sorted))
+}
+
+// Each entry is kept as it was listed, or else it's a file that's named as having no room.
+pub spec fn is_reduction(kept: [Entry], listed: [Entry]) -> Bool {
+  kept.size == listed.size and every i, entry in listed { is_kept_or_named(kept[i], entry) }
+}
+
+pub spec fn is_kept_or_named(kept: Entry, listed: Entry) -> Bool {
+  kept == listed
+    or (listed.content is :file(_, _)
+      and kept.path == listed.path
+      and kept.content is :omitted(:no_room))
+}
+
+// Returns the same listing with some of its files set aside. It keeps its fingerprint, so that the
+// same folder is still recognized.
+pub fn Listing.reduced_to(self, take kept: List<Entry>) -> Listing {
+  proved require is_reduction(kept, @entries)
+
+  Listing.of_sorted(kept, @fingerprint)
+}
+
+fn Listing.of_sorted(take sorted: List<Entry>, digest: Digest) -> Listing {
   Listing {
-    entries: proof_only(sorted),
     pieces: sorted.flat_map(entry => entry.pieces()),
     omissions: sorted.filter_map(entry => omission_of(entry)),
     footprint: sorted.sum(entry => footprint_of(entry)),
-    fingerprint: fingerprint(sorted),
+    fingerprint: digest,
+    entries: sorted,
   }
 }
 
@@ -79,6 +106,10 @@ fn fingerprint(sorted: [Entry]) -> Digest {
   var hash = sha256.Sha256.new()
   for entry in sorted { hash.add("{wire.entry_line(entry)}\n") }
   hash.digest()
+}
+
+pub fn count_set_aside(omissions: [Omission]) -> Size {
+  omissions.count(omission => omission.fault is :no_room)
 }
 
 fn omission_of(entry: Entry) -> Omission? {

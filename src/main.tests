@@ -166,6 +166,14 @@ test "the lines after a bad entry aren't run as requests" {
   })
 }
 
+test "only the server can say that there's no room for a file" {
+  with_server(() => {
+    expect submit("red", [file("a", "1")]) == "OK red/1"
+    expect ask("red", "FAIL red/1 0-1 no_room") == "ERR malformed"
+    expect send("blue", "SUBMIT 1\nno_room a\n") == "ERR bad_entry 1"
+  })
+}
+
 // ## Storing
 
 test "a submission is complete only once its last parcel has passed" {
@@ -544,7 +552,7 @@ type Number = Int where 1 <= it <= 2
 type Action =
   | list_project(Project)
   | list_and_send(Project)
-  | fill_quota  // This listing fits in 1 MiB only if it's the team's first.
+  | fill_quota  // Its file fits in 1 MiB only if it's the team's first listing.
   | send_project(Team, Number, Project)
   | give_up(Team, Number, Project)
 
@@ -626,5 +634,5 @@ test "another team's bytes, numbers and quota don't count as a team's own" {
     (:blue, :fill_quota),
   ])
   expect told.has(reply)
-  expect told.has("ERR over_quota") == (action is not :fill_quota)
+  expect told.has("no_room big 0 0") == (action is not :fill_quota)
 }

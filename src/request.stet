@@ -1,6 +1,7 @@
 // The first line of a request. PROTOCOL.md describes each.
 import /share/entries { Fault }
 import /share/ids { parse_size, Span, SubmissionId }
+import /share/wire { parse_fault }
 
 pub type Request =
   | submit(entry_count: Size)
@@ -13,12 +14,14 @@ pub type Request =
   | list
 
 pub fn parse(line: [u8]) -> Request? {
+  claim result is not some(:cannot_send(_, _, :no_room))
+
   match (try line.utf8()).split(' ').list()[..] {
     ["SUBMIT", count] => :submit(try parse_size(count))
     ["PUT", id, span, length] =>
       :put(try SubmissionId.read(id), try Span.read(span), try parse_size(length))
     ["FAIL", id, span, fault] =>
-      :cannot_send(try SubmissionId.read(id), try Span.read(span), try Fault.from_name(fault))
+      :cannot_send(try SubmissionId.read(id), try Span.read(span), try parse_fault(fault))
     ["PLAN", id] => :plan(try SubmissionId.read(id))
     ["PARCEL", id, span] => :contents(try SubmissionId.read(id), try Span.read(span))
     ["STATUS", id] => :status(try SubmissionId.read(id))

@@ -9,11 +9,12 @@ import /share/entries { Digest, Fault, one_of_each_block, Piece }
 import /share/ids { Span, SubmissionId }
 import /share/wire { Outcome }
 import ./access { Caller, may_see }
-import ./listing { Listing, Omission }
+import ./listing { count_set_aside, is_reduction, Listing, Omission }
 import ./packs { Location, PackName }
 import ./parcels { Parcel }
 import ./planner
 import ./rejection { Rejection }
+import ./room
 import ./verification { passes_check }
 
 // A listing's pieces are saved in pages, so that a large listing is a few rows and a small parcel
@@ -217,8 +218,9 @@ pub fn State.new_pieces(self, team: Str, pieces: [Piece]) -> List<Piece> {
 
 // ## Submitting
 
-// A listing that's the same as the team's newest resumes that submission. Any other begins a new
-// one, in which a parcel is stored from the start if the team has already sent all of its bytes.
+// A listing that's the same as the team's newest resumes that submission, unless more of it would
+// now fit. Any other begins a new one, in which a parcel is stored from the start if the team has
+// already sent all of its bytes.
 pub fn State.submit(
   edit self,
   team: Str,
@@ -235,24 +237,46 @@ pub fn State.submit(
     (old @usage.row(team)?.bytes else 0) + submission_overhead + listing.footprint > quota
   }
 
-  // A new submission has exactly this listing, and one that's resumed has its fingerprint.
   claim if succeeds {
     result.team == team and @row(result)?.fingerprint == listing.fingerprint
   }
 
-  claim if succeeds and (old self).row(result) is none { @has_listing(result, listing) }
+  // A new submission has each entry of this listing, whole or else named as having no room.
+  claim if succeeds and (old self).row(result) is none {
+    any kept: Listing {
+      is_reduction(kept.entries, listing.entries) and @has_listing(result, kept)
+    }
+  }
 
   newest = @newest_id(team)
-  if @submissions.get(key(newest))?.fingerprint == listing.fingerprint { return newest }
+  if @resumes(newest, listing, quota) { return newest }
 
+  fitted = @fit(team, listing, quota) else fail Rejection.over_quota
   id = SubmissionId { team, number: newest.number + 1 }
-  @add_listing(id, listing)
-
-  if @used_bytes(team) + @unstored_bytes(team, listing.pieces) > quota { fail Rejection.over_quota }
-  verified_count = @add_parcels(id, listing.pieces)
+  @add_listing(id, fitted)
+  verified_count = @add_parcels(id, fitted.pieces)
   @count_verified(id, verified_count, now)
   proof stays_valid(self, old self, id)
   id
+}
+
+fn State.resumes(self, newest: SubmissionId, listing: Listing, quota: Size) -> Bool {
+  if @submissions.get(key(newest))?.fingerprint != listing.fingerprint { return false }
+  aside_count = count_set_aside(@omissions_of(newest))
+  if aside_count == 0 { return true }
+
+  fitted = @fit(newest.team, listing, quota) else return true
+  count_set_aside(fitted.omissions) >= aside_count
+}
+
+// Returns what a new submission would keep of the listing, or none if there's no room for one.
+fn State.fit(self, team: Str, listing: Listing, quota: Size) -> Listing? {
+  left = quota - @used_bytes(team) - submission_overhead
+
+  // Most listings would fit even if all of their blocks were new, so none has to be looked up.
+  if listing.footprint + entries.total_length(listing.pieces) <= left { return listing }
+
+  room.fit(listing, listing.entries.map(entry => @unstored_bytes(team, entry.pieces())), left)
 }
 
 // Its number is 0 if the team has no submission.

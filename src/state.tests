@@ -68,7 +68,7 @@ test "a new listing needs only the parcels in which something has changed" {
   expect state.plan(copied).map(parcel => parcel.progress) == [:waiting, :waiting]
 }
 
-test "a listing is refused unless it fits in the quota, with all that's stored and still to come" {
+test "a file is set aside unless it fits in the quota, with all that's stored and still to come" {
   first = Listing([file("a", "1".repeat(1_000))])
   second = Listing([file("a", "2".repeat(1_000))])
   both = 2 * (submission_overhead + first.footprint + 1_000)
@@ -77,9 +77,13 @@ test "a listing is refused unless it fits in the quota, with all that's stored a
   _ = state.submit("red", first, both, now)
   expect state.send(red, span(0, 1))
 
-  var draft = copy state
-  expect draft.submit("red", second, both - 1, now) fails :over_quota
-  expect state.submit("red", second, both, now).number == 2
+  for (limit, aside_count) in [(both, 0), (both - 1, 1), (both - 1_000, 1)] {
+    var draft = copy state
+    id = draft.submit("red", second, limit, now)
+    expect id.number == 2 and draft.omissions_of(id).size == aside_count
+  }
+
+  expect state.submit("red", second, both - 1_001, now) fails :over_quota
 }
 
 // ## Any tree, against a plain model

@@ -117,10 +117,19 @@ def check_the_largest_listings():
 
     largest = f"{16 << 30}" + f" {DIGEST}" * 65_536
     assert submit("blue", [f"file a {largest}"]) == "OK blue/2"
-    assert submit("blue", [f"file a {largest}", f"file b {largest}"]) == "ERR over_quota"
-    assert submit("blue", ["folder " + "%20" * 4_096]) == "OK blue/3"
-    assert submit("blue", ["unsupported " + "%20" * 8_193]) == "OK blue/4"
-    assert client("ann", "status", "blue/4", exit_code=1)[1:] == ["  unsupported: " + " " * 8_193]
+    assert submit("blue", [f"file a {largest}", f"file b {largest}"]) == "OK blue/3"
+    assert client("ann", "status", "blue/3", exit_code=1)[:2] == [
+        "blue/3 incomplete 0/65537",
+        "  no_room: b",
+    ]
+    assert submit("blue", ["folder " + "%20" * 4_096]) == "OK blue/4"
+    assert submit("blue", ["unsupported " + "%20" * 8_193]) == "OK blue/5"
+    assert client("ann", "status", "blue/5", exit_code=1)[1:] == ["  unsupported: " + " " * 8_193]
+
+    # About three quarters of these are set aside.
+    too_many = [f"file {i:05x} {256 << 10} {DIGEST}" for i in range(len(most_files))]
+    for _ in range(2):
+        assert submit("blue", too_many) == "OK blue/6"
 
 
 def hog(connections, name, request):

@@ -446,6 +446,20 @@ test "stored bytes don't verify an entry that has their digest but another size"
   })
 }
 
+test "one stored block can't be listed as a tree that's larger than the quota" {
+  scenarios.run(main, settings: settings + ["--quota-mib", "10"], () => {
+    sign_everyone_in()
+    block = "x".repeat(block_size)
+    expect submit("red", [file("a", block)]) == "OK red/1"
+    expect put("red", "red/1 0-1", block) == "OK stored"
+
+    content: Content = :file(16 << 30, List.filled(65_536, sha256.sha256(block)))
+    expect submit("red", [Entry { path: "huge", content }]) == "OK red/2"
+    expect ask("ann", "STATUS red/2") == "OK incomplete 0/1\nno_room huge 0 0\nEND"
+    expect ask("ann", "FETCH red/2") == "ERR incomplete"
+  })
+}
+
 // ## What organizers get
 
 test "a complete tree has its empty files and folders" {

@@ -22,14 +22,14 @@ def token(name):
     return f"{name}-0123456789abcdef"
 
 
-def start_server(max_files=None):
+def start_server(data="data", max_files=None):
     def limit_files():
         if max_files:
             resource.setrlimit(resource.RLIMIT_NOFILE, (max_files, max_files))
 
     teams = ",".join(f"{name}:{token(name)}" for name in ["red", "blue", *CROWD])
     server = subprocess.Popen(
-        [os.environ["PROGRAM"], "--listen", ADDRESS, "--data", "data"],
+        [os.environ["PROGRAM"], "--listen", ADDRESS, "--data", data],
         env={**os.environ, "TEAMS": teams, "ORGANIZERS": f"ann:{token('ann')}"},
         stdout=subprocess.PIPE,
         preexec_fn=limit_files,
@@ -132,6 +132,16 @@ def check_the_largest_listings():
         assert submit("blue", too_many) == "OK blue/6"
 
 
+def check_the_most_submissions():
+    for number in range(1, 10_001):
+        assert submit("red", [f"folder {number}"]) == f"OK red/{number}"
+
+    assert submit("red", ["folder another"]) == "ERR over_quota"
+    assert submit("red", ["folder 10000"]) == "OK red/10000"
+    assert submit("blue", ["folder 1"]) == "OK blue/1"
+    assert len(client("ann", "list")) == 10_001
+
+
 def hog(connections, name, request):
     """Opens more connections than the server has room for, and leaves a request on each."""
     for _ in range(150):
@@ -166,5 +176,10 @@ try:
 
     server = start_server(max_files=300)  # That's room for about 120 connections.
     check_no_caller_can_shut_out_the_others()
+    server.kill()
+    server.wait()
+
+    server = start_server(data="empty")
+    check_the_most_submissions()
 finally:
     server.kill()

@@ -326,12 +326,16 @@ test "of two files that are as large, the later one is set aside" {
   })
 }
 
-test "a larger file that's already stored isn't set aside for a new one" {
+test "a stored file isn't set aside for a new one, and a copy of it counts toward the tree" {
   with_small_quota(() => {
     write_random("app/clip", 6 * mib, 1)
     expect client("red", "send app").stdout.starts_with("red/1 complete ")
     write_random("app/data", 5 * mib, 2)
     expect_incomplete("red/2 incomplete 24/25\n  no_room: data\n")
+
+    host("red").edit_disk(disk => { _ = disk.files.swap_remove("app/data") })
+    write_random("app/clip2", 6 * mib, 1)
+    expect_incomplete("red/3 incomplete 24/25\n  no_room: clip2\n")
   })
 }
 

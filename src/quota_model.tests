@@ -46,6 +46,8 @@ fn Submitted.kept(self) -> List<Int> {
   List.filled_by(@files.size, i => i).filter(i => not @aside.has(i))
 }
 
+pub fn Submitted.tree_size(self) -> Int { @kept().sum(i => @files[i].size()) }
+
 fn Submitted.description(self) -> Int {
   4_096 + 65 * (@aside.size + @kept().sum(i => max(@files[i].parts().size, 1)))
 }
@@ -62,6 +64,8 @@ pub fn Model.fit(self, files: [File], quota: Size) -> Submitted? {
     with_new_bytes = next.kept().filter(i => @unstored(files[i]) > 0)
     next.aside.add(try with_new_bytes.max_by(i => (@unstored(files[i]), i)))
   }
+
+  while next.tree_size() > quota { next.aside.add(try next.kept().max_by(i => (files[i].size(), i))) }
 
   next
 }

@@ -241,6 +241,17 @@ pub fn State.submit(
     result.team == team and @row(result)?.fingerprint == listing.fingerprint
   }
 
+  // No team can give organizers a tree that's larger than its quota, or over 10,000 submissions.
+  claim if succeeds and (old self).row(result) is none {
+    every pieces: List<Piece> {
+      if @lists(result, 0, @piece_count(result), pieces) {
+        pieces.sum(piece => piece.length) <= quota
+      }
+    }
+  }
+
+  claim if succeeds and (old self).row(result) is none { result.number <= 10_000 }
+
   // A new submission has each entry of this listing, whole or else named as having no room.
   claim if succeeds and (old self).row(result) is none {
     any kept: Listing {

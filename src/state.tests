@@ -1,7 +1,7 @@
 import random
 import /share/entries { block_size, Entry }
 import ./obstacles { Obstacle }
-import ./quota_model { File, Files, listing_of, Model, Step, Steps }
+import ./quota_model { File, Files, FullBlocks, listing_of, Model, Step, Steps }
 import ./samples { file, tiny_files }
 import ./trees { Health, Node, Nodes, Tree }
 
@@ -250,7 +250,8 @@ test "the files that are set aside, and the ids, are those of the model" (steps:
   play(steps)
 }
 
-test "a listing fits to the byte, whatever is stored already" (first: Files, second: Files) {
+// Stores `first`, and then tries `second` under each quota at which the answer changes.
+fn check_every_limit(first: [File], second: [File]) {
   var state = State {}, model = Model {}
   expect_same_answer(edit state, edit model, first, quota)
   send_parcels(edit state, red)
@@ -259,7 +260,7 @@ test "a listing fits to the byte, whatever is stored already" (first: Files, sec
   // Each quota is one byte too few for what the last one kept.
   var most = quota
   while model.fit(second, most) is some(fitted) {
-    exact = model.used_with(fitted)
+    exact = max(model.used_with(fitted), fitted.tree_size())
     for limit in [exact, exact - 1] {
       var tried = copy state, tried_model = copy model
       expect_same_answer(edit tried, edit tried_model, second, limit)
@@ -267,6 +268,17 @@ test "a listing fits to the byte, whatever is stored already" (first: Files, sec
 
     most = exact - 1
   }
+}
+
+test "a listing fits to the byte, whatever is stored already" (first: Files, second: Files) {
+  check_every_limit(first, second)
+}
+
+// Drawn files seldom repeat a stored block, which it takes for a tree to outgrow the quota.
+test "any three files that are stored, partly stored or new fit to the byte" {
+  shapes: List<FullBlocks> = [[], [0], [0, 0], [0, 0, 0, 0], [0, 0, 1], [1], [1, 2]]
+  files = List.filled_by(3, _ => File { blocks: each(shapes), tail_length: 0 })
+  check_every_limit([File { blocks: [0], tail_length: 0 }], files)
 }
 
 // ## The rules, broken on purpose

@@ -1,7 +1,6 @@
 # Notes
 
 ## Open questions
-- **Should the quota also limit a tree's size, and the number of submissions?** It counts only what the server stores. So a team that has sent one block can list it again and again as a complete tree of over 100 GiB, which fills the disk of an organizer who fetches it. It can also make millions of empty submissions, and `LIST` holds them all in memory at once. The alternative is to refuse a tree that's larger than the quota, and to cap the submissions.
 - **Should sending again repair a damaged pack?** The spec says nothing of the server's disk. Today the team is told `complete`, and only a fetch finds the damage. The alternative is to read stored bytes back before they're reused, which slows every later `send`.
 
 ## Rules that always hold
@@ -27,6 +26,8 @@
 - A request has to arrive within 10 minutes. The client sends four parcels at once, so it needs about 30 KB/s.
 - A listing needs room for its description and 4 KiB, and for its blocks that the team hasn't stored yet, as often as they're listed. Each block is then stored and counted once.
 - If a listing doesn't fit, files are set aside as `no_room` until it does. The one with the most unstored bytes goes first, and on a tie the later one in the sorted listing. Its description then counts as one piece. A listing that wouldn't fit without any of the files that have unstored bytes is refused as `over_quota`.
+- If the files that remain total more than the whole quota, more are set aside until they don't: largest first, with ties as above.
+- A team may have 10,000 submissions. Whatever would begin one more is refused as `over_quota`.
 - Sending the same folder again begins a new submission only if that one would have fewer files set aside.
 - Nothing is ever deleted, so old submissions count toward the quota. The operator can raise it at a restart.
 - A crash while a parcel is being saved may leave an unused file in data/packs. It isn't counted or removed.

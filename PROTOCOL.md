@@ -57,4 +57,4 @@ A refused request changes nothing. The server closes the connection after those 
 | `no_submission`, `no_parcel` | There's no such submission, or no active parcel with that span. |
 | `incomplete` | The submission can't be fetched yet. `STATUS` says why. |
 | `superseded` | The team has sent a newer listing. |
-| `over_quota` | The listing wouldn't fit in the team's quota, even with every file that has unstored bytes set aside. |
+| `over_quota` | The listing wouldn't fit in the team's quota, even with every file that has unstored bytes set aside. Or the team has 10,000 submissions already. |

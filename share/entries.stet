@@ -37,6 +37,10 @@ pub data Entry { path: ListedPath, content: Content }
   where path.size <= max_path_size or content is :omitted(_),
     if content is :file(size, digests) { digests.size == block_count(size) }
 
+pub fn Entry.size(self) -> FileSize {
+  if @content is :file(size, _) { size } else { 0 }
+}
+
 pub fn Entry.set_aside(self) -> Entry { Entry { path: @path, content: :omitted(:no_room) } }
 
 pub fn block_count(size: FileSize) -> Int { size.ceil_div(block_size) }

@@ -65,7 +65,9 @@ pub fn Model.fit(self, files: [File], quota: Size) -> Submitted? {
     next.aside.add(try with_new_bytes.max_by(i => (@unstored(files[i]), i)))
   }
 
-  while next.tree_size() > quota { next.aside.add(try next.kept().max_by(i => (files[i].size(), i))) }
+  while next.tree_size() > quota {
+    next.aside.add(try next.kept().max_by(i => (files[i].size(), i)))
+  }
 
   next
 }

@@ -14,7 +14,7 @@ pub type Rejection =
   | no_parcel              // No active parcel has this span.
   | incomplete             // Only a complete submission can be fetched.
   | superseded             // The team has sent a newer listing.
-  | over_quota             // The listing doesn't fit in the quota, even with files set aside.
+  | over_quota             // The team has no room for another submission, however little it keeps.
 
 pub fn Rejection.line(self) -> Text {
   match self {

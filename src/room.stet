@@ -8,9 +8,9 @@ data Item { entry: Entry, unstored: Size }
 fn Item.cost(self) -> Size { footprint_of(@entry) + @unstored }
 fn Item.set_aside(self) -> Item { Item { entry: @entry.set_aside(), unstored: 0 } }
 
-// `unstored` has a count of bytes for each entry. Returns none if the listing doesn't fit in `room`
-// even without the files that have any.
-pub fn fit(listing: Listing, unstored: [Size], room: Int) -> Listing? {
+// `unstored` has a count of bytes for each entry, and `room` is what's left of the quota. Returns
+// none if the listing doesn't fit even without the files that have unstored bytes.
+pub fn fit(listing: Listing, unstored: [Size], room: Int, quota: Size) -> Listing? {
   require unstored.size == listing.entries.size
   claim if result is some(fitted) {
     is_reduction(fitted.entries, listing.entries) and fitted.fingerprint == listing.fingerprint
@@ -24,6 +24,9 @@ pub fn fit(listing: Listing, unstored: [Size], room: Int) -> Listing? {
 
   trim(edit items, room, item => item.cost(), item => item.unstored)
   if items.sum(item => item.cost()) > room { return none }
+
+  // A block is stored once, but an organizer gets it as often as it's listed.
+  trim(edit items, quota, item => item.entry.size(), item => item.entry.size())
   listing.reduced_to(items.map(item => item.entry))
 }
 

@@ -37,6 +37,8 @@ pub data Usage { bytes: Size }
 // Even an empty listing takes up some room.
 const submission_overhead = 4 << 10
 
+const max_submissions = 10_000  // for each team
+
 // A team, the number of its submission, and a position in that submission.
 pub type PartKey = (Text, Int, Int)
 
@@ -235,6 +237,7 @@ pub fn State.submit(
   // No file's bytes can get a listing refused, if there's room for its description.
   claim if fails {
     (old @usage.row(team)?.bytes else 0) + submission_overhead + listing.footprint > quota
+      or not (old self).is_newest(SubmissionId { team, number: 9_999 })
   }
 
   claim if succeeds {
@@ -261,6 +264,7 @@ pub fn State.submit(
 
   newest = @newest_id(team)
   if @resumes(newest, listing, quota) { return newest }
+  if newest.number >= max_submissions { fail Rejection.over_quota }
 
   fitted = @fit(team, listing, quota) else fail Rejection.over_quota
   id = SubmissionId { team, number: newest.number + 1 }
@@ -287,7 +291,8 @@ fn State.fit(self, team: Str, listing: Listing, quota: Size) -> Listing? {
   // Most listings would fit even if all of their blocks were new, so none has to be looked up.
   if listing.footprint + entries.total_length(listing.pieces) <= left { return listing }
 
-  room.fit(listing, listing.entries.map(entry => @unstored_bytes(team, entry.pieces())), left)
+  unstored_counts = listing.entries.map(entry => @unstored_bytes(team, entry.pieces()))
+  room.fit(listing, unstored_counts, left, quota)
 }
 
 // Its number is 0 if the team has no submission.

@@ -1,6 +1,7 @@
 # Notes
 
 ## Open questions
+- **Should a file come back when a later step makes room for it?** Files are set aside first for the team's room, and then for the tree's size, and none is put back. So in a folder that repeats blocks, the second step can free room that the first has already turned a file away for. Both are named, and the first is stored once the team removes the second. The one exception that's built is for a file larger than the whole quota, which goes before both steps, since it would otherwise break rules 3 and 8.
 - **Should sending again repair a damaged pack?** The spec says nothing of the server's disk. Today the team is told `complete`, and only a fetch finds the damage. The alternative is to read stored bytes back before they're reused, which slows every later `send`.
 
 ## Rules that always hold
@@ -25,7 +26,8 @@
 - A team's or an organizer's `SUBMIT`, `LIST`, `PLAN` and `STATUS` requests take turns, and one that has waited 90 s is refused as `busy`.
 - A request has to arrive within 10 minutes. The client sends four parcels at once, so it needs about 30 KB/s.
 - A listing needs room for its description and 4 KiB, and for its blocks that the team hasn't stored yet, as often as they're listed. Each block is then stored and counted once.
-- If a listing doesn't fit, files are set aside as `no_room` until it does. The one with the most unstored bytes goes first, and on a tie the later one in the sorted listing. Its description then counts as one piece. A listing that wouldn't fit without any of the files that have unstored bytes is refused as `over_quota`.
+- A file that's larger than the whole quota is set aside as `no_room` before any other.
+- If a listing still doesn't fit, files are set aside until it does. The one with the most unstored bytes goes first, and on a tie the later one in the sorted listing. Its description then counts as one piece. A listing that wouldn't fit without any of the files that have unstored bytes is refused as `over_quota`.
 - If the files that remain total more than the whole quota, more are set aside until they don't: largest first, with ties as above.
 - A team may have 10,000 submissions. Whatever would begin one more is refused as `over_quota`.
 - Sending the same folder again begins a new submission only if that one would have fewer files set aside.

@@ -60,6 +60,7 @@ pub fn Model.used_with(self, next: Submitted) -> Int {
 // Returns none if the listing doesn't fit.
 pub fn Model.fit(self, files: [File], quota: Size) -> Submitted? {
   var next = Submitted { files: copy files, aside: Set() }
+  next.aside.extend(next.kept().filter(i => files[i].size() > quota))
   while @used_with(next) > quota {
     with_new_bytes = next.kept().filter(i => @unstored(files[i]) > 0)
     next.aside.add(try with_new_bytes.max_by(i => (@unstored(files[i]), i)))

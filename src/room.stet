@@ -18,8 +18,10 @@ pub fn fit(listing: Listing, unstored: [Size], room: Int, quota: Size) -> Listin
 
   claim if result is none { listing.footprint > room }
 
+  // A file that's larger than the whole quota can't stay, so no other has to make room for it.
   var items = List.filled_by(unstored.size, i => {
-    Item { entry: listing.entries[i], unstored: unstored[i] }
+    item = Item { entry: listing.entries[i], unstored: unstored[i] }
+    if item.entry.size() > quota { item.set_aside() } else { item }
   })
 
   trim(edit items, room, item => item.cost(), item => item.unstored)

@@ -281,6 +281,18 @@ test "any three files that are stored, partly stored or new fit to the byte" {
   check_every_limit([File { blocks: [0], tail_length: 0 }], files)
 }
 
+test "a file that's larger than the whole quota takes no room from the others" {
+  var state = State {}
+  _ = state.submit("red", listing_of([File { blocks: [0], tail_length: 0 }]), quota, now)
+  send_parcels(edit state, red)
+
+  // Its description takes over 4 MiB, which under 1 MiB doesn't fit even by itself.
+  huge = Entry { path: "huge", content: :file(16 << 30, List.filled(65_536, [u8(0); 32])) }
+  (limit, size) = each((10 << 20, 7 << 20), (1 << 20, 5))
+  id = state.submit("red", Listing([huge, file("other", "x".repeat(size))]), limit, now)
+  expect state.omissions_of(id) == [Omission { path: "huge", fault: :no_room }]
+}
+
 // ## The rules, broken on purpose
 
 // Returns whether the rules allow this edit to a submission whose parcels are 0-600 and 600-1200.

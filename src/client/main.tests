@@ -368,3 +368,54 @@ fn with_second_pack_damaged(scene: fn()) {
 test "damage to a later pack doesn't spoil an earlier submission" {
   with_second_pack_damaged(() => expect_fetched_as(1, "first"))
 }
+
+fn expect_fetch_to_name(number: Int, path: Str) {
+  fetched = client("ann", "fetch red/{number} --into inbox")
+  expect fetched.exit_code == 3
+  expect fetched.stderr.contains("\"{path}\"") and fetched.stderr.contains("team can repair it")
+}
+
+test "a fetch names the file that's damaged, and its team can repair it" {
+  with_second_pack_damaged(() => {
+    expect_fetch_to_name(2, "b.txt")
+
+    // A plain send trusts the disk.
+    status = client("ann", "status red/2").stdout
+    expect client("red", "send second").stdout == status
+    expect_fetch_to_name(2, "b.txt")
+
+    repaired = client("red", "send second --repair")
+    expect repaired.exit_code == 0 and repaired.stdout == status
+    expect_fetched_as(2, "second")
+  })
+}
+
+fn remove_pack(pack: Str) {
+  main_host().edit_disk(disk => { _ = disk.files.swap_remove(pack) })
+}
+
+test "a repair puts back all of a folder, once, and takes none of the quota" {
+  with_small_quota(() => {
+    write_random("app/video", 9 * mib, 1)
+    host("red").write_file("app/empty", "")
+    host("red").edit_disk(disk => { disk.folders["app/logs"] = true })
+    sent = client("red", "send app").stdout
+    expect sent.starts_with("red/1 complete ")
+
+    scenarios.send_sigterm()
+    for path, _ in packs() { remove_pack(path) }
+    scenarios.start([])
+    expect_fetch_to_name(1, "video")
+
+    expect client("red", "send app --repair").stdout == sent
+    expect_fetched_as(1, "app")
+    expect client("ann", "list").stdout == sent
+
+    repaired = packs()
+    expect client("red", "send app --repair").stdout == sent
+    expect packs() == repaired
+
+    write_random("app/more", 1_000_000, 2)
+    expect client("red", "send app").stdout.starts_with("red/2 complete ")
+  })
+}

@@ -419,3 +419,78 @@ test "a repair puts back all of a folder, once, and takes none of the quota" {
     expect client("red", "send app").stdout.starts_with("red/2 complete ")
   })
 }
+
+// Each file holds one letter, so that folders and packs often share blocks.
+type Letter = a | b | c | d
+type Letters = List<Letter> where 1 <= it.size <= 3
+type Harm = garbled | cut_short | removed
+type Event = send(Letters) | repair(Letters) | damage(pack: u8, Harm)
+type Events = List<Event> where it.size <= 8
+
+// The letters that red has sent, and that no pack has a sound copy of.
+fn lost_letters(sent: [List<Letter>]) -> List<Letter> {
+  sound = packs().keys().flat_map(path => main_host().read_file_bytes(path) else [])
+  Letter.all.filter(
+    letter => sent.any(each => each.has(letter)) and not sound.contains(letter.name)
+  )
+}
+
+fn damage(pack: Str, harm: Harm) {
+  bytes = main_host().read_file_bytes(pack) else panic("the pack is there")
+  match harm {
+    :garbled => main_host().write_file(pack, bytes.map(byte => byte | 0x80))
+    :cut_short => main_host().write_file(pack, bytes[..bytes.size / 2])
+    :removed => remove_pack(pack)
+  }
+}
+
+fn send_letters(edit sent: List<List<Letter>>, letters: [Letter], is_repair: Bool) {
+  if sent.last() != letters { sent.push(copy letters) }
+  for i, letter in letters { host("red").write_file("v{sent.size}/{i}", letter.name) }
+  (list, size, lost) = (client("ann", "list").stdout, packs().values().sum(), lost_letters(sent))
+
+  command = "send v{sent.size}{if is_repair { " --repair" } else { "" }}"
+  expect client("red", command).stdout.starts_with("red/{sent.size} complete ")
+  expect client("ann", "list").stdout.starts_with(list)
+
+  still_lost = lost_letters(sent)
+  expect packs().values().sum() == size + lost.size - still_lost.size
+  if is_repair {
+    expect still_lost == lost.filter(letter => not letters.has(letter))
+  }
+}
+
+fn play(events: [Event]) {
+  with_small_quota(() => {
+    var sent = List<List<Letter>>()
+    for event in events {
+      match event {
+        :send(letters) => send_letters(edit sent, letters, is_repair: false)
+        :repair(letters) => send_letters(edit sent, letters, is_repair: true)
+        :damage(which, harm) => {
+          paths = packs().keys()
+          if not paths.is_empty() { damage(paths[which % paths.size], harm) }
+        }
+      }
+    }
+
+    lost = lost_letters(sent)
+    for i, letters in sent {
+      match letters.find_where(letter => lost.has(letter)) {
+        some(at) => expect_fetch_to_name(i + 1, "{at}")
+        none => expect_fetched_as(i + 1, "v{i + 1}")
+      }
+    }
+  })
+}
+
+test "whatever is damaged, a fetch fails just for what's lost, and a repair restores just that" (
+  events: Events,
+) {
+  play(events)
+}
+
+test "one repair mends every submission that has the block" {
+  harm = each(Harm.all)
+  play([:send([:a, :b]), :send([:b, :c]), :damage(0, harm), :repair([:d, :b])])
+}

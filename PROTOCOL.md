@@ -40,7 +40,7 @@ A listing that's the same as the team's newest gets the same id, which is how to
 | `PLAN id` | `span progress`, for each active parcel. The progress is `waiting`, `retry`, `blocked` or `stored` |
 | `PARCEL id span` | `kind path offset length digest`, for each piece. The kind is `file` or `folder` |
 | `STATUS id` | `reason path offset length`, for each stretch of an entry that isn't stored. The reason is `waiting`, `changed`, `unreadable`, `unsupported` or `no_room`. The `OK` line ends as a row of `LIST` does |
-| `FETCH id` | Every piece of a complete submission, as for `PARCEL`, with its bytes right after its line. If the server can't read one, `ERR down` takes the place of the next row |
+| `FETCH id` | Every piece of a complete submission, as for `PARCEL`, with its bytes right after its line. If the server can't read one, `ERR lost` or `ERR down` takes the place of the next row |
 
 ## Errors
 A refused request changes nothing. The server closes the connection after those marked *, and after a `HELLO` that fails.
@@ -56,5 +56,6 @@ A refused request changes nothing. The server closes the connection after those 
 | `duplicate path`, `orphan path` | The path is listed twice, or its parent isn't a listed folder. |
 | `no_submission`, `no_parcel` | There's no such submission, or no active parcel with that span. |
 | `incomplete` | The submission can't be fetched yet. `STATUS` says why. |
+| `lost path` | A block of this file is damaged or missing on the server's disk. Its team can repair it. |
 | `superseded` | The team has sent a newer listing. |
 | `over_quota` | The listing wouldn't fit in the team's quota, even with every file that has unstored bytes set aside. Or the team has 10,000 submissions already. |

@@ -515,6 +515,16 @@ test "bytes that were damaged on the server's disk aren't handed out" {
     expect submit("red", [file("a", "one")]) == "OK red/1"
     expect put("red", "red/1 0-1", "one") == "OK stored"
     for path in pack_paths() { main_host().write_file(path, "owe") }
+    expect ask("ann", "FETCH red/1") == "ERR lost a"
+  })
+}
+
+test "a pack that the server may not open isn't taken for a lost one" {
+  with_server(() => {
+    expect submit("red", [file("a", "one")]) == "OK red/1"
+    expect put("red", "red/1 0-1", "one") == "OK stored"
+    paths = pack_paths()
+    main_host().edit_disk(disk => { disk.denied = paths })
     expect ask("ann", "FETCH red/1") == "ERR down"
   })
 }

@@ -39,14 +39,25 @@ pub fn Packs.discard(self, name: PackName) {
   io.remove(@path(name), durable: false) catch e { Log.line("can't remove an unused pack: {e}") }
 }
 
+// A block's stored copy is damaged or gone.
+pub data Lost { cause: error.Error }
+
 // Checks the bytes again, so that a damaged disk gives an error and not a wrong file.
 pub fn Packs.read(self, piece: Piece, location: Location) -> List<u8> {
   claim if succeeds { sha256.sha256(result) == piece.digest }
 
-  found = io.open(@path(location.pack)).read_exact(location.offset, piece.length) catch e {
+  found = @read_unchecked(location, piece.length) catch e {
+    // `other` is what a bad sector gives. The rest, such as too many open files, spare the bytes.
+    if e.reason is :missing | :other { fail Lost { cause: e.no_effect_error() } }
     fail e.no_effect_error()
   }
 
   if found is some(bytes) and sha256.sha256(bytes) == piece.digest { return bytes }
-  fail error.other("the pack {Text(location.pack)} is damaged")
+  fail Lost { cause: error.other("the pack {Text(location.pack)} is damaged") }
+}
+
+// A folder or an empty file has no bytes to lose, so it doesn't need its pack.
+fn Packs.read_unchecked(self, location: Location, length: Size) -> List<u8>? {
+  if length == 0 { return [] }
+  io.open(@path(location.pack)).read_exact(location.offset, length)
 }

@@ -5,8 +5,9 @@ import /share/ids { Span, SubmissionId }
 import /share/wire
 import ./access { Caller }
 import ./obstacles
-import ./packs { Packs }
+import ./packs { Lost, Packs }
 import ./parcels { Parcel, progress_word }
+import ./rejection { Rejection }
 import ./state { database, Submission }
 import ./turns
 
@@ -61,7 +62,11 @@ pub fn fetch(edit connection: Connection, caller: Caller, id: SubmissionId, pack
   while store.read_state(database.state(), state => state.located_page(id, number)) is some(page) {
     for (piece, location) in page {
       unsent.extend("{wire.piece_line(piece)}\n")
-      unsent.extend(packs.read(piece, location))
+      unsent.extend(packs.read(piece, location) catch Lost(lost) {
+        Log.line("can't fetch {id}: {lost.cause}")
+        fail Rejection.lost(piece.path)
+      })
+
       send_if_large(edit connection, edit unsent)
     }
 

@@ -13,6 +13,7 @@ pub type Rejection =
   | no_submission          // There's no such submission.
   | no_parcel              // No active parcel has this span.
   | incomplete             // Only a complete submission can be fetched.
+  | lost(ListedPath)       // A block of this file is damaged or missing on the server's disk.
   | superseded             // The team has sent a newer listing.
   | over_quota             // The team has no room for another submission, however little it keeps.
 
@@ -28,6 +29,7 @@ pub fn Rejection.line(self) -> Text {
     :no_submission => "ERR no_submission"
     :no_parcel => "ERR no_parcel"
     :incomplete => "ERR incomplete"
+    :lost(path) => "ERR lost {wire.path_word(path)}"
     :superseded => "ERR superseded"
     :over_quota => "ERR over_quota"
   }

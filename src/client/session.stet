@@ -12,6 +12,7 @@ pub type ServerError =
   | refused(Text)     // It replied with ERR and these words.
   | unexpected(Text)  // It sent a line that the protocol doesn't allow there.
   | damaged(Text)     // The bytes that arrived for this path don't match their digest.
+  | lost(Text)        // Its own copy of the file with this path is damaged or missing.
 
 pub ServerError is Shown {
   fn text(self) -> LogLine {
@@ -19,6 +20,8 @@ pub ServerError is Shown {
       :refused(words) => "the server refused: {system.unquoted_line(words)}"
       :unexpected(line) => "the server sent something unexpected: {line}"
       :damaged(path) => "{path} was damaged on its way from the server"
+      :lost(path) =>
+        "{path} is damaged or missing on the server. Its team can repair it with send DIR --repair"
     }
   }
 }
@@ -55,6 +58,7 @@ pub fn Session.read_bytes(edit self, length: BlockLength) -> List<u8> {
 
 fn Session.read_line(edit self) -> Text {
   line = @connection.read_line(wire.max_line_size).utf8_lossy()
+  if line.strip_prefix("ERR lost ")?.percent_decode() is some(path) { fail ServerError.lost(path) }
   if line.strip_prefix("ERR ") is some(words) { fail ServerError.refused(words) }
   line
 }

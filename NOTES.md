@@ -23,7 +23,7 @@
 - A listing may take 32 MiB, counting its path and 64 bytes for each piece. That's about 250,000 files with typical paths. A larger one is refused whole.
 - A file whose size or modification time changes while it's being listed is reported whole as `changed`. A write that leaves both as they were, as one through a memory map may, is noticed only in the parcels that have to be sent.
 - A parcel is never divided inside a file. So if one block of a large file has changed, all of that file's bytes in the same parcel, up to about 4 MiB, are reported as `changed`.
-- A team's or an organizer's `SUBMIT`, `LIST`, `PLAN` and `STATUS` requests take turns, and one that has waited 90 s is refused as `busy`.
+- A team's or an organizer's `SUBMIT`, `LIST`, `PLAN`, `STATUS`, `CHECK` and `REPAIR` requests take turns, and one that has waited 90 s is refused as `busy`.
 - A request has to arrive within 10 minutes. The client sends four parcels at once, so it needs about 30 KB/s.
 - A listing needs room for its description and 4 KiB, and for its blocks that the team hasn't stored yet, as often as they're listed. Each block is then stored and counted once.
 - A file that's larger than the whole quota is set aside as `no_room` before any other.

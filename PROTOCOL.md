@@ -42,14 +42,21 @@ A listing that's the same as the team's newest gets the same id, which is how to
 | `STATUS id` | `reason path offset length`, for each stretch of an entry that isn't stored. The reason is `waiting`, `changed`, `unreadable`, `unsupported` or `no_room`. The `OK` line ends as a row of `LIST` does |
 | `FETCH id` | Every piece of a complete submission, as for `PARCEL`, with its bytes right after its line. If the server can't read one, `ERR lost` or `ERR down` takes the place of the next row |
 
+## Repairing
+These two requests are a team's, and are about its blocks, in whichever submissions have them. Each is followed by `count` pieces, in lines like the rows of `PARCEL`. They may be as many as a parcel holds: 4 MiB and 260 KiB, counting 4 KiB extra for each.
+
+`CHECK count` has the server read those blocks back. Its rows are a piece for each one whose stored copy is damaged or gone.
+
+`REPAIR count` has the pieces' bytes after its last line, as `PUT` does. The server restores the blocks that `CHECK` would name, and ignores any that's sound or was never stored. The reply is `OK n`, where n is how many it restored.
+
 ## Errors
 A refused request changes nothing. The server closes the connection after those marked *, and after a `HELLO` that fails.
 
 | `ERR` | Meaning |
 |-|-|
 | `malformed` * | The line isn't a request. |
-| `bad_entry n` * | Line n of the listing isn't an entry. |
-| `too_large` * | A line, a listing or a parcel is over its limit. |
+| `bad_entry n` * | Line n of the listing isn't an entry, or that of a check or a repair isn't a piece. |
+| `too_large` * | A line, a listing, a parcel, a check or a repair is over its limit. |
 | `busy` * | Try again later. |
 | `down` * | The server can't use its disk. Unlike with the others, a change may have been saved. |
 | `denied` | The token is wrong, or its owner may not do this. |
@@ -57,5 +64,6 @@ A refused request changes nothing. The server closes the connection after those 
 | `no_submission`, `no_parcel` | There's no such submission, or no active parcel with that span. |
 | `incomplete` | The submission can't be fetched yet. `STATUS` says why. |
 | `lost path` | A block of this file is damaged or missing on the server's disk. Its team can repair it. |
+| `mismatch` | A repair's bytes aren't those of its pieces. |
 | `superseded` | The team has sent a newer listing. |
 | `over_quota` | The listing wouldn't fit in the team's quota, even with every file that has unstored bytes set aside. Or the team has 10,000 submissions already. |

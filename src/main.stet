@@ -10,6 +10,7 @@ import ./access { Caller, may_change, may_see, Roster }
 import ./packs { PackName, Packs }
 import ./privacy  // so that it's proved
 import ./queries
+import ./repairs
 import ./state { database, State }
 import ./talk { handle_connection }
 import ./turns
@@ -21,6 +22,11 @@ import ./verification { passes_check }
 claim before State.store_parcel(_, id, span, pack, packed, _) inside uploads.put {
   (any passes_check(_, bytes) returned _ { was_checked(id, span, bytes, true) })
     and was_saved(pack, packed)
+}
+
+// A repair, too, puts back only bytes that match their digests, and that are on disk.
+claim before State.restore_blocks(_, _, pack, packed) inside repairs.repair {
+  was_saved(pack, packed)
 }
 
 spec fn was_saved(pack: PackName, packed: [Piece]) -> Bool {
@@ -39,9 +45,11 @@ claim before State.all_pieces(_, id) inside handle_connection { reader_of(id.tea
 claim before State.omissions_of(_, id) inside handle_connection { reader_of(id.team) }
 claim before State.located_page(_, id, _) inside handle_connection { reader_of(id.team) }
 claim before State.new_pieces(team: team) inside handle_connection { writer_of(team) }
+claim before State.locate(team: team) inside handle_connection { writer_of(team) }
 claim before State.submit(team: team) inside handle_connection { writer_of(team) }
 claim before State.store_parcel(id: id) inside handle_connection { writer_of(id.team) }
 claim before State.record_failure(id: id) inside handle_connection { writer_of(id.team) }
+claim before State.restore_blocks(team: team) inside handle_connection { writer_of(team) }
 
 spec fn reader_of(team: Str) -> Bool {
   any Roster.identify(_) returned outcome { outcome is :valid(caller) and may_see(caller, team) }
@@ -56,6 +64,10 @@ claim before State.visible_to(_) inside turns.one_at_a_time { true }
 claim before State.plan(_) inside turns.one_at_a_time { true }
 claim before State.all_pieces(_) inside turns.one_at_a_time { true }
 claim before State.omissions_of(_) inside turns.one_at_a_time { true }
+
+// So are blocks that are read back to find the lost ones, until those have been restored.
+claim before State.locate(_) inside turns.one_at_a_time { true }
+claim before State.restore_blocks(_) inside turns.one_at_a_time { true }
 
 // A reply's rows are held until they're sent, so its turn lasts that long. A parcel's are bounded.
 claim before queries.send_rows(_) inside turns.one_at_a_time, queries.contents { true }

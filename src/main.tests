@@ -529,6 +529,96 @@ test "a pack that the server may not open isn't taken for a lost one" {
   })
 }
 
+// ## Repairs
+
+// The pieces of a file for each text, which is its name too, as CHECK and REPAIR take them.
+fn piece_lines(texts: [Str]) -> Text {
+  pieces = texts.flat_map(text => file(text, text).pieces())
+  pieces.map(piece => "{wire.piece_line(piece)}\n").join("")
+}
+
+fn check(connection: Str, texts: [Str]) -> Text {
+  send(connection, "CHECK {texts.size}\n{piece_lines(texts)}")
+}
+
+fn repair(connection: Str, texts: [Str], bytes: Str) -> Text {
+  send(connection, "REPAIR {texts.size}\n{piece_lines(texts)}{bytes}")
+}
+
+// Both teams have stored "one" and "two", and each one's copy of "two" is damaged.
+fn with_damage(scene: fn()) {
+  with_server(() => {
+    for team in ["red", "blue"] {
+      expect submit(team, [file("a", "one"), file("b", "two")]) == "OK {team}/1"
+      expect put(team, "{team}/1 0-2", "onetwo") == "OK stored"
+    }
+
+    for path in pack_paths() { main_host().write_file(path, "onetoo") }
+    scene()
+  })
+}
+
+fn can_fetch_red(connection: Str) -> Bool {
+  ask(connection, "FETCH red/1")
+    == "OK\nfile a 0 3 {digest("one")}\nonefile b 0 3 {digest("two")}\ntwoEND"
+}
+
+test "a repair restores a team's own lost blocks, and stores nothing else" {
+  with_damage(() => {
+    texts: [Str] = ["one", "two", "new", "two"]
+    expect check("red", texts) == "OK\n{piece_lines(["two"])}END"
+    expect repair("red", texts, "onetwonewtwo") == "OK 1"
+    expect packed_bytes() == "onetooonetootwo".bytes.sorted()
+    expect can_fetch_red("ann")
+    expect check("red", texts) == "OK\nEND"
+    expect ask("ann", "FETCH blue/1") == "ERR lost b"
+  })
+}
+
+test "a repair with the wrong bytes, or by an organizer, changes nothing" {
+  with_damage(() => {
+    expect repair("red", ["two"], "too") == "ERR mismatch"
+    expect repair("ann", ["two"], "two") == "ERR denied"
+    expect check("ann", ["two"]) == "ERR denied"
+    expect ask("ann", "FETCH red/1") == "ERR lost b"
+    expect pack_paths().size == 2
+  })
+}
+
+test "a check or a repair is refused if it has a bad line, or more than a parcel holds" {
+  with_server(() => {
+    word = each("CHECK", "REPAIR")
+    expect send("red", "{word} 2\n{piece_lines(["one"])}LIST\n") == "ERR bad_entry 2"
+    block_line = "file a 0 {block_size} {digest("")}\n"
+    expect send("blue", "{word} 17\n{block_line.repeat(17)}") == "ERR too_large"
+  })
+}
+
+test "a block that several connections repair at once is restored once" {
+  with_damage(() => {
+    for i in 0..3 { sign_in("red-{i}", "red") }
+    replies = simulate(only: [], () => tasks.map_index(3, i => repair("red-{i}", ["two"], "two")))
+    expect replies.sorted() == ["OK 0", "OK 0", "OK 1"]
+    expect pack_paths().size == 3
+    expect can_fetch_red("ann")
+  })
+}
+
+test "whatever fails, a confirmed repair is kept, and any other can be made again" {
+  with_damage(() => {
+    reply = simulate(() => repair("red", ["one", "two"], "onetwo"))
+    if not reply.starts_with("OK ") {
+      sign_in("again", "red")
+      expect repair("again", ["one", "two"], "onetwo").starts_with("OK ")
+    }
+
+    power_loss()
+    start([])
+    sign_in("later", "ann")
+    expect can_fetch_red("later")
+  })
+}
+
 // ## Access
 
 test "only its own team can send a submission's parcels" {

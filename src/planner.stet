@@ -11,7 +11,7 @@ const max_piece_weight = block_size + piece_overhead
 const target_weight = 4 << 20
 pub const max_parcel_weight = target_weight + max_piece_weight
 
-fn weight(piece: Piece) -> Int { piece.length + piece_overhead }
+pub fn weight(piece: Piece) -> Int { piece.length + piece_overhead }
 
 spec fn total_weight(pieces: [Piece]) -> Int { pieces.sum(piece => weight(piece)) }
 

@@ -75,4 +75,5 @@ pub fn blocks_are_private(a: State, b: State, team: Text, pieces: [Piece]) -> Bo
   }
 
   a.new_pieces(team, pieces) == b.new_pieces(team, pieces)
+    and a.locate(team, pieces) == b.locate(team, pieces)
 }

@@ -1,6 +1,7 @@
 // The requests that only read. Each is answered with OK, a line for each row, and END.
 import server/listener { Connection }
 import server/store
+import /share/entries { Piece }
 import /share/ids { Span, SubmissionId }
 import /share/wire
 import ./access { Caller }
@@ -8,6 +9,7 @@ import ./obstacles
 import ./packs { Lost, Packs }
 import ./parcels { Parcel, progress_word }
 import ./rejection { Rejection }
+import ./repairs
 import ./state { database, Submission }
 import ./turns
 
@@ -74,6 +76,14 @@ pub fn fetch(edit connection: Connection, caller: Caller, id: SubmissionId, pack
   }
 
   connection.send(concat([unsent, "END\n"]))
+}
+
+// A short request has a parcel's worth of bytes read and hashed, so it takes a turn.
+pub fn check(edit connection: Connection, caller: Caller, pieces: [Piece], packs: Packs) {
+  team = caller.own_team()
+  turns.one_at_a_time(caller, () => {
+    send_rows(edit connection, "OK", repairs.find_lost(team, pieces, packs), wire.piece_line)
+  })
 }
 
 fn send_rows<T>(edit connection: Connection, head: Str, rows: [T], line: fn(T) -> Text) {

@@ -14,6 +14,7 @@ pub type Rejection =
   | no_parcel              // No active parcel has this span.
   | incomplete             // Only a complete submission can be fetched.
   | lost(ListedPath)       // A block of this file is damaged or missing on the server's disk.
+  | mismatch               // A repair's bytes aren't those of its pieces.
   | superseded             // The team has sent a newer listing.
   | over_quota             // The team has no room for another submission, however little it keeps.
 
@@ -30,6 +31,7 @@ pub fn Rejection.line(self) -> Text {
     :no_parcel => "ERR no_parcel"
     :incomplete => "ERR incomplete"
     :lost(path) => "ERR lost {wire.path_word(path)}"
+    :mismatch => "ERR mismatch"
     :superseded => "ERR superseded"
     :over_quota => "ERR over_quota"
   }

@@ -7,6 +7,8 @@ pub type Request =
   | submit(entry_count: Size)
   | put(SubmissionId, Span, length: Size)
   | cannot_send(SubmissionId, Span, Fault)
+  | check(piece_count: Size)
+  | repair(piece_count: Size)
   | plan(SubmissionId)
   | contents(SubmissionId, Span)
   | status(SubmissionId)
@@ -22,6 +24,8 @@ pub fn parse(line: [u8]) -> Request? {
       :put(try SubmissionId.read(id), try Span.read(span), try parse_size(length))
     ["FAIL", id, span, fault] =>
       :cannot_send(try SubmissionId.read(id), try Span.read(span), try parse_fault(fault))
+    ["CHECK", count] => :check(try parse_size(count))
+    ["REPAIR", count] => :repair(try parse_size(count))
     ["PLAN", id] => :plan(try SubmissionId.read(id))
     ["PARCEL", id, span] => :contents(try SubmissionId.read(id), try Span.read(span))
     ["STATUS", id] => :status(try SubmissionId.read(id))

@@ -72,7 +72,7 @@ pub State is saved_state.Stored {
     // A test that breaks a rule on purpose skips its proof. The server never does.
     if not tx.skips_proof {
       proved require if before.is_valid() { after.is_valid() and after.follows(before) }
-      proved require after.has_blocks_in_place(before)
+      proved require after.has_blocks_in_place(before) or after.is_repair_of(before)
     }
   }
 }
@@ -216,6 +216,11 @@ pub fn State.new_pieces(self, team: Str, pieces: [Piece]) -> List<Piece> {
   claim result == pieces.filter(piece => @block_for(team, piece) is none)
 
   pieces.filter(piece => not @blocks.has(block_key(team, piece)))
+}
+
+// Returns the others, each with where its block is.
+pub fn State.locate(self, team: Str, pieces: [Piece]) -> List<(Piece, Location)> {
+  pieces.filter_map(piece => (copy piece, try @blocks.get(block_key(team, piece))))
 }
 
 // ## Submitting
@@ -489,11 +494,8 @@ pub fn State.store_parcel(
 // Returns the length of the pack.
 fn State.add_blocks(edit self, team: Str, pieces: [Piece], pack: PackName) -> Size {
   claim @keeps_blocks(old self, team)
-  claim every piece in pieces { @block_for(team, piece) is not none }
-  claim every at: BlockKey {
-    @blocks.row(at) == (old @blocks).row(at) or pieces.any(piece => at == block_key(team, piece))
-  }
-
+  claim every piece in pieces { @block_for(team, piece)?.pack == pack }
+  claim @writes_only(old self, team, pieces)
   claim every bytes: List<u8> {
     if passes_check(pieces, bytes) { @points_into(old self, pack, bytes) }
   }
@@ -502,7 +504,7 @@ fn State.add_blocks(edit self, team: Str, pieces: [Piece], pack: PackName) -> Si
   for at, piece in pieces {
     invariant offset == pieces[..at].sum(earlier => earlier.length)
     invariant @keeps_blocks(old self, team)
-    invariant every i in 0..at { @block_for(team, pieces[i]) is not none }
+    invariant every i in 0..at { @block_for(team, pieces[i])?.pack == pack }
     invariant every bytes: List<u8> {
       if passes_check(pieces, bytes) { @points_into(old self, pack, bytes) }
     }
@@ -522,6 +524,28 @@ fn State.count_verified(edit self, id: SubmissionId, count: Size, now: Moment) {
   }
 
   @submissions.put(key(id), submission)
+}
+
+// ## Repairing
+
+// Has the blocks of `packed`, which the team has stored before, read from `pack` from now on.
+pub fn State.restore_blocks(edit self, team: Str, pack: PackName, packed: [Piece]) {
+  claim if (old self).is_valid() { @is_valid() and @follows(old self) }
+  claim @leaves_other_teams(old self, team)
+  claim @is_repair_of(old self)
+
+  // Each of those blocks is now in the pack, and no other has moved.
+  claim every piece in packed { @block_for(team, piece)?.pack == pack }
+  claim @writes_only(old self, team, packed)
+
+  // If the pack's bytes are those of `packed`, each block that's written finds its own there.
+  claim every bytes: List<u8> {
+    if passes_check(packed, bytes) { @points_into(old self, pack, bytes) }
+  }
+
+  if not @new_pieces(team, packed).is_empty() { panic("a lost block was stored before") }
+  _ = @add_blocks(team, packed, pack)
+  proof stays_valid(self, old self, SubmissionId { team, number: 0 })
 }
 
 // ## Failing

@@ -3,11 +3,13 @@ import error
 import net
 import server/listener { Connection }
 import server/saved_state
+import /share/entries { total_length }
 import /share/wire { max_line_size }
 import ./access { Caller, Roster }
 import ./packs { Packs }
 import ./queries
 import ./rejection { Rejection }
+import ./repairs
 import ./request
 import ./turns
 import ./uploads
@@ -26,7 +28,7 @@ pub data Setup { roster: Roster, packs: Packs, quota: Size }
 pub fn handle_connection(edit connection: Connection, setup: Setup) {
   // No request writes or removes a pack in any other way.
   claim never uses files except [files.read, Packs.save, Packs.discard, saved_state.Store]
-  claim never uses Packs.discard except [uploads.record_pack]
+  claim never uses Packs.discard except [uploads.record_pack, repairs.record_pack]
 
   caller = sign_in(edit connection, setup.roster) else return
   is_seated = turns.with_seat(caller, () => {
@@ -69,6 +71,7 @@ fn answer_request(edit connection: Connection, caller: Caller, setup: Setup) {
   claim before saved_state.Database.state(_) {
     Caller.check_may_see returned _
       or Caller.check_may_change returned _
+      or Caller.own_team returned _
       or request.parse returned some(:list)
   }
 
@@ -86,6 +89,15 @@ fn answer_request(edit connection: Connection, caller: Caller, setup: Setup) {
     :cannot_send(id, span, fault) => {
       outcome = uploads.record_failure(caller, id, span, fault)
       connection.send("OK {wire.outcome_words(outcome)}\n")
+    }
+    :check(piece_count) => {
+      pieces = uploads.read_pieces(edit connection, piece_count)
+      queries.check(edit connection, caller, pieces, setup.packs)
+    }
+    :repair(piece_count) => {
+      pieces = uploads.read_pieces(edit connection, piece_count)
+      bytes = uploads.read_parcel(edit connection, total_length(pieces))
+      connection.send("OK {repairs.repair(caller, pieces, bytes, setup.packs)}\n")
     }
     :plan(id) => queries.plan(edit connection, caller, id)
     :contents(id, span) => queries.contents(edit connection, caller, id, span)

@@ -48,6 +48,21 @@ fn read_listing(edit connection: Connection, entry_count: Size) -> Listing {
   cores.compute(() => Listing(listed)) else fail Rejection.busy
 }
 
+// Reads the pieces of a CHECK or a REPAIR, which may be as many as a parcel holds.
+pub fn read_pieces(edit connection: Connection, count: Size) -> List<Piece> {
+  var pieces = List<Piece>(), room = planner.max_parcel_weight
+  for number in 1..=count {
+    line = connection.read_line(wire.max_line_size)
+    piece = wire.parse_piece(line.utf8() else fail Rejection.bad_entry(number))
+      else fail Rejection.bad_entry(number)
+    room -= planner.weight(piece)
+    if room < 0 { fail Rejection.too_large }
+    pieces.push(piece)
+  }
+
+  pieces
+}
+
 pub fn read_parcel(edit connection: Connection, length: Size) -> List<u8> {
   if length > planner.max_parcel_weight { fail Rejection.too_large }
   connection.read_exact(length)

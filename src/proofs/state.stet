@@ -250,6 +250,18 @@ spec fn State.has_blocks_in_place(self, earlier: State) -> Bool {
   }
 }
 
+// Blocks may have moved since `earlier`, but none is new, and no other table has changed.
+spec fn State.is_repair_of(self, earlier: State) -> Bool {
+  identical(self, State { ..earlier, blocks: @blocks })
+    and every at: BlockKey { (@blocks.row(at) is none) == (earlier.blocks.row(at) is none) }
+}
+
+spec fn State.writes_only(self, earlier: State, team: Str, pieces: [Piece]) -> Bool {
+  every at: BlockKey {
+    @blocks.row(at) == earlier.blocks.row(at) or pieces.any(piece => at == block_key(team, piece))
+  }
+}
+
 // Each block that has been written since `earlier` is in `pack`. If that holds `bytes`, then those
 // at the block's offset have its length and its digest.
 spec fn State.points_into(self, earlier: State, pack: PackName, bytes: [u8]) -> Bool {

@@ -2,7 +2,6 @@
 
 ## Open questions
 - **Should a file come back when a later step makes room for it?** Files are set aside first for the team's room, and then for the tree's size, and none is put back. So in a folder that repeats blocks, the second step can free room that the first has already turned a file away for. Both are named, and the first is stored once the team removes the second. The one exception that's built is for a file larger than the whole quota, which goes before both steps, since it would otherwise break rules 3 and 8.
-- **Should sending again repair a damaged pack?** The spec says nothing of the server's disk. Today the team is told `complete`, and only a fetch finds the damage. The alternative is to read stored bytes back before they're reused, which slows every later `send`.
 
 ## Rules that always hold
 1. Every byte that I listed is in exactly one active parcel.
@@ -10,10 +9,11 @@
 3. One bad file never keeps my other files from being stored, and they aren't blamed for it.
 4. My submission is marked complete only when every entry that I listed has been verified.
 5. Organizers get exactly the tree that was listed, or a precise list of what's missing.
-6. What the server said it stored stays stored, through a crash, a later submission or an upgrade. Damage to a pack that's saved later doesn't spoil my complete submission.
+6. What the server said it stored stays stored, through a crash, a later submission or an upgrade. Damage to a pack that's saved later doesn't spoil my complete submission, unless that pack is a repair.
 7. No other team can see or change my submission.
 8. A file that doesn't fit is named, and never keeps the files that do from being stored.
 9. A submission with a file set aside is never complete.
+10. A repair puts back only verified bytes, and changes no tree and nothing of another team's.
 
 ## Other rules
 - Only names and bytes arrive. Permissions, including the executable bit, and times don't.
@@ -33,6 +33,9 @@
 - Sending the same folder again begins a new submission only if that one would have fewer files set aside.
 - Nothing is ever deleted, so old submissions count toward the quota. The operator can raise it at a restart.
 - A crash while a parcel is being saved may leave an unused file in data/packs. It isn't counted or removed.
-- If a pack is damaged on the server's disk, fetching fails and the log names the pack. Sending the folder again doesn't repair it, so restore it from a backup.
+- A block is lost if its pack is missing or too short, has other bytes there, or gives a read error. If the server may not open the pack, or is short of files, the reply is `down`. A fetch names only the first file that has a lost block, and the log names the pack.
+- `send --repair` repairs before it submits. So it restores the blocks of files that are set aside too, and even if the listing is then refused.
+- If a file changes or can't be read when its block is to be restored, the client names it, restores and sends the rest, and exits with 3.
+- A repair leaves the damaged pack where it is, since its other blocks may still be in use.
 - A token that's listed for both a team and an organizer has only the team's rights.
 - `fetch` never overwrites a tree, and fails if the organizer's disk can't hold one of its names, or takes two of them for one. It then leaves a folder that ends in `.partial`.

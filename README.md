@@ -29,6 +29,12 @@ If a submission is incomplete, the client says why, and exits with 1. The counts
 
 Run `send` again after an interruption, or after fixing a file. Parcels whose bytes the server already has aren't sent again.
 
+A plain `send` trusts the server's disk, and doesn't read back what's stored. If a fetch says that a file is damaged or missing on the server, its team can put the bytes back from any folder that has them:
+
+    TOKEN=$RED tmp/client --server 127.0.0.1:7411 send src --repair
+
+That does what `send` does, and also restores each of the folder's blocks that the server has lost, for every submission of the team that has it. It takes none of the quota, and ids and completion times stay as they were.
+
 For more teams, put commas between the pairs. Each may store 32 GiB, which `--quota-mib` changes. A block counts once, however often it's sent, but no one tree may be larger than the quota. Files that don't fit are set aside as `no_room`, and the rest are stored. Connections aren't encrypted, so use a network that you trust, or a tunnel. To make a backup, stop the server and copy the whole data folder. The store's own backup tool, which the log mentions, doesn't know about data/packs, where the files' bytes are.
 
 PROTOCOL.md describes the protocol, and NOTES.md has the limits and the open questions.

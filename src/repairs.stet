@@ -33,7 +33,10 @@ pub fn repair(caller: Caller, pieces: [Piece], bytes: [u8], packs: Packs) -> Siz
   // The turn keeps two members of a team from restoring the same block.
   turns.one_at_a_time(caller, () => {
     lost = find_lost(team, pieces, packs)
-    if not lost.is_empty() { record_pack(team, packs.save(extract(lost, pieces, bytes)), lost, packs) }
+    if not lost.is_empty() {
+      record_pack(team, packs.save(extract(lost, pieces, bytes)), lost, packs)
+    }
+
     lost.size
   })
 }

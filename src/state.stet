@@ -7,12 +7,12 @@ import server/saved_state
 import server/store { OnDisk, Table }
 import /share/entries { Digest, Fault, one_of_each_block, Piece }
 import /share/ids { Span, SubmissionId }
+import /share/planner
 import /share/wire { Outcome }
 import ./access { Caller, may_see }
 import ./listing { count_set_aside, is_reduction, Listing, Omission }
 import ./packs { Location, PackName }
 import ./parcels { Parcel }
-import ./planner
 import ./rejection { Rejection }
 import ./room
 import ./verification { passes_check }

@@ -6,11 +6,11 @@ import server/rules
 import server/store
 import /share/entries { Entry, Fault, Piece }
 import /share/ids { Span, SubmissionId }
+import /share/planner
 import /share/wire { Outcome }
 import ./access { Caller, may_change }
 import ./listing { footprint_of, Listing, max_footprint }
 import ./packs { PackName, Packs }
-import ./planner
 import ./rejection { Rejection }
 import ./state { database, PackUse, State }
 import ./turns

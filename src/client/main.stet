@@ -3,6 +3,7 @@ import io
 import settings
 import /share/ids { SubmissionId }
 import ./fetching
+import ./repairing
 import ./reports
 import ./sending
 import ./session { Server }
@@ -18,10 +19,14 @@ data Options {
 Options is cli.Cli { command as "COMMAND" }
 
 type Action =
-  | send(folder: cli.File)  // submit a folder, or carry on with one that was interrupted
+  | send(folder: cli.File, Sending)  // submit a folder, or carry on with one that was interrupted
   | list  // list the submissions that you may see
   | status(id: SubmissionId)  // say what keeps a submission from being complete
   | fetch(id: SubmissionId, Destination)  // save a complete submission as a folder
+
+data Sending {
+  repair: Bool,  // also restore whatever the server's disk has lost of this folder
+}
 
 data Destination {
   into: cli.File,  // the folder to put it in
@@ -37,7 +42,14 @@ fn main() -> u8 {
 
 fn run(server: Server, action: Action) -> u8 {
   match action {
-    :send(folder) => report(server, sending.send(server, Source.scan(folder.path())))
+    :send(folder, Sending { repair }) => {
+      source = Source.scan(folder.path())
+
+      // The repair comes first, so that it's done even if the listing is refused.
+      is_sound = not repair or repairing.repair(server, source)
+      code = report(server, sending.send(server, source))
+      if is_sound { code } else { 3 }
+    }
     :status(id) => report(server, id)
     :fetch(id, Destination { into }) => {
       if not reports.print_status(server, id) { return 1 }

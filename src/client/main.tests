@@ -372,7 +372,8 @@ test "damage to a later pack doesn't spoil an earlier submission" {
 fn expect_fetch_to_name(number: Int, path: Str) {
   fetched = client("ann", "fetch red/{number} --into inbox")
   expect fetched.exit_code == 3
-  expect fetched.stderr.contains("\"{path}\"") and fetched.stderr.contains("team can repair it")
+  expect fetched.stderr.starts_with("client: {path} is damaged or missing on the server. ")
+  expect fetched.stderr.contains("team can repair it")
 }
 
 test "a fetch names the file that's damaged, and its team can repair it" {
@@ -387,6 +388,16 @@ test "a fetch names the file that's damaged, and its team can repair it" {
     repaired = client("red", "send second --repair")
     expect repaired.exit_code == 0 and repaired.stdout == status
     expect_fetched_as(2, "second")
+  })
+}
+
+test "a damaged file's path is given whole, and can't control the organizer's terminal" {
+  with_small_quota(() => {
+    deep = "{"d".repeat(199)}/".repeat(20)
+    host("red").write_file("app/{deep}100% \u{1b}[2J", "text")
+    expect client("red", "send app").exit_code == 0
+    for path, _ in packs() { flip_every_bit(path) }
+    expect_fetch_to_name(1, "{deep}100% \\x1b[2J")
   })
 }
 
@@ -417,6 +428,43 @@ test "a repair puts back all of a folder, once, and takes none of the quota" {
 
     write_random("app/more", 1_000_000, 2)
     expect client("red", "send app").stdout.starts_with("red/2 complete ")
+  })
+}
+
+test "a repair is made even for a file that's now set aside, or a listing that's refused" {
+  with_small_quota(() => {
+    write_random("app/video", 2 * mib - 6_000, 1)
+    expect client("red", "send app").exit_code == 0
+    for path, _ in packs() { remove_pack(path) }
+
+    // The video's last block is now a file of its own, and the rest begins one that's too large.
+    video = host("red").read_file_bytes("app/video") else panic("the video is there")
+    host("red").write_file("next/video", video[..7 * (256 << 10)] + List.filled(11 * mib, u8(0)))
+    host("red").write_file("next/end", video[7 * (256 << 10)..])
+    (quota, exit_code) = each(("10", 1), ("2", 3))
+    scenarios.start(["--listen", "0.0.0.0:8090", "--data", "data", "--quota-mib", quota])
+    expect client("red", "send next --repair").exit_code == exit_code
+    expect_fetched_as(1, "app")
+  })
+}
+
+test "a file that changes during a repair is named, and its neighbors are restored" {
+  with_project(() => {
+    expect client("red", "send app").exit_code == 0
+    for path, _ in packs() { remove_pack(path) }
+    main_host().pause(2s)
+    (repaired, _) = tasks.all(
+      () => client("red", "send app --repair"),
+      () => {
+        wait(1s)
+        host("red").write_file("app/src/5.txt", each("FILE 5", "file"))
+      },
+    )
+
+    expect repaired.exit_code == 3
+    expect repaired.stderr == "client: can't repair src/5.txt: changed\n"
+    expect packs().values() == [7 * "file 0".size]
+    expect_fetch_to_name(1, "src/5.txt")
   })
 }
 

@@ -1,6 +1,5 @@
 // Sends a folder, in the parcels that the server asks for.
 import tasks
-import /share/entries { Piece }
 import /share/ids { Span, SubmissionId }
 import /share/wire { Outcome }
 import ./session { Server, ServerError, Session }
@@ -67,12 +66,7 @@ fn deliver(edit session: Session, folder: Source, id: SubmissionId, whole: Span)
 }
 
 fn attempt(edit session: Session, folder: Source, id: SubmissionId, span: Span) -> Outcome {
-  var pieces = List<Piece>()
-  _ = session.ask("PARCEL {id} {span}")
-  while session.next_row() is some(row) {
-    pieces.push(wire.parse_piece(row) else fail ServerError.unexpected(row))
-  }
-
+  pieces = session.ask_for_pieces("PARCEL {id} {span}")
   bytes = folder.read_parcel(pieces) catch fault {
     return outcome_of(session.ask("FAIL {id} {span} {fault.name}"))
   }

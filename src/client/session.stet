@@ -3,7 +3,7 @@ import net
 import settings
 import system
 import server/listener
-import /share/entries { BlockLength }
+import /share/entries { BlockLength, Piece }
 import /share/wire
 
 pub data Server { address: settings.Peer, token: settings.Secret }
@@ -20,8 +20,10 @@ pub ServerError is Shown {
       :refused(words) => "the server refused: {system.unquoted_line(words)}"
       :unexpected(line) => "the server sent something unexpected: {line}"
       :damaged(path) => "{path} was damaged on its way from the server"
-      :lost(path) =>
-        "{path} is damaged or missing on the server. Its team can repair it with send DIR --repair"
+      :lost(path) => {
+        name = system.unquoted_line(path)  // A quoted one would be cut short if it's long.
+        "{name} is damaged or missing on the server. Its team can repair it with send DIR --repair"
+      }
     }
   }
 }
@@ -44,6 +46,17 @@ pub fn Session.ask(edit self, request: Str, body: [u8] = []) -> Text {
   (first, rest) = reply.cut(' ')
   if first != "OK" { fail ServerError.unexpected(reply) }
   rest else ""
+}
+
+// Sends a request whose reply has a piece in each row.
+pub fn Session.ask_for_pieces(edit self, request: Str, body: [u8] = []) -> List<Piece> {
+  var pieces = List<Piece>()
+  _ = @ask(request, body)
+  while @next_row() is some(row) {
+    pieces.push(wire.parse_piece(row) else fail ServerError.unexpected(row))
+  }
+
+  pieces
 }
 
 // Returns none after a reply's last row.

@@ -252,8 +252,9 @@ spec fn State.has_blocks_in_place(self, earlier: State) -> Bool {
 
 // Blocks may have moved since `earlier`, but none is new, and no other table has changed.
 spec fn State.is_repair_of(self, earlier: State) -> Bool {
-  identical(self, State { ..earlier, blocks: @blocks })
-    and every at: BlockKey { (@blocks.row(at) is none) == (earlier.blocks.row(at) is none) }
+  identical(self, State { ..earlier, blocks: @blocks }) and every at: BlockKey {
+    (@blocks.row(at) is none) == (earlier.blocks.row(at) is none)
+  }
 }
 
 spec fn State.writes_only(self, earlier: State, team: Str, pieces: [Piece]) -> Bool {

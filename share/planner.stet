@@ -1,7 +1,7 @@
 // Groups a listing's pieces into parcels. A parcel is a run of consecutive pieces, which is what
 // keeps neighbors together.
-import /share/entries { block_size, Piece }
-import /share/ids { Span }
+import ./entries { block_size, Piece }
+import ./ids { Span }
 
 // A piece weighs its bytes plus this, for the cost of opening and checking it. Otherwise any number
 // of empty files would fit in one parcel.

@@ -1,4 +1,4 @@
-import /share/entries { BlockLength }
+import ./entries { BlockLength }
 
 fn pieces_of(count: Size, length: BlockLength) -> List<Piece> {
   List.filled(count, Piece { kind: :file, path: "a", offset: 0, length, digest: [0; 32] })

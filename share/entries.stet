@@ -98,6 +98,8 @@ pub fn Entry.pieces(self) -> List<Piece> {
       }
   }
 
+  claim result.sum(piece => piece.length) == @size()
+
   // Each block is checked against its own digest.
   claim if @content is :file(_, digests) {
     every i in 0..digests.size { result[i].digest == digests[i] }

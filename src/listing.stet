@@ -21,6 +21,7 @@ pub type Listing {
 }
   claim @pieces == @entries.flat_map(entry => entry.pieces())
   claim @omissions == @entries.filter_map(entry => omission_of(entry))
+  claim @pieces.sum(piece => piece.length) == @entries.sum(entry => entry.size())
   claim @footprint == @entries.sum(entry => footprint_of(entry))
 
 // About how many bytes it takes to store the entry's description. Each piece repeats the path.

@@ -3,7 +3,7 @@ import /share/entries { Entry }
 import ./listing { footprint_of, is_reduction, Listing }
 
 // An entry, and how many of its bytes the team hasn't stored yet.
-data Item { entry: Entry, unstored: Size }
+data Item { entry: Entry, unstored: Size } where unstored <= entry.size()
 
 fn Item.cost(self) -> Size { footprint_of(@entry) + @unstored }
 fn Item.set_aside(self) -> Item { Item { entry: @entry.set_aside(), unstored: 0 } }
@@ -16,6 +16,7 @@ pub fn fit(listing: Listing, unstored: [Size], room: Int, quota: Size) -> Listin
     is_reduction(fitted.entries, listing.entries) and fitted.fingerprint == listing.fingerprint
   }
 
+  claim if result is some(fitted) { fitted.entries.sum(entry => entry.size()) <= quota }
   claim if result is none { listing.footprint > room }
 
   // A file that's larger than the whole quota can't stay, so no other has to make room for it.
@@ -25,10 +26,16 @@ pub fn fit(listing: Listing, unstored: [Size], room: Int, quota: Size) -> Listin
   })
 
   trim(edit items, room, item => item.cost(), item => item.unstored)
-  if items.sum(item => item.cost()) > room { return none }
+  prove is_reduction(items.map(item => item.entry), listing.entries)
+  if items.sum(item => item.cost()) > room {
+    prove every i, item in items { item.cost() <= footprint_of(listing.entries[i]) }
+    proof costs_at_most(items, listing.entries)
+    return none
+  }
 
   // A block is stored once, but an organizer gets it as often as it's listed.
   trim(edit items, quota, item => item.entry.size(), item => item.entry.size())
+  prove items.sum(item => item.entry.size()) <= quota
   listing.reduced_to(items.map(item => item.entry))
 }
 
@@ -40,14 +47,40 @@ fn trim(
   weight: pure fn(Item) -> Size,
   rank: pure fn(Item) -> Size,
 ) {
+  claim items.size == (old items).size
+  claim every i, was in old items {
+    items[i] == was or (rank(was) > 0 and items[i] == was.set_aside())
+  }
+
+  claim items.sum(item => weight(item)) <= limit
+    or every i, was in old items { rank(was) == 0 or items[i] == was.set_aside() }
+
   var order = List.filled_by(items.size, i => i).filter(i => rank(items[i]) > 0)
   order.sort_by_int(i => rank(items[i]))
 
   var total = items.sum(item => weight(item))
-  for i in reverse order {
+  prove every i, item in items { rank(item) == 0 or order.has(i) }
+  for at, i in reverse order {
+    invariant items.size == (old items).size and total == items.sum(item => weight(item))
+    invariant every j, was in old items {
+      items[j] == was or (rank(was) > 0 and items[j] == was.set_aside())
+    }
+
+    invariant every k in at..order.size { items[order[k]] == (old items)[order[k]].set_aside() }
+
     if total <= limit { return }
     aside = items[i].set_aside()
     total += weight(aside) - weight(items[i])
     items[i] = aside
+  }
+}
+
+proof fn costs_at_most(items: [Item], listed: [Entry]) {
+  require items.size == listed.size,
+    every i, item in items { item.cost() <= footprint_of(listed[i]) }
+  claim items.sum(item => item.cost()) <= listed.sum(entry => footprint_of(entry))
+
+  if items.size > 0 {
+    costs_at_most(items[..items.size - 1], listed[..items.size - 1])
   }
 }

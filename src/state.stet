@@ -220,6 +220,8 @@ pub fn State.new_pieces(self, team: Str, pieces: [Piece]) -> List<Piece> {
 
 // Returns the others, each with where its block is.
 pub fn State.locate(self, team: Str, pieces: [Piece]) -> List<(Piece, Location)> {
+  claim result == pieces.filter_map(piece => (piece, try @block_for(team, piece)))
+
   pieces.filter_map(piece => (copy piece, try @blocks.get(block_key(team, piece))))
 }
 
@@ -241,7 +243,7 @@ pub fn State.submit(
 
   // No file's bytes can get a listing refused, if there's room for its description.
   claim if fails {
-    (old @usage.row(team)?.bytes else 0) + submission_overhead + listing.footprint > quota
+    (old self).used_with(team, listing) > quota
       or not (old self).is_newest(SubmissionId { team, number: 9_999 })
   }
 
@@ -267,20 +269,37 @@ pub fn State.submit(
     }
   }
 
+  // Nothing is set aside if there's room for all of its bytes.
+  claim if succeeds and (old self).row(result) is none {
+    if (old self).has_room_for_all(team, listing, quota) { @has_listing(result, listing) }
+  }
+
   newest = @newest_id(team)
   if @resumes(newest, listing, quota) { return newest }
   if newest.number >= max_submissions { fail Rejection.over_quota }
 
   fitted = @fit(team, listing, quota) else fail Rejection.over_quota
   id = SubmissionId { team, number: newest.number + 1 }
-  @add_listing(id, fitted)
-  verified_count = @add_parcels(id, fitted.pieces)
-  @count_verified(id, verified_count, now)
-  proof stays_valid(self, old self, id)
+  @begin(id, fitted, now)
   id
 }
 
+fn State.begin(edit self, id: SubmissionId, listing: Listing, now: Moment) {
+  claim succeeds and (old self).row(id) is none
+  claim if (old self).is_valid() { @is_valid() and @follows(old self) }
+  claim @leaves_other_teams(old self, id.team)
+  claim identical(@blocks, old @blocks)
+  claim @row(id)?.fingerprint == listing.fingerprint and @has_listing(id, listing)
+
+  @add_listing(id, listing)
+  verified_count = @add_parcels(id, listing.pieces)
+  @count_verified(id, verified_count, now)
+  proof stays_valid(self, old self, id)
+}
+
 fn State.resumes(self, newest: SubmissionId, listing: Listing, quota: Size) -> Bool {
+  claim if result { @row(newest)?.fingerprint == listing.fingerprint }
+
   if @submissions.get(key(newest))?.fingerprint != listing.fingerprint { return false }
   aside_count = count_set_aside(@omissions_of(newest))
   if aside_count == 0 { return true }
@@ -291,6 +310,15 @@ fn State.resumes(self, newest: SubmissionId, listing: Listing, quota: Size) -> B
 
 // Returns what a new submission would keep of the listing, or none if there's no room for one.
 fn State.fit(self, team: Str, listing: Listing, quota: Size) -> Listing? {
+  claim if result is some(fitted) {
+    is_reduction(fitted.entries, listing.entries)
+      and fitted.fingerprint == listing.fingerprint
+      and fitted.pieces.sum(piece => piece.length) <= quota
+  }
+
+  claim if @has_room_for_all(team, listing, quota) { result == listing }
+  claim if result is none { @used_with(team, listing) > quota }
+
   left = quota - @used_bytes(team) - submission_overhead
 
   // Most listings would fit even if all of their blocks were new, so none has to be looked up.
@@ -457,6 +485,13 @@ pub fn State.store_parcel(
 
   claim if succeeds and (old self).is_valid() and result is not :outdated {
     @parcel_at(id, span.first) == Parcel { span, progress: :stored }
+  }
+
+  // A pack that has just the parcel's new blocks is always taken.
+  claim every pieces: List<Piece> {
+    if succeeds and result is :outdated and @lists(id, span.first, span.end, pieces) {
+      packed != one_of_each_block(pieces.filter(piece => @block_for(id.team, piece) is none))
+    }
   }
 
   claim if succeeds and result is :outdated { identical(self, old self) }

@@ -75,6 +75,15 @@ spec fn State.has_listing(self, id: SubmissionId, listing: Listing) -> Bool {
     and every i, omission in listing.omissions { @omission_at(id, i) == omission }
 }
 
+// What the team would have used, once this listing's description was saved.
+spec fn State.used_with(self, team: Str, listing: Listing) -> Int {
+  (@usage.row(team)?.bytes else 0) + submission_overhead + listing.footprint
+}
+
+spec fn State.has_room_for_all(self, team: Str, listing: Listing, quota: Size) -> Bool {
+  @used_with(team, listing) + listing.pieces.sum(piece => piece.length) <= quota
+}
+
 // ## Parcels
 
 // From 0 to `end`, each parcel begins where the one before it ends, and there are no others.

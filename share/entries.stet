@@ -69,9 +69,8 @@ pub fn one_of_each_block(pieces: [Piece]) -> List<Piece> {
   claim result.all_distinct(piece => piece.block())
 
   var kept = List<Piece>(), seen = Set<Block>()
-  for at, piece in pieces {
+  for piece in pieces {
     invariant every block in seen { kept.any(earlier => earlier.block() == block) }
-    invariant every i in 0..at { seen.has(pieces[i].block()) }
 
     if seen.add(piece.block()) { kept.push(piece) }
   }

@@ -418,8 +418,6 @@ fn State.add_parcels(edit self, id: SubmissionId, listed: [Piece]) -> Size {
         and verified_count + unstored(@parcels, id, listed.size) == end
     }
 
-    invariant every other: SubmissionId { other == id or @has_same_parcels(old self, other) }
-
     pieces = listed[span.first..span.end]
     if pieces.all(piece => @blocks.has(block_key(id.team, piece))) {
       prove every index in span.first..span.end { @has_bytes(id, index) } by {
@@ -455,7 +453,6 @@ fn State.put_parcel(edit self, id: SubmissionId, parcel: Parcel) {
   }
 
   @parcels.put(part_key(id, parcel.span.first), parcel)
-  proof unstored_after_put(@parcels, old @parcels, id, parcel.span.first, @piece_count(id))
 }
 
 // ## Storing
@@ -516,7 +513,6 @@ pub fn State.store_parcel(
   @put_parcel(id, Parcel { span, progress: :stored })
   @charge(id.team, length)
   @count_verified(id, span.size(), now)
-  proof none_unstored(old @parcels, id, @piece_count(id))
   prove if (old self).is_sound(id) { @has_whole_listing(id) }
   prove if (old self).is_sound(id) { @is_tiled(id, @piece_count(id)) }
   prove if (old self).is_sound(id) { @is_counted(id) }
@@ -539,10 +535,6 @@ fn State.add_blocks(edit self, team: Str, pieces: [Piece], pack: PackName) -> Si
   for at, piece in pieces {
     invariant offset == pieces[..at].sum(earlier => earlier.length)
     invariant @keeps_blocks(old self, team)
-    invariant every i in 0..at { @block_for(team, pieces[i])?.pack == pack }
-    invariant every bytes: List<u8> {
-      if passes_check(pieces, bytes) { @points_into(old self, pack, bytes) }
-    }
 
     @blocks.put(block_key(team, piece), Location { pack, offset })
     offset += piece.length
@@ -580,7 +572,6 @@ pub fn State.restore_blocks(edit self, team: Str, pack: PackName, packed: [Piece
 
   if not @new_pieces(team, packed).is_empty() { panic("a lost block was stored before") }
   _ = @add_blocks(team, packed, pack)
-  proof stays_valid(self, old self, SubmissionId { team, number: 0 })
 }
 
 // ## Failing

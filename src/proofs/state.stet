@@ -194,25 +194,6 @@ proof fn same_unstored(a: Parcels, b: Parcels, id: SubmissionId, end: Size) {
   if end > 0 { same_unstored(a, b, id, end - 1) }
 }
 
-proof fn unstored_after_put(
-  parcels: Parcels,
-  was: Parcels,
-  id: SubmissionId,
-  first: Size,
-  end: Size,
-) {
-  require parcels.differs_only_at(was, (id.team, id.number, first))
-  claim unstored(parcels, id, end) - unstored(was, id, end)
-    == if first < end {
-      unstored_in(parcels.row((id.team, id.number, first)))
-        - unstored_in(was.row((id.team, id.number, first)))
-    } else {
-      0
-    }
-
-  if end > 0 { unstored_after_put(parcels, was, id, first, end - 1) }
-}
-
 // ## Bytes
 
 pub spec fn State.block_for(self, team: Str, piece: Piece) -> Location? {

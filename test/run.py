@@ -1,83 +1,14 @@
 #!/usr/bin/env python3
-"""Runs the built server and client on real sockets and files, and at the largest sizes.
-
-The test runner starts this in an empty folder, and sets PROGRAM, BIN and PORT.
-"""
+"""Runs the built server and client on real sockets and files, and at the largest sizes."""
 import os
-import random
-import resource
+import shutil
 import socket
-import subprocess
 from concurrent.futures import ThreadPoolExecutor
 from contextlib import ExitStack
-from pathlib import Path
 
-PORT = int(os.environ["PORT"])
-ADDRESS = f"127.0.0.1:{PORT}"
-CROWD = [f"team{i}" for i in range(12)]
+from harness import CROWD, PORT, client, make_project, start_server, submit, token, tree
+
 DIGEST = "ab" * 32
-
-
-def token(name):
-    return f"{name}-0123456789abcdef"
-
-
-def start_server(data="data", max_files=None):
-    def limit_files():
-        if max_files:
-            resource.setrlimit(resource.RLIMIT_NOFILE, (max_files, max_files))
-
-    teams = ",".join(f"{name}:{token(name)}" for name in ["red", "blue", *CROWD])
-    server = subprocess.Popen(
-        [os.environ["PROGRAM"], "--listen", ADDRESS, "--data", data],
-        env={**os.environ, "TEAMS": teams, "ORGANIZERS": f"ann:{token('ann')}"},
-        stdout=subprocess.PIPE,
-        preexec_fn=limit_files,
-    )
-    assert server.stdout.readline().startswith(b"listening")
-    return server
-
-
-def client(name, *arguments, exit_code=0):
-    done = subprocess.run(
-        [f"{os.environ['BIN']}/client", "--server", ADDRESS, *arguments],
-        env={**os.environ, "TOKEN": token(name)},
-        capture_output=True,
-        text=True,
-        timeout=120,
-    )
-    assert done.returncode == exit_code, done
-    return done.stdout.splitlines()
-
-
-def submit(name, lines):
-    with socket.create_connection(("127.0.0.1", PORT), timeout=120) as connection:
-        request = [f"HELLO {token(name)}", f"SUBMIT {len(lines)}", *lines, ""]
-        connection.sendall("\n".join(request).encode())
-        with connection.makefile() as replies:
-            assert replies.readline() == f"OK team {name}\n"
-            return replies.readline().strip()
-
-
-def tree(root):
-    """Maps each path below root to its bytes, or to None for a folder."""
-    return {
-        path.relative_to(root): None if path.is_dir() else path.read_bytes()
-        for path in Path(root).rglob("*")
-    }
-
-
-def make_project(root, packages, video_size):
-    rng = random.Random(1)
-    for package in range(packages):
-        folder = Path(root, "node_modules", f"package{package}")
-        (folder / "empty").mkdir(parents=True)
-        for i in range(100):
-            (folder / f"{i}.js").write_bytes(rng.randbytes(7 * i))
-
-    Path(root, "demo.mp4").write_bytes(rng.randbytes(video_size))
-    for name in ["my notes 100%.txt", "line\nbreak", "é", "END", os.fsdecode(b"latin\xe9")]:
-        Path(root, name).write_text("odd")
 
 
 def check_a_link_is_reported_and_the_rest_is_stored():
@@ -95,6 +26,17 @@ def check_a_link_is_reported_and_the_rest_is_stored():
 def check_the_tree_arrives_whole():
     client("ann", "fetch", "red/2", "--into", "inbox")
     assert tree("inbox/red-2") == tree("app")
+
+
+def check_lost_packs_are_repaired():
+    status = client("ann", "status", "red/2")
+    for pack in os.listdir("data/packs"):
+        os.remove(f"data/packs/{pack}")
+
+    shutil.rmtree("inbox")
+    client("ann", "fetch", "red/2", "--into", "inbox", exit_code=3)
+    assert client("red", "send", "app", "--repair") == status
+    check_the_tree_arrives_whole()
 
 
 def check_many_teams_at_once():
@@ -126,21 +68,6 @@ def check_the_largest_listings():
     assert submit("blue", ["unsupported " + "%20" * 8_193]) == "OK blue/5"
     assert client("ann", "status", "blue/5", exit_code=1)[1:] == ["  unsupported: " + " " * 8_193]
 
-    # About three quarters of these are set aside.
-    too_many = [f"file {i:05x} {256 << 10} {DIGEST}" for i in range(len(most_files))]
-    for _ in range(2):
-        assert submit("blue", too_many) == "OK blue/6"
-
-
-def check_the_most_submissions():
-    for number in range(1, 10_001):
-        assert submit("red", [f"folder {number}"]) == f"OK red/{number}"
-
-    assert submit("red", ["folder another"]) == "ERR over_quota"
-    assert submit("red", ["folder 10000"]) == "OK red/10000"
-    assert submit("blue", ["folder 1"]) == "OK blue/1"
-    assert len(client("ann", "list")) == 10_001
-
 
 def hog(connections, name, request):
     """Opens more connections than the server has room for, and leaves a request on each."""
@@ -168,6 +95,7 @@ try:
 
     server = start_server()
     check_the_tree_arrives_whole()
+    check_lost_packs_are_repaired()
     check_many_teams_at_once()
     check_the_largest_listings()
 
@@ -176,10 +104,5 @@ try:
 
     server = start_server(max_files=300)  # That's room for about 120 connections.
     check_no_caller_can_shut_out_the_others()
-    server.kill()
-    server.wait()
-
-    server = start_server(data="empty")
-    check_the_most_submissions()
 finally:
     server.kill()

@@ -1,0 +1,75 @@
+"""What the scripts share. The test runner starts each in an empty folder, and sets PROGRAM, BIN
+and PORT.
+"""
+import os
+import random
+import resource
+import socket
+import subprocess
+from pathlib import Path
+
+PORT = int(os.environ["PORT"])
+ADDRESS = f"127.0.0.1:{PORT}"
+CROWD = [f"team{i}" for i in range(12)]
+
+
+def token(name):
+    return f"{name}-0123456789abcdef"
+
+
+def start_server(max_files=None):
+    def limit_files():
+        if max_files:
+            resource.setrlimit(resource.RLIMIT_NOFILE, (max_files, max_files))
+
+    teams = ",".join(f"{name}:{token(name)}" for name in ["red", "blue", *CROWD])
+    server = subprocess.Popen(
+        [os.environ["PROGRAM"], "--listen", ADDRESS, "--data", "data"],
+        env={**os.environ, "TEAMS": teams, "ORGANIZERS": f"ann:{token('ann')}"},
+        stdout=subprocess.PIPE,
+        preexec_fn=limit_files,
+    )
+    assert server.stdout.readline().startswith(b"listening")
+    return server
+
+
+def client(name, *arguments, exit_code=0):
+    done = subprocess.run(
+        [f"{os.environ['BIN']}/client", "--server", ADDRESS, *arguments],
+        env={**os.environ, "TOKEN": token(name)},
+        capture_output=True,
+        text=True,
+        timeout=120,
+    )
+    assert done.returncode == exit_code, done
+    return done.stdout.splitlines()
+
+
+def submit(name, lines):
+    with socket.create_connection(("127.0.0.1", PORT), timeout=120) as connection:
+        request = [f"HELLO {token(name)}", f"SUBMIT {len(lines)}", *lines, ""]
+        connection.sendall("\n".join(request).encode())
+        with connection.makefile() as replies:
+            assert replies.readline() == f"OK team {name}\n"
+            return replies.readline().strip()
+
+
+def tree(root):
+    """Maps each path below root to its bytes, or to None for a folder."""
+    return {
+        path.relative_to(root): None if path.is_dir() else path.read_bytes()
+        for path in Path(root).rglob("*")
+    }
+
+
+def make_project(root, packages, video_size):
+    rng = random.Random(1)
+    for package in range(packages):
+        folder = Path(root, "node_modules", f"package{package}")
+        (folder / "empty").mkdir(parents=True)
+        for i in range(100):
+            (folder / f"{i}.js").write_bytes(rng.randbytes(7 * i))
+
+    Path(root, "demo.mp4").write_bytes(rng.randbytes(video_size))
+    for name in ["my notes 100%.txt", "line\nbreak", "é", "END", os.fsdecode(b"latin\xe9")]:
+        Path(root, name).write_text("odd")

@@ -23,9 +23,11 @@ pub fn find_lost(team: Str, pieces: [Piece], packs: Packs) -> List<Piece> {
 // `bytes` are those of the pieces. Returns how many blocks were restored.
 pub fn repair(caller: Caller, pieces: [Piece], bytes: [u8], packs: Packs) -> Size {
   // A block is replaced only if it was found to be lost.
-  claim before mark_restored(team, _, packed) {
+  claim before State.restore_blocks(_, team, _, packed) {
     any find_lost(for_team, _, _) returned lost { for_team == team and lost == packed }
   }
+
+  claim before record_pack(_, recorded, _, _) { last Packs.save returned name and name == recorded }
 
   team = caller.own_team()
   if not passes_check(pieces, bytes) { fail Rejection.mismatch }

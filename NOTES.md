@@ -32,7 +32,7 @@
 - A team may have 10,000 submissions. Whatever would begin one more is refused as `over_quota`.
 - Sending the same folder again begins a new submission only if that one would have fewer files set aside.
 - Nothing is ever deleted, so old submissions count toward the quota. The operator can raise it at a restart.
-- A crash while a parcel is being saved may leave an unused file in data/packs. It isn't counted or removed.
+- A crash while a parcel or a repair is being saved may leave an unused file in data/packs. It isn't counted or removed.
 - A block is lost if its pack is missing or too short, has other bytes there, or gives a read error. If the server may not open the pack, or is short of files, the reply is `down`. A fetch names only the first file that has a lost block, and the log names the pack.
 - `send --repair` repairs before it submits. So it restores the blocks of files that are set aside too, and even if the listing is then refused.
 - If a file changes or can't be read when its block is to be restored, the client names it, restores and sends the rest, and exits with 3.

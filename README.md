@@ -46,39 +46,46 @@ The proofs take the store, the disk and SHA-256 at their word. They're about cal
 - Sorting a listing keeps every entry. An accepted one has no path twice, and each entry comes after its folder. That every proper tree is accepted is only tested.
 - A file's pieces run from its first byte to its last, with no gap or overlap. Each folder and empty file gets a piece too.
 - Each planned parcel is within 260 KiB of the average, counting 4 KiB extra for each piece. That a new submission is saved with the planner's parcels is only tested.
-- A new submission is saved with exactly its listing's pieces, and its entries that couldn't be listed. The store doesn't refuse it if the quota has room for it and all of its bytes. That the quota is enforced, and that only the same listing resumes a submission, are only tested.
+- A new submission is saved with each entry of its listing: whole, or else as a file that's named `no_room`. That only the same listing resumes a submission, and when it begins a new one instead, are only tested.
+
+**The quota**
+- If the quota has room for a listing and all of its bytes, nothing is set aside. If it has room for the listing's description, the store doesn't refuse it, unless the team has 10,000 submissions.
+- No new submission's tree is larger than the quota, and none is numbered above 10,000.
+- Which files are set aside, that the others are kept, and that what a team stores stays within its quota, are only tested.
 
 **Saved data.** These hold of an empty store, and every change keeps them so, including any that's added later. They're defined in src/proofs/state.stet. Nothing proves them of a data folder that an earlier version wrote.
 - Every listed piece is in exactly one active parcel.
-- A submission is complete exactly when all of its parcels are stored, and it has no entry that couldn't be listed.
+- A submission is complete exactly when all of its parcels are stored, and it has no entry that couldn't be listed or was set aside.
 - Each piece of a stored parcel has a record of where its team's bytes with that digest and length are.
 - No listing, stored parcel or complete submission is changed or removed, and no such record is removed.
+- Such a record is changed only by a repair, which is a change that adds no record and alters no other table. So a repair changes no tree, id or time, and takes none of the quota.
 
 **Verified bytes**
 - A parcel passes its check exactly when its length is right and each piece matches its digest.
-- An upload is recorded only once its bytes have passed the check against that parcel's own pieces, and have been saved as a pack. Each record that it writes points to that piece's bytes in the pack. `SUBMIT` and a failure write no such records.
+- An upload is recorded only once its bytes have passed the check against that parcel's own pieces, and its pack has been saved. Each record that it writes points to that piece's bytes in the pack. `SUBMIT` and a failure write no such records.
+- A repair's records, too, point to bytes in a saved pack that match their digests. It changes the records of just the blocks that it found to be lost. Finding them is only tested.
 - A request removes only a pack that it has just saved, and only once the store has said that it didn't use it. That packs' random names never collide is assumed.
 
 **Bad files**
 - A parcel's second failure divides it, unless it holds just one entry. Only such a parcel becomes blocked. A failure never stores anything, takes back what's stored or changes another parcel, and bytes that pass never count as one.
-- The store takes any active parcel of a team's newest submission, whatever has become of the others. That repeated division ends with just the bad files blocked is only tested.
-- The list of what's missing names exactly the entries that couldn't be listed, and the entries and bytes in parcels that aren't stored, each with its reason. It's empty exactly when the submission is complete. Its order, and that no byte is named twice, are only tested.
+- The store takes any active parcel of a team's newest submission, whatever has become of the others, given a pack of just its new blocks. That an upload makes its pack again until it is one is only tested. That repeated division ends with just the bad files blocked is only tested.
+- The list of what's missing names exactly the entries that couldn't be listed or were set aside, and the entries and bytes in parcels that aren't stored, each with its reason. It's empty exactly when the submission is complete. Its order, and that no byte is named twice, are only tested.
 - The pages that `FETCH` reads from the store have exactly the listed pieces, in order, and are refused exactly when the submission isn't complete.
 
 **Access**
-- Each request reads a submission only for its team or an organizer, and changes it only for its team. `LIST` finds all that the caller may see, and no others. Who is calling is whoever the connection's token was found to belong to, and finding that is only tested.
-- What the store gives a team for `LIST`, `PLAN`, `PARCEL`, `STATUS` and `FETCH`, refusals included, depends only on that team's own rows, and no other team's request changes those. That the same goes for the replies as they're sent, and for those to `SUBMIT`, `PUT` and `FAIL`, is only tested. Teams share the server, so they can notice that it's slow, busy or out of disk.
-- The rows for `LIST`, `PLAN` and `STATUS` are read and sent only during a turn. That each caller has its own turns, one at a time, and at most 64 connections, is only tested.
+- Each request reads a submission only for its team or an organizer, and changes it only for its team. Only a team itself can check or repair its blocks. `LIST` finds all that the caller may see, and no others. Who is calling is whoever the connection's token was found to belong to, and finding that is only tested.
+- What the store gives a team for `LIST`, `PLAN`, `PARCEL`, `STATUS`, `FETCH` and `CHECK`, refusals included, depends only on that team's own rows, and no other team's request changes those. That the same goes for the replies as they're sent, and for those to `SUBMIT`, `PUT`, `FAIL` and `REPAIR`, is only tested. Teams share the server, so they can notice that it's slow, busy or out of disk.
+- The rows for `LIST`, `PLAN`, `STATUS` and `CHECK` are read and sent only during a turn, and a repair is recorded only during one. That each caller has its own turns, one at a time, and at most 64 connections, is only tested.
 
 ## What's checked as it runs
 - A change to the store isn't saved if it would leave a gap or an overlap between parcels, alter a listing, undo a stored parcel or a complete submission, or mark a submission complete while it has an unstored parcel or an entry that couldn't be listed. That these checks never refuse a fair change is only tested.
 - Bytes that are read back from a pack are checked against their digest on every call, by the server and again by the client.
 
 ## What's only tested
-Everything else. That includes reading requests and writing replies, the client, that a parcel whose bytes the team has already sent needn't be sent again, and that confirmed parcels survive races, crashes and power failures.
+Everything else. That includes reading requests and writing replies, the client, that a parcel whose bytes the team has already sent needn't be sent again, that the packs hold each block once, and that confirmed parcels and repairs survive races, crashes and power failures.
 
-- src/state.tests sends drawn trees, with folders and with tiny, empty and large files that are good or bad, and compares the plan and the status with a plain model.
+- src/state.tests sends drawn trees, with folders and with tiny, empty and large files that are good or bad, and compares the plan and the status with a plain model. It compares the files that are set aside with another, in src/quota_model.tests.
 - src/main.tests plays drawn requests from two teams, and checks that one is told the same as if it were alone.
 - src/client/source.tests lists drawn trees that have bad entries, and changes files while and after they're listed.
-- src/client/main.tests opens a data folder that an earlier version wrote, fetches from it, and finishes its interrupted submission.
-- test/run.py runs the built programs on a real tree, with many teams at once, with the largest listings, and with a caller who tries to take every connection.
+- src/client/main.tests plays drawn sends, damage and repairs. It also opens a data folder that an earlier version wrote, fetches from it, and finishes its interrupted submission.
+- test/run.py runs the built programs on a real tree, with many teams at once, with the largest listings, and with a caller who tries to take every connection. test/quota.py takes them to the most submissions, and the most files set aside.

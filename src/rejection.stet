@@ -4,8 +4,8 @@ import /share/wire
 // Why a request was refused. A refused request changes nothing.
 pub type Rejection =
   | malformed              // The line isn't a request.
-  | bad_entry(Int)         // This line of the listing, counted from 1, isn't an entry.
-  | too_large              // A listing or a parcel is over its limit.
+  | bad_entry(Int)         // This line after the first, counted from 1, isn't an entry or a piece.
+  | too_large              // A listing, a parcel, a check or a repair is over its limit.
   | busy                   // The server has no room for the request just now.
   | denied                 // The caller may not do this.
   | duplicate(ListedPath)  // The listing has this path twice.

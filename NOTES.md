@@ -1,7 +1,7 @@
 # Notes
 
 ## Open questions
-- **Should a file come back when a later step makes room for it?** Files are set aside first for the team's room, and then for the tree's size, and none is put back. So in a folder that repeats blocks, the second step can free room that the first has already turned a file away for. Both are named, and the first is stored once the team removes the second. The one exception that's built is for a file larger than the whole quota, which goes before both steps, since it would otherwise break rules 3 and 8.
+- **Should a virtual environment's link to its interpreter travel?** Python usually makes `bin/python3` a link to an absolute path, such as `/usr/bin/python3`. By the rule for links that's an `unsafe_link`, so the submission is incomplete until the team leaves out that link or the environment with `--skip`, or makes it with `venv --copies`.
 
 ## Rules that always hold
 1. Every byte that I listed is in exactly one active parcel.
@@ -14,13 +14,20 @@
 8. A file that doesn't fit is named, and never keeps the files that do from being stored.
 9. A submission with a file set aside is never complete.
 10. A repair puts back only verified bytes, and changes no tree and nothing of another team's.
+11. No link in a fetched tree leads out of it, even by way of other links, and a fetch never writes through a link.
+12. Links and executable bits arrive as they were listed, or the submission isn't complete.
+13. Nothing that I skip reaches the server, neither its name nor its bytes, except as a link's target.
 
 ## Other rules
-- Only names and bytes arrive. Permissions, including the executable bit, and times don't.
-- A link, a pipe or a device is reported as `unsupported`, and keeps the submission incomplete until the team removes it.
+- A file that its owner may run is fetched with mode 755, less the umask. No other permission travels, and nor do times.
+- A link is sent without being followed, and is fetched with exactly its target, whether or not anything is there.
+- A link is unsafe if its target begins with `/`, contains `/./`, has `..` after an ordinary name, or climbs above the top of the folder. The server names it `unsafe_link` and stores the rest, and the submission stays incomplete.
+- A changed target or executable bit makes a different listing, even if the link is unsafe or the file is set aside. One that changes after it's listed arrives as it was listed.
+- A pipe or a device is reported as `unsupported`, and keeps the submission incomplete until the team removes or skips it.
+- `--skip` leaves out what matches, with all that's inside it. That isn't opened, listed or repaired, but a link to it is still sent. It takes nothing out of an earlier submission.
 - Every submission is kept, with the time at which it became complete, and the organizers choose among them.
-- A path may have 4,096 bytes, and a file 16 GiB. The client reports an entry that's over either limit as `unsupported`, and doesn't look inside it.
-- A listing may take 32 MiB, counting its path and 64 bytes for each piece. That's about 250,000 files with typical paths. A larger one is refused whole.
+- A path may have 4,096 bytes, a link's target 4,095, and a file 16 GiB. In a path or a target, a byte that isn't UTF-8 counts as four. The client reports an entry that's over a limit as `unsupported`, and doesn't look inside it.
+- A listing may take 32 MiB, counting its path and 64 bytes for each piece, and the target of each link, safe or not. That's about 250,000 files with typical paths. A larger one is refused whole.
 - A file whose size or modification time changes while it's being listed is reported whole as `changed`. A write that leaves both as they were, as one through a memory map may, is noticed only in the parcels that have to be sent.
 - A parcel is never divided inside a file. So if one block of a large file has changed, all of that file's bytes in the same parcel, up to about 4 MiB, are reported as `changed`.
 - A team's or an organizer's `SUBMIT`, `LIST`, `PLAN`, `STATUS`, `CHECK` and `REPAIR` requests take turns, and one that has waited 90 s is refused as `busy`.
@@ -29,6 +36,7 @@
 - A file that's larger than the whole quota is set aside as `no_room` before any other.
 - If a listing still doesn't fit, files are set aside until it does. The one with the most unstored bytes goes first, and on a tie the later one in the sorted listing. Its description then counts as one piece. A listing that wouldn't fit without any of the files that have unstored bytes is refused as `over_quota`.
 - If the files that remain total more than the whole quota, more are set aside until they don't: largest first, with ties as above.
+- A file that's set aside isn't put back, even if a later step frees room for it.
 - A team may have 10,000 submissions. Whatever would begin one more is refused as `over_quota`.
 - Sending the same folder again begins a new submission only if that one would have fewer files set aside.
 - Nothing is ever deleted, so old submissions count toward the quota. The operator can raise it at a restart.
@@ -38,4 +46,4 @@
 - If a file changes or can't be read when its block is to be restored, the client names it, restores and sends the rest, and exits with 3.
 - A repair leaves the damaged pack where it is, since its other blocks may still be in use.
 - A token that's listed for both a team and an organizer has only the team's rights.
-- `fetch` never overwrites a tree, and fails if the organizer's disk can't hold one of its names, or takes two of them for one. It then leaves a folder that ends in `.partial`.
+- `fetch` never overwrites a tree, and fails if the organizer's disk can't hold one of its names, links or executable bits, or takes two names for one. So it does if a server sends an unsafe link, or an entry below a link. It then leaves a folder that ends in `.partial`.

@@ -9,7 +9,7 @@ with scenarios
 
 const server_settings: [Str] = [
   "--listen", "0.0.0.0:8090", "--data", "data",
-  "TEAMS=red:red-0123456789abcdef",
+  "TEAMS=red:red-0123456789abcdef,blue:blue-0123456789abcdef,green:green-0123456789abcdef",
   "ORGANIZERS=ann:ann-0123456789abcdef",
 ]
 
@@ -205,36 +205,67 @@ test "sending again finishes an upload that left a file out, and was then cut of
 
 // ## Upgrades
 
-// The server of commit e3e169a wrote this folder. Only the two files with which the store reserves
-// disk space are left out. Never write it again with a later server, which would hide a change.
+// The servers of commits e3e169a and c0ff13d wrote these folders. Only the two files with which the
+// store reserves disk space are left out. Never write them again with a later server, which would
+// hide a change.
 const old_data = embed "old_data/"
+const data_before_links = embed "data_before_links/"
 
-test "what an earlier version stored can be fetched, and what it began can be finished" {
+fn with_data(files: [(Str, [u8])], scene: fn()) {
   scenarios.run(
     server_program.main,
     autostart: false,
     settings: server_settings,
     other_programs: _ => main(),
     () => {
-      for (name, bytes) in old_data { main_host().write_file("data/{name}", bytes) }
+      for (name, bytes) in files { main_host().write_file("data/{name}", bytes) }
       scenarios.start([])
-      expect client("ann", "list").stdout
-        == "red/1 complete 2027-01-08T16:05:59.821Z\nred/2 incomplete 2/3\n"
-
-      for i in 0..8 { host("red").write_file("app/src/{i}.txt", "file {i}") }
-      host("red").write_file("app/empty", "")
-      host("red").write_file("app/my video.mp4", "v".repeat(256 << 10) + "end")
-      host("red").edit_disk(disk => { disk.folders["app/logs"] = true })
-      expect_fetched_as(1, "app")
-
-      for (name, text) in [("a", "alpha"), ("b", "beta"), ("c", "gamma")] {
-        host("red").write_file("next/{name}.txt", text)
-      }
-
-      expect client("red", "send next").stdout.starts_with("red/2 complete ")
-      expect_fetched_as(2, "next")
+      scene()
     },
   )
+}
+
+// Each of the old folders has an interrupted submission of these files.
+fn write_interrupted(team: Str, folder: Str) {
+  for (name, text) in [("a", "alpha"), ("b", "beta"), ("c", "gamma")] {
+    host(team).write_file("{folder}/{name}.txt", text)
+  }
+}
+
+test "what an earlier version stored can be fetched, and what it began can be finished" {
+  with_data(old_data, () => {
+    expect client("ann", "list").stdout
+      == "red/1 complete 2027-01-08T16:05:59.821Z\nred/2 incomplete 2/3\n"
+
+    for i in 0..8 { host("red").write_file("app/src/{i}.txt", "file {i}") }
+    host("red").write_file("app/empty", "")
+    host("red").write_file("app/my video.mp4", "v".repeat(256 << 10) + "end")
+    host("red").edit_disk(disk => { disk.folders["app/logs"] = true })
+    expect_fetched_as(1, "app")
+
+    write_interrupted("red", "next")
+    expect client("red", "send next").stdout.starts_with("red/2 complete ")
+    expect_fetched_as(2, "next")
+  })
+}
+
+test "what was sent before links and executable files could be is fetched and finished" {
+  with_data(data_before_links, () => {
+    expect client("ann", "list").stdout
+      == "blue/1 incomplete 2/3\ngreen/1 incomplete 1/2\nred/1 complete 2027-01-08T17:19:32.252Z\n"
+
+    // The team could run run.sh, but that wasn't listed.
+    for (path, text) in [("src/main.txt", "main"), ("empty", ""), ("run.sh", "echo hi\n")] {
+      host("red").write_file("app/{path}", text)
+    }
+
+    host("red").edit_disk(disk => { disk.folders["app/logs"] = true })
+    expect_fetched_as(1, "app")
+
+    write_interrupted("blue", "app")
+    expect client("blue", "send app").stdout.starts_with("blue/1 complete ")
+    expect_fetched_as(1, "app", team: "blue")
+  })
 }
 
 // Each path below the folder, with its bytes if it's a file.
@@ -248,10 +279,10 @@ fn contents_on(machine: Str, folder: Path) -> List<(Text, List<u8>?)> {
   })
 }
 
-// Fetches one of red's submissions, and compares it with a folder on red's machine.
-fn expect_fetched_as(number: Int, folder: Path) {
-  expect client("ann", "fetch red/{number} --into inbox").exit_code == 0
-  expect contents_on("ann", "inbox/red-{number}") == contents_on("red", folder)
+// Fetches one of a team's submissions, and compares it with a folder on the team's machine.
+fn expect_fetched_as(number: Int, folder: Path, team: Str = "red") {
+  expect client("ann", "fetch {team}/{number} --into inbox").exit_code == 0
+  expect contents_on("ann", "inbox/{team}-{number}") == contents_on(team, folder)
 }
 
 // ## The quota

@@ -1,0 +1,2 @@
+
+2598298151 6783 19 2 4390

@@ -1,0 +1,1 @@
+▄⌠-≤eO■q^©.5ПJ·p┌o╒╜$и▓d╞H╕ЕMу╝ос╛╕

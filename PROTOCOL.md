@@ -16,8 +16,9 @@ A request is one line of words, with one space between them. Some are followed b
 `SUBMIT count` is followed by that many entries, in any order, and the reply is `OK id`. Every entry's parent has to be listed as a folder. A folder's or a file's path may have 4,096 bytes, and that of an entry which couldn't be listed 8,193.
 
     folder path
-    file path size digest…    a digest for each block, so none for an empty file
-    unreadable path           it's there, but couldn't be listed. So too: changed, unsupported
+    file path size digest…          a digest for each block, so none for an empty file
+    executable path size digest…    a file that its owner may run
+    unreadable path                 it's there, but couldn't be listed. So too: changed, unsupported
 
 If the listing doesn't fit in the team's quota, the server sets files aside, as NOTES.md describes. Such a file has no pieces, and counts as an entry that couldn't be listed, with the reason `no_room`. A client can't give that reason.
 
@@ -38,7 +39,7 @@ A listing that's the same as the team's newest gets the same id, which is how to
 |-|-|
 | `LIST` | `id complete time`, or `id incomplete verified/total`, which counts pieces |
 | `PLAN id` | `span progress`, for each active parcel. The progress is `waiting`, `retry`, `blocked` or `stored` |
-| `PARCEL id span` | `kind path offset length digest`, for each piece. The kind is `file` or `folder` |
+| `PARCEL id span` | `kind path offset length digest`, for each piece. The kind is `file`, `executable` or `folder` |
 | `STATUS id` | `reason path offset length`, for each stretch of an entry that isn't stored. The reason is `waiting`, `changed`, `unreadable`, `unsupported` or `no_room`. The `OK` line ends as a row of `LIST` does |
 | `FETCH id` | Every piece of a complete submission, as for `PARCEL`, with its bytes right after its line. If the server can't read one, `ERR lost` or `ERR down` takes the place of the next row |
 

@@ -28,24 +28,29 @@ pub type Fault =
   | unsupported  // It's neither a file nor a folder, or it's beyond the limits above.
   | no_room      // It doesn't fit in the team's quota. Only the server can say so.
 
+// A file has a SHA-256 digest for each block.
 pub type Content =
   | folder
-  | file(size: FileSize, digests: List<Digest>)  // There's a SHA-256 digest for each block.
-  | omitted(Fault)                               // It's in the folder, but can't be sent.
+  | file(size: FileSize, digests: List<Digest>, is_executable: Bool)
+  | omitted(Fault)  // It's in the folder, but can't be sent.
 
 pub data Entry { path: ListedPath, content: Content }
   where path.size <= max_path_size or content is :omitted(_),
-    if content is :file(size, digests) { digests.size == block_count(size) }
+    if content is :file(size, digests, _) { digests.size == block_count(size) }
 
 pub fn Entry.size(self) -> FileSize {
-  if @content is :file(size, _) { size } else { 0 }
+  if @content is :file(size, _, _) { size } else { 0 }
 }
 
 pub fn Entry.set_aside(self) -> Entry { Entry { path: @path, content: :omitted(:no_room) } }
 
 pub fn block_count(size: FileSize) -> Int { size.ceil_div(block_size) }
 
-pub type Kind = folder | file
+pub type Kind = folder | file | executable
+
+pub fn file_kind(is_executable: Bool) -> Kind {
+  if is_executable { :executable } else { :file }
+}
 
 // One block of a file. A folder or an empty file is one piece with no bytes, so that it's planned,
 // sent and delivered like any other.
@@ -85,11 +90,16 @@ pub fn Entry.pieces(self) -> List<Piece> {
     piece.path == @path and (piece.kind is :folder) == (@content is :folder)
   }
 
+  // Each piece of a file says whether it may be run.
+  claim every piece in result {
+    (piece.kind is :executable) == (@content is :file(_, _, true))
+  }
+
   // No folder or file is left out, however empty.
   claim result.is_empty() == (@content is :omitted(_))
 
   // A file's pieces run from its first byte to its last, with no gap and no overlap.
-  claim if @content is :file(size, _) {
+  claim if @content is :file(size, _, _) {
     result[0].offset == 0
       and result[result.size - 1].offset + result[result.size - 1].length == size
       and every i in 1..result.size {
@@ -100,18 +110,18 @@ pub fn Entry.pieces(self) -> List<Piece> {
   claim result.sum(piece => piece.length) == @size()
 
   // Each block is checked against its own digest.
-  claim if @content is :file(_, digests) {
+  claim if @content is :file(_, digests, _) {
     every i in 0..digests.size { result[i].digest == digests[i] }
   }
 
   match @content {
     :omitted(_) => []
     :folder => [empty_piece(:folder, @path)]
-    :file(0, _) => [empty_piece(:file, @path)]
-    :file(size, digests) => List.filled_by(digests.size, i => {
+    :file(0, _, is_executable) => [empty_piece(file_kind(is_executable), @path)]
+    :file(size, digests, is_executable) => List.filled_by(digests.size, i => {
       offset = i * block_size
       Piece {
-        kind: :file,
+        kind: file_kind(is_executable),
         path: @path,
         offset,
         length: min(block_size, size - offset),

@@ -15,6 +15,7 @@ test "a file is cut into blocks" {
     (2 * block_size + 1, [block_size, block_size, 1]),
   )
   digests = List.filled(block_count(size), empty_digest)
-  expect Entry { path: "a", content: :file(size, digests) }.pieces().map(piece => Int(piece.length))
+  expect Entry { path: "a", content: :file(size, digests, is_executable: false) }.pieces()
+      .map(piece => Int(piece.length))
     == lengths
 }

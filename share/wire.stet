@@ -27,8 +27,10 @@ pub fn entry_line(entry: Entry) -> Text {
   path = path_word(entry.path)
   match entry.content {
     :folder => "folder {path}"
-    :file(size, digests) =>
-      "file {path} {size}" + digests.map(digest => " {codec.hex(digest)}").join("")
+    :file(size, digests, is_executable) => {
+      head = "{entries.file_kind(is_executable).name} {path} {size}"
+      head + digests.map(digest => " {codec.hex(digest)}").join("")
+    }
     :omitted(fault) => "{fault.name} {path}"
   }
 }
@@ -45,7 +47,8 @@ pub fn parse_entry(line: [u8]) -> Entry? {
   words = (try line.utf8()).split(' ').list()
   content: Content = match words[..] {
     ["folder", _] => :folder
-    ["file", _, size, ..] => try parse_file(size, words[3..])
+    ["file", _, size, ..] => try parse_file(size, words[3..], is_executable: false)
+    ["executable", _, size, ..] => try parse_file(size, words[3..], is_executable: true)
     [fault, _] => :omitted(try parse_fault(fault))
     else => return none
   }
@@ -55,12 +58,12 @@ pub fn parse_entry(line: [u8]) -> Entry? {
   Entry { path, content }
 }
 
-fn parse_file(size_word: Str, digest_words: [Str]) -> Content? {
+fn parse_file(size_word: Str, digest_words: [Str], is_executable: Bool) -> Content? {
   size = try FileSize.of(try parse_size(size_word))
   if digest_words.size != entries.block_count(size) { return none }
   var digests = List<Digest>()
   for word in digest_words { digests.push(try parse_digest(word)) }
-  :file(size, digests)
+  :file(size, digests, is_executable)
 }
 
 pub fn piece_line(piece: Piece) -> Text {

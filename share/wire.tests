@@ -4,11 +4,13 @@ test "an entry reads back as it was written" (
   path: EntryPath,
   size: u32,
   digest: Digest,
+  is_executable: Bool,
   fault: Fault,
 ) {
   file_size = Int(size) % (4 * entries.block_size)
   digests = List.filled(entries.block_count(file_size), digest)
-  for content in [Content.folder, Content.file(file_size, digests), Content.omitted(fault)] {
+  file = Content.file(file_size, digests, is_executable)
+  for content in [Content.folder, file, Content.omitted(fault)] {
     entry = Entry { path, content }
     expect not entry_line(entry).contains("\n")
     is_for_server = content is :omitted(:no_room)
@@ -21,6 +23,7 @@ test "only an entry that's left out may have a path that's too long to store" {
   expect parse_entry("unsupported {path}") == Entry { path, content: :omitted(:unsupported) }
   expect parse_entry("folder {path}") is none
   expect parse_entry("file {path} 0") is none
+  expect parse_entry("executable {path} 0") is none
   expect parse_entry("unsupported {"a".repeat(entries.max_listed_path_size + 1)}") is none
 }
 
@@ -46,6 +49,8 @@ test "a malformed entry is refused" {
     "file a",
     "file a -1",
     "file a 1",
+    "executable a",
+    "executable a 1",
     "file a 0 {digest}",
     "file a 1 abcd",
     "file a 262145 {digest}",

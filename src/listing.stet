@@ -26,7 +26,7 @@ pub type Listing {
 
 // About how many bytes it takes to store the entry's description. Each piece repeats the path.
 pub fn footprint_of(entry: Entry) -> Size {
-  piece_count = if entry.content is :file(_, digests) { max(digests.size, 1) } else { 1 }
+  piece_count = if entry.content is :file(_, digests, _) { max(digests.size, 1) } else { 1 }
   piece_count * (entry.path.size + 64)
 }
 
@@ -80,7 +80,7 @@ pub spec fn is_reduction(kept: [Entry], listed: [Entry]) -> Bool {
 
 pub spec fn is_kept_or_named(kept: Entry, listed: Entry) -> Bool {
   kept == listed
-    or (listed.content is :file(_, _)
+    or (listed.content is :file(_, _, _)
       and kept.path == listed.path
       and kept.content is :omitted(:no_room))
 }

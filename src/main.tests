@@ -386,6 +386,7 @@ test "a listing that differs in any way doesn't resume the last one" {
       Entry { path: "b", content: :omitted(:unreadable) },
       file("b", "one"),
       file("b", "two"),
+      file("b", "two", is_executable: true),
     ]
     for i, entry in listed { expect submit("red", [entry]) == "OK red/{i + 1}" }
   })
@@ -453,7 +454,8 @@ test "one stored block can't be listed as a tree that's larger than the quota" {
     expect submit("red", [file("a", block)]) == "OK red/1"
     expect put("red", "red/1 0-1", block) == "OK stored"
 
-    content: Content = :file(16 << 30, List.filled(65_536, sha256.sha256(block)))
+    content: Content =
+      :file(16 << 30, List.filled(65_536, sha256.sha256(block)), is_executable: false)
     expect submit("red", [Entry { path: "huge", content }]) == "OK red/2"
     expect ask("ann", "STATUS red/2") == "OK incomplete 0/1\nno_room huge 0 0\nEND"
     expect ask("ann", "FETCH red/2") == "ERR incomplete"
@@ -469,6 +471,17 @@ test "a complete tree has its empty files and folders" {
     expect put("red", "red/1 0-3", "one") == "OK stored"
     expect ask("ann", "FETCH red/1")
       == "OK\nfile a 0 3 {digest("one")}\nonefile empty 0 0 {digest("")}\nfolder logs 0 0 {digest("")}\nEND"
+  })
+}
+
+test "an executable file is checked like any other, and its rows say what it is" {
+  with_server(() => {
+    expect send("red", "SUBMIT 2\nexecutable a 3 {digest("one")}\nexecutable e 0\n") == "OK red/1"
+    rows = ["executable a 0 3 {digest("one")}", "executable e 0 0 {digest("")}"]
+    expect ask("red", "PARCEL red/1 0-2") == "OK\n{rows[0]}\n{rows[1]}\nEND"
+    expect put("red", "red/1 0-2", "owe") == "OK retry"
+    expect put("red", "red/1 0-2", "one") == "OK stored"
+    expect ask("ann", "FETCH red/1") == "OK\n{rows[0]}\none{rows[1]}\nEND"
   })
 }
 
@@ -491,7 +504,11 @@ test "an entry that couldn't be listed keeps the submission incomplete" {
 
 test "the status says which bytes of a huge file are missing, and why" {
   with_server(() => {
-    huge = Entry { path: "demo.mp4", content: :file(45 * block_size, List.filled(45, [u8(0); 32])) }
+    huge = Entry {
+      path: "demo.mp4",
+      content: :file(45 * block_size, List.filled(45, [u8(0); 32]), is_executable: false),
+    }
+
     expect submit("red", [huge, folder("empty")]) == "OK red/1"
     expect ask("red", "PLAN red/1") == "OK\n0-16 waiting\n16-31 waiting\n31-46 waiting\nEND"
     expect ask("red", "FAIL red/1 0-16 unreadable") == "OK retry"
@@ -686,7 +703,7 @@ fn act(team: Team, action: Action) -> Text {
       "{listed}\n{put_project(team, listed.trim_prefix("OK "), project)}"
     }
     :fill_quota => {
-      content: Content = :file((1 << 20) - 6_000, List.filled(4, [u8(0); 32]))
+      content: Content = :file((1 << 20) - 6_000, List.filled(4, [u8(0); 32]), is_executable: false)
       submit(team.name, [Entry { path: "big", content }])
     }
     :send_project(owner, number, project) => put_project(team, "{owner.name}/{number}", project)

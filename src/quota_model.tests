@@ -31,7 +31,7 @@ fn File.size(self) -> Int { @parts().sum(part => part.1) }
 pub fn listing_of(files: [File]) -> Listing {
   Listing(List.filled_by(files.size, i => {
     digests = files[i].parts().map(((name, _)) => [name; 32])
-    Entry { path: "{i}", content: :file(files[i].size(), digests) }
+    Entry { path: "{i}", content: :file(files[i].size(), digests, is_executable: false) }
   }))
 }
 

@@ -4,11 +4,9 @@ import /share/entries { block_size, Entry }
 
 pub fn folder(path: Str) -> Entry { Entry { path, content: :folder } }
 
-pub fn file(path: Str, bytes: [u8]) -> Entry {
-  Entry {
-    path,
-    content: :file(bytes.size, bytes.chunks(block_size).map(block => sha256.sha256(block))),
-  }
+pub fn file(path: Str, bytes: [u8], is_executable: Bool = false) -> Entry {
+  digests = bytes.chunks(block_size).map(block => sha256.sha256(block))
+  Entry { path, content: :file(bytes.size, digests, is_executable) }
 }
 
 // Files named 0000, 0001 and so on, each of which holds its own name.

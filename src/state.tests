@@ -102,7 +102,7 @@ fn expected_status(tree: Tree, told: Told) -> List<Obstacle> {
       continue
     }
 
-    size = if content is :file(file_size, _) { Int(file_size) } else { 0 }
+    size = if content is :file(file_size, _, _) { Int(file_size) } else { 0 }
     offsets = List.filled_by(max(size.ceil_div(block_size), 1), i => i * block_size)
     for run in offsets.chunks_by(offset => told.get((path, offset))) {
       fault: Fault? = match told.get((path, run[0])) {
@@ -287,7 +287,11 @@ test "a file that's larger than the whole quota takes no room from the others" {
   send_parcels(edit state, red)
 
   // Its description takes over 4 MiB, which under 1 MiB doesn't fit even by itself.
-  huge = Entry { path: "huge", content: :file(16 << 30, List.filled(65_536, [u8(0); 32])) }
+  huge = Entry {
+    path: "huge",
+    content: :file(16 << 30, List.filled(65_536, [u8(0); 32]), is_executable: false),
+  }
+
   (limit, size) = each((10 << 20, 7 << 20), (1 << 20, 5))
   id = state.submit("red", Listing([huge, file("other", "x".repeat(size))]), limit, now)
   expect state.omissions_of(id) == [Omission { path: "huge", fault: :no_room }]

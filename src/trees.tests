@@ -54,7 +54,7 @@ fn Tree.add_file(edit self, path: Str, size: Size, health: Health) {
     digest
   })
 
-  @listed.push(Entry { path, content: :file(size, digests) })
+  @listed.push(Entry { path, content: :file(size, digests, is_executable: false) })
   match health {
     :good => {}
     :unreadable => @bad_files[path] = health

@@ -1,10 +1,12 @@
 // Writes a complete submission to disk.
+import file_details
 import io
 import sha256
 import /share/entries { Piece }
 import /share/ids { SubmissionId }
 import /share/wire
 import ./session { Server, ServerError }
+import ./source { owner_may_run }
 
 // Returns the name of the tree's new folder in `destination`, such as "red-1". It gets that name
 // only once it's whole and synced.
@@ -40,6 +42,15 @@ fn write_piece(tree: io.Folder, piece: Piece, bytes: [u8]) {
     :folder if tree.exists(piece.path) => fail tree.error(piece.path, :exists)
     :folder => tree.make_folders(piece.path, durable: false)
     :file if piece.offset == 0 => tree.create_new(piece.path, replacing: none).add(bytes)
-    :file => tree.open_to_write(piece.path, create: false).write_at(piece.offset, bytes)
+    :executable if piece.offset == 0 => create_executable(tree, piece.path).add(bytes)
+    :file | :executable =>
+      tree.open_to_write(piece.path, create: false).write_at(piece.offset, bytes)
   }
+}
+
+// Some disks, such as FAT, ignore a new file's mode without an error.
+fn create_executable(tree: io.Folder, path: Str) -> io.File {
+  file = tree.create_new(path, replacing: none, mode: 0o755)
+  if not owner_may_run(file_details.metadata_of(file).mode) { fail tree.error(path, :unsupported) }
+  file
 }

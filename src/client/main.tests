@@ -1,4 +1,5 @@
 // These tests run the real client against the real server, on simulated machines.
+import file_details
 import io
 import random
 import tasks
@@ -261,6 +262,7 @@ test "what was sent before links and executable files could be is fetched and fi
 
     host("red").edit_disk(disk => { disk.folders["app/logs"] = true })
     expect_fetched_as(1, "app")
+    expect mode_on("ann", "inbox/red-1/run.sh") == 0o644
 
     write_interrupted("blue", "app")
     expect client("blue", "send app").stdout.starts_with("blue/1 complete ")
@@ -572,4 +574,75 @@ test "whatever is damaged, a fetch fails just for what's lost, and a repair rest
 test "one repair mends every submission that has the block" {
   harm = each(Harm.all)
   play([:send([:a, :b]), :send([:b, :c]), :damage(0, harm), :repair([:d, :b])])
+}
+
+// ## Executable files
+
+fn set_mode(path: Path, mode: Int) {
+  host("red").run_function(() => file_details.chmod(path, mode))
+}
+
+fn mode_on(machine: Str, path: Path) -> Int? {
+  host(machine).run_function(() => file_details.metadata(path, follow: false)?.mode)
+}
+
+test "only whether its owner may run a file travels, and the umask applies" {
+  with_project(() => {
+    (mode, fetched_mode) = each((0o500, 0o755), (0o6777, 0o755), (0o677, 0o666), (0o400, 0o666))
+    set_mode("app/src/0.txt", mode)
+    expect client("red", "send app").exit_code == 0
+
+    umask = each(0, 0o022, 0o077)
+    host("ann").edit_disk(disk => { disk.default_umask = umask })
+    expect_fetched_as(1, "app")
+    expect mode_on("ann", "inbox/red-1/src/0.txt") == (fetched_mode & ~umask)
+  })
+}
+
+test "a changed executable bit makes a new submission, which shares its bytes and their repair" {
+  with_small_quota(() => {
+    write_random("app/tool", 9 * mib, 1)
+    host("red").write_file("app/e", "")
+    set_mode("app/tool", 0o644)
+    set_mode("app/e", 0o4700)
+    expect client("red", "send app").stdout.starts_with("red/1 complete ")
+
+    stored = packs()
+    set_mode("app/tool", 0o744)
+    expect client("red", "send app").stdout.starts_with("red/2 complete ")
+    expect packs() == stored
+
+    scenarios.send_sigterm()
+    for path, _ in packs() { remove_pack(path) }
+    scenarios.start([])
+    expect client("red", "send app --repair").stdout.starts_with("red/2 complete ")
+    for (number, tool_mode) in [(1, 0o644), (2, 0o755)] {
+      expect_fetched_as(number, "app")
+      expect mode_on("ann", "inbox/red-{number}/e") == 0o755
+      expect mode_on("ann", "inbox/red-{number}/tool") == tool_mode
+    }
+  })
+}
+
+test "an executable file that doesn't fit is set aside" {
+  with_small_quota(() => {
+    write_random("app/tool", 11 * mib, 1)
+    set_mode("app/tool", 0o755)
+    expect_incomplete("red/1 incomplete 0/1\n  no_room: tool\n")
+  })
+}
+
+test "a fetch fails on a disk where an executable file couldn't be run" {
+  with_project(() => {
+    set_mode("app/src/0.txt", 0o755)
+    expect client("red", "send app").exit_code == 0
+    host("ann").edit_disk(disk => {
+      disk.fixed_mode = 0o644
+      disk.ignores_modes = true
+    })
+
+    fetched = client("ann", "fetch red/1 --into inbox")
+    expect fetched.exit_code == 3 and fetched.stderr.contains("src/0.txt")
+    expect mode_on("ann", "inbox/red-1") is none
+  })
 }

@@ -1,5 +1,6 @@
 // The folder that a team is sending. Trouble with one entry is reported as that entry's fault, and
 // never stops the rest.
+import file_details
 import io
 import sha256
 import system { FsError }
@@ -13,7 +14,7 @@ pub fn Source.scan(folder: Path) -> Source {
   var listing = List<Entry>(), listed_sizes = Map<Text, Int>(), pending = root.list_names()
   while pending.pop() is some(path) {
     content = describe(root, path, edit pending) catch e { Content.omitted(fault_of(e.reason)) }
-    if content is :file(size, _) { listed_sizes[path] = size }
+    if content is :file(size, _, _) { listed_sizes[path] = size }
     listing.push(Entry { path, content })
   }
 
@@ -47,15 +48,18 @@ fn describe_file(root: io.Folder, path: Str) -> Content {
 }
 
 fn hash_blocks(file: io.File) -> Content {
-  size = FileSize.of(file.size()) else return :omitted(:unsupported)
+  metadata = file_details.metadata_of(file)
+  size = FileSize.of(metadata.size) else return :omitted(:unsupported)
   var digests = List<Digest>()
   for offset in 0..size by block_size {
     block = file.read_exact(offset, min(block_size, size - offset)) else return :omitted(:changed)
     digests.push(sha256.sha256(block))
   }
 
-  :file(size, digests)
+  :file(size, digests, owner_may_run(metadata.mode))
 }
+
+pub fn owner_may_run(mode: Int) -> Bool { (mode & 0o100) != 0 }
 
 pub fn Source.read_parcel(self, pieces: [Piece]) -> List<u8> fails Fault {
   var bytes = List<u8>()

@@ -4,8 +4,9 @@ A request is one line of words, with one space between them. Some are followed b
 
 ## Terms
 - A **path** is UTF-8, relative to the submitted folder, and has no empty name, `.`, `..` or NUL. Paths and team names are percent-encoded, as in `my%20notes/100%25.txt`.
+- A link's **target** is encoded as a path is, and has 1 to 4,095 bytes and no NUL.
 - A **block** is 256 KiB of a file, or what's left at its end. A **digest** is a block's SHA-256, in hex.
-- A **piece** is a block, an empty file or a folder. The server sorts a listing so that each folder is followed by its contents, and numbers the pieces from 0.
+- A **piece** is a block, an empty file, a link or a folder. The server sorts a listing so that each folder is followed by its contents, and numbers the pieces from 0.
 - A **parcel** is a run of pieces, and is named by its **span**: `600-1200` is pieces 600 to 1199.
 - A submission's **id** is its team and its number, as in `red/1`.
 
@@ -13,12 +14,15 @@ A request is one line of words, with one space between them. Some are followed b
 `HELLO token` has to come first. The reply is `OK team name` or `OK organizer name`. A team can read and change only its own submissions. An organizer can read all of them, and change none. Each team or organizer may have 64 connections open, and one more gets `ERR busy`.
 
 ## Listing a folder
-`SUBMIT count` is followed by that many entries, in any order, and the reply is `OK id`. Every entry's parent has to be listed as a folder. A folder's or a file's path may have 4,096 bytes, and that of an entry which couldn't be listed 8,193.
+`SUBMIT count` is followed by that many entries, in any order, and the reply is `OK id`. Every entry's parent has to be listed as a folder. A folder's, a file's or a link's path may have 4,096 bytes, and that of an entry which couldn't be listed 8,193.
 
     folder path
     file path size digest…          a digest for each block, so none for an empty file
     executable path size digest…    a file that its owner may run
+    link path target                a symbolic link
     unreadable path                 it's there, but couldn't be listed. So too: changed, unsupported
+
+A link is unsafe if its target begins with `/`, contains `/./`, has `..` after an ordinary name, or climbs above the top of the submitted folder. Such a link has no piece, and counts as an entry that couldn't be listed, with the reason `unsafe_link`. A client can't give that reason.
 
 If the listing doesn't fit in the team's quota, the server sets files aside, as NOTES.md describes. Such a file has no pieces, and counts as an entry that couldn't be listed, with the reason `no_room`. A client can't give that reason.
 
@@ -39,8 +43,8 @@ A listing that's the same as the team's newest gets the same id, which is how to
 |-|-|
 | `LIST` | `id complete time`, or `id incomplete verified/total`, which counts pieces |
 | `PLAN id` | `span progress`, for each active parcel. The progress is `waiting`, `retry`, `blocked` or `stored` |
-| `PARCEL id span` | `kind path offset length digest`, for each piece. The kind is `file`, `executable` or `folder` |
-| `STATUS id` | `reason path offset length`, for each stretch of an entry that isn't stored. The reason is `waiting`, `changed`, `unreadable`, `unsupported` or `no_room`. The `OK` line ends as a row of `LIST` does |
+| `PARCEL id span` | `kind path offset length digest`, for each piece. The kind is `file`, `executable` or `folder`. A link's row is `link path target` |
+| `STATUS id` | `reason path offset length`, for each stretch of an entry that isn't stored. The reason is `waiting`, `changed`, `unreadable`, `unsupported`, `unsafe_link` or `no_room`. The `OK` line ends as a row of `LIST` does |
 | `FETCH id` | Every piece of a complete submission, as for `PARCEL`, with its bytes right after its line. If the server can't read one, `ERR lost` or `ERR down` takes the place of the next row |
 
 ## Repairing

@@ -1,6 +1,7 @@
 // The entries of a listing, and the pieces that they're cut into. A piece is the smallest thing
 // that can be checked, and so the smallest thing that a parcel can hold.
 import sha256
+import ./links { LinkTarget }
 
 pub const block_size = 256 << 10
 pub const max_path_size = 4_096
@@ -25,13 +26,15 @@ fn is_plain_path(text: Str) -> Bool {
 pub type Fault =
   | changed      // Its bytes aren't the ones that were listed.
   | unreadable   // The team's machine can't read it.
-  | unsupported  // It's neither a file nor a folder, or it's beyond the limits above.
+  | unsupported  // It's not a file, a folder or a link, or it's beyond their limits.
   | no_room      // It doesn't fit in the team's quota. Only the server can say so.
+  | unsafe_link  // It's a link that might lead out of the tree. Only the server can say so.
 
 // A file has a SHA-256 digest for each block.
 pub type Content =
   | folder
   | file(size: FileSize, digests: List<Digest>, is_executable: Bool)
+  | link(LinkTarget)
   | omitted(Fault)  // It's in the folder, but can't be sent.
 
 pub data Entry { path: ListedPath, content: Content }
@@ -42,18 +45,22 @@ pub fn Entry.size(self) -> FileSize {
   if @content is :file(size, _, _) { size } else { 0 }
 }
 
+pub fn Entry.is_unsafe_link(self) -> Bool {
+  @content is :link(target) and not links.is_safe(@path, target)
+}
+
 pub fn Entry.set_aside(self) -> Entry { Entry { path: @path, content: :omitted(:no_room) } }
 
 pub fn block_count(size: FileSize) -> Int { size.ceil_div(block_size) }
 
-pub type Kind = folder | file | executable
+pub type Kind = folder | file | executable | link(LinkTarget)
 
 pub fn file_kind(is_executable: Bool) -> Kind {
   if is_executable { :executable } else { :file }
 }
 
-// One block of a file. A folder or an empty file is one piece with no bytes, so that it's planned,
-// sent and delivered like any other.
+// One block of a file. A folder, a link or an empty file is one piece with no bytes, so that it's
+// planned, sent and delivered like any other.
 pub data Piece {
   kind: Kind,
   path: EntryPath,
@@ -95,8 +102,8 @@ pub fn Entry.pieces(self) -> List<Piece> {
     (piece.kind is :executable) == (@content is :file(_, _, true))
   }
 
-  // No folder or file is left out, however empty.
-  claim result.is_empty() == (@content is :omitted(_))
+  // No folder, file or safe link is left out, however empty.
+  claim result.is_empty() == (@content is :omitted(_) or @is_unsafe_link())
 
   // A file's pieces run from its first byte to its last, with no gap and no overlap.
   claim if @content is :file(size, _, _) {
@@ -116,6 +123,8 @@ pub fn Entry.pieces(self) -> List<Piece> {
 
   match @content {
     :omitted(_) => []
+    :link(_) if @is_unsafe_link() => []
+    :link(target) => [empty_piece(:link(target), @path)]
     :folder => [empty_piece(:folder, @path)]
     :file(0, _, is_executable) => [empty_piece(file_kind(is_executable), @path)]
     :file(size, digests, is_executable) => List.filled_by(digests.size, i => {
@@ -131,7 +140,7 @@ pub fn Entry.pieces(self) -> List<Piece> {
   }
 }
 
-fn empty_piece(kind: Kind, path: EntryPath) -> Piece {
+pub fn empty_piece(kind: Kind, path: EntryPath) -> Piece {
   Piece { kind, path, offset: 0, length: 0, digest: empty_digest }
 }
 

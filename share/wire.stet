@@ -4,11 +4,12 @@ import ./entries {
   BlockLength, Content, Digest, Entry, EntryPath, Fault, FileSize, Kind, ListedPath, Piece,
 }
 import ./ids { parse_size, Span }
+import ./links { LinkTarget }
 
-// Room for any line but an entry, even if every byte of its path is escaped.
+// Room for any line but a file's entry, even if every byte of its path and target is escaped.
 pub const max_line_size = 3 * entries.max_listed_path_size + 256
 
-// An entry's line also has a space and 64 digits for each block.
+// A file's entry also has a space and 64 digits for each block.
 pub const max_entry_line_size = max_line_size + 65 * entries.block_count(entries.max_file_size)
 
 const plain_in_path = ascii_set_where(c => c is '!'..='~' and c != '%')
@@ -23,14 +24,34 @@ fn parse_digest(word: Str) -> Digest? {
   digest
 }
 
+table kind_word(kind: Kind) -> Str {
+  :folder     => "folder"
+  :file       => "file"
+  :executable => "executable"
+  :link(_)    => "link"
+}
+
+// A link's row has other words, so it isn't read here.
+table parse_kind(word: Str) -> Kind? {
+  "folder"     => :folder
+  "file"       => :file
+  "executable" => :executable
+  else         => none
+}
+
+fn link_line(path: Str, target: Str) -> Text { "link {path_word(path)} {path_word(target)}" }
+
+fn parse_target(word: Str) -> LinkTarget? { LinkTarget.of(try word.percent_decode()) }
+
 pub fn entry_line(entry: Entry) -> Text {
   path = path_word(entry.path)
   match entry.content {
     :folder => "folder {path}"
     :file(size, digests, is_executable) => {
-      head = "{entries.file_kind(is_executable).name} {path} {size}"
+      head = "{kind_word(entries.file_kind(is_executable))} {path} {size}"
       head + digests.map(digest => " {codec.hex(digest)}").join("")
     }
+    :link(target) => link_line(entry.path, target)
     :omitted(fault) => "{fault.name} {path}"
   }
 }
@@ -38,17 +59,18 @@ pub fn entry_line(entry: Entry) -> Text {
 // Reads one of the faults that a client may report.
 pub fn parse_fault(word: Str) -> Fault? {
   fault = try Fault.from_name(word)
-  if fault is :no_room { none } else { fault }
+  if fault is :no_room | :unsafe_link { none } else { fault }
 }
 
 pub fn parse_entry(line: [u8]) -> Entry? {
-  claim result?.content != :omitted(:no_room)
+  claim result?.content is not some(:omitted(:no_room | :unsafe_link))
 
   words = (try line.utf8()).split(' ').list()
   content: Content = match words[..] {
     ["folder", _] => :folder
     ["file", _, size, ..] => try parse_file(size, words[3..], is_executable: false)
     ["executable", _, size, ..] => try parse_file(size, words[3..], is_executable: true)
+    ["link", _, target] => :link(try parse_target(target))
     [fault, _] => :omitted(try parse_fault(fault))
     else => return none
   }
@@ -67,13 +89,23 @@ fn parse_file(size_word: Str, digest_words: [Str], is_executable: Bool) -> Conte
 }
 
 pub fn piece_line(piece: Piece) -> Text {
-  "{piece.kind.name} {path_word(piece.path)} {piece.offset} {piece.length} {codec.hex(piece.digest)}"
+  Piece { kind, path, offset, length, digest } = piece
+  if kind is :link(target) { return link_line(path, target) }
+  "{kind_word(kind)} {path_word(path)} {offset} {length} {codec.hex(digest)}"
 }
 
+// An unsafe link is never a piece, whoever sends it.
 pub fn parse_piece(line: Str) -> Piece? {
-  [kind, path, offset, length, digest] = line.split(' ').list() else return none
+  words = line.split(' ').list()
+  if words is ["link", path_text, target_text] {
+    path = try EntryPath.of(try path_text.percent_decode())
+    target = try parse_target(target_text)
+    return if links.is_safe(path, target) { entries.empty_piece(:link(target), path) } else { none }
+  }
+
+  [kind, path, offset, length, digest] = words else return none
   Piece {
-    kind: try Kind.from_name(kind),
+    kind: try parse_kind(kind),
     path: try EntryPath.of(try path.percent_decode()),
     offset: try FileSize.of(try parse_size(offset)),
     length: try BlockLength.of(try parse_size(length)),

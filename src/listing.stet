@@ -9,7 +9,8 @@ import ./rejection { Rejection }
 // The most that the footprints of a listing's entries may add up to.
 pub const max_footprint = 32 << 20
 
-// An entry that was faulty when it was listed, or that was set aside. It has no bytes to plan.
+// An entry that was faulty when it was listed, is an unsafe link, or was set aside. It has no
+// pieces.
 pub data Omission { path: ListedPath, fault: Fault }
 
 pub type Listing {
@@ -27,7 +28,8 @@ pub type Listing {
 // About how many bytes it takes to store the entry's description. Each piece repeats the path.
 pub fn footprint_of(entry: Entry) -> Size {
   piece_count = if entry.content is :file(_, digests, _) { max(digests.size, 1) } else { 1 }
-  piece_count * (entry.path.size + 64)
+  target_size = if entry.content is :link(target) { target.size } else { 0 }
+  piece_count * (entry.path.size + 64) + target_size
 }
 
 spec fn has_parents(listed: [Entry]) -> Bool {
@@ -45,11 +47,14 @@ pub fn Listing.new(unsorted: [Entry]) -> Listing fails Rejection {
       and result.pieces == result.entries.flat_map(entry => entry.pieces())
   }
 
-  // An entry that couldn't be described is never forgotten, and no other is taken for one.
+  // An entry that couldn't be described is never forgotten, and nor is an unsafe link. No other is
+  // taken for one.
   claim if succeeds {
     every entry in unsorted {
       if entry.content is :omitted(fault) {
         result.omissions.has(Omission { path: entry.path, fault })
+      } else if entry.is_unsafe_link() {
+        result.omissions.has(Omission { path: entry.path, fault: :unsafe_link })
       }
     }
   }
@@ -57,7 +62,9 @@ pub fn Listing.new(unsorted: [Entry]) -> Listing fails Rejection {
   claim if succeeds {
     every omission in result.omissions {
       any entry in unsorted {
-        entry.path == omission.path and entry.content == :omitted(omission.fault)
+        entry.path == omission.path
+          and (entry.content == :omitted(omission.fault)
+            or (entry.is_unsafe_link() and omission.fault is :unsafe_link))
       }
     }
   }
@@ -114,6 +121,7 @@ pub fn count_set_aside(omissions: [Omission]) -> Size {
 }
 
 fn omission_of(entry: Entry) -> Omission? {
+  if entry.is_unsafe_link() { return Omission { path: entry.path, fault: :unsafe_link } }
   if entry.content is :omitted(fault) { Omission { path: entry.path, fault } } else { none }
 }
 

@@ -7,7 +7,7 @@ import server/scenarios {
 }
 import /share/entries { block_size, Content, Entry }
 import /share/wire
-import ./samples { file, folder, tiny_files }
+import ./samples { file, folder, link, tiny_files }
 
 with scenarios
 
@@ -387,6 +387,10 @@ test "a listing that differs in any way doesn't resume the last one" {
       file("b", "one"),
       file("b", "two"),
       file("b", "two", is_executable: true),
+      link("b", "a"),
+      link("b", "a/"),
+      link("b", "/a"),
+      link("b", "/b"),
     ]
     for i, entry in listed { expect submit("red", [entry]) == "OK red/{i + 1}" }
   })
@@ -543,6 +547,44 @@ test "a pack that the server may not open isn't taken for a lost one" {
     paths = pack_paths()
     main_host().edit_disk(disk => { disk.denied = paths })
     expect ask("ann", "FETCH red/1") == "ERR down"
+  })
+}
+
+// ## Links
+
+test "a link is a piece with no bytes, whose row is the line that listed it" {
+  with_server(() => {
+    expect send("red", "SUBMIT 2\nlink a%20b no%20such/\nfile c 3 {digest("one")}\n") == "OK red/1"
+    rows = "link a%20b no%20such/\nfile c 0 3 {digest("one")}\n"
+    expect ask("red", "PARCEL red/1 0-2") == "OK\n{rows}END"
+    expect ask("red", "STATUS red/1") == "OK incomplete 0/2\nwaiting a%20b 0 0\nwaiting c 0 3\nEND"
+    expect put("red", "red/1 0-2", "one") == "OK stored"
+    expect ask("ann", "FETCH red/1") == "OK\n{rows}oneEND"
+    expect send("red", "CHECK 2\n{rows}") == "OK\nEND"
+  })
+}
+
+test "an unsafe link is named, and the rest is stored but can't be fetched" {
+  with_server(() => {
+    expect send("red", "SUBMIT 2\nlink a ..\nfolder b\n") == "OK red/1"
+    expect ask("red", "STATUS red/1") == "OK incomplete 0/2\nunsafe_link a 0 0\nwaiting b 0 0\nEND"
+    expect put("red", "red/1 0-1", "") == "OK stored"
+    expect ask("ann", "STATUS red/1") == "OK incomplete 1/2\nunsafe_link a 0 0\nEND"
+    expect ask("ann", "FETCH red/1") == "ERR incomplete"
+  })
+}
+
+test "an entry below a link is an orphan, whether or not the link is safe" {
+  with_server(() => {
+    expect send("red", "SUBMIT 2\nlink a {each(".", "/")}\nfile a/x 0\n") == "ERR orphan a/x"
+  })
+}
+
+test "only the server can say that a link is unsafe, and a target can't have a NUL" {
+  with_server(() => {
+    expect submit("red", [link("a", "b")]) == "OK red/1"
+    expect ask("red", "FAIL red/1 0-1 unsafe_link") == "ERR malformed"
+    expect send("blue", "SUBMIT 1\n{each("unsafe_link a", "link a b%00")}\n") == "ERR bad_entry 1"
   })
 }
 

@@ -56,7 +56,7 @@ pub fn Packs.read(self, piece: Piece, location: Location) -> List<u8> {
   fail Lost { cause: error.other("the pack {Text(location.pack)} is damaged") }
 }
 
-// A folder or an empty file has no bytes to lose, so it doesn't need its pack.
+// A folder, a link or an empty file has no bytes to lose, so it doesn't need its pack.
 fn Packs.read_unchecked(self, location: Location, length: Size) -> List<u8>? {
   if length == 0 { return [] }
   io.open(@path(location.pack)).read_exact(location.offset, length)

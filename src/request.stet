@@ -16,7 +16,7 @@ pub type Request =
   | list
 
 pub fn parse(line: [u8]) -> Request? {
-  claim result is not some(:cannot_send(_, _, :no_room))
+  claim result is not some(:cannot_send(_, _, :no_room | :unsafe_link))
 
   match (try line.utf8()).split(' ').list()[..] {
     ["SUBMIT", count] => :submit(try parse_size(count))

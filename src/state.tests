@@ -2,7 +2,7 @@ import random
 import /share/entries { block_size, Entry }
 import ./obstacles { Obstacle }
 import ./quota_model { File, Files, FullBlocks, listing_of, Model, Step, Steps }
-import ./samples { file, tiny_files }
+import ./samples { file, link, tiny_files }
 import ./trees { Health, Node, Nodes, Tree }
 
 const red = SubmissionId { team: "red", number: 1 }
@@ -86,6 +86,16 @@ test "a file is set aside unless it fits in the quota, with all that's stored an
   expect state.submit("red", second, both - 1_001, now) fails :over_quota
 }
 
+test "a link's target counts toward the quota" {
+  target: Text = each("b", "b".repeat(4_095), "/unsafe")
+  listing = Listing([link("a", target)])
+  needed = 4_096 + "a".size + 64 + target.size
+  var state = State {}
+  expect state.submit("red", listing, needed - 1, now) fails :over_quota
+  expect state.submit("red", listing, needed, now) == red
+  expect state.used_bytes("red") == needed
+}
+
 // ## Any tree, against a plain model
 
 // What the team has been told about each piece, by its path and offset.
@@ -99,6 +109,11 @@ fn expected_status(tree: Tree, told: Told) -> List<Obstacle> {
   for Entry { path, content } in tree.listed {
     if content is :omitted(fault) {
       omitted.push(Obstacle { fault, path })
+      continue
+    }
+
+    if content is :link(target) and target.starts_with("/") {
+      omitted.push(Obstacle { fault: :unsafe_link, path })
       continue
     }
 

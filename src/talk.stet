@@ -19,7 +19,7 @@ pub const options: listener.Options = listener.Options {
   read_timeout: 1m,
   request_read_timeout: 10m,
   shutdown_timeout: 4s,
-  memory_per_connection: 1 << 20,  // for a page of pieces and a block, as FETCH holds
+  memory_per_connection: 1_536 << 10,  // for a page of the longest links and a block, as in FETCH
 }
 
 // What main gives every connection. `quota` is how many bytes each team may store.

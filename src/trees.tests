@@ -1,6 +1,6 @@
 // Trees for a test to draw, in which some files are bad.
 import /share/entries { block_size, Digest, Entry, Fault, Piece }
-import ./samples { folder }
+import ./samples { folder, link }
 
 pub type FileCount = Int where 1 <= it <= 700
 
@@ -17,6 +17,8 @@ pub type Node =
   | empty_file(Health)
   | tiny_files(FileCount, which: Size, Health)  // All but one of them are good.
   | large_file(BlockCount, Health)
+  | safe_link
+  | absolute_link
   | omitted(Fault)
 
 pub type Nodes = List<Node> where it.size <= 10
@@ -39,6 +41,8 @@ pub fn Tree.of(nodes: [Node]) -> Tree {
         tree.add_file("{path}-{n.zero_pad(3)}", 9, if n == which % count { health } else { :good })
       }
       :large_file(blocks, health) => tree.add_file(path, blocks * block_size - i, health)
+      :safe_link => tree.listed.push(link(path, "../".repeat(folders.size) + "00"))
+      :absolute_link => tree.listed.push(link(path, "/00"))
       :omitted(fault) => tree.listed.push(Entry { path, content: :omitted(fault) })
     }
   }

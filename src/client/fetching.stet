@@ -36,11 +36,13 @@ pub fn fetch(server: Server, id: SubmissionId, destination: Path) -> Text {
   name
 }
 
-// On a disk that ignores case, this fails instead of taking two entries for one.
+// On a disk that ignores case, this fails instead of taking two entries for one. A Folder follows
+// no link, so it also fails for an entry that's below one.
 fn write_piece(tree: io.Folder, piece: Piece, bytes: [u8]) {
   match piece.kind {
     :folder if tree.exists(piece.path) => fail tree.error(piece.path, :exists)
     :folder => tree.make_folders(piece.path, durable: false)
+    :link(target) => file_details.make_symlink_below(tree, piece.path, target)
     :file if piece.offset == 0 => tree.create_new(piece.path, replacing: none).add(bytes)
     :executable if piece.offset == 0 => create_executable(tree, piece.path).add(bytes)
     :file | :executable =>

@@ -11,14 +11,14 @@ from harness import CROWD, PORT, client, make_project, start_server, submit, tok
 DIGEST = "ab" * 32
 
 
-def check_a_link_is_reported_and_the_rest_is_stored():
+def check_a_pipe_is_reported_and_the_rest_is_stored():
     make_project("app", packages=50, video_size=(40 << 20) + 1)
-    os.symlink("demo.mp4", "app/latest")
-    assert client("red", "send", "app", exit_code=1)[1:] == ["  unsupported: latest"]
+    os.mkfifo("app/pipe")
+    assert client("red", "send", "app", exit_code=1)[1:] == ["  unsupported: pipe"]
     packs = sorted(os.listdir("data/packs"))
     assert len(packs) == 16, len(packs)
 
-    os.remove("app/latest")
+    os.remove("app/pipe")
     assert client("red", "send", "app")[0].startswith("red/2 complete ")
     assert sorted(os.listdir("data/packs")) == packs
 
@@ -89,7 +89,7 @@ def check_no_caller_can_shut_out_the_others():
 
 server = start_server()
 try:
-    check_a_link_is_reported_and_the_rest_is_stored()
+    check_a_pipe_is_reported_and_the_rest_is_stored()
     server.kill()
     server.wait()
 

@@ -2,7 +2,9 @@
 import file_details
 import io
 import random
+import system
 import tasks
+import unix { FileControl }
 import server/scenarios { CommandResult, host, main_host, wait }
 import /src/main as server_program
 
@@ -270,13 +272,32 @@ test "what was sent before links and executable files could be is fetched and fi
   })
 }
 
-// Each path below the folder, with its bytes if it's a file.
-fn contents_on(machine: Str, folder: Path) -> List<(Text, List<u8>?)> {
+test "a folder that an earlier version couldn't finish for its link needs no bytes sent again" {
+  with_data(data_before_links, () => {
+    host("green").write_file("app/notes.txt", "notes")
+    make_link("app/latest", "notes.txt", machine: "green")
+    size = packs().values().sum()
+    expect client("green", "send app").stdout.starts_with("green/2 complete ")
+    expect packs().values().sum() == size
+    expect_fetched_as(2, "app", team: "green")
+  })
+}
+
+type Found = folder | file(List<u8>) | link(List<u8>)
+
+// Each path below the folder, and what's there.
+fn contents_on(machine: Str, folder: Path) -> List<(Text, Found)> {
   host(machine).run_function(() => {
     root = io.Folder.open_to_read(folder)
     walked = root.walk(enter: _ => true).sorted_by(entry => entry.name[..])
     walked.map(entry => {
-      (copy entry.name, if entry.stat.kind is :folder { none } else { some(root.read(entry.name)) })
+      found: Found = match entry.stat.kind {
+        :folder => :folder
+        :link => :link(file_details.link_target_in(root, entry.name))
+        else => :file(root.read(entry.name))
+      }
+
+      (copy entry.name, found)
     })
   })
 }
@@ -644,5 +665,100 @@ test "a fetch fails on a disk where an executable file couldn't be run" {
     fetched = client("ann", "fetch red/1 --into inbox")
     expect fetched.exit_code == 3 and fetched.stderr.contains("src/0.txt")
     expect mode_on("ann", "inbox/red-1") is none
+  })
+}
+
+// ## Links
+
+// Makes a link with any target, in place of whatever has its path.
+fn make_link(path: Str, target: [u8], machine: Str = "red") {
+  host(machine).run_function(() => {
+    here = io.Folder.open_to_edit(".")
+    here.make_folders(path.cut_last('/').0)
+    here.remove_tree(path)
+    here.with_parent(path, (parent, name) => {
+      expect FileControl.any_link_in(target, parent.handle, name) is :done
+    })
+  })
+}
+
+test "a project's links arrive, and lead to what they did" {
+  with_small_quota(() => {
+    host("red").write_file("app/README", "read me")
+    host("red").write_file("app/node_modules/vite/cli.js", "#!/bin/sh\necho hi\n")
+    set_mode("app/node_modules/vite/cli.js", 0o755)
+    make_link("app/node_modules/.bin/vite", "../vite/cli.js")
+    make_link("app/lib", "node_modules/")
+    expect client("red", "send app").stdout.starts_with("red/1 complete ")
+
+    expect_fetched_as(1, "app")
+    expect mode_on("ann", "inbox/red-1/README") == 0o644
+    vite = host("ann")
+      .run_function(() => file_details.metadata("inbox/red-1/lib/.bin/vite", follow: true))
+    expect vite?.mode == 0o755
+  })
+}
+
+test "a link keeps its exact target, and another target makes a new submission" {
+  with_small_quota(() => {
+    for folder in ["first", "second"] {
+      make_link("{folder}/d/up", "..")
+      make_link("{folder}/d/self", ".")
+      make_link("{folder}/d/x", "./../no such/")
+      make_link("{folder}/d/latin", [0xe9, '/', '/', '%', '\n'])
+    }
+
+    make_link("first/loop", "loop")
+    make_link("second/loop", "d")
+    expect client("red", "send first").stdout.starts_with("red/1 complete ")
+    expect client("red", "send second").stdout.starts_with("red/2 complete ")
+    expect client("red", "send second --repair").stdout.starts_with("red/2 complete ")
+    expect_fetched_as(1, "first")
+    expect_fetched_as(2, "second")
+  })
+}
+
+fn write_unsafe_project() {
+  host("red").write_file("app/a.txt", "alpha")
+  make_link("app/abs", "/etc/passwd")
+  make_link("app/d/out", "../../x")
+  make_link("app/d/top", "..")
+  make_link("app/sly", "d/top/..")
+}
+
+test "each unsafe link is named, and the rest is stored" {
+  with_small_quota(() => {
+    write_unsafe_project()
+    for _ in 0..2 {
+      expect_incomplete(
+        "red/1 incomplete 3/6\n  unsafe_link: abs\n  unsafe_link: d/out\n  unsafe_link: sly\n"
+      )
+    }
+  })
+}
+
+test "a target that's too long once its bytes are escaped is named, and the longest one arrives" {
+  with_small_quota(() => {
+    make_link("app/a", List.filled(1_024, u8(0xe9)))
+    expect_incomplete("red/1 incomplete 0/1\n  unsupported: a\n")
+
+    make_link("app/a", "x".repeat(4_095))
+    expect client("red", "send app").exit_code == 0
+    expect_fetched_as(2, "app")
+  })
+}
+
+test "a fetch doesn't write through a link that's in or in place of a leftover draft" {
+  with_project(() => {
+    expect client("red", "send app").exit_code == 0
+    host("ann").write_file("elsewhere/0.txt", "mine")
+    before = contents_on("ann", "elsewhere")
+    leftover: Text = each("inbox/red-1.partial/src", "inbox/red-1.partial")
+    make_link(leftover, "/here/elsewhere", machine: "ann")
+    expect host("ann").run_function(() => io.read_text("{system.any_path(leftover)}/0.txt"))
+      == "mine"
+
+    expect_fetched_as(1, "app")
+    expect contents_on("ann", "elsewhere") == before
   })
 }

@@ -3,8 +3,9 @@
 import file_details
 import io
 import sha256
-import system { FsError }
+import system { decode_file_name, FsError }
 import /share/entries { block_size, Content, Digest, Entry, Fault, FileSize, max_path_size, Piece }
+import /share/links { LinkTarget }
 
 pub type Source { root: io.Folder, pub readonly listing: List<Entry>, listed_sizes: Map<Text, Int> }
 
@@ -34,10 +35,17 @@ fn describe(root: io.Folder, path: Str, edit pending: List<Text>) -> Content {
   if path.size > max_path_size { return :omitted(:unsupported) }
   stat = root.stat(path) else return :omitted(:changed)
   if stat.kind is :file { return describe_file(root, path) }
+  if stat.kind is :link { return describe_link(root, path) }
   if stat.kind is not :folder { return :omitted(:unsupported) }
 
   pending.append(root.list_names(path).map(name => "{path}/{name}"))
   :folder
+}
+
+// It's for the server to say whether the link is safe.
+fn describe_link(root: io.Folder, path: Str) -> Content {
+  target = decode_file_name(file_details.link_target_in(root, path))
+  :link(LinkTarget.of(target) else return :omitted(:unsupported))
 }
 
 // Blocks that the server has already aren't read again, so a listing that mixed two versions of a
@@ -64,7 +72,7 @@ pub fn owner_may_run(mode: Int) -> Bool { (mode & 0o100) != 0 }
 pub fn Source.read_parcel(self, pieces: [Piece]) -> List<u8> fails Fault {
   var bytes = List<u8>()
   for piece in pieces {
-    if piece.kind is :folder { continue }
+    if piece.kind is :folder | :link(_) { continue }
     bytes.append(@read_block(piece) catch io.Error(e) { fail fault_of(e.reason) })
   }
 

@@ -1,10 +1,13 @@
 // These tests run the real client against the real server, on simulated machines.
+import codec
 import file_details
 import io
 import random
+import sha256
 import system
 import tasks
 import unix { FileControl }
+import server/listener
 import server/scenarios { CommandResult, host, main_host, wait }
 import /src/main as server_program
 
@@ -760,5 +763,144 @@ test "a fetch doesn't write through a link that's in or in place of a leftover d
 
     expect_fetched_as(1, "app")
     expect contents_on("ann", "elsewhere") == before
+  })
+}
+
+// ## A server that can't be trusted
+
+// Says that any submission is complete, and answers FETCH with these rows.
+fn stand_in(rows: [Text]) -> u8 {
+  _ = listener.serve(
+    "0.0.0.0",
+    8090,
+    listener.Options {},
+    _ => {},
+    connection => loop {
+      request = connection.read_line(100).utf8_lossy()
+      connection.send(match request.cut(' ').0 {
+        "HELLO" => "OK organizer ann\n"
+        "STATUS" => "OK complete 2027-01-01T00:00:00Z\nEND\n"
+        else => "OK\n{rows.map(row => "{row}\n").join("")}END\n"
+      })
+    },
+    (_, _) => {},
+  )
+
+  0
+}
+
+fn empty_row(kind: Str, path: Str, offset: Int = 0) -> Text {
+  "{kind} {path} {offset} 0 {codec.hex(sha256.sha256(""))}"
+}
+
+// Runs `scene` with the exit code of a fetch from the stand-in.
+fn after_fetch_of(rows: [Text], scene: fn(Int)) {
+  scenarios.run(() => stand_in(rows), other_programs: _ => main(), () => {
+    scene(client("ann", "fetch red/1 --into inbox").exit_code)
+  })
+}
+
+test "a fetch refuses an unsafe link" {
+  after_fetch_of(["link a {each("../x", "/etc", "b/..", "b/./c")}"], exit_code => {
+    expect exit_code == 3
+    expect contents_on("ann", "inbox") == [("red-1.partial", :folder)]
+  })
+}
+
+test "a fetch refuses an entry that's below a link, or in its place" {
+  last: Text = each(
+    empty_row("file", "a/b"),
+    empty_row("executable", "a/b"),
+    empty_row("folder", "a/b"),
+    "link a/b ..",
+    empty_row("folder", "a"),
+    empty_row("file", "a"),
+  )
+  after_fetch_of([empty_row("folder", "d"), "link a d", last], exit_code => {
+    expect exit_code == 3
+    expect contents_on("ann", "inbox").map(pair => pair.0[..])
+      == ["red-1.partial", "red-1.partial/a", "red-1.partial/d"]
+  })
+}
+
+test "a fetch doesn't write a file's later block through a link" {
+  path = each("a", "top/f")
+  rows = [empty_row("file", "f"), "link a f", "link top .", empty_row("file", path, offset: 1)]
+  after_fetch_of(rows, exit_code => { expect exit_code == 3 })
+}
+
+test "a fetch doesn't take a link for a folder on a disk that ignores case" {
+  with_small_quota(() => {
+    make_link("app/D", ".")
+    make_link("app/d/up", "..")
+    expect client("red", "send app").exit_code == 0
+    host("ann").edit_disk(disk => { disk.ignores_case = true })
+    expect client("ann", "fetch red/1 --into inbox").exit_code == 3
+    expect contents_on("ann", "inbox").map(pair => pair.0[..])
+      == ["red-1.partial", "red-1.partial/D"]
+  })
+}
+
+// There are few names, so links often lead to one another.
+table Place | path: Str {
+  a         | "a"
+  b         | "b"
+  a_a       | "a/a"
+  a_b       | "a/b"
+  a_b_a     | "a/b/a"
+}
+
+table Move | word: Str {
+  up       | ".."
+  stay     | "."
+  into_a   | "a"
+  into_b   | "b"
+}
+
+type Moves = List<Move> where 1 <= it.size <= 3
+type Links = List<(Place, Moves)> where it.size <= 3
+
+// This goes by the file system, and not by the rule for links.
+fn leads_out(tree: Path, path: Str) -> Bool {
+  host("ann").run_function(() => {
+    _ = file_details.resolve_inside(tree, path, :follow) catch e { return e.reason is :denied }
+    false
+  })
+}
+
+fn check_links_stay_inside(links: [(Place, Moves)]) {
+  rows =
+    links.map(((place, moves)) => { "link {place.path} {moves.map(move => move.word).join("/")}" })
+
+  after_fetch_of([empty_row("folder", "a")] + rows, exit_code => {
+    is_finished = mode_on("ann", "inbox/red-1") is not none
+    expect exit_code == if is_finished { 0 } else { 3 }
+    tree: Path = if is_finished { "inbox/red-1" } else { "inbox/red-1.partial" }
+    for place in Place.all { expect not leads_out(tree, place.path) }
+  })
+}
+
+test "whatever links a server sends, none that's made leads out of the tree" (links: Links) {
+  check_links_stay_inside(links)
+}
+
+test "two links that each stay inside can't be joined to lead out" {
+  links: Links = [(:a_a, [:up]), (:b, [:into_a, :into_a, :up])]
+  check_links_stay_inside(each(links, links.reversed()))
+}
+
+test "those two links would lead out if they were made" {
+  with_small_quota(() => {
+    make_link("tree/a/a", "..", machine: "ann")
+    make_link("tree/b", "a/a/..", machine: "ann")
+    expect leads_out("tree", "b") and not leads_out("tree", "a/a")
+  })
+}
+
+test "the stand-in's links are fetched if they're safe" {
+  after_fetch_of([empty_row("folder", "a"), "link a/a ..", "link b a/a"], exit_code => {
+    expect exit_code == 0
+    expect contents_on("ann", "inbox/red-1")
+      == [("a", :folder), ("a/a", :link(copy "..".bytes)), ("b", :link(copy "a/a".bytes))]
   })
 }

@@ -22,6 +22,10 @@ fn is_plain_path(text: Str) -> Bool {
   not text.bytes.has(0) and text.split('/').all(name => name is not "" | "." | "..")
 }
 
+// Sorted by this, each folder is followed by all that's in it. Plain text order would put "a.txt"
+// between "a" and "a/b", so a slash is sorted as NUL, which no path has.
+pub fn tree_order_key(path: Str) -> Text { path.replace("/", "\u{0}") }
+
 // What can be wrong with an entry.
 pub type Fault =
   | changed      // Its bytes aren't the ones that were listed.

@@ -2,7 +2,7 @@
 part proofs/listing
 
 import sha256
-import /share/entries { Digest, Entry, ListedPath, Fault, Piece }
+import /share/entries { Digest, Entry, ListedPath, Fault, Piece, tree_order_key }
 import /share/wire
 import ./rejection { Rejection }
 
@@ -125,13 +125,11 @@ fn omission_of(entry: Entry) -> Omission? {
   if entry.content is :omitted(fault) { Omission { path: entry.path, fault } } else { none }
 }
 
-// Each folder is followed by all that's in it. Plain text order would put "a.txt" between "a" and
-// "a/b", so a slash is sorted as NUL, which no path has.
 fn in_tree_order(unsorted: [Entry]) -> List<Entry> {
   claim is_permutation(result, unsorted)
   claim is_in_order(result)
 
-  var keyed = unsorted.map(entry => (entry.path.replace("/", "\u{0}"), entry))
+  var keyed = unsorted.map(entry => (tree_order_key(entry.path), entry))
   keyed.sort_by(pair => pair.0[..])
   keyed.map(pair => pair.1)
 }

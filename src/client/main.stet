@@ -7,6 +7,7 @@ import ./repairing
 import ./reports
 import ./sending
 import ./session { Server }
+import ./skipping { Pattern }
 import ./source { Source }
 
 // Sends folders to the parcel server, and gets them back. TOKEN holds your token.
@@ -25,7 +26,8 @@ type Action =
   | fetch(id: SubmissionId, Destination)  // save a complete submission as a folder
 
 data Sending {
-  repair: Bool,  // also restore whatever the server's disk has lost of this folder
+  repair: Bool,             // also restore whatever the server's disk has lost of this folder
+  skip: List<cli.AnyText>,  // leave out what matches, such as .env, '*.log' or ./build
 }
 
 data Destination {
@@ -42,12 +44,14 @@ fn main() -> u8 {
 
 fn run(server: Server, action: Action) -> u8 {
   match action {
-    :send(folder, Sending { repair }) => {
-      source = Source.scan(folder.path())
+    :send(folder, Sending { repair, skip }) => {
+      patterns = skip.map(text => parse_pattern(text.text())) catch e { return cli.report(e) }
+      source = Source.scan(folder.path(), patterns)
 
       // The repair comes first, so that it's done even if the listing is refused.
       is_sound = not repair or repairing.repair(server, source)
       code = report(server, sending.send(server, source))
+      reports.print_skipped(source.skipped)
       if is_sound { code } else { 3 }
     }
     :status(id) => report(server, id)
@@ -61,6 +65,10 @@ fn run(server: Server, action: Action) -> u8 {
       0
     }
   }
+}
+
+fn parse_pattern(text: Str) -> Pattern {
+  Pattern.parse(text) else fail cli.invalid("client", "--skip {text} has an empty name, . or ..")
 }
 
 fn report(server: Server, id: SubmissionId) -> u8 {

@@ -721,22 +721,24 @@ test "a link keeps its exact target, and another target makes a new submission" 
   })
 }
 
-fn write_unsafe_project() {
-  host("red").write_file("app/a.txt", "alpha")
-  make_link("app/abs", "/etc/passwd")
-  make_link("app/d/out", "../../x")
-  make_link("app/d/top", "..")
-  make_link("app/sly", "d/top/..")
-}
-
-test "each unsafe link is named, and the rest is stored" {
+test "each unsafe link is named, and keeps the submission incomplete until it's skipped" {
   with_small_quota(() => {
-    write_unsafe_project()
+    host("red").write_file("app/a.txt", "alpha")
+    make_link("app/abs", "/etc/passwd")
+    make_link("app/d/out", "../../x")
+    make_link("app/d/top", "..")
+    make_link("app/sly", "d/top/..")
     for _ in 0..2 {
       expect_incomplete(
         "red/1 incomplete 3/6\n  unsafe_link: abs\n  unsafe_link: d/out\n  unsafe_link: sly\n"
       )
     }
+
+    sent = client("red", "send app --skip abs --skip 'd/o*' --skip sly")
+    expect sent.exit_code == 0 and sent.stdout.starts_with("red/2 complete ")
+    host("red").write_file("rest/a.txt", "alpha")
+    make_link("rest/d/top", "..")
+    expect_fetched_as(2, "rest")
   })
 }
 
@@ -763,6 +765,79 @@ test "a fetch doesn't write through a link that's in or in place of a leftover d
 
     expect_fetched_as(1, "app")
     expect contents_on("ann", "elsewhere") == before
+  })
+}
+
+// ## Leaving things out
+
+fn is_on_server(text: Str) -> Bool {
+  main_host().edit_disk(disk => disk.files.any((_, bytes) => bytes.contains(text)))
+}
+
+test "what's skipped is named, doesn't reach the server, and may change as it likes" {
+  with_small_quota(() => {
+    for path in ["app.js", "logs/keep.txt", "src/build/x"] {
+      for folder in ["app", "rest"] { host("red").write_file("{folder}/{path}", "public") }
+    }
+
+    for path in [".env", ".git/HEAD", "build/y", "src/.env", "logs/dev.log"] {
+      host("red").write_file("app/{path}", "secret")
+    }
+
+    command = "send app --skip .env --skip .git/ --skip '*.log' --skip ./build --skip nothing"
+    main_host().pause(2s)
+    (sent, _) = tasks.all(
+      () => client("red", command),
+      () => {
+        wait(1s)
+        host("red").write_file("app/logs/dev.log", "secret, and growing")
+      },
+    )
+
+    expect sent.exit_code == 0 and sent.stdout.starts_with("red/1 complete ")
+    skipped = [".env", ".git", "build", "logs/dev.log", "src/.env"]
+    expect sent.stdout.cut('\n').1 == skipped.map(path => "  skipped: {path}\n").join("")
+    expect_fetched_as(1, "rest")
+
+    host("red").write_file("app/.env", "another secret")
+    expect client("red", command).stdout == sent.stdout
+    expect is_on_server("keep.txt") and is_on_server("public")
+    for text in ["secret", ".env", ".git", "HEAD", "dev.log"] { expect not is_on_server(text) }
+  })
+}
+
+test "a bad pattern is a bad option, and nothing is sent" {
+  with_project(() => {
+    sent = client("red", "send app --skip good --skip {each("../x", "/build", "''")}")
+    expect sent.exit_code == 2 and sent.stdout == "" and sent.stderr.contains("--skip")
+    expect client("ann", "list").stdout == ""
+  })
+}
+
+test "skipped entries come after what's missing, in the listing's order, and a link to one is sent" {
+  with_small_quota(() => {
+    for path in ["a/-x", "a.b/-x", "a-x\u{1b}", "bad"] { host("red").write_file("app/{path}", "") }
+    make_link("app/link", "a/-x")
+    host("red").edit_disk(disk => { disk.denied = ["app/bad"] })
+    sent = client("red", "send app --skip -x --skip 'a-*' --skip a/-x")
+    expect sent.exit_code == 1
+      and sent.stdout.lines() == [
+        "red/1 incomplete 3/4",
+        "  unreadable: bad",
+        "  skipped: a/-x",
+        "  skipped: a-x\u{fffd}",
+        "  skipped: a.b/-x",
+      ]
+  })
+}
+
+test "a repair leaves out what's skipped" {
+  with_project(() => {
+    expect client("red", "send app").exit_code == 0
+    for path, _ in packs() { remove_pack(path) }
+    expect client("red", "send app --repair --skip 5.txt").stdout.starts_with("red/2 complete ")
+    expect packs().values() == [7 * "file 0".size]
+    expect_fetch_to_name(1, "src/5.txt")
   })
 }
 

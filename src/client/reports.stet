@@ -1,4 +1,4 @@
-// Prints what the server knows of submissions.
+// Prints what the server knows of submissions, and what was left out of one.
 import printf
 import /share/ids { parse_size, SubmissionId }
 import ./session { Server, ServerError }
@@ -19,6 +19,10 @@ pub fn print_status(server: Server, id: SubmissionId) -> Bool {
   }
 
   summary.starts_with("complete ")
+}
+
+pub fn print_skipped(paths: [Text]) {
+  for path in paths { print_safely("  skipped: {path}") }
 }
 
 fn describe_obstacle(row: Str) -> Text? {

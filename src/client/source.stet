@@ -4,22 +4,36 @@ import file_details
 import io
 import sha256
 import system { decode_file_name, FsError }
-import /share/entries { block_size, Content, Digest, Entry, Fault, FileSize, max_path_size, Piece }
+import /share/entries {
+  block_size, Content, Digest, Entry, Fault, FileSize, max_path_size, Piece, tree_order_key,
+}
 import /share/links { LinkTarget }
+import ./skipping { Pattern }
 
-pub type Source { root: io.Folder, pub readonly listing: List<Entry>, listed_sizes: Map<Text, Int> }
+pub type Source {
+  root: io.Folder,
+  pub readonly listing: List<Entry>,
+  pub readonly skipped: List<Text>,  // the outermost entries that were left out, in tree order
+  listed_sizes: Map<Text, Int>,
+}
 
 // Each name is looked up by itself, because `walk` gives up on a folder if one lookup in it fails.
-pub fn Source.scan(folder: Path) -> Source {
+pub fn Source.scan(folder: Path, skip: [Pattern] = []) -> Source {
   root = io.Folder.open_to_read(folder)
-  var listing = List<Entry>(), listed_sizes = Map<Text, Int>(), pending = root.list_names()
+  var listing = List<Entry>(), skipped = List<Text>(), listed_sizes = Map<Text, Int>()
+  var pending = root.list_names()
   while pending.pop() is some(path) {
+    if skip.any(pattern => pattern.matches(path)) {
+      skipped.push(path)
+      continue
+    }
+
     content = describe(root, path, edit pending) catch e { Content.omitted(fault_of(e.reason)) }
     if content is :file(size, _, _) { listed_sizes[path] = size }
     listing.push(Entry { path, content })
   }
 
-  Source { root, listing, listed_sizes }
+  Source { root, listing, skipped: skipped.sorted_by(tree_order_key), listed_sizes }
 }
 
 // An entry that has gone, or has become something else, has changed.
@@ -80,10 +94,12 @@ pub fn Source.read_parcel(self, pieces: [Piece]) -> List<u8> fails Fault {
 }
 
 fn Source.read_block(self, piece: Piece) -> List<u8> {
+  // The server chooses the pieces, and mustn't learn anything of a file that wasn't listed.
+  listed_size = @listed_sizes.get(piece.path) else fail Fault.changed
   file = @root.open(piece.path)
 
   // The server can't tell that a file has grown, and would accept the first half of a video that's
   // still being exported.
-  if @listed_sizes.get(piece.path) != file.size() { fail Fault.changed }
+  if file.size() != listed_size { fail Fault.changed }
   file.read_exact(piece.offset, piece.length) else fail Fault.changed
 }

@@ -53,6 +53,40 @@ test "each bad entry is listed as bad under its own path, and all the others as 
   for entry in source.listing { expect expected.get(entry.path) == entry.content }
 }
 
+// ## What's skipped
+
+fn scan_skipping(pattern: Str) -> Source {
+  Source.scan("app", [Pattern.parse(pattern) else panic("the pattern is good")])
+}
+
+test "in any tree, just what matches and what's inside it are left out" (steps: Steps, which: u8) {
+  io.make_folders("app")
+  var expected = make_tree(steps)
+  paths = expected.keys()
+  if paths.is_empty() { return }
+
+  chosen = paths[which % paths.size]
+  source = scan_skipping("./{chosen}")
+  expect source.skipped == [chosen]
+
+  expected.retain((path, _) => not "{path}/".starts_with("{chosen}/"))
+  expect source.listing.size == expected.size
+  for entry in source.listing { expect expected.get(entry.path) == entry.content }
+}
+
+test "what's skipped isn't opened, even if the server asks for it" {
+  Fs.files["app/.env"] = copy "secret".bytes
+  Fs.files["app/.git/HEAD"] = copy "secret".bytes
+  source = scan_skipping(".*")
+  expect source.listing.is_empty()
+
+  // The answer is the same whether or not the guess is right.
+  guess = samples.file(each(".env", ".git/HEAD", "nothing"), "secret")
+  expect source.read_parcel(guess.pieces()) fails :changed
+  expect Disk.open.calls.size == 1  // That's app itself.
+  expect Disk.read_at never called
+}
+
 // ## While it's being listed
 
 // Passes each call on to the disk. After `reads_left` reads, it writes `contents` over `target`.

@@ -54,12 +54,17 @@ def submit(name, lines):
             return replies.readline().strip()
 
 
+def contents(path):
+    """Returns a link's target, a file's bytes and whether it's executable, or None for a folder."""
+    if path.is_symlink():
+        return os.readlink(path)
+    return None if path.is_dir() else (path.read_bytes(), bool(path.stat().st_mode & 0o100))
+
+
 def tree(root):
-    """Maps each path below root to its bytes, or to None for a folder."""
-    return {
-        path.relative_to(root): None if path.is_dir() else path.read_bytes()
-        for path in Path(root).rglob("*")
-    }
+    """Maps each path below root to its contents. No link is followed."""
+    paths = [Path(at, name) for at, folders, files in os.walk(root) for name in folders + files]
+    return {path.relative_to(root): contents(path) for path in paths}
 
 
 def make_project(root, packages, video_size):

@@ -106,6 +106,11 @@ pub fn Entry.pieces(self) -> List<Piece> {
     (piece.kind is :executable) == (@content is :file(_, _, true))
   }
 
+  // A link's piece has exactly its target, and no other piece is a link.
+  claim every piece in result {
+    if @content is :link(target) { piece.kind == :link(target) } else { piece.kind is not :link(_) }
+  }
+
   // No folder, file or safe link is left out, however empty.
   claim result.is_empty() == (@content is :omitted(_) or @is_unsafe_link())
 

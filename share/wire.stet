@@ -94,8 +94,12 @@ pub fn piece_line(piece: Piece) -> Text {
   "{kind_word(kind)} {path_word(path)} {offset} {length} {codec.hex(digest)}"
 }
 
-// An unsafe link is never a piece, whoever sends it.
 pub fn parse_piece(line: Str) -> Piece? {
+  // An unsafe link is never a piece, whoever sends it.
+  claim if result is some(piece) and piece.kind is :link(target) {
+    links.is_safe(piece.path, target)
+  }
+
   words = line.split(' ').list()
   if words is ["link", path_text, target_text] {
     path = try EntryPath.of(try path_text.percent_decode())

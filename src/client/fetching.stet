@@ -2,8 +2,10 @@
 import file_details
 import io
 import sha256
+import unix { FileControl }
 import /share/entries { Piece }
 import /share/ids { SubmissionId }
+import /share/links
 import /share/wire
 import ./session { Server, ServerError }
 import ./source { owner_may_run }
@@ -11,6 +13,10 @@ import ./source { owner_may_run }
 // Returns the name of the tree's new folder in `destination`, such as "red-1". It gets that name
 // only once it's whole and synced.
 pub fn fetch(server: Server, id: SubmissionId, destination: Path) -> Text {
+  // Whatever the server sends, only safe links are made.
+  claim before file_details.make_symlink_below(_, path, target) { links.is_safe(path, target) }
+  claim never uses FileControl.symlink_in except [file_details.make_symlink_below]
+
   parent = io.Folder.open_or_create(destination)
   _lock = parent.lock()  // Otherwise two runs could write to the same draft.
 

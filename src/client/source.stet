@@ -16,14 +16,26 @@ pub type Source {
   pub readonly skipped: List<Text>,  // the outermost entries that were left out, in tree order
   listed_sizes: Map<Text, Int>,
 }
+  claim every path, _ in @listed_sizes { @listing.any(entry => entry.path == path) }
 
 // Each name is looked up by itself, because `walk` gives up on a folder if one lookup in it fails.
 pub fn Source.scan(folder: Path, skip: [Pattern] = []) -> Source {
+  // No entry that matches is listed, opened or looked into, and no other is said to be skipped.
+  claim if succeeds {
+    every entry in result.listing { not is_skipped(entry.path, skip) }
+  }
+
+  claim if succeeds {
+    every path in result.skipped { is_skipped(path, skip) }
+  }
+
+  claim before describe(_, path, _) { not is_skipped(path, skip) }
+
   root = io.Folder.open_to_read(folder)
   var listing = List<Entry>(), skipped = List<Text>(), listed_sizes = Map<Text, Int>()
   var pending = root.list_names()
   while pending.pop() is some(path) {
-    if skip.any(pattern => pattern.matches(path)) {
+    if is_skipped(path, skip) {
       skipped.push(path)
       continue
     }
@@ -35,6 +47,8 @@ pub fn Source.scan(folder: Path, skip: [Pattern] = []) -> Source {
 
   Source { root, listing, skipped: skipped.sorted_by(tree_order_key), listed_sizes }
 }
+
+fn is_skipped(path: Str, skip: [Pattern]) -> Bool { skip.any(pattern => pattern.matches(path)) }
 
 // An entry that has gone, or has become something else, has changed.
 fn fault_of(reason: FsError) -> Fault {
@@ -84,6 +98,9 @@ fn hash_blocks(file: io.File) -> Content {
 pub fn owner_may_run(mode: Int) -> Bool { (mode & 0o100) != 0 }
 
 pub fn Source.read_parcel(self, pieces: [Piece]) -> List<u8> fails Fault {
+  // The server chooses the pieces, and mustn't learn anything of a file that wasn't listed.
+  claim before io.Folder.open(_, path) { @listing.any(entry => entry.path == path) }
+
   var bytes = List<u8>()
   for piece in pieces {
     if piece.kind is :folder | :link(_) { continue }
@@ -94,7 +111,6 @@ pub fn Source.read_parcel(self, pieces: [Piece]) -> List<u8> fails Fault {
 }
 
 fn Source.read_block(self, piece: Piece) -> List<u8> {
-  // The server chooses the pieces, and mustn't learn anything of a file that wasn't listed.
   listed_size = @listed_sizes.get(piece.path) else fail Fault.changed
   file = @root.open(piece.path)
 

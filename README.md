@@ -20,7 +20,7 @@ Once it says that it's listening, a team sends a folder, and an organizer collec
     TOKEN=$ANN tmp/client --server 127.0.0.1:7411 status red/1
     TOKEN=$ANN tmp/client --server 127.0.0.1:7411 fetch red/1 --into tmp/inbox
 
-If a submission is incomplete, the client says why, and exits with 1. The counts are of pieces: a folder, a small file, or 256 KiB of a large one.
+If a submission is incomplete, the client says why, and exits with 1. The counts are of pieces: a folder, a link, a small file, or 256 KiB of a large one.
 
     red/1 incomplete 5264/5267
       unreadable: secrets/key.pem
@@ -28,6 +28,14 @@ If a submission is incomplete, the client says why, and exits with 1. The counts
       changed: logs/dev.log (bytes 0 to 811)
 
 Run `send` again after an interruption, or after fixing a file. Parcels whose bytes the server already has aren't sent again.
+
+Symbolic links arrive with their exact targets, and a file that its owner may run arrives with mode 755, less the umask. A link that might lead out of the folder is named as an `unsafe_link`, and keeps the submission incomplete. That's one whose target begins with `/`, contains `/./`, has `..` after an ordinary name, or climbs above the top. A virtual environment's link to its interpreter usually is one.
+
+To leave something out, with all that's inside it, give `--skip` as often as you need:
+
+    TOKEN=$RED tmp/client --server 127.0.0.1:7411 send . --skip .env --skip '*.log' --skip ./data
+
+A `*` matches any run of characters within one name, even a leading dot, and every other character stands for itself. A `/` at the end is dropped. Then a pattern with no `/` matches a name at any depth, and one with a `/` matches a whole path from the top, and may begin with `./`. A pattern that otherwise has an empty name, `.` or `..` is a bad option. After the status, `send` prints a `skipped` line for each outermost entry that it left out.
 
 A plain `send` trusts the server's disk, and doesn't read back what's stored. If a fetch says that a file is damaged or missing on the server, its team can put the bytes back from any folder that has them:
 
@@ -44,9 +52,16 @@ The proofs take the store, the disk and SHA-256 at their word. They're about cal
 
 **Listings and plans**
 - Sorting a listing keeps every entry. An accepted one has no path twice, and each entry comes after its folder. That every proper tree is accepted is only tested.
-- A file's pieces run from its first byte to its last, with no gap or overlap. Each folder and empty file gets a piece too.
+- A file's pieces run from its first byte to its last, with no gap or overlap. Each folder, safe link and empty file gets a piece too.
 - Each planned parcel is within 260 KiB of the average, counting 4 KiB extra for each piece. That a new submission is saved with the planner's parcels is only tested.
-- A new submission is saved with each entry of its listing: whole, or else as a file that's named `no_room`. That only the same listing resumes a submission, and when it begins a new one instead, are only tested.
+- A new submission is saved with each entry of its listing: whole, or else as a file that's named `no_room` or a link that's named `unsafe_link`. That only the same listing resumes a submission, and when it begins a new one instead, are only tested.
+
+**Links, executable files and skipping**
+- A link counts as unsafe exactly when its target breaks the rule above. Each unsafe link in a listing is named `unsafe_link` and gets no piece, so its submission is never complete.
+- A listed link's piece has exactly its target, and a file's pieces are `executable` exactly when it was listed so. Reading those from the team's disk, and making them on the organizer's, are only tested.
+- Whatever a server sends, `fetch` makes only safe links.
+- No path down from the top leads out of a tree of safe links, however many of them it meets. That's proved of a model of how a file system looks up a path, in share/proofs/links.stet. That `fetch` puts nothing below a link, and never writes through one, is only tested.
+- The client lists no entry that a pattern matches, and opens only listed files for a parcel or a repair, whatever the server asks for. Which paths a pattern matches, that what's inside a skipped folder is left out too, and that the rest is listed, are only tested.
 
 **The quota**
 - If the quota has room for a listing and all of its bytes, nothing is set aside. If it has room for the listing's description, the store doesn't refuse it, unless the team has 10,000 submissions.
@@ -55,7 +70,7 @@ The proofs take the store, the disk and SHA-256 at their word. They're about cal
 
 **Saved data.** These hold of an empty store, and every change keeps them so, including any that's added later. They're defined in src/proofs/state.stet. Nothing proves them of a data folder that an earlier version wrote.
 - Every listed piece is in exactly one active parcel.
-- A submission is complete exactly when all of its parcels are stored, and it has no entry that couldn't be listed or was set aside.
+- A submission is complete exactly when all of its parcels are stored, and it has no entry that couldn't be listed, is an unsafe link or was set aside.
 - Each piece of a stored parcel has a record of where its team's bytes with that digest and length are.
 - No listing, stored parcel or complete submission is changed or removed, and no such record is removed.
 - Such a record is changed only by a repair, which is a change that adds no record and alters no other table. So a repair changes no tree, id or time, and takes none of the quota.
@@ -69,7 +84,7 @@ The proofs take the store, the disk and SHA-256 at their word. They're about cal
 **Bad files**
 - A parcel's second failure divides it, unless it holds just one entry. Only such a parcel becomes blocked. A failure never stores anything, takes back what's stored or changes another parcel, and bytes that pass never count as one.
 - The store takes any active parcel of a team's newest submission, whatever has become of the others, given a pack of just its new blocks. That an upload makes its pack again until it is one is only tested. That repeated division ends with just the bad files blocked is only tested.
-- The list of what's missing names exactly the entries that couldn't be listed or were set aside, and the entries and bytes in parcels that aren't stored, each with its reason. It's empty exactly when the submission is complete. Its order, and that no byte is named twice, are only tested.
+- The list of what's missing names exactly the entries that couldn't be listed, are unsafe links or were set aside, and the entries and bytes in parcels that aren't stored, each with its reason. It's empty exactly when the submission is complete. Its order, and that no byte is named twice, are only tested.
 - The pages that `FETCH` reads from the store have exactly the listed pieces, in order, and are refused exactly when the submission isn't complete.
 
 **Access**
@@ -82,10 +97,11 @@ The proofs take the store, the disk and SHA-256 at their word. They're about cal
 - Bytes that are read back from a pack are checked against their digest on every call, by the server and again by the client.
 
 ## What's only tested
-Everything else. That includes reading requests and writing replies, the client, that a parcel whose bytes the team has already sent needn't be sent again, that the packs hold each block once, and that confirmed parcels and repairs survive races, crashes and power failures.
+Everything else. That includes reading requests and writing replies, the rest of the client, that a parcel whose bytes the team has already sent needn't be sent again, that the packs hold each block once, and that confirmed parcels and repairs survive races, crashes and power failures.
 
 - src/state.tests sends drawn trees, with folders and with tiny, empty and large files that are good or bad, and compares the plan and the status with a plain model. It compares the files that are set aside with another, in src/quota_model.tests.
 - src/main.tests plays drawn requests from two teams, and checks that one is told the same as if it were alone.
 - src/client/source.tests lists drawn trees that have bad entries, and changes files while and after they're listed.
-- src/client/main.tests plays drawn sends, damage and repairs. It also opens a data folder that an earlier version wrote, fetches from it, and finishes its interrupted submission.
-- test/run.py runs the built programs on a real tree, with many teams at once, with the largest listings, and with a caller who tries to take every connection. test/quota.py takes them to the most submissions, and the most files set aside.
+- src/client/main.tests plays drawn sends, damage and repairs. It also opens two data folders that earlier versions wrote, fetches from them, and finishes their interrupted submissions. A stand-in server sends it drawn links, and entries below them.
+- src/client/skipping.tests compares each short pattern with a plain model.
+- test/run.py runs the built programs on a real tree, with many teams at once, with the largest listings, and with a caller who tries to take every connection. test/quota.py takes them to the most submissions, and the most files set aside. test/working_project.py runs a fetched project, follows every short target on a real disk, and sends the most of the longest links.

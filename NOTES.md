@@ -1,7 +1,7 @@
 # Notes
 
 ## Open questions
-- **Should a virtual environment's link to its interpreter travel?** Python usually makes `bin/python3` a link to an absolute path, such as `/usr/bin/python3`. By the rule for links that's an `unsafe_link`, so the submission is incomplete until the team leaves out that link or the environment with `--skip`, or makes it with `venv --copies`.
+- **What should `fetch --only` do with a link that leads out of that folder?** `web/logo -> ../art/logo.png` is safe in the whole tree, but in web@red-1 it would break rule 11. Leaving it out would break rule 14, and changing it rule 12. So the fetch names the link, exits with 3 and makes no finished tree, and the organizer has to fetch a folder that's further up, or the whole submission.
 
 ## Rules that always hold
 1. Every byte that I listed is in exactly one active parcel.
@@ -17,6 +17,7 @@
 11. No link in a fetched tree leads out of it, even by way of other links, and a fetch never writes through a link.
 12. Links and executable bits arrive as they were listed, or the submission isn't complete.
 13. Nothing that I skip reaches the server, neither its name nor its bytes, except as a link's target.
+14. A finished tree of one folder has every entry that was listed in that folder, and no other.
 
 ## Other rules
 - A file that its owner may run is fetched with mode 755, less the umask. No other permission travels, and nor do times.
@@ -47,3 +48,7 @@
 - A repair leaves the damaged pack where it is, since its other blocks may still be in use.
 - A token that's listed for both a team and an organizer has only the team's rights.
 - `fetch` never overwrites a tree, and fails if the organizer's disk can't hold one of its names, links or executable bits, or takes two names for one. So it does if a server sends an unsafe link, or an entry below a link. It then leaves a folder that ends in `.partial`.
+- With `--only`, the rule for unsafe links is applied with that folder as the top. So a link that climbs out of it stops the fetch even if it comes back in, as `web/a -> ../web/b` does.
+- `--only` takes a folder's own path, and not one by way of a link. One that's over a path's 4,096 bytes is a bad option, and in `FETCH` it's `malformed`.
+- Two folders with the same last name get the same name as trees, so the second needs another `--into`. A last name that's too long for the disk once `@`, the usual name and `.partial` are added can only be fetched as part of a larger tree.
+- `fetch --only` fails if a server sends an entry that isn't inside the folder, even the folder's own row, and leaves its `.partial` folder.

@@ -46,6 +46,7 @@ A listing that's the same as the team's newest gets the same id, which is how to
 | `PARCEL id span` | `kind path offset length digest`, for each piece. The kind is `file`, `executable` or `folder`. A link's row is `link path target` |
 | `STATUS id` | `reason path offset length`, for each stretch of an entry that isn't stored. The reason is `waiting`, `changed`, `unreadable`, `unsupported`, `unsafe_link` or `no_room`. The `OK` line ends as a row of `LIST` does |
 | `FETCH id` | Every piece of a complete submission, as for `PARCEL`, with its bytes right after its line. If the server can't read one, `ERR lost` or `ERR down` takes the place of the next row |
+| `FETCH id path` | The same, for just the pieces inside that folder, with their paths as listed and without the folder's own row. No other file's bytes are read |
 
 ## Repairing
 These two requests are a team's, and are about its blocks, in whichever submissions have them. Each is followed by `count` pieces, in lines like the rows of `PARCEL`. They may be as many as a parcel holds: 4 MiB and 260 KiB, counting 4 KiB extra for each.
@@ -59,7 +60,7 @@ A refused request changes nothing. The server closes the connection after those 
 
 | `ERR` | Meaning |
 |-|-|
-| `malformed` * | The line isn't a request. |
+| `malformed` * | The line isn't a request, or the path in a `FETCH` isn't a proper one of at most 4,096 bytes. |
 | `bad_entry n` * | Line n of the listing isn't an entry, or that of a check or a repair isn't a piece. |
 | `too_large` * | A line, a listing, a parcel, a check or a repair is over its limit. |
 | `busy` * | Try again later. |
@@ -68,6 +69,7 @@ A refused request changes nothing. The server closes the connection after those 
 | `duplicate path`, `orphan path` | The path is listed twice, or its parent isn't a listed folder. |
 | `no_submission`, `no_parcel` | There's no such submission, or no active parcel with that span. |
 | `incomplete` | The submission can't be fetched yet. `STATUS` says why. |
+| `no_folder` | The submission is complete, but doesn't list that path as a folder. |
 | `lost path` | A block of this file is damaged or missing on the server's disk. Its team can repair it. |
 | `mismatch` | A repair's bytes aren't those of its pieces. |
 | `superseded` | The team has sent a newer listing. |

@@ -26,6 +26,11 @@ fn is_plain_path(text: Str) -> Bool {
 // between "a" and "a/b", so a slash is sorted as NUL, which no path has.
 pub fn tree_order_key(path: Str) -> Text { path.replace("/", "\u{0}") }
 
+// Returns the rest of a path that's inside the folder. A folder isn't inside itself.
+pub fn path_inside(folder: Str, path: Str) -> Str? {
+  (try path.strip_prefix(folder)).strip_prefix("/")
+}
+
 // What can be wrong with an entry.
 pub type Fault =
   | changed      // Its bytes aren't the ones that were listed.
@@ -72,6 +77,8 @@ pub data Piece {
   length: BlockLength,
   digest: Digest,
 }
+
+pub fn Piece.is_folder_at(self, path: Str) -> Bool { @kind is :folder and @path == path }
 
 // Pieces with the same block have the same bytes, wherever they are.
 pub type Block = (Digest, Int)

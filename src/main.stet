@@ -43,7 +43,8 @@ claim before State.plan(_, id) inside handle_connection { reader_of(id.team) }
 claim before State.contents(_, id, _) inside handle_connection { reader_of(id.team) }
 claim before State.all_pieces(_, id) inside handle_connection { reader_of(id.team) }
 claim before State.omissions_of(_, id) inside handle_connection { reader_of(id.team) }
-claim before State.located_page(_, id, _) inside handle_connection { reader_of(id.team) }
+claim before State.bounds_of(_, id, _) inside handle_connection { reader_of(id.team) }
+claim before State.located_page(_, id, _, _) inside handle_connection { reader_of(id.team) }
 claim before State.new_pieces(team: team) inside handle_connection { writer_of(team) }
 claim before State.locate(team: team) inside handle_connection { writer_of(team) }
 claim before State.submit(team: team) inside handle_connection { writer_of(team) }

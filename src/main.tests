@@ -550,6 +550,81 @@ test "a pack that the server may not open isn't taken for a lost one" {
   })
 }
 
+// ## One folder
+
+fn store_empty_entries(listed: [Entry]) {
+  expect submit("red", listed) == "OK red/1"
+  expect put("red", "red/1 0-{listed.size}", "") == "OK stored"
+}
+
+test "a folder's rows have their paths as listed, and only a listed folder has any" {
+  with_server(() => {
+    store_empty_entries([folder("a b"), file("a b/x", ""), file("c", ""), link("d", "a b")])
+    for path in ["c", "nothing", "a", "a%20b/x", "d", "x"] {
+      expect ask("ann", "FETCH red/1 {path}") == "ERR no_folder"
+    }
+
+    for name in ["ann", "red"] {
+      expect ask(name, "FETCH red/1 a%20b") == "OK\nfile a%20b/x 0 0 {digest("")}\nEND"
+    }
+  })
+}
+
+test "a folder's path has to be a proper one" {
+  path: Text =
+    each("../x", "/a", "a/", "./a", "a//b", ".", "", "a%00", "%ff", "a b", "a".repeat(4_097))
+  with_server(() => {
+    store_empty_entries([folder("a")])
+    reply = write_bytes("ann", "FETCH red/1 {path}\nLIST\n", 1s)
+    expect reply.bytes() == "ERR malformed\n" and reply.is_closed()
+  })
+}
+
+test "the other refusals come before no_folder, and don't show whether the folder is there" {
+  path = each("src", "nothing")
+  with_server(() => {
+    pipe = Entry { path: "pipe", content: :omitted(:unsupported) }
+    expect submit("red", [folder("src"), file("src/a", "1"), pipe]) == "OK red/1"
+    expect put("red", "red/1 0-2", "1") == "OK stored"
+    expect ask("ann", "FETCH red/1 {path}") == "ERR incomplete"
+    expect ask("ann", "FETCH red/2 {path}") == "ERR no_submission"
+
+    expect submit("red", [folder("src"), file("src/a", "1")]) == "OK red/2"
+    for number in 1..=3 {
+      expect ask("blue", "FETCH red/{number} {path}") == "ERR denied"
+    }
+  })
+}
+
+test "damage to its neighbors in the same pack doesn't keep a folder from being fetched" {
+  with_server(() => {
+    listed = [
+      file("a", "one"),
+      folder("b"),
+      file("b/x", "two"),
+      folder("b.c"),
+      file("b.c/x", "six"),
+    ]
+    expect submit("red", listed) == "OK red/1"
+    expect put("red", "red/1 0-5", "onetwosix") == "OK stored"
+    for path in pack_paths() { main_host().write_file(path, "???two") }
+    expect ask("ann", "FETCH red/1 b") == "OK\nfile b/x 0 3 {digest("two")}\ntwoEND"
+    expect ask("ann", "FETCH red/1 b.c") == "ERR lost b.c/x"
+  })
+}
+
+test "a folder is fetched whole, wherever the pages of its listing begin and end" {
+  (before_count, inside_count) = (each(0, 126, 127, 128), each(0, 1, 127, 128, 300))
+  with_server(() => {
+    paths = List.filled_by(inside_count, i => "web/{i.zero_pad(3)}")
+    earlier = List.filled_by(before_count, i => file("{i}", ""))
+    later: List<Entry> = each([], [file("web.txt", "")])
+    store_empty_entries(earlier + [folder("web")] + paths.map(path => file(path, "")) + later)
+    rows = paths.map(path => "file {path} 0 0 {digest("")}\n").join("")
+    expect ask("ann", "FETCH red/1 web") == "OK\n{rows}END"
+  })
+}
+
 // ## Links
 
 test "a link is a piece with no bytes, whose row is the line that listed it" {
@@ -768,7 +843,7 @@ fn told_to_blue(actions: [(Team, Action)], data: Str) -> List<Text> {
   replies.push(ask("blue", "LIST"))
   for id in ["blue/1", "blue/2", "red/1", "red/2"] {
     questions = "PLAN {id}\nPARCEL {id} 0-1\nPARCEL {id} 0-2\nSTATUS {id}\nFETCH {id}"
-    replies.push(ask("blue", questions))
+    replies.push(ask("blue", "{questions}\nFETCH {id} a"))
   }
 
   for team in Team.all { scenarios.close(team.name) }

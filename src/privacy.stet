@@ -3,7 +3,7 @@
 //
 // main.stet proves that a team's requests reach only its own submissions, and each of State's
 // changes claims to leave the other teams' rows as they were.
-import /share/entries { Piece }
+import /share/entries { EntryPath, Piece }
 import /share/ids { Span, SubmissionId }
 import ./rejection { Rejection }
 import ./state { State }
@@ -61,10 +61,19 @@ pub fn status_is_private(a: State, b: State, id: SubmissionId) -> Bool fails not
     and a.omissions_of(id) == b.omissions_of(id)
 }
 
-pub fn pages_are_private(a: State, b: State, id: SubmissionId, number: Size) -> Bool fails nothing {
+pub fn bounds_are_private(a: State, b: State, id: SubmissionId, folder: EntryPath?) -> Bool
+    fails nothing {
   claim if look_alike(a, b, id.team) { result }
 
-  answer(() => a.located_page(id, number)) == answer(() => b.located_page(id, number))
+  answer(() => a.bounds_of(id, folder)) == answer(() => b.bounds_of(id, folder))
+}
+
+pub fn pages_are_private(a: State, b: State, id: SubmissionId, first: Size, end: Size) -> Bool
+    fails nothing {
+  require first < end
+  claim if look_alike(a, b, id.team) { result }
+
+  answer(() => a.located_page(id, first, end)) == answer(() => b.located_page(id, first, end))
 }
 
 pub fn blocks_are_private(a: State, b: State, team: Text, pieces: [Piece]) -> Bool fails nothing {

@@ -1,7 +1,7 @@
 // The requests that only read. Each is answered with OK, a line for each row, and END.
 import server/listener { Connection }
 import server/store
-import /share/entries { Piece }
+import /share/entries { EntryPath, Piece }
 import /share/ids { Span, SubmissionId }
 import /share/wire
 import ./access { Caller }
@@ -58,10 +58,18 @@ fn obstacle_line(obstacle: obstacles.Obstacle) -> Text {
 }
 
 // A complete submission never changes, so each page can be read from the latest state.
-pub fn fetch(edit connection: Connection, caller: Caller, id: SubmissionId, packs: Packs) {
+pub fn fetch(
+  edit connection: Connection,
+  caller: Caller,
+  id: SubmissionId,
+  folder: EntryPath?,
+  packs: Packs,
+) {
   caller.check_may_see(id)
-  var unsent = copy "OK\n".bytes, number: Size = 0
-  while store.read_state(database.state(), state => state.located_page(id, number)) is some(page) {
+  (first, end) = store.read_state(database.state(), state => state.bounds_of(id, folder))
+  var unsent = copy "OK\n".bytes, next = first
+  while next < end {
+    page = store.read_state(database.state(), state => state.located_page(id, next, end))
     for (piece, location) in page {
       unsent.extend("{wire.piece_line(piece)}\n")
       unsent.extend(packs.read(piece, location) catch Lost(lost) {
@@ -72,7 +80,7 @@ pub fn fetch(edit connection: Connection, caller: Caller, id: SubmissionId, pack
       send_if_large(edit connection, edit unsent)
     }
 
-    number += 1
+    next += page.size
   }
 
   connection.send(concat([unsent, "END\n"]))

@@ -13,6 +13,7 @@ pub type Rejection =
   | no_submission          // There's no such submission.
   | no_parcel              // No active parcel has this span.
   | incomplete             // Only a complete submission can be fetched.
+  | no_folder              // The submission has no folder with this path.
   | lost(ListedPath)       // A block of this file is damaged or missing on the server's disk.
   | mismatch               // A repair's bytes aren't those of its pieces.
   | superseded             // The team has sent a newer listing.
@@ -30,6 +31,7 @@ pub fn Rejection.line(self) -> Text {
     :no_submission => "ERR no_submission"
     :no_parcel => "ERR no_parcel"
     :incomplete => "ERR incomplete"
+    :no_folder => "ERR no_folder"
     :lost(path) => "ERR lost {wire.path_word(path)}"
     :mismatch => "ERR mismatch"
     :superseded => "ERR superseded"

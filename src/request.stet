@@ -1,5 +1,5 @@
 // The first line of a request. PROTOCOL.md describes each.
-import /share/entries { Fault }
+import /share/entries { EntryPath, Fault }
 import /share/ids { parse_size, Span, SubmissionId }
 import /share/wire { parse_fault }
 
@@ -12,7 +12,7 @@ pub type Request =
   | plan(SubmissionId)
   | contents(SubmissionId, Span)
   | status(SubmissionId)
-  | fetch(SubmissionId)
+  | fetch(SubmissionId, folder: EntryPath?)
   | list
 
 pub fn parse(line: [u8]) -> Request? {
@@ -29,7 +29,9 @@ pub fn parse(line: [u8]) -> Request? {
     ["PLAN", id] => :plan(try SubmissionId.read(id))
     ["PARCEL", id, span] => :contents(try SubmissionId.read(id), try Span.read(span))
     ["STATUS", id] => :status(try SubmissionId.read(id))
-    ["FETCH", id] => :fetch(try SubmissionId.read(id))
+    ["FETCH", id] => :fetch(try SubmissionId.read(id), none)
+    ["FETCH", id, path] =>
+      :fetch(try SubmissionId.read(id), some(try EntryPath.of(try path.percent_decode())))
     ["LIST"] => :list
     else => none
   }

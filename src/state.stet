@@ -5,7 +5,9 @@ part state_rules, proofs/state
 import sha256
 import server/saved_state
 import server/store { OnDisk, Table }
-import /share/entries { Digest, Fault, one_of_each_block, Piece }
+import /share/entries {
+  Digest, EntryPath, Fault, one_of_each_block, path_inside, Piece, tree_order_key,
+}
 import /share/ids { Span, SubmissionId }
 import /share/planner
 import /share/wire { Outcome }
@@ -191,24 +193,54 @@ pub fn State.omissions_of(self, id: SubmissionId) -> List<Omission> {
   rows.map(row => row.1)
 }
 
-// Returns one page of a complete submission's pieces, and where each is, or none after the last.
-pub fn State.located_page(self, id: SubmissionId, number: Size) -> List<(Piece, Location)>? {
+// Returns the positions at which the pieces to fetch begin and end: those inside the folder, or
+// else all of them. It searches, since a short request mustn't have a whole listing read outside a
+// turn.
+pub fn State.bounds_of(self, id: SubmissionId, folder: EntryPath?) -> (Size, Size) {
+  claim if folder is none { succeeds == @is_complete(id) }
+  claim if succeeds and folder is none { result == (0, @piece_count(id)) }
+
+  count = @complete_submission(id).piece_count
+  path = folder else return (0, count)
+
+  // The pieces are in tree order, so the folder's own is followed by all that's inside it.
+  at = count.partition_point(i => tree_order_key(@piece(id, i).path) < tree_order_key(path))
+  if at == count or not @piece(id, at).is_folder_at(path) { fail Rejection.no_folder }
+  end = count.partition_point(i => i <= at or path_inside(path, @piece(id, i).path) is not none)
+  (at + 1, end)
+}
+
+fn State.piece(self, id: SubmissionId, index: Size) -> Piece {
+  @pieces_between(id, index, index + 1)[0]
+}
+
+// Returns a complete submission's pieces from `first`, and where each is. It stops at `end`, or at
+// the end of a page if that comes sooner.
+pub fn State.located_page(
+  self,
+  id: SubmissionId,
+  first: Size,
+  end: Size,
+) -> List<(Piece, Location)> {
+  require first < end
   claim succeeds == @is_complete(id)
-  claim if succeeds and @is_valid() {
-    (result is not none) == (number * page_size < @piece_count(id))
+  claim if succeeds { 1 <= result.size <= min(end - first, page_size) }
+  claim if succeeds {
+    @lists(id, first, first + result.size, result.map(pair => pair.0))
+      and every (piece, location) in result { @block_for(id.team, piece) == location }
   }
 
-  claim if succeeds and @is_valid() and result is some(located) {
-    first = number * page_size
-    @lists(id, first, min(first + page_size, @piece_count(id)), located.map(pair => pair.0))
-      and every (piece, location) in located { @block_for(id.team, piece) == location }
-  }
-
-  if @submission(id).completed_at is none { fail Rejection.incomplete }
-  page = try @pages.get(part_key(id, number))
-  page.pieces.map(piece => {
+  _ = @complete_submission(id)
+  pieces = @pieces_between(id, first, min(end, (first + 1).round_up(page_size)))
+  pieces.map(piece => {
     (piece, @blocks.get(block_key(id.team, piece)) else panic("a stored piece has a block"))
   })
+}
+
+fn State.complete_submission(self, id: SubmissionId) -> Submission {
+  submission = @submission(id)
+  if submission.completed_at is none { fail Rejection.incomplete }
+  submission
 }
 
 // Returns those of the pieces whose blocks the team hasn't stored yet.

@@ -2,7 +2,7 @@ import random
 import /share/entries { block_size, Entry }
 import ./obstacles { Obstacle }
 import ./quota_model { File, Files, FullBlocks, listing_of, Model, Step, Steps }
-import ./samples { file, link, tiny_files }
+import ./samples { file, folder, link, tiny_files }
 import ./trees { Health, Node, Nodes, Tree }
 
 const red = SubmissionId { team: "red", number: 1 }
@@ -218,6 +218,70 @@ test "a bad large file doesn't hold back the neighbors in its first and last par
 
 test "bad files are found among several parcels of tiny ones" {
   check_isolation(List.filled_by(4, i => :tiny_files(700, 233 * i, :changed(0))), 1)
+}
+
+// ## One folder, against a plain model
+
+// Each name but the last begins with the first, and goes on with a byte on either side of a slash.
+table Name | text: Str {
+  plain    | "a"
+  control  | "a\u{1}"
+  dotted   | "a.a"
+  numbered | "a0"
+  accented | "a\u{e9}"
+  other    | "b"
+}
+
+type Names = List<Name> where 1 <= it.size <= 3
+type Leaf = folder | link | file | large_file
+type Leaves = List<(Names, Leaf)> where it.size <= 12
+
+fn path_of(names: [Name]) -> Text { names.map(name => name.text).join("/") }
+
+// A path that has another below it is a folder.
+fn entries_of(leaves: [(Names, Leaf)]) -> Map<Text, Entry> {
+  var listed = Map<Text, Entry>()
+  for (names, leaf) in leaves {
+    path = path_of(names)
+    listed[path] = match leaf {
+      :folder => folder(path)
+      :link => link(path, ".")
+      :file => file(path, "")
+      :large_file => Entry {
+        path,
+        content: :file(70 * block_size, List.filled(70, [u8(0); 32]), is_executable: false),
+      }
+    }
+  }
+
+  for (names, _) in leaves {
+    for depth in 1..names.size {
+      listed[path_of(names[..depth])] = folder(path_of(names[..depth]))
+    }
+  }
+
+  listed
+}
+
+test "in any tree, a folder's bounds hold just the pieces that are listed below it" (
+  leaves: Leaves,
+) {
+  listed = entries_of(leaves)
+  listing = Listing(listed.values())
+  var state = State {}
+  _ = state.submit("red", listing, quota, now)
+  send_parcels(edit state, red)
+
+  for path in listed.keys() + Name.all.map(name => copy name.text) {
+    if listed.get(path)?.content is not some(:folder) {
+      expect state.bounds_of(red, path) fails :no_folder
+      continue
+    }
+
+    (first, end) = state.bounds_of(red, path)
+    expect listing.pieces[first..end]
+      == listing.pieces.filter(piece => piece.path.starts_with("{path}/"))
+  }
 }
 
 // ## The quota, against a plain model

@@ -102,7 +102,7 @@ fn answer_request(edit connection: Connection, caller: Caller, setup: Setup) {
     :plan(id) => queries.plan(edit connection, caller, id)
     :contents(id, span) => queries.contents(edit connection, caller, id, span)
     :status(id) => queries.status(edit connection, caller, id)
-    :fetch(id) => queries.fetch(edit connection, caller, id, setup.packs)
+    :fetch(id, folder) => queries.fetch(edit connection, caller, id, folder, setup.packs)
     :list => queries.list(edit connection, caller)
   }
 }

@@ -1,6 +1,8 @@
 import cli
 import io
+import printf
 import settings
+import /share/entries { EntryPath }
 import /share/ids { SubmissionId }
 import ./fetching
 import ./repairing
@@ -20,18 +22,19 @@ data Options {
 Options is cli.Cli { command as "COMMAND" }
 
 type Action =
-  | send(folder: cli.File, Sending)  // submit a folder, or carry on with one that was interrupted
-  | list  // list the submissions that you may see
-  | status(id: SubmissionId)  // say what keeps a submission from being complete
-  | fetch(id: SubmissionId, Destination)  // save a complete submission as a folder
+  | send(folder: cli.File, Sending)    // submit a folder, or carry on with one that was interrupted
+  | list                               // list the submissions that you may see
+  | status(id: SubmissionId)           // say what keeps a submission from being complete
+  | fetch(id: SubmissionId, Fetching)  // save a complete submission as a folder
 
 data Sending {
   repair: Bool,             // also restore whatever the server's disk has lost of this folder
   skip: List<cli.AnyText>,  // leave out what matches, such as .env, '*.log' or ./build
 }
 
-data Destination {
-  into: cli.File,  // the folder to put it in
+data Fetching {
+  into: cli.File,      // the folder to put it in
+  only: cli.AnyText?,  // save just what's inside this folder of it, such as apps/web
 }
 
 fn main() -> u8 {
@@ -55,9 +58,13 @@ fn run(server: Server, action: Action) -> u8 {
       if is_sound { code } else { 3 }
     }
     :status(id) => report(server, id)
-    :fetch(id, Destination { into }) => {
+    :fetch(id, Fetching { into, only }) => {
+      folder = only.map(text => parse_folder(text.text())) catch e { return cli.report(e) }
       if not reports.print_status(server, id) { return 1 }
-      Console.print("saved as {into.text()}/{fetching.fetch(server, id, into.path())}")
+      name = fetching.fetch(server, id, folder, into.path())
+
+      // The team chose the folder's name.
+      Console.print("saved as {into.text()}/{printf.replace_control_chars(name)}")
       0
     }
     :list => {
@@ -69,6 +76,11 @@ fn run(server: Server, action: Action) -> u8 {
 
 fn parse_pattern(text: Str) -> Pattern {
   Pattern.parse(text) else fail cli.invalid("client", "--skip {text} has an empty name, . or ..")
+}
+
+fn parse_folder(text: Str) -> EntryPath {
+  EntryPath.of(text.trim_suffix("/").trim_prefix("./"))
+    else fail cli.invalid("client", "--only {text} has an empty name, . or .., or is too long")
 }
 
 fn report(server: Server, id: SubmissionId) -> u8 {

@@ -841,6 +841,171 @@ test "a repair leaves out what's skipped" {
   })
 }
 
+// ## One folder
+
+fn fetch_only(folder: Str, number: Int = 1) -> CommandResult {
+  client("ann", "fetch red/{number} --only {folder} --into in")
+}
+
+fn names_in(folder: Path) -> List<Text> {
+  host("ann").run_function(() => io.list_names(folder)).sorted()
+}
+
+// Sends red/1, which has names that begin as its web folder's does. Ann has an empty folder, `in`.
+fn with_web_project(scene: fn()) {
+  with_small_quota(() => {
+    for path in ["README", "web.txt", "web2/x", "web/index.html"] {
+      host("red").write_file("app/{path}", path)
+    }
+
+    write_random("app/web/js/app.js", 300 << 10, 1)
+    host("red").edit_disk(disk => { disk.folders["app/web/empty"] = true })
+    expect client("red", "send app").exit_code == 0
+    host("ann").edit_disk(disk => { disk.folders["in"] = true })
+    scene()
+  })
+}
+
+test "one folder is fetched as a tree of its own, but never over one that's there" {
+  with_web_project(() => {
+    host("ann").write_file("in/web@red-1.partial/stale", "from a fetch that was killed")
+    fetched = fetch_only("web")
+    expect fetched.exit_code == 0
+    expect fetched.stdout == client("ann", "status red/1").stdout + "saved as in/web@red-1\n"
+    web = contents_on("ann", "in/web@red-1")
+    expect web.map(pair => pair.0[..]) == ["empty", "index.html", "js", "js/app.js"]
+    expect web == contents_on("red", "app/web")
+
+    expect fetch_only("./web/").exit_code == 3
+    expect contents_on("ann", "in/web@red-1") == web
+
+    expect fetch_only(each("web/js", "./web/js", "web/js/")).exit_code == 0
+    expect contents_on("ann", "in/js@red-1") == contents_on("red", "app/web/js")
+    expect fetch_only("web/empty").exit_code == 0
+    expect names_in("in/empty@red-1").is_empty()
+
+    expect client("ann", "fetch red/1 --into in").exit_code == 0
+    expect contents_on("ann", "in/red-1") == contents_on("red", "app")
+    expect names_in("in") == ["empty@red-1", "js@red-1", "red-1", "web@red-1"]
+  })
+}
+
+test "a path that isn't a folder's is named, and nothing is saved" {
+  with_web_project(() => {
+    for path in ["README", "js", "w*"] {
+      fetched = fetch_only("'{path}'")
+      expect fetched.exit_code == 3
+      expect fetched.stderr == "client: {path} isn't a folder of that submission\n"
+      expect names_in("in").is_empty()
+    }
+  })
+}
+
+test "a folder with an empty name, . or .. is a bad option" {
+  with_web_project(() => {
+    for path in ["../x", "/web", ".", "", "./", "/", "web//", "././web", "web/.", "web//js"] {
+      fetched = fetch_only("'{path}'")
+      expect fetched.exit_code == 2 and fetched.stdout == "" and fetched.stderr.contains("--only")
+    }
+  })
+}
+
+test "a folder's name may be odd, and can't control the organizer's terminal" {
+  with_small_quota(() => {
+    host("red").write_file("app/-a b/100% \u{1b}[2J/x", "text")
+    expect client("red", "send app").exit_code == 0
+    expect fetch_only("'-a b/100% \u{1b}[2J'").stdout.ends_with("as in/100% \u{fffd}[2J@red-1\n")
+    expect host("ann").read_file("in/100% \u{1b}[2J@red-1/x") == "text"
+  })
+}
+
+test "a folder of an incomplete submission isn't fetched, even if all of it is stored" {
+  with_project(() => {
+    make_link("app/abs", "/etc")
+    sent = client("red", "send app")
+    fetched = fetch_only(each("src", "nothing"))
+    expect fetched.exit_code == 1 and fetched.stdout == sent.stdout
+    expect mode_on("ann", "in") is none
+  })
+}
+
+test "only damage inside a folder stops its fetch, which names the file as it was listed" {
+  with_small_quota(() => {
+    host("red").write_file("app/src/a", "hello")
+    expect client("red", "send app").exit_code == 0
+    earlier = packs()
+    write_random("app/demo.mp4", mib, 1)
+    write_random("app/talk.mp4", mib, 2)
+    expect client("red", "send app").stdout.starts_with("red/2 complete ")
+
+    scenarios.send_sigterm()
+    for path, _ in packs() {
+      if not earlier.has(path) { remove_pack(path) }
+    }
+
+    scenarios.start([])
+    expect_fetch_to_name(2, "demo.mp4")
+    expect fetch_only("src", number: 2).exit_code == 0
+    expect contents_on("ann", "in/src@red-2") == contents_on("red", "app/src")
+
+    for path, _ in packs() { remove_pack(path) }
+    fetched = fetch_only("src")
+    expect fetched.exit_code == 3
+    expect fetched.stderr.starts_with("client: src/a is damaged or missing on the server. ")
+    expect mode_on("ann", "in/src@red-1") is none
+  })
+}
+
+test "a folder's links and executable files arrive" {
+  with_small_quota(() => {
+    host("red").write_file("app/tools/cli/run.sh", "#!/bin/sh\necho hi\n")
+    set_mode("app/tools/cli/run.sh", 0o755)
+    make_link("app/tools/bin/run", "../cli/run.sh")
+    make_link("app/tools/bin/top", "..")
+    make_link("app/up", "tools")
+    expect client("red", "send app").exit_code == 0
+    expect fetch_only("tools").exit_code == 0
+    expect contents_on("ann", "in/tools@red-1") == contents_on("red", "app/tools")
+    expect mode_on("ann", "in/tools@red-1/cli/run.sh") == 0o755
+  })
+}
+
+test "a link that climbs out of the folder is named, and is fetched only with one further up" {
+  (path, target) = each(("a", "../x"), ("a", ".."), ("a", "../web/b"), ("js/a", "../../x"))
+  with_small_quota(() => {
+    make_link("app/apps/web/{path}", target)
+    expect client("red", "send app").exit_code == 0
+    fetched = fetch_only("apps/web")
+    expect fetched.exit_code == 3
+    expect fetched.stderr.starts_with("client: apps/web/{path} is a link that climbs out of ")
+    expect names_in("in") == ["web@red-1.partial"]
+    expect contents_on("ann", "in").all(pair => pair.1 is :folder)
+
+    expect fetch_only("apps").exit_code == 0
+    expect contents_on("ann", "in/apps@red-1") == contents_on("red", "app/apps")
+  })
+}
+
+test "of several fetches at once, each tree is saved whole by just one" {
+  with_web_project(() => {
+    folders = ["web", "./web", "web/js"]
+    codes = simulate(only: [], () => tasks.map(folders, folder => fetch_only(folder).exit_code))
+    expect codes[..2].sorted() == [0, 3] and codes[2] == 0
+    expect names_in("in") == ["js@red-1", "web@red-1"]
+    expect contents_on("ann", "in/web@red-1") == contents_on("red", "app/web")
+    expect contents_on("ann", "in/js@red-1") == contents_on("red", "app/web/js")
+  })
+}
+
+test "a folder is found in what an earlier version stored" {
+  (data, paths): ([(Str, [u8])], List<Text>) =
+    each((old_data[..], List.filled_by(8, i => "{i}.txt")), (data_before_links[..], ["main.txt"]))
+  with_data(data, () => {
+    expect fetch_only("src").exit_code == 0
+    expect names_in("in/src@red-1") == paths
+  })
+}
+
 // ## A server that can't be trusted
 
 // Says that any submission is complete, and answers FETCH with these rows.
@@ -869,9 +1034,9 @@ fn empty_row(kind: Str, path: Str, offset: Int = 0) -> Text {
 }
 
 // Runs `scene` with the exit code of a fetch from the stand-in.
-fn after_fetch_of(rows: [Text], scene: fn(Int)) {
+fn after_fetch_of(rows: [Text], options: Str = "", scene: fn(Int)) {
   scenarios.run(() => stand_in(rows), other_programs: _ => main(), () => {
-    scene(client("ann", "fetch red/1 --into inbox").exit_code)
+    scene(client("ann", "fetch red/1 --into inbox {options}").exit_code)
   })
 }
 
@@ -895,6 +1060,20 @@ test "a fetch refuses an entry that's below a link, or in its place" {
     expect exit_code == 3
     expect contents_on("ann", "inbox").map(pair => pair.0[..])
       == ["red-1.partial", "red-1.partial/a", "red-1.partial/d"]
+  })
+}
+
+test "a fetch of one folder refuses an entry that isn't inside it" {
+  stray: Text = each(
+    empty_row("file", "web2/x"),
+    empty_row("file", "webx"),
+    empty_row("file", "x"),
+    empty_row("file", "apps/web/x"),
+    empty_row("folder", "web"),
+  )
+  after_fetch_of(each([stray], [empty_row("file", "web/a"), stray]), "--only web", exit_code => {
+    expect exit_code == 3
+    expect names_in("inbox") == ["web@red-1.partial"]
   })
 }
 

@@ -12,6 +12,7 @@ pub type ServerError =
   | refused(Text)     // It replied with ERR and these words.
   | unexpected(Text)  // It sent a line that the protocol doesn't allow there.
   | damaged(Text)     // The bytes that arrived for this path don't match their digest.
+  | outside(Text)     // It sent this path, which isn't inside the folder that was asked for.
   | lost(Text)        // Its own copy of the file with this path is damaged or missing.
 
 pub ServerError is Shown {
@@ -20,6 +21,7 @@ pub ServerError is Shown {
       :refused(words) => "the server refused: {system.unquoted_line(words)}"
       :unexpected(line) => "the server sent something unexpected: {line}"
       :damaged(path) => "{path} was damaged on its way from the server"
+      :outside(path) => "the server sent {path}, which isn't inside that folder"
       :lost(path) => {
         name = system.unquoted_line(path)  // A quoted one would be cut short if it's long.
         "{name} is damaged or missing on the server. Its team can repair it with send DIR --repair"

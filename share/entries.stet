@@ -26,8 +26,16 @@ fn is_plain_path(text: Str) -> Bool {
 // between "a" and "a/b", so a slash is sorted as NUL, which no path has.
 pub fn tree_order_key(path: Str) -> Text { path.replace("/", "\u{0}") }
 
-// Returns the rest of a path that's inside the folder. A folder isn't inside itself.
+// A folder isn't inside itself.
+pub spec fn is_inside(folder: [u8], path: [u8]) -> Bool {
+  path.size > folder.size and path[..folder.size] == folder and path[folder.size] == '/'
+}
+
+// Returns the rest of a path that's inside the folder.
 pub fn path_inside(folder: Str, path: Str) -> Str? {
+  claim (result is not none) == is_inside(folder, path)
+  claim if result is some(rest) { path.bytes == folder.bytes + ['/'] + rest.bytes }
+
   (try path.strip_prefix(folder)).strip_prefix("/")
 }
 

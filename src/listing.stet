@@ -2,7 +2,9 @@
 part proofs/listing
 
 import sha256
-import /share/entries { Digest, Entry, ListedPath, Fault, Piece, tree_order_key }
+import /share/entries {
+  Digest, Entry, EntryPath, is_inside, ListedPath, Fault, Piece, tree_order_key,
+}
 import /share/wire
 import ./rejection { Rejection }
 
@@ -23,6 +25,8 @@ pub type Listing {
   claim @pieces == @entries.flat_map(entry => entry.pieces())
   claim @omissions == @entries.filter_map(entry => omission_of(entry))
   claim @pieces.sum(piece => piece.length) == @entries.sum(entry => entry.size())
+  claim is_in_order(@entries) and @entries.all_distinct(entry => entry.path)
+  claim are_in_order(@pieces)
   claim @footprint == @entries.sum(entry => footprint_of(entry))
 
 // About how many bytes it takes to store the entry's description. Each piece repeats the path.
@@ -101,6 +105,9 @@ pub fn Listing.reduced_to(self, take kept: List<Entry>) -> Listing {
 }
 
 fn Listing.of_sorted(take sorted: List<Entry>, digest: Digest) -> Listing {
+  proved require is_in_order(sorted) and sorted.all_distinct(entry => entry.path)
+
+  proof pieces_keep_order(sorted)
   Listing {
     pieces: sorted.flat_map(entry => entry.pieces()),
     omissions: sorted.filter_map(entry => omission_of(entry)),

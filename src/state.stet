@@ -6,13 +6,16 @@ import sha256
 import server/saved_state
 import server/store { OnDisk, Table }
 import /share/entries {
-  Digest, EntryPath, Fault, one_of_each_block, path_inside, Piece, tree_order_key,
+  Digest, EntryPath, Fault, is_inside, one_of_each_block, path_inside, Piece, tree_order_key,
 }
 import /share/ids { Span, SubmissionId }
 import /share/planner
 import /share/wire { Outcome }
 import ./access { Caller, may_see }
-import ./listing { count_set_aside, is_reduction, Listing, Omission }
+import ./listing {
+  between_is_inside, count_set_aside, inside_comes_later, is_reduction, Listing, Omission, precedes,
+  sort_key,
+}
 import ./packs { Location, PackName }
 import ./parcels { Parcel }
 import ./rejection { Rejection }
@@ -200,17 +203,85 @@ pub fn State.bounds_of(self, id: SubmissionId, folder: EntryPath?) -> (Size, Siz
   claim if folder is none { succeeds == @is_complete(id) }
   claim if succeeds and folder is none { result == (0, @piece_count(id)) }
 
+  // Whether the folder is there matters only once the submission is found to be complete.
+  claim if @row(id) is none {
+    fails Rejection.no_submission
+  } else if not @is_complete(id) {
+    fails Rejection.incomplete
+  } else {
+    succeeds or fails Rejection.no_folder
+  }
+
+  // A folder is found exactly if it's listed, and the bounds begin after its own piece.
+  claim if @is_valid() and @is_complete(id) and folder is some(path) {
+    every index: Int {
+      @has_folder_at(id, index, path) == (succeeds and result.0 == index + 1)
+    }
+  }
+
+  // They hold every piece that's listed inside the folder, and no other.
+  claim if succeeds and @is_valid() and folder is some(path) {
+    (first, end) = result
+    first <= end <= @piece_count(id)
+      and every i in 0..@piece_count(id) { @has_inside(id, i, path) == (first <= i < end) }
+  }
+
   count = @complete_submission(id).piece_count
   path = folder else return (0, count)
 
   // The pieces are in tree order, so the folder's own is followed by all that's inside it.
+  at = @find_folder(id, path, count) else fail Rejection.no_folder
+  (at + 1, @end_of_folder(id, path, at, count))
+}
+
+fn State.find_folder(self, id: SubmissionId, path: EntryPath, count: Size) -> Size? {
+  proved require count == @piece_count(id)
+  claim if result is some(at) { @has_folder_at(id, at, path) }
+  claim if @is_valid() {
+    every index: Int { result == index or not @has_folder_at(id, index, path) }
+  }
+
   at = count.partition_point(i => tree_order_key(@piece(id, i).path) < tree_order_key(path))
-  if at == count or not @piece(id, at).is_folder_at(path) { fail Rejection.no_folder }
-  end = count.partition_point(i => i <= at or path_inside(path, @piece(id, i).path) is not none)
-  (at + 1, end)
+  prove at == 0 or @sorts_before(id, at - 1, path)
+  prove at == count or not @sorts_before(id, at, path)
+  proof if @is_valid() {
+    prove every index: Int { index == at or not @has_folder_at(id, index, path) } by {
+      folder_is_found(self, id, path, at, index)
+    }
+  }
+
+  if at < count and @piece(id, at).is_folder_at(path) { at } else { none }
+}
+
+fn State.end_of_folder(self, id: SubmissionId, path: EntryPath, at: Size, count: Size) -> Size {
+  proved require count == @piece_count(id) and @has_folder_at(id, at, path)
+  claim at < result <= count
+  claim if @is_valid() {
+    every i in 0..count { @has_inside(id, i, path) == (at < i < result) }
+  }
+
+  end = count.partition_point(i => i <= at or @is_piece_inside(id, i, path))
+  prove at < end
+  prove end == at + 1 or @has_inside(id, end - 1, path)
+  prove end == count or not @has_inside(id, end, path)
+  proof if @is_valid() {
+    prove every i in 0..count { @has_inside(id, i, path) == (at < i < end) } by {
+      inside_is_a_run(self, id, path, at, end, i)
+    }
+  }
+
+  end
+}
+
+fn State.is_piece_inside(self, id: SubmissionId, index: Size, folder: Str) -> Bool {
+  claim result == @has_inside(id, index, folder)
+
+  path_inside(folder, @piece(id, index).path) is not none
 }
 
 fn State.piece(self, id: SubmissionId, index: Size) -> Piece {
+  claim @piece_at(id, index) == result
+
   @pieces_between(id, index, index + 1)[0]
 }
 

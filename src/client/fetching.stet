@@ -81,6 +81,12 @@ fn ask_for_tree(edit session: Session, id: SubmissionId, only: EntryPath?) {
 // Returns the piece as it is in a tree whose top is `folder`. A link that was safe in the whole
 // submission may not be safe there.
 fn relative_to(folder: EntryPath, piece: Piece) -> Piece {
+  // It's the same piece, at the rest of its path.
+  claim if succeeds {
+    piece.path.bytes == folder.bytes + ['/'] + result.path.bytes
+      and result == Piece { ..piece, path: result.path }
+  }
+
   path = path_inside(folder, piece.path) else fail ServerError.outside(piece.path)
   if piece.kind is :link(target) and not links.is_safe(path, target) {
     fail FolderError.link_climbs_out(piece.path)

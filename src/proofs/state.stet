@@ -10,7 +10,11 @@ pub spec fn State.is_valid(self) -> Bool {
 pub proof fn new_state_is_valid() { claim State {}.is_valid() }
 
 pub spec fn State.is_sound(self, id: SubmissionId) -> Bool {
-  @has_whole_listing(id) and @is_tiled(id, @piece_count(id)) and @is_counted(id) and @has_blocks(id)
+  @has_whole_listing(id)
+    and @is_in_order(id)
+    and @is_tiled(id, @piece_count(id))
+    and @is_counted(id)
+    and @has_blocks(id)
 }
 
 // ## Rows
@@ -57,6 +61,23 @@ spec fn State.has_whole_listing(self, id: SubmissionId) -> Bool {
   }
 }
 
+// Its pieces are in tree order, which the search for a folder relies on.
+spec fn State.is_in_order(self, id: SubmissionId) -> Bool {
+  opaque
+  every j in 0..@piece_count(id) {
+    every i in 0..j {
+      @piece_at(id, i) is some(a) and @piece_at(id, j) is some(b) and precedes(a, b)
+    }
+  }
+}
+
+pub spec fn State.has_folder_at(self, id: SubmissionId, index: Int, path: Str) -> Bool {
+  0 <= index < @piece_count(id)
+    and @piece_at(id, index) is some(piece)
+    and piece.kind is :folder
+    and piece.path == path
+}
+
 pub spec fn State.has_same_listing(self, other: State, id: SubmissionId) -> Bool {
   @piece_count(id) == other.piece_count(id)
     and @omission_count(id) == other.omission_count(id)
@@ -65,6 +86,83 @@ pub spec fn State.has_same_listing(self, other: State, id: SubmissionId) -> Bool
       @page_at(id, number) == other.page_at(id, number)
         and @omission_at(id, number) == other.omission_at(id, number)
     }
+}
+
+spec fn State.sorts_before(self, id: SubmissionId, index: Int, path: Str) -> Bool {
+  @piece_at(id, index) is some(piece) and sort_key(piece.path.bytes) < sort_key(path.bytes)
+}
+
+pub spec fn State.has_inside(self, id: SubmissionId, index: Int, folder: Str) -> Bool {
+  @piece_at(id, index) is some(piece) and is_inside(folder, piece.path)
+}
+
+proof fn ordered_pair(state: State, id: SubmissionId, i: Int, j: Int) {
+  require state.is_valid(), 0 <= i < j < state.piece_count(id)
+  claim state.piece_at(id, i) is some(a) and state.piece_at(id, j) is some(b) and precedes(a, b)
+}
+
+// A folder's piece can only be the first that doesn't sort before its path.
+proof fn folder_is_found(state: State, id: SubmissionId, path: EntryPath, at: Size, index: Int) {
+  require state.is_valid(), at <= state.piece_count(id)
+  require at == 0 or state.sorts_before(id, at - 1, path)
+  require at == state.piece_count(id) or not state.sorts_before(id, at, path)
+  claim if state.has_folder_at(id, index, path) { index == at }
+
+  if 0 <= index < at - 1 { ordered_pair(state, id, index, at - 1) }
+  if at < index < state.piece_count(id) { ordered_pair(state, id, at, index) }
+}
+
+// What's inside the folder at `at` runs from there to the first piece that isn't.
+proof fn inside_is_a_run(
+  state: State,
+  id: SubmissionId,
+  path: EntryPath,
+  at: Size,
+  end: Size,
+  index: Size,
+) {
+  require state.is_valid(), state.has_folder_at(id, at, path)
+  require at < end <= state.piece_count(id), index < state.piece_count(id)
+  require end == at + 1 or state.has_inside(id, end - 1, path)
+  require end == state.piece_count(id) or not state.has_inside(id, end, path)
+  claim state.has_inside(id, index, path) == (at < index < end)
+
+  piece = state.piece_at(id, index) else {
+    prove state.has_whole_listing(id)
+    return
+  }
+
+  if index < at {
+    ordered_pair(state, id, index, at)
+    if is_inside(path, piece.path) { inside_comes_later(path, piece.path) }
+  } else if at < index < end - 1 {
+    inside_reaches(state, id, path, at, index, end - 1)
+  } else if index > end {
+    inside_reaches(state, id, path, at, end, index)
+  }
+}
+
+proof fn inside_reaches(
+  state: State,
+  id: SubmissionId,
+  path: EntryPath,
+  at: Size,
+  i: Size,
+  j: Size,
+) {
+  require state.is_valid(), state.has_folder_at(id, at, path), at < i < j < state.piece_count(id)
+  claim if state.has_inside(id, j, path) { state.has_inside(id, i, path) }
+
+  ordered_pair(state, id, at, i)
+  ordered_pair(state, id, i, j)
+  if (state.piece_at(id, i), state.piece_at(id, j)) is (some(a), some(b))
+      and is_inside(path, b.path) {
+    between_is_inside(path, a.path, b.path)
+  }
+}
+
+proof fn same_order(a: State, b: State, id: SubmissionId) {
+  claim if a.has_same_listing(b, id) and b.is_in_order(id) { a.is_in_order(id) }
 }
 
 // The submission's saved listing is exactly this one.
@@ -327,6 +425,7 @@ proof fn stays_valid(state: State, earlier: State, id: SubmissionId) {
   prove every other: SubmissionId {
     if other != id and earlier.is_sound(other) { state.is_sound(other) }
   } by {
+    same_order(state, earlier, other)
     same_unstored(state.parcels, earlier.parcels, other, state.piece_count(other))
   }
 }

@@ -67,15 +67,9 @@ pub fn bounds_are_private(a: State, b: State, id: SubmissionId, folder: EntryPat
 
   (from_a, from_b) = (answer(() => a.bounds_of(id, folder)), answer(() => b.bounds_of(id, folder)))
   proof if look_alike(a, b, id.team) and folder is some(path) {
-    prove a.agrees_on(b, id)
-    prove every index: Int { a.piece_at(id, index) == b.piece_at(id, index) }
-    prove if from_a is :given((first, _)) { b.has_folder_at(id, first - 1, path) }
-    prove if from_b is :given((first, _)) { a.has_folder_at(id, first - 1, path) }
-    prove (from_a is :given(_)) == (from_b is :given(_))
     if (from_a, from_b) is (:given((first_a, end_a)), :given((first_b, end_b))) {
-      prove first_a == first_b
+      // If one ended sooner, they'd disagree about the piece at which it did.
       prove a.has_inside(id, min(end_a, end_b), path) == b.has_inside(id, min(end_a, end_b), path)
-      prove end_a == end_b
     }
   }
 

@@ -13,8 +13,7 @@ import /share/planner
 import /share/wire { Outcome }
 import ./access { Caller, may_see }
 import ./listing {
-  between_is_inside, count_set_aside, inside_comes_later, is_reduction, Listing, Omission, precedes,
-  sort_key,
+  between_is_inside, count_set_aside, is_reduction, Listing, Omission, precedes, sort_key,
 }
 import ./packs { Location, PackName }
 import ./parcels { Parcel }
@@ -263,7 +262,6 @@ fn State.end_of_folder(self, id: SubmissionId, path: EntryPath, at: Size, count:
   end = count.partition_point(i => i <= at or @is_piece_inside(id, i, path))
   prove at < end
   prove end == at + 1 or @has_inside(id, end - 1, path)
-  prove end == count or not @has_inside(id, end, path)
   proof if @is_valid() {
     prove every i in 0..count { @has_inside(id, i, path) == (at < i < end) } by {
       inside_is_a_run(self, id, path, at, end, i)

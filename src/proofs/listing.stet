@@ -45,11 +45,6 @@ proof fn pieces_keep_order(sorted: [Entry]) {
   claim are_in_order(sorted.flat_map(entry => entry.pieces()))
 }
 
-pub proof fn inside_comes_later(folder: EntryPath, path: EntryPath) {
-  require is_inside(folder, path)
-  claim sort_key(folder.bytes) < sort_key(path.bytes)
-}
-
 // Nothing else comes between a folder and what's inside it.
 pub proof fn between_is_inside(folder: EntryPath, between: EntryPath, path: EntryPath) {
   require is_inside(folder, path), between != folder
@@ -59,10 +54,7 @@ pub proof fn between_is_inside(folder: EntryPath, between: EntryPath, path: Entr
   (low, middle, high) = (sort_key(folder.bytes), sort_key(between.bytes), sort_key(path.bytes))
   key_bytes(folder.bytes)
   key_bytes(between.bytes)
-  key_bytes(path.bytes)
   shares_prefix(low, middle, high, folder.size)
-  prove between.bytes[..folder.size] == folder.bytes
-  less_past(middle, high, folder.size)
 }
 
 proof fn key_bytes(path: [u8]) {
@@ -79,5 +71,4 @@ proof fn shares_prefix(low: [u8], middle: [u8], high: [u8], size: Size) {
   if size == 0 { return }
   shares_prefix(low, middle, high, size - 1)
   less_past(low, middle, size - 1)
-  less_past(middle, high, size - 1)
 }

@@ -108,7 +108,6 @@ proof fn folder_is_found(state: State, id: SubmissionId, path: EntryPath, at: Si
   require at == state.piece_count(id) or not state.sorts_before(id, at, path)
   claim if state.has_folder_at(id, index, path) { index == at }
 
-  if 0 <= index < at - 1 { ordered_pair(state, id, index, at - 1) }
   if at < index < state.piece_count(id) { ordered_pair(state, id, at, index) }
 }
 
@@ -127,14 +126,8 @@ proof fn inside_is_a_run(
   require end == state.piece_count(id) or not state.has_inside(id, end, path)
   claim state.has_inside(id, index, path) == (at < index < end)
 
-  piece = state.piece_at(id, index) else {
-    prove state.has_whole_listing(id)
-    return
-  }
-
   if index < at {
     ordered_pair(state, id, index, at)
-    if is_inside(path, piece.path) { inside_comes_later(path, piece.path) }
   } else if at < index < end - 1 {
     inside_reaches(state, id, path, at, index, end - 1)
   } else if index > end {
@@ -142,6 +135,7 @@ proof fn inside_is_a_run(
   }
 }
 
+// If a later piece is inside the folder, so is each one between them.
 proof fn inside_reaches(
   state: State,
   id: SubmissionId,

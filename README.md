@@ -29,13 +29,19 @@ If a submission is incomplete, the client says why, and exits with 1. The counts
 
 Run `send` again after an interruption, or after fixing a file. Parcels whose bytes the server already has aren't sent again.
 
-Symbolic links arrive with their exact targets, and a file that its owner may run arrives with mode 755, less the umask. A link that might lead out of the folder is named as an `unsafe_link`, and keeps the submission incomplete. That's one whose target begins with `/`, contains `/./`, has `..` after an ordinary name, or climbs above the top. A virtual environment's link to its interpreter usually is one.
+Symbolic links arrive with their exact targets, and a file that its owner may run arrives with mode 755, less the umask. A link that might lead out of the folder is named as an `unsafe_link`, and keeps the submission incomplete. That's one whose target begins with `/`, contains `/./`, has `..` after an ordinary name, or climbs above the top. A Python virtual environment's link to its interpreter usually is one. So skip your environment, with `--skip .venv`, or make it with copies, by `python3 -m venv --copies .venv`.
 
 To leave something out, with all that's inside it, give `--skip` as often as you need:
 
     TOKEN=$RED tmp/client --server 127.0.0.1:7411 send . --skip .env --skip '*.log' --skip ./data
 
 A `*` matches any run of characters within one name, even a leading dot, and every other character stands for itself. A `/` at the end is dropped. Then a pattern with no `/` matches a name at any depth, and one with a `/` matches a whole path from the top, and may begin with `./`. A pattern that otherwise has an empty name, `.` or `..` is a bad option. After the status, `send` prints a `skipped` line for each outermost entry that it left out.
+
+To fetch just one folder of a complete submission, give its whole path from the top:
+
+    TOKEN=$ANN tmp/client --server 127.0.0.1:7411 fetch red/1 --only apps/web --into tmp/inbox
+
+What's inside it is saved as a tree of its own, tmp/inbox/web@red-1. No other file is read or sent, so damage elsewhere doesn't stop it. The path isn't a pattern. It may begin with `./` and end with `/`, and one that otherwise has an empty name, `.` or `..` is a bad option. If it isn't listed as a folder, `fetch` names it, saves nothing, and exits with 3. If a link in the folder climbs out of it, as `apps/web/logo -> ../art/logo.png` does, `fetch` names the link, makes no finished tree, and exits with 3. Then fetch a folder that's further up, or the whole submission.
 
 A plain `send` trusts the server's disk, and doesn't read back what's stored. If a fetch says that a file is damaged or missing on the server, its team can put the bytes back from any folder that has them:
 
@@ -59,7 +65,7 @@ The proofs take the store, the disk and SHA-256 at their word. They're about cal
 **Links, executable files and skipping**
 - A link counts as unsafe exactly when its target breaks the rule above. Each unsafe link in a listing is named `unsafe_link` and gets no piece, so its submission is never complete.
 - A listed link's piece has exactly its target, and a file's pieces are `executable` exactly when it was listed so. Reading those from the team's disk, and making them on the organizer's, are only tested.
-- Whatever a server sends, `fetch` makes only safe links.
+- Whatever a server sends, `fetch` makes only safe links. With `--only`, that's with the folder as the top.
 - No path down from the top leads out of a tree of safe links, however many of them it meets. That's proved of a model of how a file system looks up a path, in share/proofs/links.stet. That `fetch` puts nothing below a link, and never writes through one, is only tested.
 - The client lists no entry that a pattern matches, and opens only listed files for a parcel or a repair, whatever the server asks for. Which paths a pattern matches, that what's inside a skipped folder is left out too, and that the rest is listed, are only tested.
 
@@ -70,6 +76,7 @@ The proofs take the store, the disk and SHA-256 at their word. They're about cal
 
 **Saved data.** These hold of an empty store, and every change keeps them so, including any that's added later. They're defined in src/proofs/state.stet. Nothing proves them of a data folder that an earlier version wrote.
 - Every listed piece is in exactly one active parcel.
+- A listing's pieces are in tree order.
 - A submission is complete exactly when all of its parcels are stored, and it has no entry that couldn't be listed, is an unsafe link or was set aside.
 - Each piece of a stored parcel has a record of where its team's bytes with that digest and length are.
 - No listing, stored parcel or complete submission is changed or removed, and no such record is removed.
@@ -85,7 +92,11 @@ The proofs take the store, the disk and SHA-256 at their word. They're about cal
 - A parcel's second failure divides it, unless it holds just one entry. Only such a parcel becomes blocked. A failure never stores anything, takes back what's stored or changes another parcel, and bytes that pass never count as one.
 - The store takes any active parcel of a team's newest submission, whatever has become of the others, given a pack of just its new blocks. That an upload makes its pack again until it is one is only tested. That repeated division ends with just the bad files blocked is only tested.
 - The list of what's missing names exactly the entries that couldn't be listed, are unsafe links or were set aside, and the entries and bytes in parcels that aren't stored, each with its reason. It's empty exactly when the submission is complete. Its order, and that no byte is named twice, are only tested.
-- The pages that `FETCH` reads from the store have exactly the listed pieces, in order, and are refused exactly when the submission isn't complete.
+
+**Fetching**
+- The store gives `FETCH` the bounds of the whole listing, or of exactly the pieces that are listed inside the folder. It refuses with `no_submission`, then `incomplete`, then `no_folder`, each exactly when that's so.
+- The pages that `FETCH` reads from the store have exactly the listed pieces from the position that it asks for, in order, and never go past its end. They're refused exactly when the submission isn't complete. That it sends every page within its bounds, and reads no other file's bytes, is only tested.
+- The client's step that takes the folder off a piece's path refuses one that isn't inside it, and changes nothing else. That each row goes through that step and is saved, and the tree's name, are only tested.
 
 **Access**
 - Each request reads a submission only for its team or an organizer, and changes it only for its team. Only a team itself can check or repair its blocks. `LIST` finds all that the caller may see, and no others. Who is calling is whoever the connection's token was found to belong to, and finding that is only tested.
@@ -99,9 +110,9 @@ The proofs take the store, the disk and SHA-256 at their word. They're about cal
 ## What's only tested
 Everything else. That includes reading requests and writing replies, the rest of the client, that a parcel whose bytes the team has already sent needn't be sent again, that the packs hold each block once, and that confirmed parcels and repairs survive races, crashes and power failures.
 
-- src/state.tests sends drawn trees, with folders and with tiny, empty and large files that are good or bad, and compares the plan and the status with a plain model. It compares the files that are set aside with another, in src/quota_model.tests.
+- src/state.tests sends drawn trees, with folders and with tiny, empty and large files that are good or bad, and compares the plan and the status with a plain model. It compares the files that are set aside with another, in src/quota_model.tests. It also searches drawn trees, whose names begin alike, for each of their folders.
 - src/main.tests plays drawn requests from two teams, and checks that one is told the same as if it were alone.
 - src/client/source.tests lists drawn trees that have bad entries, and changes files while and after they're listed.
 - src/client/main.tests plays drawn sends, damage and repairs. It also opens two data folders that earlier versions wrote, fetches from them, and finishes their interrupted submissions. A stand-in server sends it drawn links, and entries below them.
 - src/client/skipping.tests compares each short pattern with a plain model.
-- test/run.py runs the built programs on a real tree, with many teams at once, with the largest listings, and with a caller who tries to take every connection. test/quota.py takes them to the most submissions, and the most files set aside. test/working_project.py runs a fetched project, follows every short target on a real disk, and sends the most of the longest links.
+- test/run.py runs the built programs on a real tree, with many teams at once, with the largest listings, and with a caller who tries to take every connection. test/quota.py takes them to the most submissions, and the most files set aside. test/working_project.py runs a fetched project, follows every short target on a real disk, and sends the most of the longest links. test/one_folder.py fetches single folders, from a real tree and from the largest listings.

@@ -56,6 +56,8 @@ PROTOCOL.md describes the protocol, and NOTES.md has the limits and the open que
 ## What's proved
 The proofs take the store, the disk and SHA-256 at their word. They're about calls that return, so they don't rule out a panic.
 
+They cover a data folder that this version began. For one that an earlier version wrote, the rules under "Saved data" aren't proved, and nor are those that rest on them: that any active parcel is taken, what's named as missing, which pieces a folder has, and that what a team reads depends on no other team.
+
 **Listings and plans**
 - Sorting a listing keeps every entry. An accepted one has no path twice, and each entry comes after its folder. That every proper tree is accepted is only tested.
 - A file's pieces run from its first byte to its last, with no gap or overlap. Each folder, safe link and empty file gets a piece too.
@@ -65,18 +67,19 @@ The proofs take the store, the disk and SHA-256 at their word. They're about cal
 **Links, executable files and skipping**
 - A link counts as unsafe exactly when its target breaks the rule above. Each unsafe link in a listing is named `unsafe_link` and gets no piece, so its submission is never complete.
 - A listed link's piece has exactly its target, and a file's pieces are `executable` exactly when it was listed so. Reading those from the team's disk, and making them on the organizer's, are only tested.
-- Whatever a server sends, `fetch` makes only safe links. With `--only`, that's with the folder as the top.
+- Whatever a server sends, each link that `fetch` makes is safe at the path that it's given. That this path starts at the top of the saved tree, which with `--only` is that folder, is only tested.
 - No path down from the top leads out of a tree of safe links, however many of them it meets. That's proved of a model of how a file system looks up a path, in share/proofs/links.stet. That `fetch` puts nothing below a link, and never writes through one, is only tested.
 - The client lists no entry that a pattern matches, and opens only listed files for a parcel or a repair, whatever the server asks for. Which paths a pattern matches, that what's inside a skipped folder is left out too, and that the rest is listed, are only tested.
 
 **The quota**
-- If the quota has room for a listing and all of its bytes, nothing is set aside. If it has room for the listing's description, the store doesn't refuse it, unless the team has 10,000 submissions.
+- If the quota has room for a listing and all of its bytes, a new submission has nothing set aside.
+- A listing isn't refused as `over_quota` if there's room for its description, unless the team has 10,000 submissions. But one whose description is over 32 MiB is refused whole as `too_large`, whatever the quota, and about 100 GiB of files can be enough for that.
 - No new submission's tree is larger than the quota, and none is numbered above 10,000.
 - Which files are set aside, that the others are kept, and that what a team stores stays within its quota, are only tested.
 
-**Saved data.** These hold of an empty store, and every change keeps them so, including any that's added later. They're defined in src/proofs/state.stet. Nothing proves them of a data folder that an earlier version wrote.
+**Saved data.** These hold of an empty store, and every change keeps them so, including any that's added later. They're defined in src/proofs/state.stet. A block is up to 256 KiB of a file, and a pack is a file in which the server keeps blocks.
 - Every listed piece is in exactly one active parcel.
-- A listing's pieces are in tree order.
+- A listing's pieces are sorted so that each folder is followed by all that's inside it.
 - A submission is complete exactly when all of its parcels are stored, and it has no entry that couldn't be listed, is an unsafe link or was set aside.
 - Each piece of a stored parcel has a record of where its team's bytes with that digest and length are.
 - No listing, stored parcel or complete submission is changed or removed, and no such record is removed.
@@ -90,18 +93,19 @@ The proofs take the store, the disk and SHA-256 at their word. They're about cal
 
 **Bad files**
 - A parcel's second failure divides it, unless it holds just one entry. Only such a parcel becomes blocked. A failure never stores anything, takes back what's stored or changes another parcel, and bytes that pass never count as one.
-- The store takes any active parcel of a team's newest submission, whatever has become of the others, given a pack of just its new blocks. That an upload makes its pack again until it is one is only tested. That repeated division ends with just the bad files blocked is only tested.
+- The store takes any active parcel of a team's newest submission, whatever has become of the others. It has to be offered just the blocks that the team hasn't stored yet. That an upload offers those, and that repeated division ends with just the bad files blocked, are only tested.
 - The list of what's missing names exactly the entries that couldn't be listed, are unsafe links or were set aside, and the entries and bytes in parcels that aren't stored, each with its reason. It's empty exactly when the submission is complete. Its order, and that no byte is named twice, are only tested.
 
 **Fetching**
-- The store gives `FETCH` the bounds of the whole listing, or of exactly the pieces that are listed inside the folder. It refuses with `no_submission`, then `incomplete`, then `no_folder`, each exactly when that's so.
-- The pages that `FETCH` reads from the store have exactly the listed pieces from the position that it asks for, in order, and never go past its end. They're refused exactly when the submission isn't complete. That it sends every page within its bounds, and reads no other file's bytes, is only tested.
-- The client's step that takes the folder off a piece's path refuses one that isn't inside it, and changes nothing else. That each row goes through that step and is saved, and the tree's name, are only tested.
+- The store finds exactly the pieces that were asked for: all that were listed, or those inside the folder. Each batch of them that the server reads is as listed, and in order.
+- It refuses with `no_submission`, then `incomplete`, then `no_folder`, each exactly when that's so.
+- When the client takes the folder off the front of a path, it refuses one that isn't inside the folder, and changes nothing else about the piece.
+- That the saved tree has every one of those entries and no other is only tested. So are its name, and that no other file's bytes are read. The client trusts the server to leave nothing out.
 
 **Access**
 - Each request reads a submission only for its team or an organizer, and changes it only for its team. Only a team itself can check or repair its blocks. `LIST` finds all that the caller may see, and no others. Who is calling is whoever the connection's token was found to belong to, and finding that is only tested.
 - What the store gives a team for `LIST`, `PLAN`, `PARCEL`, `STATUS`, `FETCH` and `CHECK`, refusals included, depends only on that team's own rows, and no other team's request changes those. That the same goes for the replies as they're sent, and for those to `SUBMIT`, `PUT`, `FAIL` and `REPAIR`, is only tested. Teams share the server, so they can notice that it's slow, busy or out of disk.
-- The rows for `LIST`, `PLAN`, `STATUS` and `CHECK` are read and sent only during a turn, and a repair is recorded only during one. That each caller has its own turns, one at a time, and at most 64 connections, is only tested.
+- `LIST`, `PLAN`, `STATUS` and `CHECK` wait for their caller's turn before their rows are read or sent, and so does a repair before it's recorded. That each caller gets one turn at a time, and at most 64 connections, is only tested.
 
 ## What's checked as it runs
 - A change to the store isn't saved if it would leave a gap or an overlap between parcels, alter a listing, undo a stored parcel or a complete submission, or mark a submission complete while it has an unstored parcel or an entry that couldn't be listed. That these checks never refuse a fair change is only tested.

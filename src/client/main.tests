@@ -4,6 +4,7 @@ import file_details
 import io
 import random
 import sha256
+import sim
 import system
 import tasks
 import unix { FileControl }
@@ -206,6 +207,49 @@ test "sending again finishes an upload that left a file out, and was then cut of
     )
     expect_sending_again_to_finish()
     expect client("ann", "list").stdout.contains("red/2 complete ")
+  })
+}
+
+// ## While the folder is being listed
+
+// Runs `send`, and makes a change just before the file operation with this number. Returns none if
+// the client has fewer.
+fn send_during(operation: Int, command: Str, change: concurrent fn()) -> CommandResult? {
+  (sent, changed) =
+    sim.pause_at_file_operation(operation, 1m, () => client("red", command), _ => change())
+  if changed is none { none } else { sent }
+}
+
+// The video has so many blocks that this is a read of one, whichever folder is listed first.
+const during_video = 40
+
+fn write_notes_and_video(notes_folder: Str, video_folder: Str) {
+  host("red").write_file("app/{notes_folder}/notes.txt", "notes")
+  host("red").write_file("app/{video_folder}/demo.mp4", "v".repeat(40 * (256 << 10)))
+  for folder in ["a", "z"] { host("red").write_file("app/{folder}/keep", folder) }
+}
+
+fn move(from: Str, to: Str) {
+  host("red").run_function(() => {
+    app = io.Folder.open_to_edit("app")
+    if to.cut_last('/') is (parent, some(_)) { app.make_folders(parent) }
+    app.rename(from, to)
+  })
+}
+
+test "a file that's moved while a video is being read is named, and the next send has it" {
+  (from, other) = each(("a", "z"), ("z", "a"))
+  to: Text = each("{other}/notes.txt", "notes.txt")
+  with_project(() => {
+    write_notes_and_video(from, other)
+    sent = send_during(during_video, "send app", () => move("{from}/notes.txt", to))
+      else panic("the video is read")
+    expect sent.exit_code == 1
+    named = sent.stdout.lines()[1..]
+    expect named.has("  changed: {to}") and named.all(row => row.contains("notes.txt"))
+
+    expect client("red", "send app").stdout.starts_with("red/2 complete ")
+    expect_fetched_as(2, "app")
   })
 }
 

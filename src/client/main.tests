@@ -253,6 +253,49 @@ test "a file that's moved while a video is being read is named, and the next sen
   })
 }
 
+// Each moves m/in/notes.txt once. Whichever way the folders are listed, one of a and z is before m.
+table Relocation | from: Str        | to: Str          | lands_at: Str {
+  to_earlier     | "m/in/notes.txt" | "a/notes.txt"    | "a/notes.txt"
+  to_later       | "m/in/notes.txt" | "z/notes.txt"    | "z/notes.txt"
+  to_the_top     | "m/in/notes.txt" | "notes.txt"      | "notes.txt"
+  renamed        | "m/in/notes.txt" | "m/in/todo.txt"  | "m/in/todo.txt"
+  to_new_folders | "m/in/notes.txt" | "z/b/c/todo.txt" | "z/b/c/todo.txt"
+  with_folder    | "m/in"           | "z/in"           | "z/in/notes.txt"
+  below_old_link | "m/in/notes.txt" | "z/old/todo.txt" | "z/old/todo.txt"
+}
+
+fn is_at_or_above(path: Str, other: Str) -> Bool { "{other}/".starts_with("{path}/") }
+
+test "whenever and wherever a file is moved, it's sent or named, and no other is blamed" {
+  (relocation, operation) = (each(Relocation.all), each(1..=60))
+  with_small_quota(() => {
+    for path in ["a/keep", "m/keep", "z/keep", "m/in/notes.txt"] {
+      host("red").write_file("app/{path}", path)
+    }
+
+    // With all of the bytes stored, no parcel is read, so only the listing can tell.
+    make_link("app/z/old", "keep")
+    expect client("red", "send app").exit_code == 0
+    sent = send_during(operation, "send app", () => {
+      if relocation is :below_old_link { host("red").run_function(() => io.remove("app/z/old")) }
+      move(relocation.from, relocation.to)
+    }) else return
+
+    expect operation < 60  // So no operation was left out.
+    places = ["m/in/notes.txt", relocation.lands_at]
+    named = sent.stdout.lines()[1..].map(row => copy row.trim_prefix("  changed: "))
+    expect named.all(path => places.any(place => is_at_or_above(path, place)))
+    expect not named.any(path => path is "a" | "m" | "z")
+    expect sent.exit_code == if named.is_empty() { 0 } else { 1 }
+    if not named.is_empty() { return }
+
+    id = sent.stdout.cut(' ').0
+    expect client("ann", "fetch {id} --into in").exit_code == 0
+    tree = "in/{id.replace("/", "-")}"
+    expect places.any(place => host("ann").read_file("{tree}/{place}") == "m/in/notes.txt")
+  })
+}
+
 // ## Upgrades
 
 // The servers of commits e3e169a and c0ff13d wrote these folders. Only the two files with which the

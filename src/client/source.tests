@@ -89,10 +89,19 @@ test "what's skipped isn't opened, even if the server asks for it" {
 
 // ## While it's being listed
 
-// Passes each call on to the disk. After `reads_left` reads, it writes `contents` over `target`.
-type Rewriter { target: io.File, reads_left: Int, contents: Text }
+type Change = rewrite(io.File, contents: Text) | add_link(io.Folder, path: Text)
 
-Rewriter is Disk {
+fn Change.make(self) {
+  match self {
+    :rewrite(target, contents) => target.write_at(0, contents)
+    :add_link(top, path) => file_details.make_symlink_below(top, path, "x")
+  }
+}
+
+// Passes each call on to the disk, and makes its change after `reads_left` reads.
+type Meddler { change: Change, reads_left: Int }
+
+Meddler is Disk {
   forward open, open_like, open_to_change, open_above, save_target, draft, draft_in_turn
   forward draft_like, create_to_replace, publish, copy_range, read_at_yielding, write_at, sync
   forward sync_yielding, resize, reserve, truncate_and_reopen, size, stat_file, lock, is_locked
@@ -100,7 +109,7 @@ Rewriter is Disk {
 
   fn read_at(edit self, opened: OpenFile, at: Int, edit into: [u8]) -> Disk.read_at {
     if @reads_left == 0 {
-      @target.write_at(0, @contents) catch e { panic("{e}") }
+      @change.make() catch e { panic("{e}") }
     }
 
     @reads_left -= 1
@@ -112,14 +121,44 @@ Rewriter is Disk {
 test "a file that's rewritten as it's read isn't listed half old and half new" {
   Fs.files["app/scores.db"] = "o".repeat(3 * block_size).into_bytes()
   _ = tasks.sleep(1s)  // A write shows only once the clock has moved on.
-  rewriter = Rewriter {
-    target: io.open_to_write("app/scores.db"),
+  meddler = Meddler {
+    change: :rewrite(io.open_to_write("app/scores.db"), "n".repeat(each(3, 4) * block_size)),
     reads_left: each(1, 2),
-    contents: "n".repeat(each(3, 4) * block_size),
   }
 
-  listing = with Disk = take rewriter { Source.scan("app").listing }
+  listing = with Disk = take meddler { Source.scan("app").listing }
   expect listing == [Entry { path: "scores.db", content: :omitted(:changed) }]
+}
+
+test "in any tree, an entry that appears while any file is read is listed or named" (
+  steps: Steps,
+  which_folder: u8,
+  which_read: u8,
+) {
+  io.make_folders("app")
+  expected = make_tree(steps)
+  file_count = expected.count((_, content) => content is :file(_, _, _))
+  if file_count == 0 { return }
+
+  parents: List<Text> = [""] + expected.filter_map((path, content) => {
+    if content is :folder { some("{path}/") } else { none }
+  })
+
+  path = "{parents[which_folder % parents.size]}new"
+  meddler = Meddler {
+    change: :add_link(io.Folder.open_to_edit("app"), path),
+    reads_left: which_read % file_count,
+  }
+
+  listing = with Disk = take meddler { Source.scan("app").listing }
+  expect listing.size == expected.size + 1
+  for entry in listing {
+    if entry.path == path {
+      expect entry.content is :link("x") | :omitted(:changed)
+    } else {
+      expect expected.get(entry.path) == entry.content
+    }
+  }
 }
 
 // ## After it's listed

@@ -18,6 +18,7 @@
 12. Links and executable bits arrive as they were listed, or the submission isn't complete.
 13. Nothing that I skip reaches the server, neither its name nor its bytes, except as a link's target.
 14. A finished tree of one folder has every entry that was listed in that folder, and no other.
+15. A file that I move once during the listing, to a new path in my folder that isn't skipped, is sent or named.
 
 ## Other rules
 - A file that its owner may run is fetched with mode 755, less the umask. No other permission travels, and nor do times.
@@ -30,6 +31,7 @@
 - A path may have 4,096 bytes, a link's target 4,095, and a file 16 GiB. In a path or a target, a byte that isn't UTF-8 counts as four. The client reports an entry that's over a limit as `unsupported`, and doesn't look inside it.
 - A listing may take 32 MiB, counting its path and 64 bytes for each piece, and the target of each link, safe or not. That's about 250,000 files with typical paths. A larger one is refused whole.
 - A file whose size or modification time changes while it's being listed is reported whole as `changed`. A write that leaves both as they were, as one through a memory map may, is noticed only in the parcels that have to be sent.
+- An entry that appears in a folder after that folder was listed is named as `changed`, and so is one that has become another kind of entry. A new folder is listed, and each file or link in it is named. A folder that can't be looked at a second time is named in place of all that's inside it.
 - A parcel is never divided inside a file. So if one block of a large file has changed, all of that file's bytes in the same parcel, up to about 4 MiB, are reported as `changed`.
 - A team's or an organizer's `SUBMIT`, `LIST`, `PLAN`, `STATUS`, `CHECK` and `REPAIR` requests take turns, and one that has waited 90 s is refused as `busy`.
 - A request has to arrive within 10 minutes. The client sends four parcels at once, so it needs about 30 KB/s.

@@ -29,6 +29,8 @@ If a submission is incomplete, the client says why, and exits with 1. The counts
 
 Run `send` again after an interruption, or after fixing a file. Parcels whose bytes the server already has aren't sent again.
 
+`send` begins by reading every file, to list it, and then looks through the folders once more. So an entry that has appeared by the time the last file has been read, and is still there, is sent or named as `changed`, unless it's skipped. That's the limit of what's noticed. An entry that appears later, or keeps moving, may be left out of a complete submission. So may a file or a link that's moved over another which has been read already, since that one may arrive as it was listed.
+
 Symbolic links arrive with their exact targets, and a file that its owner may run arrives with mode 755, less the umask. A link that might lead out of the folder is named as an `unsafe_link`, and keeps the submission incomplete. That's one whose target begins with `/`, contains `/./`, has `..` after an ordinary name, or climbs above the top. A Python virtual environment's link to its interpreter usually is one. So skip your environment, with `--skip .venv`, or make it with copies, by `python3 -m venv --copies .venv`.
 
 To leave something out, with all that's inside it, give `--skip` as often as you need:

@@ -221,11 +221,11 @@ fn send_during(operation: Int, command: Str, change: concurrent fn()) -> Command
 }
 
 // The video has so many blocks that this is a read of one, whichever folder is listed first.
-const during_video = 40
+const during_video = 60
 
 fn write_notes_and_video(notes_folder: Str, video_folder: Str) {
   host("red").write_file("app/{notes_folder}/notes.txt", "notes")
-  host("red").write_file("app/{video_folder}/demo.mp4", "v".repeat(40 * (256 << 10)))
+  host("red").write_file("app/{video_folder}/demo.mp4", "v".repeat(20 * mib))
   for folder in ["a", "z"] { host("red").write_file("app/{folder}/keep", folder) }
 }
 
@@ -240,7 +240,7 @@ fn move(from: Str, to: Str) {
 test "a file that's moved while a video is being read is named, and the next send has it" {
   (from, other) = each(("a", "z"), ("z", "a"))
   to: Text = each("{other}/notes.txt", "notes.txt")
-  with_project(() => {
+  with_quota("100", () => {
     write_notes_and_video(from, other)
     sent = send_during(during_video, "send app", () => move("{from}/notes.txt", to))
       else panic("the video is read")
@@ -250,6 +250,29 @@ test "a file that's moved while a video is being read is named, and the next sen
 
     expect client("red", "send app").stdout.starts_with("red/2 complete ")
     expect_fetched_as(2, "app")
+  })
+}
+
+test "a skipped file that appears while a video is being read doesn't reach the server" {
+  with_quota("100", () => {
+    write_notes_and_video("a", "z")
+    sent = send_during(during_video, "send app --skip '*.log'", () => {
+      host("red").write_file("app/z/dev.log", "secret")
+    }) else panic("the video is read")
+
+    expect sent.exit_code == 0 and sent.stdout.lines()[1..] == ["  skipped: z/dev.log"]
+    expect is_on_server("demo.mp4") and not is_on_server("dev.log")
+  })
+}
+
+test "a folder that can't be looked at again is named, and its neighbors are stored" {
+  with_quota("100", () => {
+    write_notes_and_video("z", "a")
+    sent = send_during(during_video, "send app", () => {
+      host("red").edit_disk(disk => { disk.denied = ["app/z"] })
+    }) else panic("the video is read")
+
+    expect sent.stdout == "red/1 incomplete 82/83\n  unreadable: z\n"
   })
 }
 
@@ -267,7 +290,7 @@ table Relocation | from: Str        | to: Str          | lands_at: Str {
 fn is_at_or_above(path: Str, other: Str) -> Bool { "{other}/".starts_with("{path}/") }
 
 test "whenever and wherever a file is moved, it's sent or named, and no other is blamed" {
-  (relocation, operation) = (each(Relocation.all), each(1..=60))
+  (relocation, operation) = (each(Relocation.all), each(1..=100))
   with_small_quota(() => {
     for path in ["a/keep", "m/keep", "z/keep", "m/in/notes.txt"] {
       host("red").write_file("app/{path}", path)
@@ -281,7 +304,7 @@ test "whenever and wherever a file is moved, it's sent or named, and no other is
       move(relocation.from, relocation.to)
     }) else return
 
-    expect operation < 60  // So no operation was left out.
+    expect operation < 100  // So no operation was left out.
     places = ["m/in/notes.txt", relocation.lands_at]
     named = sent.stdout.lines()[1..].map(row => copy row.trim_prefix("  changed: "))
     expect named.all(path => places.any(place => is_at_or_above(path, place)))
@@ -400,11 +423,13 @@ fn expect_fetched_as(number: Int, folder: Path, team: Str = "red") {
 
 // ## The quota
 
-// Starts the server with a quota of 10 MiB. Red's machine is empty.
-fn with_small_quota(scene: fn()) {
-  settings = server_settings + ["--quota-mib", "10"]
+// Starts the server with a quota of this many MiB. Red's machine is empty.
+fn with_quota(quota_mib: Str, scene: fn()) {
+  settings = server_settings + ["--quota-mib", quota_mib]
   scenarios.run(server_program.main, settings: settings, other_programs: _ => main(), scene)
 }
+
+fn with_small_quota(scene: fn()) { with_quota("10", scene) }
 
 const mib = 1 << 20
 

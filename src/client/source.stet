@@ -18,6 +18,11 @@ pub type Source {
 }
   claim every path, _ in @listed_sizes { @listing.any(entry => entry.path == path) }
 
+// The tree is walked twice, since an entry may move from a folder that the first walk hasn't
+// reached to one that it has left. The second reads no file, so it finds all that appeared while
+// any was read.
+type Walk = reading | checking
+
 // Each name is looked up by itself, because `walk` gives up on a folder if one lookup in it fails.
 pub fn Source.scan(folder: Path, skip: [Pattern] = []) -> Source {
   // No entry that matches is listed, opened or looked into, and no other is said to be skipped.
@@ -30,22 +35,45 @@ pub fn Source.scan(folder: Path, skip: [Pattern] = []) -> Source {
   }
 
   claim before describe(_, path, _) { not is_skipped(path, skip) }
+  claim before describe_again(_, path, _, _) { not is_skipped(path, skip) }
 
   root = io.Folder.open_to_read(folder)
-  var listing = List<Entry>(), skipped = List<Text>(), listed_sizes = Map<Text, Int>()
-  var pending = root.list_names()
-  while pending.pop() is some(path) {
-    if is_skipped(path, skip) {
-      skipped.push(path)
-      continue
-    }
+  var contents = Map<Text, Content>(), skipped = Set<Text>()
+  for walk in Walk.all {
+    invariant every path, _ in contents { not is_skipped(path, skip) }
+    invariant every path in skipped { is_skipped(path, skip) }
 
-    content = describe(root, path, edit pending) catch e { Content.omitted(fault_of(e.reason)) }
+    var pending = root.list_names()
+    while pending.pop() is some(path) {
+      invariant every seen, _ in contents { not is_skipped(seen, skip) }
+      invariant every seen in skipped { is_skipped(seen, skip) }
+
+      if is_skipped(path, skip) {
+        skipped.add(path)
+        continue
+      }
+
+      contents[path] = match walk {
+        :reading => describe(root, path, edit pending)
+        :checking => describe_again(root, path, contents.get(path), edit pending)
+      } catch e {
+        Content.omitted(fault_of(e.reason))
+      }
+    }
+  }
+
+  var listing = List<Entry>(), listed_sizes = Map<Text, Int>(), folders = Set<Text>()
+  for path, content in contents {
+    invariant every entry in listing { not is_skipped(entry.path, skip) }
+
+    // A folder that only the second walk found to be faulty is named in place of what's inside it.
+    if path.cut_last('/') is (parent, some(_)) and not folders.has(parent) { continue }
+    if content is :folder { folders.add(path) }
     if content is :file(size, _, _) { listed_sizes[path] = size }
     listing.push(Entry { path, content })
   }
 
-  Source { root, listing, skipped: skipped.sorted_by(tree_order_key), listed_sizes }
+  Source { root, listing, skipped: skipped.keys().sorted_by(tree_order_key), listed_sizes }
 }
 
 fn is_skipped(path: Str, skip: [Pattern]) -> Bool { skip.any(pattern => pattern.matches(path)) }
@@ -64,16 +92,40 @@ fn describe(root: io.Folder, path: Str, edit pending: List<Text>) -> Content {
   stat = root.stat(path) else return :omitted(:changed)
   if stat.kind is :file { return describe_file(root, path) }
   if stat.kind is :link { return describe_link(root, path) }
-  if stat.kind is not :folder { return :omitted(:unsupported) }
+  if stat.kind is :folder { enter(root, path, edit pending) } else { :omitted(:unsupported) }
+}
 
+// `earlier` is what the first walk found at this path. A new folder is entered, so that each file
+// that was moved into it is named.
+fn describe_again(
+  root: io.Folder,
+  path: Str,
+  earlier: read Content?,
+  edit pending: List<Text>,
+) -> Content {
+  if earlier is some(:omitted(fault)) { return :omitted(fault) }
+  if path.size > max_path_size { return :omitted(:changed) }
+  stat = root.stat(path) else return :omitted(:changed)
+  match (stat.kind, earlier) {
+    (:folder, none | some(:folder)) => enter(root, path, edit pending)
+    (:file, some(:file(size, digests, is_executable))) => :file(size, digests, is_executable)
+    (:link, some(:link(target))) => :link(target)
+    else => :omitted(:changed)
+  }
+}
+
+fn enter(root: io.Folder, path: Str, edit pending: List<Text>) -> Content {
   pending.append(root.list_names(path).map(name => "{path}/{name}"))
   :folder
 }
 
 // It's for the server to say whether the link is safe.
 fn describe_link(root: io.Folder, path: Str) -> Content {
-  target = decode_file_name(file_details.link_target_in(root, path))
-  :link(LinkTarget.of(target) else return :omitted(:unsupported))
+  target = file_details.link_target_in(root, path) catch io.Error { reason: :invalid, .. } {
+    return :omitted(:changed)  // It's no longer a link.
+  }
+
+  :link(LinkTarget.of(decode_file_name(target)) else return :omitted(:unsupported))
 }
 
 // Blocks that the server has already aren't read again, so a listing that mixed two versions of a

@@ -508,6 +508,50 @@ test "a stored file isn't set aside for a new one, and a copy of it counts towar
   })
 }
 
+// Fills a quota of 1 MiB but for 8,042 bytes, which is too few for the description of src.
+fn with_quota_filled(scene: fn()) {
+  with_quota("1", () => {
+    for i in 0..300 { write_random("app/src/{i.zero_pad(3)}", 100, u64(i)) }
+    for i in 0..200 {
+      write_random("app/dataset/{i.zero_pad(3)}", 10_000, u64(300 + i))
+    }
+
+    aside = List.filled_by(103, i => "  no_room: dataset/{(97 + i).zero_pad(3)}\n")
+    for _ in 0..2 {
+      expect_incomplete("red/1 incomplete 399/502\n{aside.join("")}")
+    }
+
+    scene()
+  })
+}
+
+test "a team whose files were set aside can finish without them, once" {
+  with_quota_filled(() => {
+    if each(false, true) { write_random("app/src/000", 100, 500) }
+    sent = client("red", "send app --skip dataset")
+    expect sent.exit_code == 0 and sent.stdout.starts_with("red/2 complete ")
+    expect client("ann", "fetch red/2 --into inbox").exit_code == 0
+    expect names_in("inbox/red-2") == ["src"]
+    expect contents_on("ann", "inbox/red-2/src") == contents_on("red", "app/src")
+
+    expect client("red", "send app --skip dataset").stdout == sent.stdout
+    expect_over_quota("send app --skip dataset --skip 001")
+  })
+}
+
+test "a file's bytes can't take such a team over its quota" {
+  with_quota_filled(() => {
+    write_random("app/src/big", 20_000, 500)
+    expect_over_quota("send app --skip dataset")
+    expect client("ann", "list").stdout == "red/1 incomplete 399/502\n"
+  })
+}
+
+fn expect_over_quota(command: Str) {
+  refused = client("red", command)
+  expect refused.exit_code == 3 and refused.stderr.contains("the server refused: over_quota")
+}
+
 // ## Damage
 
 fn flip_every_bit(pack: Str) {

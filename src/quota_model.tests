@@ -46,7 +46,7 @@ fn Submitted.kept(self) -> List<Int> {
   List.filled_by(@files.size, i => i).filter(i => not @aside.has(i))
 }
 
-pub fn Submitted.tree_size(self) -> Int { @kept().sum(i => @files[i].size()) }
+fn Submitted.tree_size(self) -> Int { @kept().sum(i => @files[i].size()) }
 
 fn Submitted.description(self) -> Int {
   4_096 + 65 * (@aside.size + @kept().sum(i => max(@files[i].parts().size, 1)))
@@ -57,9 +57,18 @@ pub fn Model.used_with(self, next: Submitted) -> Int {
   @used + next.description() + next.kept().sum(i => @unstored(next.files[i]))
 }
 
+// The least quota under which this is taken. If the newest submission has files set aside, a whole
+// listing needs no room for its description.
+pub fn Model.least_quota(self, next: Submitted) -> Int {
+  is_let_off = next.aside.is_empty() and @submitted.last() is some(newest) and newest.aside.size > 0
+  max(@used_with(next) - if is_let_off { next.description() } else { 0 }, next.tree_size())
+}
+
 // Returns none if the listing doesn't fit.
 pub fn Model.fit(self, files: [File], quota: Size) -> Submitted? {
   var next = Submitted { files: copy files, aside: Set() }
+  if @least_quota(next) <= quota { return next }
+
   next.aside.extend(next.kept().filter(i => files[i].size() > quota))
   while @used_with(next) > quota {
     with_new_bytes = next.kept().filter(i => @unstored(files[i]) > 0)

@@ -375,6 +375,23 @@ pub fn State.submit(
     if (old self).has_room_for_all(team, listing, quota) { @has_listing(result, listing) }
   }
 
+  // A team whose files were set aside can always go on with a listing whose new bytes fit.
+  claim if (old self).is_valid() and (old self).may_overdraw_for(team, listing, quota) {
+    if succeeds {
+      (old self).row(result) is not none or @has_listing(result, listing)
+    } else {
+      not (old self).is_newest(SubmissionId { team, number: 9_999 })
+    }
+  }
+
+  // A new submission's unstored bytes always fit. So does its description, unless it's such a
+  // team's.
+  claim if succeeds and (old self).is_valid() and (old self).row(result) is none {
+    any kept: Listing {
+      @has_listing(result, kept) and (old self).can_afford(team, kept, quota)
+    }
+  }
+
   newest = @newest_id(team)
   if @resumes(newest, listing, quota) { return newest }
   if newest.number >= max_submissions { fail Rejection.over_quota }

@@ -1,7 +1,7 @@
 import random
 import /share/entries { block_size, Entry }
 import ./obstacles { Obstacle }
-import ./quota_model { File, Files, FullBlocks, listing_of, Model, Step, Steps }
+import ./quota_model { File, Files, FullBlocks, listing_of, Model, Quota, Step, Steps, Submitted }
 import ./samples { file, folder, link, tiny_files }
 import ./trees { Health, Node, Nodes, Tree }
 
@@ -329,17 +329,42 @@ test "the files that are set aside, and the ids, are those of the model" (steps:
   play(steps)
 }
 
-// Stores `first`, and then tries `second` under each quota at which the answer changes.
+type Folders = List<(Files, Bool)> where it.size <= 8
+
+// This goes by the store alone, and not by the model or the rule.
+test "under one quota, a team goes over by one description at most, and never by a file's bytes" (
+  limit: Quota,
+  folders: Folders,
+) {
+  var state = State {}
+  for (files, is_sent) in folders {
+    var draft = copy state
+    id = draft.submit("red", listing_of(files), limit.bytes(), now) catch :over_quota { continue }
+    if id != state.newest_id("red") { expect state.used_bytes("red") <= limit.bytes() }
+
+    state = draft
+    if is_sent { send_parcels(edit state, id) }
+    entry_count = state.summary(id).piece_count + state.summary(id).omission_count
+    expect state.used_bytes("red") - (4_096 + 65 * entry_count) <= limit.bytes()
+  }
+}
+
+// Stores `first`, with and without room for all of it, and then tries `second` under each quota at
+// which the answer changes.
 fn check_every_limit(first: [File], second: [File]) {
   var state = State {}, model = Model {}
-  expect_same_answer(edit state, edit model, first, quota)
+  needed = model.least_quota(Submitted { files: copy first, aside: Set() })
+  first_limit = each(quota, needed - 1)
+  if model.fit(first, first_limit) is none { return }
+
+  expect_same_answer(edit state, edit model, first, first_limit)
   send_parcels(edit state, red)
   model.send_parcels()
 
   // Each quota is one byte too few for what the last one kept.
   var most = quota
   while model.fit(second, most) is some(fitted) {
-    exact = max(model.used_with(fitted), fitted.tree_size())
+    exact = model.least_quota(fitted)
     for limit in [exact, exact - 1] {
       var tried = copy state, tried_model = copy model
       expect_same_answer(edit tried, edit tried_model, second, limit)
@@ -357,7 +382,10 @@ test "a listing fits to the byte, whatever is stored already" (first: Files, sec
 test "any three files that are stored, partly stored or new fit to the byte" {
   shapes: List<FullBlocks> = [[], [0], [0, 0], [0, 0, 0, 0], [0, 0, 1], [1], [1, 2]]
   files = List.filled_by(3, _ => File { blocks: each(shapes), tail_length: 0 })
-  check_every_limit([File { blocks: [0], tail_length: 0 }], files)
+  check_every_limit(
+    [File { blocks: [0], tail_length: 0 }, File { blocks: [5], tail_length: 0 }],
+    files,
+  )
 }
 
 test "a file that's larger than the whole quota takes no room from the others" {

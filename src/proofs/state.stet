@@ -176,6 +176,36 @@ spec fn State.has_room_for_all(self, team: Str, listing: Listing, quota: Size) -
   @used_with(team, listing) + listing.pieces.sum(piece => piece.length) <= quota
 }
 
+spec fn State.unstored_length(self, team: Str, pieces: [Piece]) -> Int {
+  pieces.sum(piece => if @block_for(team, piece) is none { piece.length } else { 0 })
+}
+
+// What the team would have used with this listing's unstored bytes, and without its description.
+spec fn State.used_with_bytes(self, team: Str, listing: Listing) -> Int {
+  (@usage.row(team)?.bytes else 0)
+    + listing.entries.sum(entry => @unstored_length(team, entry.pieces()))
+}
+
+// The team's newest submission has a file that's set aside.
+spec fn State.is_out_of_room(self, team: Str) -> Bool {
+  any id: SubmissionId {
+    id.team == team
+      and @is_newest(id)
+      and any number: Int { @omission_at(id, number)?.fault == :no_room }
+  }
+}
+
+spec fn State.may_overdraw_for(self, team: Str, listing: Listing, quota: Size) -> Bool {
+  @is_out_of_room(team)
+    and @used_with_bytes(team, listing) <= quota
+    and listing.pieces.sum(piece => piece.length) <= quota
+}
+
+spec fn State.can_afford(self, team: Str, listing: Listing, quota: Size) -> Bool {
+  description = if @is_out_of_room(team) { 0 } else { submission_overhead + listing.footprint }
+  @used_with_bytes(team, listing) + description <= quota
+}
+
 // ## Parcels
 
 // From 0 to `end`, each parcel begins where the one before it ends, and there are no others.

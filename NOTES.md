@@ -19,6 +19,7 @@
 13. Nothing that I skip reaches the server, neither its name nor its bytes, except as a link's target.
 14. A finished tree of one folder has every entry that was listed in that folder, and no other.
 15. A file that I move once during the listing, to a new path in my folder that isn't skipped, is sent or named.
+16. A team goes over its quota by one description and 4 KiB at most, and never by a file's bytes.
 
 ## Other rules
 - A file that its owner may run is fetched with mode 755, less the umask. No other permission travels, and nor do times.
@@ -36,6 +37,7 @@
 - A team's or an organizer's `SUBMIT`, `LIST`, `PLAN`, `STATUS`, `CHECK` and `REPAIR` requests take turns, and one that has waited 90 s is refused as `busy`.
 - A request has to arrive within 10 minutes. The client sends four parcels at once, so it needs about 30 KB/s.
 - A listing needs room for its description and 4 KiB, and for its blocks that the team hasn't stored yet, as often as they're listed. Each block is then stored and counted once.
+- If a team's newest submission has files set aside, a listing needs no room for its description or the 4 KiB. It's taken whole if its unstored bytes all fit and its tree is no larger than the quota, even if it's the same listing again. A team that's over its quota can finish its newest submission, but can't begin another.
 - A file that's larger than the whole quota is set aside as `no_room` before any other.
 - If a listing still doesn't fit, files are set aside until it does. The one with the most unstored bytes goes first, and on a tie the later one in the sorted listing. Its description then counts as one piece. A listing that wouldn't fit without any of the files that have unstored bytes is refused as `over_quota`.
 - If the files that remain total more than the whole quota, more are set aside until they don't: largest first, with ties as above.

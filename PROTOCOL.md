@@ -24,7 +24,7 @@ A request is one line of words, with one space between them. Some are followed b
 
 A link is unsafe if its target begins with `/`, contains `/./`, has `..` after an ordinary name, or climbs above the top of the submitted folder. Such a link has no piece, and counts as an entry that couldn't be listed, with the reason `unsafe_link`. A client can't give that reason.
 
-If the listing doesn't fit in the team's quota, the server sets files aside, as NOTES.md describes. Such a file has no pieces, and counts as an entry that couldn't be listed, with the reason `no_room`. A client can't give that reason.
+If the listing doesn't fit in the team's quota, the server sets files aside, as NOTES.md describes. Such a file has no pieces, and counts as an entry that couldn't be listed, with the reason `no_room`. A client can't give that reason. If the team's newest submission has such files, a listing whose unstored bytes all fit needs no room for its description.
 
 A listing that's the same as the team's newest gets the same id, which is how to resume, unless fewer files would now be set aside. Any other begins a new submission, and the older ones take no more parcels. In the new one, a parcel is `stored` from the start if the team has sent all of its pieces before.
 

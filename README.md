@@ -51,14 +51,14 @@ A plain `send` trusts the server's disk, and doesn't read back what's stored. If
 
 That does what `send` does, and also restores each of the folder's blocks that the server has lost, for every submission of the team that has it. It takes none of the quota, and ids and completion times stay as they were.
 
-For more teams, put commas between the pairs. Each may store 32 GiB, which `--quota-mib` changes. A block counts once, however often it's sent, but no one tree may be larger than the quota. Files that don't fit are set aside as `no_room`, and the rest are stored. Connections aren't encrypted, so use a network that you trust, or a tunnel. To make a backup, stop the server and copy the whole data folder. The store's own backup tool, which the log mentions, doesn't know about data/packs, where the files' bytes are.
+For more teams, put commas between the pairs. Each may store 32 GiB, which `--quota-mib` changes. A block counts once, however often it's sent, but no one tree may be larger than the quota. Files that don't fit are set aside as `no_room`, and the rest are stored. To finish without them, skip or remove them and send again. If all of that folder's new bytes fit, it's taken whole, even if its description takes the team over its quota. A team that's over can begin no other submission until the quota is raised. Connections aren't encrypted, so use a network that you trust, or a tunnel. To make a backup, stop the server and copy the whole data folder. The store's own backup tool, which the log mentions, doesn't know about data/packs, where the files' bytes are.
 
 PROTOCOL.md describes the protocol, and NOTES.md has the limits and the open questions.
 
 ## What's proved
 The proofs take the store, the disk and SHA-256 at their word. They're about calls that return, so they don't rule out a panic.
 
-They cover a data folder that this version began. For one that an earlier version wrote, the rules under "Saved data" aren't proved, and nor are those that rest on them: that any active parcel is taken, what's named as missing, which pieces a folder has, and that what a team reads depends on no other team.
+They cover a data folder that this version began. For one that an earlier version wrote, the rules under "Saved data" aren't proved, and nor are those that rest on them: that any active parcel is taken, what's named as missing, the two rules about a listing's unstored bytes, which pieces a folder has, and that what a team reads depends on no other team.
 
 **Listings and plans**
 - Sorting a listing keeps every entry. An accepted one has no path twice, and each entry comes after its folder. That every proper tree is accepted is only tested.
@@ -77,7 +77,9 @@ They cover a data folder that this version began. For one that an earlier versio
 - If the quota has room for a listing and all of its bytes, a new submission has nothing set aside.
 - A listing isn't refused as `over_quota` if there's room for its description, unless the team has 10,000 submissions. But one whose description is over 32 MiB is refused whole as `too_large`, whatever the quota, and about 100 GiB of files can be enough for that.
 - No new submission's tree is larger than the quota, and none is numbered above 10,000.
-- Which files are set aside, that the others are kept, and that what a team stores stays within its quota, are only tested.
+- If a team's newest submission has files set aside, a listing whose unstored bytes all fit and whose tree is no larger than the quota isn't refused as `over_quota`, unless the team has 10,000 submissions. If it begins a new submission, that has nothing set aside.
+- A new submission's unstored bytes fit in what its team has left of the quota. So do its description and 4 KiB, unless the team's newest submission had files set aside.
+- Which files are set aside, and that the others are kept, are only tested. So is the count of what a team has used, and with it that a team goes over by one description and 4 KiB at most.
 
 **Saved data.** These hold of an empty store, and every change keeps them so, including any that's added later. They're defined in src/proofs/state.stet. A block is up to 256 KiB of a file, and a pack is a file in which the server keeps blocks.
 - Every listed piece is in exactly one active parcel.

@@ -19,6 +19,13 @@ pub fn fit(listing: Listing, unstored: [Size], room: Int, quota: Size) -> Listin
   claim if result is some(fitted) { fitted.entries.sum(entry => entry.size()) <= quota }
   claim if result is none { listing.footprint > room }
 
+  // The room holds its description, and the unstored bytes of the files that stay.
+  claim every counts: List<Size> {
+    if result is some(fitted) and stay_unstored(counts, unstored, fitted.entries) {
+      fitted.footprint + counts.sum() <= room
+    }
+  }
+
   // A file that's larger than the whole quota can't stay, so no other has to make room for it.
   var items = List.filled_by(unstored.size, i => {
     item = Item { entry: listing.entries[i], unstored: unstored[i] }
@@ -34,9 +41,25 @@ pub fn fit(listing: Listing, unstored: [Size], room: Int, quota: Size) -> Listin
   }
 
   // A block is stored once, but an organizer gets it as often as it's listed.
+  spec afforded = items
   trim(edit items, quota, item => item.entry.size(), item => item.entry.size())
   prove items.sum(item => item.entry.size()) <= quota
-  listing.reduced_to(items.map(item => item.entry))
+  kept = items.map(item => item.entry)
+  prove every counts: List<Size> {
+    if stay_unstored(counts, unstored, kept) {
+      kept.sum(entry => footprint_of(entry)) + counts.sum() <= room
+    }
+  } by {
+    if stay_unstored(counts, unstored, kept) { costs_at_least(afforded, kept, counts) }
+  }
+
+  listing.reduced_to(kept)
+}
+
+// Each count is at most its entry's unstored bytes, and is 0 if the entry has been set aside.
+pub spec fn stay_unstored(counts: [Size], unstored: [Size], kept: [Entry]) -> Bool {
+  counts.size == unstored.size == kept.size
+    and every i, count in counts { count <= unstored[i] and count <= kept[i].size() }
 }
 
 // Sets items aside until their weights add up to no more than `limit`. The one of the highest rank
@@ -82,5 +105,15 @@ proof fn costs_at_most(items: [Item], listed: [Entry]) {
 
   if items.size > 0 {
     costs_at_most(items[..items.size - 1], listed[..items.size - 1])
+  }
+}
+
+proof fn costs_at_least(items: [Item], kept: [Entry], counts: [Size]) {
+  require items.size == kept.size == counts.size,
+    every i, item in items { footprint_of(kept[i]) + counts[i] <= item.cost() }
+  claim kept.sum(entry => footprint_of(entry)) + counts.sum() <= items.sum(item => item.cost())
+
+  if items.size > 0 {
+    costs_at_least(items[..items.size - 1], kept[..items.size - 1], counts[..items.size - 1])
   }
 }

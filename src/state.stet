@@ -6,7 +6,7 @@ import sha256
 import server/saved_state
 import server/store { OnDisk, Table }
 import /share/entries {
-  Digest, EntryPath, Fault, is_inside, one_of_each_block, path_inside, Piece, tree_order_key,
+  Digest, Entry, EntryPath, Fault, is_inside, one_of_each_block, path_inside, Piece, tree_order_key,
 }
 import /share/ids { Span, SubmissionId }
 import /share/planner
@@ -436,14 +436,45 @@ fn State.fit(self, team: Str, listing: Listing, quota: Size) -> Listing? {
 
   claim if @has_room_for_all(team, listing, quota) { result == listing }
   claim if result is none { @used_with(team, listing) > quota }
+  claim if @is_valid() and @may_overdraw_for(team, listing, quota) { result == listing }
+  claim if @is_valid() and result is some(fitted) { @can_afford(team, fitted, quota) }
 
-  left = quota - @used_bytes(team) - submission_overhead
+  left = quota - @used_bytes(team)
+  tree_size = entries.total_length(listing.pieces)
 
   // Most listings would fit even if all of their blocks were new, so none has to be looked up.
-  if listing.footprint + entries.total_length(listing.pieces) <= left { return listing }
+  proof unstored_at_most(self, team, listing.entries)
+  if submission_overhead + listing.footprint + tree_size <= left { return listing }
 
+  // Setting files aside leaves next to no room, so the team's next listing needs none for its
+  // description. That one has no file set aside, so the team can't go over its quota twice.
   unstored_counts = listing.entries.map(entry => @unstored_bytes(team, entry.pieces()))
-  room.fit(listing, unstored_counts, left, quota)
+  prove unstored_counts.sum()
+    == listing.entries.sum(entry => @unstored_length(team, entry.pieces()))
+  if unstored_counts.sum() <= left and tree_size <= quota and @has_files_set_aside(team) {
+    return listing
+  }
+
+  fitted = try room.fit(listing, unstored_counts, left - submission_overhead, quota)
+  proof {
+    counts = fitted.entries.map(entry => Size(@unstored_length(team, entry.pieces())))
+    prove room.stay_unstored(counts, unstored_counts, fitted.entries)
+    prove counts.sum() == fitted.entries.sum(entry => @unstored_length(team, entry.pieces()))
+  }
+
+  fitted
+}
+
+fn State.has_files_set_aside(self, team: Str) -> Bool {
+  claim if @is_valid() { result == @is_out_of_room(team) }
+
+  newest = @newest_id(team)
+  prove every id: SubmissionId {
+    if id.team == team and @row(id) is not none and @is_newest(id) { id == newest }
+  }
+
+  prove if @is_valid() { @has_whole_listing(newest) }
+  @omissions_of(newest).any(omission => omission.fault is :no_room)
 }
 
 // Its number is 0 if the team has no submission.
@@ -468,7 +499,7 @@ fn State.used_bytes(self, team: Str) -> Size { @usage.get(team)?.bytes else 0 }
 
 // A block counts as often as it's listed.
 fn State.unstored_bytes(self, team: Str, pieces: [Piece]) -> Size {
-  claim result <= pieces.sum(piece => piece.length)
+  claim result <= pieces.sum(piece => piece.length) and result == @unstored_length(team, pieces)
 
   pieces.sum(piece => if @blocks.has(block_key(team, piece)) { 0 } else { piece.length })
 }

@@ -177,7 +177,16 @@ spec fn State.has_room_for_all(self, team: Str, listing: Listing, quota: Size) -
 }
 
 spec fn State.unstored_length(self, team: Str, pieces: [Piece]) -> Int {
+  claim 0 <= result <= pieces.sum(piece => piece.length)
+
   pieces.sum(piece => if @block_for(team, piece) is none { piece.length } else { 0 })
+}
+
+proof fn unstored_at_most(state: State, team: Str, listed: [Entry]) {
+  claim listed.sum(entry => state.unstored_length(team, entry.pieces()))
+    <= listed.sum(entry => entry.size())
+
+  if listed.size > 0 { unstored_at_most(state, team, listed[..listed.size - 1]) }
 }
 
 // What the team would have used with this listing's unstored bytes, and without its description.
@@ -190,6 +199,7 @@ spec fn State.used_with_bytes(self, team: Str, listing: Listing) -> Int {
 spec fn State.is_out_of_room(self, team: Str) -> Bool {
   any id: SubmissionId {
     id.team == team
+      and @row(id) is not none
       and @is_newest(id)
       and any number: Int { @omission_at(id, number)?.fault == :no_room }
   }

@@ -970,6 +970,23 @@ test "a bad pattern is a bad option, and nothing is sent" {
   })
 }
 
+test "a pattern with ** is a bad option, and the message says what to write" {
+  with_small_quota(() => {
+    for path in [".env", "web/.env", "apps/api/.env"] {
+      host("red").write_file("app/{path}", "key")
+    }
+
+    sent = client("red", "send app --skip '{each("**/.env", "web/**", "a**b")}'")
+    expect sent.exit_code == 2 and sent.stderr.contains("a name alone matches at any depth")
+    expect client("ann", "list").stdout == ""
+
+    expect client("red", "send app --skip .env").stdout.lines()[1..]
+      == ["  skipped: .env", "  skipped: apps/api/.env", "  skipped: web/.env"]
+    expect client("red", "send app --skip '*/*/.env'").stdout.lines()[1..]
+      == ["  skipped: apps/api/.env"]
+  })
+}
+
 test "skipped entries come after what's missing, in the listing's order, and a link to one is sent" {
   with_small_quota(() => {
     for path in ["a/-x", "a.b/-x", "a-x\u{1b}", "bad"] { host("red").write_file("app/{path}", "") }

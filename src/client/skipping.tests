@@ -64,3 +64,16 @@ test "each short pattern matches the names that a plain model does" {
     }
   }
 }
+
+fn is_accepted(text: Str) -> Bool { Pattern.parse(text) is not none }
+
+// Elsewhere, two stars reach across folders. Here they can't, so they'd skip less than was meant.
+test "a short pattern is accepted exactly if its names are proper, and no star follows another" {
+  for text in words_of("a.*/") {
+    var names = text.split('/').list()
+    if names is [_, .., ""] { _ = names.pop() }
+    if names is [".", _, ..] { _ = names.remove(0) }
+    expect is_accepted(text)
+      == names.all(name => name is not "" | "." | ".." and not name.contains("**"))
+  }
+}

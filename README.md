@@ -37,7 +37,7 @@ To leave something out, with all that's inside it, give `--skip` as often as you
 
     TOKEN=$RED tmp/client --server 127.0.0.1:7411 send . --skip .env --skip '*.log' --skip ./data
 
-A `*` matches any run of characters within one name, even a leading dot, and every other character stands for itself. A `/` at the end is dropped. Then a pattern with no `/` matches a name at any depth, and one with a `/` matches a whole path from the top, and may begin with `./`. A pattern that otherwise has an empty name, `.` or `..` is a bad option. After the status, `send` prints a `skipped` line for each outermost entry that it left out.
+A `*` matches any run of characters within one name, even a leading dot, and every other character stands for itself. A `/` at the end is dropped. Then a pattern with no `/` matches a name at any depth, and one with a `/` matches a whole path from the top, and may begin with `./`. A pattern that otherwise has an empty name, `.` or `..` is a bad option. So is one that has `**`: to skip .env everywhere, write just `--skip .env`. After the status, `send` prints a `skipped` line for each outermost entry that it left out.
 
 To fetch just one folder of a complete submission, give its whole path from the top:
 

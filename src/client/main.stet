@@ -75,7 +75,12 @@ fn run(server: Server, action: Action) -> u8 {
 }
 
 fn parse_pattern(text: Str) -> Pattern {
-  Pattern.parse(text) else fail cli.invalid("client", "--skip {text} has an empty name, . or ..")
+  Pattern.parse(text) catch e {
+    fail cli.invalid("client", match e {
+      :double_star => "--skip {text} can't have **, but a name alone matches at any depth"
+      :improper_name => "--skip {text} has an empty name, . or .."
+    })
+  }
 }
 
 fn parse_folder(text: Str) -> EntryPath {

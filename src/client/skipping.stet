@@ -3,11 +3,16 @@
 // `names` are for the whole path if it's anchored. Otherwise there's one, for the path's last name.
 pub type Pattern { names: List<Text>, is_anchored: Bool }
 
-// Returns none if the pattern has a name that no path can.
-pub fn Pattern.parse(text: Str) -> Pattern? {
+pub type BadPattern =
+  | double_star  // Elsewhere it reaches across folders, so here it would skip less than was meant.
+  | improper_name  // It has a name that no path can.
+
+pub fn Pattern.parse(text: Str) -> Pattern {
+  if text.contains("**") { fail BadPattern.double_star }
+
   trimmed = text.trim_suffix("/")
   names = trimmed.trim_prefix("./").split('/').map(name => copy name)
-  if names.any(name => name is "" | "." | "..") { return none }
+  if names.any(name => name is "" | "." | "..") { fail BadPattern.improper_name }
   Pattern { names, is_anchored: trimmed.has('/') }
 }
 

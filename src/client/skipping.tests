@@ -1,10 +1,10 @@
-fn matches(pattern: Str, path: Str) -> Bool {
-  (Pattern.parse(pattern) else panic("the pattern is good")).matches(path)
-}
+fn matches(pattern: Str, path: Str) -> Bool { Pattern.parse(pattern).matches(path) }
 
 test "a pattern can't have an empty name, . or .." {
-  expect Pattern.parse(each("", "/", ".", "./", "..", "../x", "/build", "a//b", "a//")) is none
-  expect Pattern.parse(each("a/./b", "a/..", "a/.", "././a", ".//a", "./..")) is none
+  expect Pattern.parse(
+    each("", "/", ".", "./", "..", "../x", "/build", "a//b", "a//")
+  ) fails :improper_name
+  expect Pattern.parse(each("a/./b", "a/..", "a/.", "././a", ".//a", "./..")) fails :improper_name
 }
 
 test "a pattern with no slash, but for one at its end, matches a name at any depth" {
@@ -21,8 +21,8 @@ test "any other pattern matches a whole path from the top" {
 
 test "a star stays within one name, and may match nothing or a leading dot" {
   expect matches("*.log", each("dev.log", ".log", ".a.log", "logs/a.log.log"))
-  expect matches("*", each(".env", "a/b")) and matches("a**b", "ab")
-  expect not matches(each("a*b", "./a*b", "./**", "a/*/b"), "a/b")
+  expect matches("*", each(".env", "a/b")) and matches("a*b", "ab")
+  expect not matches(each("a*b", "./a*b", "./*", "a/*/b"), "a/b")
   expect not matches("ab*ba", "aba")
 }
 
@@ -65,7 +65,10 @@ test "each short pattern matches the names that a plain model does" {
   }
 }
 
-fn is_accepted(text: Str) -> Bool { Pattern.parse(text) is not none }
+fn is_accepted(text: Str) -> Bool {
+  _ = Pattern.parse(text) catch _ { return false }
+  true
+}
 
 // Elsewhere, two stars reach across folders. Here they can't, so they'd skip less than was meant.
 test "a short pattern is accepted exactly if its names are proper, and no star follows another" {

@@ -55,9 +55,7 @@ test "each bad entry is listed as bad under its own path, and all the others as 
 
 // ## What's skipped
 
-fn scan_skipping(pattern: Str) -> Source {
-  Source.scan("app", [Pattern.parse(pattern) else panic("the pattern is good")])
-}
+fn scan_skipping(pattern: Str) -> Source { Source.scan("app", [Pattern.parse(pattern)]) }
 
 test "in any tree, just what matches and what's inside it are left out" (steps: Steps, which: u8) {
   io.make_folders("app")

@@ -11,6 +11,7 @@ import unix { FileControl }
 import server/listener
 import server/scenarios { CommandResult, host, main_host, wait }
 import /src/main as server_program
+import ./tunnel { Tunnel }
 
 with scenarios
 
@@ -1176,6 +1177,34 @@ test "a folder is found in what an earlier version stored" {
   with_data(data, () => {
     expect fetch_only("src").exit_code == 0
     expect names_in("in/src@red-1") == paths
+  })
+}
+
+// ## A slow line
+
+fn with_tunnel(tunnel: Tunnel, scene: fn()) {
+  scenarios.run(
+    server_program.main,
+    settings: server_settings,
+    other_programs: name => if name == "tunnel" { tunnel.run() } else { main() },
+    () => {
+      host("tunnel").start_service("", program: "tunnel")
+      scene()
+    },
+  )
+}
+
+fn send_through_tunnel(options: Str = "") -> CommandResult {
+  arguments = "TOKEN=red-0123456789abcdef --server tunnel:8090 send app {options}"
+  host("red").run_command(arguments, program: "client")
+}
+
+test "a slow upload through a tunnel completes" {
+  with_tunnel(Tunnel { rate: each(40_000, 60_000), buffer: 2 * mib }, () => {
+    write_random("app/video", 30 * mib, 1)
+    sent = send_through_tunnel()
+    expect sent.exit_code == 0 and sent.stdout.starts_with("red/1 complete ")
+    expect_fetched_as(1, "app")
   })
 }
 

@@ -1208,6 +1208,69 @@ test "a slow upload through a tunnel completes" {
   })
 }
 
+// The requests that have more than a line.
+type Load = full_parcels | long_listing | full_repair
+
+test "at 30 KB/s any request is waited for, however much of it a tunnel holds" {
+  set_time_limit(120s)
+  load = each(Load.all)
+  with_tunnel(Tunnel { rate: 30_000, buffer: each(64 << 10, 2 * mib, 8 * mib) }, () => {
+    match load {
+      :full_parcels => write_random("app/video", 63 * (256 << 10), 1)
+      :long_listing => for i in 0..1_200 {
+        host("red").write_file("app/{"{"d".repeat(199)}/".repeat(20)}{i}", "")
+      }
+      :full_repair => {
+        write_random("app/video", 15 * (256 << 10), 1)
+        expect client("red", "send app").exit_code == 0
+        for path, _ in packs() { remove_pack(path) }
+      }
+    }
+
+    sent = send_through_tunnel(if load is :full_repair { "--repair" } else { "" })
+    expect sent.exit_code == 0 and sent.stdout.starts_with("red/1 complete ")
+    expect client("ann", "fetch red/1 --into inbox").exit_code == 0
+  })
+}
+
+// Answers as if it had been sent a file of one byte, until a request that begins with `last`.
+fn falls_silent(last: Str) -> u8 {
+  _ = listener.serve(
+    "0.0.0.0",
+    8090,
+    listener.Options { idle_timeout: forever },
+    _ => {},
+    connection => loop {
+      word = copy connection.read_line(100).utf8_lossy().cut(' ').0
+      if word == last {
+        loop { _ = connection.read_some(100) }
+      }
+
+      connection.send(match word {
+        "HELLO" => "OK team red\n"
+        "SUBMIT" => "OK red/1\n"
+        "PLAN" => "OK\n0-1 waiting\nEND\n"
+        "PARCEL" => "OK\nfile a 0 1 {codec.hex(sha256.sha256("a"))}\nEND\n"
+        else => ""
+      })
+    },
+    (_, _) => {},
+  )
+
+  0
+}
+
+test "a server that goes silent is given up on after the time that NOTES.md gives" {
+  (last, limit) = each(("HELLO", 2m), ("SUBMIT", 12m), ("PLAN", 2m), ("PARCEL", 2m), ("PUT", 12m))
+  scenarios.run(() => falls_silent(last), other_programs: _ => main(), () => {
+    host("red").write_file("app/a", "a")
+    start = Clock.monotonic()
+    sent = client("red", "send app")
+    expect sent.exit_code == 3 and sent.stderr.contains("idle for too long")
+    expect limit <= Clock.monotonic() - start <= limit + 5s
+  })
+}
+
 // ## A server that can't be trusted
 
 // Says that any submission is complete, and answers FETCH with these rows.

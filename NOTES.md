@@ -35,7 +35,8 @@
 - An entry that appears in a folder after that folder was listed is named as `changed`, and so is one that has become another kind of entry. A new folder is listed, and each file or link in it is named. A folder that can't be looked at a second time is named in place of all that's inside it.
 - A parcel is never divided inside a file. So if one block of a large file has changed, all of that file's bytes in the same parcel, up to about 4 MiB, are reported as `changed`.
 - A team's or an organizer's `SUBMIT`, `LIST`, `PLAN`, `STATUS`, `CHECK` and `REPAIR` requests take turns, and one that has waited 90 s is refused as `busy`.
-- A request has to arrive within 10 minutes. The client sends four parcels at once, so it needs about 30 KB/s.
+- A request has to arrive within 10 minutes, and not pause for a minute on the way. The client sends four parcels at once, so it needs about 30 KB/s.
+- The client gives up on a silent server, and exits with 3, after 12 minutes if it's sending a listing, a parcel, a check or a repair, or waiting for the reply to begin. That's the request's 10 minutes and 2 more, counted from the last byte that it could send. Otherwise it gives up after 2 minutes.
 - A listing needs room for its description and 4 KiB, and for its blocks that the team hasn't stored yet, as often as they're listed. Each block is then stored and counted once.
 - If a team's newest submission has files set aside, a listing needs no room for its description or the 4 KiB. It's taken whole if its unstored bytes all fit and its tree is no larger than the quota, even if it's the same listing again. A team that's over its quota can finish its newest submission, but can't begin another.
 - A file that's larger than the whole quota is set aside as `no_room` before any other.

@@ -12,6 +12,9 @@ pub const max_line_size = 3 * entries.max_listed_path_size + 256
 // A file's entry also has a space and 64 digits for each block.
 pub const max_entry_line_size = max_line_size + 65 * entries.block_count(entries.max_file_size)
 
+// How long the server lets one request take to arrive.
+pub const max_request_time = 10m
+
 const plain_in_path = ascii_set_where(c => c is '!'..='~' and c != '%')
 
 pub fn path_word(path: Str) -> Text { path.percent_encode(plain_in_path) }

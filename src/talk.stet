@@ -17,7 +17,7 @@ import ./uploads
 pub const options: listener.Options = listener.Options {
   idle_timeout: 5m,
   read_timeout: 1m,
-  request_read_timeout: 10m,
+  request_read_timeout: wire.max_request_time,
   shutdown_timeout: 4s,
   memory_per_connection: 1_536 << 10,  // for a page of the longest links and a block, as in FETCH
 }

@@ -1218,7 +1218,8 @@ test "at 30 KB/s any request is waited for, however much of it a tunnel holds" {
     match load {
       :full_parcels => write_random("app/video", 63 * (256 << 10), 1)
       :long_listing => for i in 0..1_200 {
-        host("red").write_file("app/{"{"d".repeat(199)}/".repeat(20)}{i}", "")
+        // Each % takes three bytes on the wire, so this is 4.6 MB.
+        host("red").write_file("app/{"{"%".repeat(255)}/".repeat(5)}{i}", "")
       }
       :full_repair => {
         write_random("app/video", 15 * (256 << 10), 1)

@@ -30,12 +30,15 @@ pub ServerError is Shown {
   }
 }
 
+// How long the server may be silent, once a request has reached it.
+const max_silence = 2m
+
 // The socket is kept because dropping it would close the connection.
 pub unique type Session { socket: net.Conn, connection: listener.Connection }
 
 pub fn Server.connect(self) -> Session {
   socket = net.connect(@address.host, @address.port)
-  connection = listener.wrap_outgoing(socket.id(), 2m)
+  connection = listener.wrap_outgoing(socket.id(), max_silence)
   var session = Session { socket, connection }
   _ = session.ask("HELLO {@token.expose()}")
   session
@@ -43,8 +46,12 @@ pub fn Server.connect(self) -> Session {
 
 // Sends a request, and returns the words after the reply's OK.
 pub fn Session.ask(edit self, request: Str, body: [u8] = []) -> Text {
+  // A tunnel may take a whole body at once, so there's no telling when the server has it.
+  @connection.idle_timeout = max_silence + if body.is_empty() { 0s } else { wire.max_request_time }
   @connection.send(concat(["{request}\n", body]))
   reply = @read_line()
+  @connection.idle_timeout = max_silence
+
   (first, rest) = reply.cut(' ')
   if first != "OK" { fail ServerError.unexpected(reply) }
   rest else ""

@@ -376,6 +376,38 @@ test "the same listing resumes, even when it's sent on several connections at on
   })
 }
 
+test "the same listing has each parcel count as stored whose pieces its own team has sent" {
+  bytes = List.filled_by(16, i => "{i.hex(1)}".repeat(block_size)).join("")
+  listed = [file("a", bytes), file("b", bytes)]
+  both = bytes + bytes
+  with_server(() => {
+    expect submit("red", listed) == "OK red/1"
+    expect put("red", "red/1 0-11", both[..11 * block_size]) == "OK stored"
+    expect submit("red", listed) == "OK red/1"
+    expect ask("red", "PLAN red/1") == "OK\n0-11 stored\n11-22 waiting\n22-32 waiting\nEND"
+
+    expect put("red", "red/1 11-22", both[11 * block_size..22 * block_size]) == "OK stored"
+    expect submit("red", listed) == "OK red/1"
+    if each(false, true) {
+      power_loss()
+      start([])
+      for name in ["red", "blue", "ann"] { scenarios.close(name) }
+      sign_everyone_in()
+    }
+
+    expect ask("red", "PLAN red/1") == "OK\n0-11 stored\n11-22 stored\n22-32 stored\nEND"
+    expect ask("ann", "LIST").starts_with("OK\nred/1 complete ")
+    rows = listed.flat_map(entry => entry.pieces()).map(piece => {
+      "{wire.piece_line(piece)}\n{bytes[piece.offset..piece.offset + piece.length]}"
+    })
+
+    expect ask("ann", "FETCH red/1") == "OK\n{rows.join("")}END"
+
+    for _ in 0..2 { expect submit("blue", listed) == "OK blue/1" }
+    expect ask("blue", "PLAN blue/1") == "OK\n0-11 waiting\n11-22 waiting\n22-32 waiting\nEND"
+  })
+}
+
 test "a listing that differs in any way doesn't resume the last one" {
   with_server(() => {
     listed = [

@@ -352,6 +352,9 @@ pub fn State.submit(
     result.team == team and @row(result)?.fingerprint == listing.fingerprint
   }
 
+  // Whether it's new or resumed, the team is asked for no parcel whose bytes it has all sent.
+  claim if succeeds and (old self).is_valid() { @asks_only_for_new_bytes(result) }
+
   // No team can give organizers a tree that's larger than its quota, or over 10,000 submissions.
   claim if succeeds and (old self).row(result) is none {
     every pieces: List<Piece> {

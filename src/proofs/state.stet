@@ -345,6 +345,18 @@ spec fn State.has_blocks(self, id: SubmissionId) -> Bool {
   }
 }
 
+// Each parcel that isn't stored has a piece whose bytes the team hasn't sent.
+spec fn State.asks_only_for_new_bytes(self, id: SubmissionId) -> Bool {
+  every first: Int {
+    if @parcel_at(id, first) is some(parcel) { @is_stored_or_needed(id, parcel) }
+  }
+}
+
+spec fn State.is_stored_or_needed(self, id: SubmissionId, parcel: Parcel) -> Bool {
+  parcel.progress is :stored
+    or any index in parcel.span.first..parcel.span.end { not @has_bytes(id, index) }
+}
+
 // Organizers are never told that a tree is complete while any piece of it has no bytes to fetch.
 pub proof fn complete_has_all_bytes(state: State, id: SubmissionId, index: Size) {
   require state.is_valid(), state.is_complete(id), index < state.piece_count(id)

@@ -20,6 +20,7 @@
 14. A finished tree of one folder has every entry that was listed in that folder, and no other.
 15. A file that I move once during the listing, to a new path in my folder that isn't skipped, is sent or named.
 16. A team goes over its quota by one description and 4 KiB at most, and never by a file's bytes.
+17. A parcel counts as stored only if my own team has sent verified bytes for all of its pieces.
 
 ## Other rules
 - A file that its owner may run is fetched with mode 755, less the umask. No other permission travels, and nor do times.
@@ -44,7 +45,7 @@
 - If the files that remain total more than the whole quota, more are set aside until they don't: largest first, with ties as above.
 - A file that's set aside isn't put back, even if a later step frees room for it.
 - A team may have 10,000 submissions. Whatever would begin one more is refused as `over_quota`.
-- Sending the same folder again begins a new submission only if that one would have fewer files set aside.
+- Sending the same folder again begins a new submission only if that one would have fewer files set aside. Otherwise each parcel whose pieces the team has all sent counts as stored, even one that was blocked, and if that completes the submission, its time is that of this listing.
 - Nothing is ever deleted, so old submissions count toward the quota. The operator can raise it at a restart.
 - A crash while a parcel or a repair is being saved may leave an unused file in data/packs. It isn't counted or removed.
 - A block is lost if its pack is missing or too short, has other bytes there, or gives a read error. If the server may not open the pack, or is short of files, the reply is `down`. A fetch names only the first file that has a lost block, and the log names the pack.

@@ -26,7 +26,7 @@ A link is unsafe if its target begins with `/`, contains `/./`, has `..` after a
 
 If the listing doesn't fit in the team's quota, the server sets files aside, as NOTES.md describes. Such a file has no pieces, and counts as an entry that couldn't be listed, with the reason `no_room`. A client can't give that reason. If the team's newest submission has such files, a listing whose unstored bytes all fit needs no room for its description.
 
-A listing that's the same as the team's newest gets the same id, which is how to resume, unless fewer files would now be set aside. Any other begins a new submission, and the older ones take no more parcels. In the new one, a parcel is `stored` from the start if the team has sent all of its pieces before.
+A listing that's the same as the team's newest gets the same id, which is how to resume, unless fewer files would now be set aside. Any other begins a new submission, and the older ones take no more parcels. Either way, each parcel becomes `stored` if the team has sent all of its pieces before, in whichever parcels.
 
 ## Sending parcels
 `PUT id span length` is followed by that many bytes, which are those of the parcel's pieces, one after another. Parcels may be sent in any order, on any number of connections. A client that can't read a parcel's bytes sends `FAIL id span unreadable`, and one that sees that a file has gone, or that its size has changed, sends `FAIL id span changed`. Either counts as a failed check. A lost connection doesn't count.

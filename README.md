@@ -58,13 +58,14 @@ PROTOCOL.md describes the protocol, and NOTES.md has the limits and the open que
 ## What's proved
 The proofs take the store, the disk and SHA-256 at their word. They're about calls that return, so they don't rule out a panic.
 
-They cover a data folder that this version began. For one that an earlier version wrote, the rules under "Saved data" aren't proved, and nor are those that rest on them: that any active parcel is taken, what's named as missing, the two rules about a listing's unstored bytes, which pieces a folder has, and that what a team reads depends on no other team.
+They cover a data folder that this version began. For one that an earlier version wrote, the rules under "Saved data" aren't proved, and nor are those that rest on them: that any active parcel is taken, which parcels a listing finds to be stored, what's named as missing, the two rules about a listing's unstored bytes, which pieces a folder has, and that what a team reads depends on no other team.
 
 **Listings and plans**
 - Sorting a listing keeps every entry. An accepted one has no path twice, and each entry comes after its folder. That every proper tree is accepted is only tested.
 - A file's pieces run from its first byte to its last, with no gap or overlap. Each folder, safe link and empty file gets a piece too.
 - Each planned parcel is within 260 KiB of the average, counting 4 KiB extra for each piece. That a new submission is saved with the planner's parcels is only tested.
 - A new submission is saved with each entry of its listing: whole, or else as a file that's named `no_room` or a link that's named `unsafe_link`. That only the same listing resumes a submission, and when it begins a new one instead, are only tested.
+- Once a listing is accepted, whether it begins a submission or resumes one, each parcel whose pieces the team has all sent is stored. That the client sends no stored parcel is only tested.
 
 **Links, executable files and skipping**
 - A link counts as unsafe exactly when its target breaks the rule above. Each unsafe link in a listing is named `unsafe_link` and gets no piece, so its submission is never complete.
@@ -116,7 +117,7 @@ They cover a data folder that this version began. For one that an earlier versio
 - Bytes that are read back from a pack are checked against their digest on every call, by the server and again by the client.
 
 ## What's only tested
-Everything else. That includes reading requests and writing replies, the rest of the client, that a parcel whose bytes the team has already sent needn't be sent again, that the packs hold each block once, and that confirmed parcels and repairs survive races, crashes and power failures.
+Everything else. That includes reading requests and writing replies, the rest of the client, that the packs hold each block once, and that confirmed parcels and repairs survive races, crashes and power failures.
 
 - src/state.tests sends drawn trees, with folders and with tiny, empty and large files that are good or bad, and compares the plan and the status with a plain model. It compares the files that are set aside with another, in src/quota_model.tests. It also searches drawn trees, whose names begin alike, for each of their folders.
 - src/main.tests plays drawn requests from two teams, and checks that one is told the same as if it were alone.

@@ -408,6 +408,43 @@ test "the same listing has each parcel count as stored whose pieces its own team
   })
 }
 
+// Divides red/1, whose two files hold the same byte, and has the second fail this often.
+fn divide_copies(failure_count: Int) {
+  expect submit("red", letter_files([:a, :a])) == "OK red/1"
+  for _ in 0..2 { _ = ask("red", "FAIL red/1 0-2 changed") }
+  for _ in 0..failure_count { _ = ask("red", "FAIL red/1 1-2 changed") }
+  expect put("red", "red/1 0-1", "a") == "OK stored"
+}
+
+test "so does a parcel that has failed or is blocked, and the time of completion then stays" {
+  with_server(() => {
+    divide_copies(each(1, 2))
+    expect submit("red", letter_files([:a, :a])) == "OK red/1"
+    list = ask("ann", "LIST")
+    expect list.starts_with("OK\nred/1 complete ")
+    expect submit("red", letter_files([:a, :a])) == "OK red/1"
+    expect ask("ann", "LIST") == list
+  })
+}
+
+test "a parcel that's sent as the same listing arrives is counted once" {
+  with_server(() => {
+    divide_copies(0)
+    sign_in("other", "red")
+    replies = simulate(
+      only: [],
+      () => tasks.all(
+        () => put("red", "red/1 1-2", "a"),
+        () => submit("other", letter_files([:a, :a])),
+      ),
+    )
+
+    expect replies == ("OK stored", "OK red/1")
+    expect packed_bytes() == "a"
+    expect ask("ann", "FETCH red/1").ends_with("END")
+  })
+}
+
 test "a listing that differs in any way doesn't resume the last one" {
   with_server(() => {
     listed = [

@@ -118,6 +118,8 @@ pub fn State.plan(self, id: SubmissionId) -> List<Parcel> {
       and every i in 1..result.size { result[i - 1].span.first < result[i].span.first }
   }
 
+  claim if succeeds and @is_valid() { result.all_distinct(parcel => parcel.span.first) }
+
   _ = @submission(id)
   rows = @parcels.all().under(key(id)).to_list()
   prove every (at, parcel) in rows { at == part_key(id, at.2) and @parcel_at(id, at.2) == parcel }
@@ -144,6 +146,7 @@ pub fn State.contents(self, id: SubmissionId, span: Span) -> List<Piece> {
 }
 
 pub fn State.all_pieces(self, id: SubmissionId) -> List<Piece> {
+  claim succeeds == (@row(id) is not none)
   claim if succeeds { @lists(id, 0, @piece_count(id), result) }
 
   @pieces_between(id, 0, @submission(id).piece_count)
@@ -329,7 +332,7 @@ pub fn State.locate(self, team: Str, pieces: [Piece]) -> List<(Piece, Location)>
 // ## Submitting
 
 // A listing that's the same as the team's newest resumes that submission, unless more of it would
-// now fit. Any other begins a new one, in which a parcel is stored from the start if the team has
+// now fit. Any other begins a new one. Either way, a parcel counts as stored if the team has
 // already sent all of its bytes.
 pub fn State.submit(
   edit self,
@@ -396,7 +399,11 @@ pub fn State.submit(
   }
 
   newest = @newest_id(team)
-  if @resumes(newest, listing, quota) { return newest }
+  if @resumes(newest, listing, quota) {
+    @resume(newest, now)
+    return newest
+  }
+
   if newest.number >= max_submissions { fail Rejection.over_quota }
 
   fitted = @fit(team, listing, quota) else fail Rejection.over_quota
@@ -411,11 +418,63 @@ fn State.begin(edit self, id: SubmissionId, listing: Listing, now: Moment) {
   claim @leaves_other_teams(old self, id.team)
   claim identical(@blocks, old @blocks)
   claim @row(id)?.fingerprint == listing.fingerprint and @has_listing(id, listing)
+  claim if (old self).is_valid() { @asks_only_for_new_bytes(id) }
 
   @add_listing(id, listing)
   verified_count = @add_parcels(id, listing.pieces)
   @count_verified(id, verified_count, now)
   proof stays_valid(self, old self, id)
+}
+
+// Parcels may share blocks, so those that were sent may have stored all of another's.
+fn State.resume(edit self, id: SubmissionId, now: Moment) {
+  proved require @row(id) is not none
+  claim succeeds and @has_same_listing(old self, id) and @row(id) is not none
+  claim if (old self).is_valid() { @is_valid() and @follows(old self) }
+  claim @leaves_other_teams(old self, id.team)
+  claim identical(@blocks, old @blocks)
+  claim if (old self).is_valid() { @asks_only_for_new_bytes(id) }
+
+  plan = @plan(id)
+  if plan.all(parcel => parcel.progress is :stored) { return }
+
+  listed = @all_pieces(id)
+  for at, parcel in plan {
+    invariant @row(id) is not none and @has_same_listing(old self, id)
+    invariant identical(@blocks, old @blocks)
+    invariant @changes_only(old self, id)
+    invariant if (old self).is_sound(id) and (old self).is_valid() {
+      @is_sound(id) and @keeps(old self, id)
+    }
+
+    invariant if (old self).is_valid() {
+      every i in at..plan.size { @parcel_at(id, plan[i].span.first) == plan[i] }
+    }
+
+    invariant if (old self).is_valid() {
+      every first: Int {
+        if @parcel_at(id, first) is some(left) {
+          @is_stored_or_needed(id, left) or any i in at..plan.size { plan[i] == left }
+        }
+      }
+    }
+
+    if parcel.progress is not :stored and @has_all_bytes(id, parcel.span, listed) {
+      @set_stored(id, parcel.span, now)
+    }
+  }
+
+  proof if (old self).is_valid() { stays_valid(self, old self, id) }
+}
+
+// `listed` are the pieces of the whole submission.
+fn State.has_all_bytes(self, id: SubmissionId, span: Span, listed: [Piece]) -> Bool {
+  proved require @lists(id, 0, listed.size, listed)
+  claim result == every index in span.first..span.end { @has_bytes(id, index) }
+
+  pieces = listed[span.first..span.end]
+  prove every index in span.first..span.end { @piece_at(id, index) == pieces[index - span.first] }
+  pieces.all(piece => @blocks.has(block_key(id.team, piece)))
 }
 
 fn State.resumes(self, newest: SubmissionId, listing: Listing, quota: Size) -> Bool {
@@ -552,7 +611,7 @@ fn into_pages(pieces: [Piece]) -> List<Page> {
 // Plans a new submission. Returns how many pieces are stored already.
 fn State.add_parcels(edit self, id: SubmissionId, listed: [Piece]) -> Size {
   proved require @piece_count(id) == listed.size and @lists(id, 0, listed.size, listed)
-  claim if (old self).is_tiled(id, 0) { @has_blocks(id) }
+  claim if (old self).is_tiled(id, 0) { @has_blocks(id) and @asks_only_for_new_bytes(id) }
   claim if (old self).is_tiled(id, 0) {
     @is_tiled(id, listed.size) and result + unstored(@parcels, id, listed.size) == listed.size
   }
@@ -567,15 +626,11 @@ fn State.add_parcels(edit self, id: SubmissionId, listed: [Piece]) -> Size {
       end = spans.get(at - 1)?.end else 0
       @is_tiled(id, end)
         and @has_blocks(id)
+        and @asks_only_for_new_bytes(id)
         and verified_count + unstored(@parcels, id, listed.size) == end
     }
 
-    pieces = listed[span.first..span.end]
-    if pieces.all(piece => @blocks.has(block_key(id.team, piece))) {
-      prove every index in span.first..span.end { @has_bytes(id, index) } by {
-        prove @piece_at(id, index) == pieces[index - span.first]
-      }
-
+    if @has_all_bytes(id, span, listed) {
       @put_parcel(id, Parcel { span, progress: :stored })
       verified_count += span.size()
     } else {
@@ -662,13 +717,9 @@ pub fn State.store_parcel(
     prove @piece_at(id, index) == contents[index - span.first]
   }
 
-  @put_parcel(id, Parcel { span, progress: :stored })
   @charge(id.team, length)
-  @count_verified(id, span.size(), now)
-  prove if (old self).is_sound(id) { @has_whole_listing(id) }
-  prove if (old self).is_sound(id) { @is_tiled(id, @piece_count(id)) }
-  prove if (old self).is_sound(id) { @is_counted(id) }
-  prove if (old self).is_sound(id) { @has_blocks(id) }
+  prove if (old self).is_sound(id) { @is_sound(id) and @is_ready(id, span) }
+  @set_stored(id, span, now)
   prove if (old self).is_sound(id) { @keeps(old self, id) }
   proof stays_valid(self, old self, id)
   if packed.is_empty() { :unneeded } else { :used }
@@ -693,6 +744,27 @@ fn State.add_blocks(edit self, team: Str, pieces: [Piece], pack: PackName) -> Si
   }
 
   offset
+}
+
+fn State.set_stored(edit self, id: SubmissionId, span: Span, now: Moment) {
+  claim succeeds == ((old self).row(id) is not none) and succeeds == (@row(id) is not none)
+  claim identical(self, State { ..old self, parcels: @parcels, submissions: @submissions })
+  claim @has_same_listing(old self, id) and @changes_only(old self, id)
+  claim @parcels.differs_only_at(old @parcels, part_key(id, span.first))
+  claim @parcel_at(id, span.first) == Parcel { span, progress: :stored }
+  claim if (old self).is_sound(id) and (old self).is_ready(id, span) {
+    @is_sound(id) and @keeps(old self, id)
+  }
+
+  @put_parcel(id, Parcel { span, progress: :stored })
+  @count_verified(id, span.size(), now)
+  proof if (old self).is_sound(id) and (old self).is_ready(id, span) {
+    same_order(self, old self, id)
+    prove @has_whole_listing(id)
+    prove @is_tiled(id, @piece_count(id))
+    prove @is_counted(id)
+    prove @has_blocks(id)
+  }
 }
 
 fn State.count_verified(edit self, id: SubmissionId, count: Size, now: Moment) {

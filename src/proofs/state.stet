@@ -345,6 +345,13 @@ spec fn State.has_blocks(self, id: SubmissionId) -> Bool {
   }
 }
 
+// It's an active parcel that isn't stored yet, though the team has sent all of its bytes.
+spec fn State.is_ready(self, id: SubmissionId, span: Span) -> Bool {
+  @parcel_at(id, span.first) is some(parcel)
+    and parcel.span == span
+    and not @is_stored_or_needed(id, parcel)
+}
+
 // Each parcel that isn't stored has a piece whose bytes the team hasn't sent.
 spec fn State.asks_only_for_new_bytes(self, id: SubmissionId) -> Bool {
   every first: Int {

@@ -124,4 +124,4 @@ Everything else. That includes reading requests and writing replies, the rest of
 - src/client/source.tests lists drawn trees that have bad entries, and changes files while and after they're listed.
 - src/client/main.tests plays drawn sends, damage and repairs. It also opens two data folders that earlier versions wrote, fetches from them, and finishes their interrupted submissions. A stand-in server sends it drawn links, and entries below them.
 - src/client/skipping.tests compares each short pattern with a plain model.
-- test/run.py runs the built programs on a real tree, with many teams at once, with the largest listings, and with a caller who tries to take every connection. test/quota.py takes them to the most submissions, and the most files set aside. test/working_project.py runs a fetched project, follows every short target on a real disk, and sends the most of the longest links. test/one_folder.py fetches single folders, from a real tree and from the largest listings.
+- test/run.py runs the built programs on a real tree, with many teams at once, with the largest listings, and with a caller who tries to take every connection. test/quota.py takes them to the most submissions, the most files set aside, the most parcels in a resume, and the largest description over a quota. test/working_project.py runs a fetched project, follows every short target on a real disk, and sends the most of the longest links. test/one_folder.py fetches single folders, from a real tree and from the largest listings.

@@ -17,14 +17,14 @@ def token(name):
     return f"{name}-0123456789abcdef"
 
 
-def start_server(max_files=None):
+def start_server(*options, max_files=None):
     def limit_files():
         if max_files:
             resource.setrlimit(resource.RLIMIT_NOFILE, (max_files, max_files))
 
     teams = ",".join(f"{name}:{token(name)}" for name in ["red", "blue", *CROWD])
     server = subprocess.Popen(
-        [os.environ["PROGRAM"], "--listen", ADDRESS, "--data", "data"],
+        [os.environ["PROGRAM"], "--listen", ADDRESS, "--data", "data", *options],
         env={**os.environ, "TEAMS": teams, "ORGANIZERS": f"ann:{token('ann')}"},
         stdout=subprocess.PIPE,
         preexec_fn=limit_files,
@@ -45,13 +45,17 @@ def client(name, *arguments, exit_code=0):
     return done.stdout.splitlines()
 
 
-def submit(name, lines):
+def ask(name, request):
+    """Returns the first line of the reply."""
     with socket.create_connection(("127.0.0.1", PORT), timeout=120) as connection:
-        request = [f"HELLO {token(name)}", f"SUBMIT {len(lines)}", *lines, ""]
-        connection.sendall("\n".join(request).encode())
+        connection.sendall(f"HELLO {token(name)}\n{request}".encode())
         with connection.makefile() as replies:
             assert replies.readline() == f"OK team {name}\n"
             return replies.readline().strip()
+
+
+def submit(name, lines):
+    return ask(name, "\n".join([f"SUBMIT {len(lines)}", *lines, ""]))
 
 
 def contents(path):

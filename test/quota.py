@@ -1,6 +1,10 @@
 #!/usr/bin/env python3
-"""Takes the built server to the limits of a team's default quota."""
-from harness import client, start_server, submit
+"""Takes the built server to the limits of a team's quota."""
+from hashlib import sha256
+
+from harness import ask, client, start_server, submit
+
+MOST_FILES = (32 << 20) // (5 + 64)
 
 
 def check_the_most_submissions():
@@ -14,7 +18,7 @@ def check_the_most_submissions():
 
 
 def check_the_most_files_set_aside():
-    files = [f"file {i:05x} {256 << 10} {'ab' * 32}" for i in range((32 << 20) // (5 + 64))]
+    files = [f"file {i:05x} {256 << 10} {'ab' * 32}" for i in range(MOST_FILES)]
     fitting = ((32 << 30) - 4_096 - len(files) * (5 + 64)) // (256 << 10)
     for _ in range(2):
         assert submit("team0", files) == "OK team0/1"
@@ -24,9 +28,39 @@ def check_the_most_files_set_aside():
     assert aside == [f"  no_room: {i:05x}" for i in range(fitting, len(files))]
 
 
+def copies_of(text, count):
+    digest = sha256(text.encode()).hexdigest()
+    return [f"file {i:05x} {len(text)} {digest}" for i in range(count)]
+
+
+def check_the_most_parcels_are_resumed():
+    text = "x" * (252 << 10)  # Sixteen of these make a parcel.
+    files = copies_of(text, 2**17)
+    assert submit("team1", files) == "OK team1/1"
+    assert ask("team1", f"PUT team1/1 0-16 {16 * len(text)}\n{16 * text}") == "OK stored"
+    assert submit("team1", files) == "OK team1/1"
+    assert client("ann", "status", "team1/1")[0].startswith("team1/1 complete ")
+
+
+def check_the_largest_description_goes_over_once():
+    assert submit("team2", copies_of("x" * 100, MOST_FILES)) == "OK team2/1"
+    assert submit("team2", copies_of("y" * 100, MOST_FILES)) == "ERR over_quota"
+    for _ in range(2):
+        assert submit("team2", copies_of("x", MOST_FILES)) == "OK team2/2"
+
+    assert ask("team2", "STATUS team2/2\n") == f"OK incomplete 0/{MOST_FILES}"
+    assert submit("team2", []) == "ERR over_quota"
+
+
 server = start_server()
 try:
     check_the_most_submissions()
     check_the_most_files_set_aside()
+    check_the_most_parcels_are_resumed()
+    server.kill()
+    server.wait()
+
+    server = start_server("--quota-mib", "40")
+    check_the_largest_description_goes_over_once()
 finally:
     server.kill()

@@ -1,7 +1,7 @@
 # Notes
 
 ## Open questions
-- **What should `fetch --only` do with a link that leads out of that folder?** `web/logo -> ../art/logo.png` is safe in the whole tree, but in web@red-1 it would break rule 11. Leaving it out would break rule 14, and changing it rule 12. So the fetch names the link, exits with 3 and makes no finished tree, and the organizer has to fetch a folder that's further up, or the whole submission.
+- **Should a team be able to spend its one description over the quota on a listing that can't complete?** After `no_room`, the next listing whose bytes fit is taken whole, even if it has an unsafe link or an entry that's `changed` or `unreadable`. If that takes the team over its quota, the mended folder is refused as `over_quota` until the operator raises the quota. A file that changes after it's listed does the same, unless it's put back. Letting the team try again would break rule 16.
 
 ## Rules that always hold
 1. Every byte that I listed is in exactly one active parcel.
@@ -37,6 +37,7 @@
 - A parcel is never divided inside a file. So if one block of a large file has changed, all of that file's bytes in the same parcel, up to about 4 MiB, are reported as `changed`.
 - A team's or an organizer's `SUBMIT`, `LIST`, `PLAN`, `STATUS`, `CHECK` and `REPAIR` requests take turns, and one that has waited 90 s is refused as `busy`.
 - A request has to arrive within 10 minutes, and not pause for a minute on the way. The client sends four parcels at once, so it needs about 30 KB/s.
+- A listing is one request too, and nothing of it is kept if it's cut off. So one of over 18 MB needs more than 30 KB/s: its size divided by 600 s. It takes about 75 bytes and the path for each file, and 65 for each block after the first. One of 240,000 files with typical paths is 32 MB, so it needs about 55 KB/s, and fails at 40. A byte that's percent-encoded takes three, so the longest possible listing needs about 170 KB/s.
 - The client gives up on a silent server, and exits with 3, after 12 minutes if it's sending a listing, a parcel, a check or a repair, or waiting for the reply to begin. That's the request's 10 minutes and 2 more, counted from the last byte that it could send. Otherwise it gives up after 2 minutes.
 - A listing needs room for its description and 4 KiB, and for its blocks that the team hasn't stored yet, as often as they're listed. Each block is then stored and counted once.
 - If a team's newest submission has files set aside, a listing needs no room for its description or the 4 KiB. It's taken whole if its unstored bytes all fit and its tree is no larger than the quota, even if it's the same listing again. A team that's over its quota can finish its newest submission, but can't begin another.
@@ -54,7 +55,7 @@
 - A repair leaves the damaged pack where it is, since its other blocks may still be in use.
 - A token that's listed for both a team and an organizer has only the team's rights.
 - `fetch` never overwrites a tree, and fails if the organizer's disk can't hold one of its names, links or executable bits, or takes two names for one. So it does if a server sends an unsafe link, or an entry below a link. It then leaves a folder that ends in `.partial`.
-- With `--only`, the rule for unsafe links is applied with that folder as the top. So a link that climbs out of it stops the fetch even if it comes back in, as `web/a -> ../web/b` does.
+- With `--only`, the rule for unsafe links is applied with that folder as the top. So a link that climbs out of it stops the fetch even if it comes back in, as `web/a -> ../web/b` does. The fetch names the link, exits with 3 and makes no finished tree.
 - `--only` takes a folder's own path, and not one by way of a link. One that's over a path's 4,096 bytes is a bad option, and in `FETCH` it's `malformed`.
 - Two folders with the same last name get the same name as trees, so the second needs another `--into`. A last name that's too long for the disk once `@`, the usual name and `.partial` are added can only be fetched as part of a larger tree.
 - `fetch --only` fails if a server sends an entry that isn't inside the folder, even the folder's own row, and leaves its `.partial` folder.

@@ -29,7 +29,7 @@ If the listing doesn't fit in the team's quota, the server sets files aside, as 
 A listing that's the same as the team's newest gets the same id, which is how to resume, unless fewer files would now be set aside. Any other begins a new submission, and the older ones take no more parcels. Either way, each parcel becomes `stored` if the team has sent all of its pieces before, in whichever parcels.
 
 ## Sending parcels
-`PUT id span length` is followed by that many bytes, which are those of the parcel's pieces, one after another. Parcels may be sent in any order, on any number of connections. A client that can't read a parcel's bytes sends `FAIL id span unreadable`, and one that sees that a file has gone, or that its size has changed, sends `FAIL id span changed`. Either counts as a failed check. A lost connection doesn't count.
+`PUT id span length` is followed by that many bytes, which are those of the parcel's pieces, one after another. Parcels may be sent in any order, on any number of connections. A client that can't read a parcel's bytes sends `FAIL id span unreadable`, and one that sees that a file has gone, or that its size has changed, sends `FAIL id span changed`. `FAIL` also takes `unsupported`. Each counts as a failed check. A lost connection doesn't count.
 
 | Reply | Meaning |
 |-|-|
@@ -45,7 +45,7 @@ A listing that's the same as the team's newest gets the same id, which is how to
 | `PLAN id` | `span progress`, for each active parcel. The progress is `waiting`, `retry`, `blocked` or `stored` |
 | `PARCEL id span` | `kind path offset length digest`, for each piece. The kind is `file`, `executable` or `folder`. A link's row is `link path target` |
 | `STATUS id` | `reason path offset length`, for each stretch of an entry that isn't stored. The reason is `waiting`, `changed`, `unreadable`, `unsupported`, `unsafe_link` or `no_room`. The `OK` line ends as a row of `LIST` does |
-| `FETCH id` | Every piece of a complete submission, as for `PARCEL`, with its bytes right after its line. If the server can't read one, `ERR lost` or `ERR down` takes the place of the next row |
+| `FETCH id` | Every piece of a complete submission, as for `PARCEL`, with its bytes right after its line. If the server can't read one, the reply ends with `ERR lost` or `ERR down`. Rows are sent in batches, so that may come before earlier rows, which are then never sent, and even in place of `OK` |
 | `FETCH id path` | The same, for just the pieces inside that folder, with their paths as listed and without the folder's own row. No other file's bytes are read |
 
 ## Repairing

@@ -37,7 +37,7 @@ To leave something out, with all that's inside it, give `--skip` as often as you
 
     TOKEN=$RED tmp/client --server 127.0.0.1:7411 send . --skip .env --skip '*.log' --skip ./data
 
-A `*` matches any run of characters within one name, even a leading dot, and every other character stands for itself. A `/` at the end is dropped. Then a pattern with no `/` matches a name at any depth, and one with a `/` matches a whole path from the top, and may begin with `./`. A pattern that otherwise has an empty name, `.` or `..` is a bad option. So is one that has `**`: to skip .env everywhere, write just `--skip .env`. After the status, `send` prints a `skipped` line for each outermost entry that it left out.
+A `*` matches any run of characters within one name, even a leading dot, and every other character stands for itself. A `/` at the end is dropped. Then a pattern with no `/` matches a name at any depth, and one with a `/` matches a whole path from the top, and may begin with `./`. The top is inside the folder that you send, so write `send proj --skip ./.env`, and not `--skip proj/.env`. A pattern that matches nothing gives no warning, and what's sent can't be taken back. A pattern that otherwise has an empty name, `.` or `..` is a bad option. So is one that has `**`: to skip .env everywhere, write just `--skip .env`. After the status, `send` prints a `skipped` line for each outermost entry that it left out.
 
 To fetch just one folder of a complete submission, give its whole path from the top:
 
@@ -49,9 +49,9 @@ A plain `send` trusts the server's disk, and doesn't read back what's stored. If
 
     TOKEN=$RED tmp/client --server 127.0.0.1:7411 send src --repair
 
-That does what `send` does, and also restores each of the folder's blocks that the server has lost, for every submission of the team that has it. It takes none of the quota, and ids and completion times stay as they were.
+That does what `send` does, and also restores each of the folder's blocks that the server has lost, for every submission of the team that has it. It takes none of the quota, and ids and completion times stay as they were. But the folder is sent too, so `send --repair` from an old copy makes that copy the team's newest submission. Send your current folder again afterward.
 
-For more teams, put commas between the pairs. Each may store 32 GiB, which `--quota-mib` changes. A block counts once, however often it's sent, but no one tree may be larger than the quota. Files that don't fit are set aside as `no_room`, and the rest are stored. To finish without them, skip or remove them and send again. If all of that folder's new bytes fit, it's taken whole, even if its description takes the team over its quota. A team that's over can begin no other submission until the quota is raised. Connections aren't encrypted, so use a network that you trust, or a tunnel. To make a backup, stop the server and copy the whole data folder. The store's own backup tool, which the log mentions, doesn't know about data/packs, where the files' bytes are.
+For more teams, put commas between the pairs. Each may store 32 GiB, which `--quota-mib` changes. A block counts once, however often it's sent, but no one tree may be larger than the quota. Files that don't fit are set aside as `no_room`, and the rest are stored. To finish without them, skip or remove them and send again. If all of that folder's new bytes fit, it's taken whole, even if its description takes the team over its quota. A team that's over can begin no other submission until the quota is raised. Connections aren't encrypted, so use a network that you trust, or a tunnel. A send needs about 30 KB/s, and more if its listing is long: 240,000 files need about 55, and fail at 40. To make a backup, stop the server and copy the whole data folder. The store's own backup tool, which the log mentions, doesn't know about data/packs, where the files' bytes are.
 
 PROTOCOL.md describes the protocol, and NOTES.md has the limits and the open questions.
 
@@ -119,9 +119,9 @@ They cover a data folder that this version began. For one that an earlier versio
 ## What's only tested
 Everything else. That includes reading requests and writing replies, the rest of the client, that the packs hold each block once, and that confirmed parcels and repairs survive races, crashes and power failures.
 
-- src/state.tests sends drawn trees, with folders and with tiny, empty and large files that are good or bad, and compares the plan and the status with a plain model. It compares the files that are set aside with another, in src/quota_model.tests. It also searches drawn trees, whose names begin alike, for each of their folders.
+- src/state.tests sends drawn trees, with folders and with tiny, empty and large files that are good or bad, and compares the plan and the status with a plain model. It compares the files that are set aside with another, in src/quota_model.tests. It checks how far drawn listings take a team over its quota. It also searches drawn trees, whose names begin alike, for each of their folders.
 - src/main.tests plays drawn requests from two teams, and checks that one is told the same as if it were alone.
-- src/client/source.tests lists drawn trees that have bad entries, and changes files while and after they're listed.
-- src/client/main.tests plays drawn sends, damage and repairs. It also opens two data folders that earlier versions wrote, fetches from them, and finishes their interrupted submissions. A stand-in server sends it drawn links, and entries below them.
+- src/client/source.tests lists drawn trees that have bad entries, and adds and changes files while and after they're listed.
+- src/client/main.tests plays drawn sends, damage and repairs. It also opens two data folders that earlier versions wrote, fetches from them, and finishes their interrupted submissions. It moves a file before each of a send's file operations, and sends through a simulated tunnel at 30 KB/s. A stand-in server sends it drawn links and entries below them, or falls silent.
 - src/client/skipping.tests compares each short pattern with a plain model.
 - test/run.py runs the built programs on a real tree, with many teams at once, with the largest listings, and with a caller who tries to take every connection. test/quota.py takes them to the most submissions, the most files set aside, the most parcels in a resume, and the largest description over a quota. test/working_project.py runs a fetched project, follows every short target on a real disk, and sends the most of the longest links. test/one_folder.py fetches single folders, from a real tree and from the largest listings.

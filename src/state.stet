@@ -423,6 +423,10 @@ fn State.begin(edit self, id: SubmissionId, listing: Listing, now: Moment) {
   @add_listing(id, listing)
   verified_count = @add_parcels(id, listing.pieces)
   @count_verified(id, verified_count, now)
+
+  // Only this submission has changed.
+  prove every other: SubmissionId { other == id or @has_same_listing(old self, other) }
+  prove every other: SubmissionId { other == id or @has_same_parcels(old self, other) }
   proof stays_valid(self, old self, id)
 }
 
@@ -472,9 +476,7 @@ fn State.has_all_bytes(self, id: SubmissionId, span: Span, listed: [Piece]) -> B
   proved require @lists(id, 0, listed.size, listed)
   claim result == every index in span.first..span.end { @has_bytes(id, index) }
 
-  pieces = listed[span.first..span.end]
-  prove every index in span.first..span.end { @piece_at(id, index) == pieces[index - span.first] }
-  pieces.all(piece => @blocks.has(block_key(id.team, piece)))
+  listed[span.first..span.end].all(piece => @blocks.has(block_key(id.team, piece)))
 }
 
 fn State.resumes(self, newest: SubmissionId, listing: Listing, quota: Size) -> Bool {
@@ -728,6 +730,7 @@ pub fn State.store_parcel(
 // Returns the length of the pack.
 fn State.add_blocks(edit self, team: Str, pieces: [Piece], pack: PackName) -> Size {
   claim @keeps_blocks(old self, team)
+  claim if pieces.is_empty() { identical(@blocks, old @blocks) }
   claim every piece in pieces { @block_for(team, piece)?.pack == pack }
   claim @writes_only(old self, team, pieces)
   claim every bytes: List<u8> {

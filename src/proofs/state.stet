@@ -129,6 +129,7 @@ proof fn inside_is_a_run(
   if index < at {
     ordered_pair(state, id, index, at)
   } else if at < index < end - 1 {
+    // The run's last piece is inside, so this earlier one is too.
     inside_reaches(state, id, path, at, index, end - 1)
   } else if index > end {
     inside_reaches(state, id, path, at, end, index)

@@ -38,7 +38,7 @@
 - A team's or an organizer's `SUBMIT`, `LIST`, `PLAN`, `STATUS`, `CHECK` and `REPAIR` requests take turns, and one that has waited 90 s is refused as `busy`.
 - A request has to arrive within 10 minutes, and not pause for a minute on the way. The client sends four parcels at once, so it needs about 30 KB/s.
 - A listing is one request too, and nothing of it is kept if it's cut off. So one of over 18 MB needs more than 30 KB/s: its size divided by 600 s. It takes about 75 bytes and the path for each file, and 65 for each block after the first. One of 240,000 files with typical paths is 32 MB, so it needs about 55 KB/s, and fails at 40. A byte that's percent-encoded takes three, so the longest possible listing needs about 170 KB/s.
-- The client gives up on a silent server, and exits with 3, after 12 minutes if it's sending a listing, a parcel, a check or a repair, or waiting for the reply to begin. That's the request's 10 minutes and 2 more, counted from the last byte that it could send. Otherwise it gives up after 2 minutes.
+- The client gives up on a silent server, and exits with 3, after about 12 minutes if it's sending a listing, a parcel, a check or a repair, or waiting for the reply to begin. That's the request's 10 minutes and 2 more, counted from the last byte that it could send. Otherwise it gives up after 2 minutes.
 - A listing needs room for its description and 4 KiB, and for its blocks that the team hasn't stored yet, as often as they're listed. Each block is then stored and counted once.
 - If a team's newest submission has files set aside, a listing needs no room for its description or the 4 KiB. It's taken whole if its unstored bytes all fit and its tree is no larger than the quota, even if it's the same listing again. A team that's over its quota can finish its newest submission, but can't begin another.
 - A file that's larger than the whole quota is set aside as `no_room` before any other.

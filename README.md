@@ -125,3 +125,4 @@ Everything else. That includes reading requests and writing replies, the rest of
 - src/client/main.tests plays drawn sends, damage and repairs. It also opens two data folders that earlier versions wrote, fetches from them, and finishes their interrupted submissions. It moves a file before each of a send's file operations, and sends through a simulated tunnel at 30 KB/s. A stand-in server sends it drawn links and entries below them, or falls silent.
 - src/client/skipping.tests compares each short pattern with a plain model.
 - test/run.py runs the built programs on a real tree, with many teams at once, with the largest listings, and with a caller who tries to take every connection. test/quota.py takes them to the most submissions, the most files set aside, the most parcels in a resume, and the largest description over a quota. test/working_project.py runs a fetched project, follows every short target on a real disk, and sends the most of the longest links. test/one_folder.py fetches single folders, from a real tree and from the largest listings.
+- slow/tunnel.py sends through a slow tunnel and to a silent server, in real time. It takes 18 minutes, so the gate doesn't run it.

@@ -80,6 +80,7 @@ async def check_a_slow_upload_completes(rate):
         assert exit_code == 0
     finally:
         server.kill()
+        await server.wait()
 
 
 async def check_a_silent_server_is_given_up_on(takes_parcel):

@@ -1,8 +1,5 @@
 # Notes
 
-## Open questions
-- **Should a team be able to spend its one description over the quota on a listing that can't complete?** After `no_room`, the next listing whose bytes fit is taken whole, even if it has an unsafe link or an entry that's `changed` or `unreadable`. If that takes the team over its quota, the mended folder is refused as `over_quota` until the operator raises the quota. A file that changes after it's listed does the same, unless it's put back. Letting the team try again would break rule 16.
-
 ## Rules that always hold
 1. Every byte that I listed is in exactly one active parcel.
 2. My empty files and folders arrive too.
@@ -40,7 +37,7 @@
 - A listing is one request too, and nothing of it is kept if it's cut off. So one of over 18 MB needs more than 30 KB/s: its size divided by 600 s. It takes about 75 bytes and the path for each file, and 65 for each block after the first. One of 240,000 files with typical paths is 32 MB, so it needs about 55 KB/s, and fails at 40. A byte that's percent-encoded takes three, so the longest possible listing needs about 170 KB/s.
 - The client gives up on a silent server, and exits with 3, after about 12 minutes if it's sending a listing, a parcel, a check or a repair, or waiting for the reply to begin. That's the request's 10 minutes and 2 more, counted from the last byte that it could send. Otherwise it gives up after 2 minutes.
 - A listing needs room for its description and 4 KiB, and for its blocks that the team hasn't stored yet, as often as they're listed. Each block is then stored and counted once.
-- If a team's newest submission has files set aside, a listing needs no room for its description or the 4 KiB. It's taken whole if its unstored bytes all fit and its tree is no larger than the quota, even if it's the same listing again. A team that's over its quota can finish its newest submission, but can't begin another.
+- If a team's newest submission has files set aside, a listing needs no room for its description or the 4 KiB. It's taken whole if its unstored bytes all fit and its tree is no larger than the quota, even if it's the same listing again, or one that can't complete. A team that's over its quota can finish its newest submission, but can't begin another.
 - A file that's larger than the whole quota is set aside as `no_room` before any other.
 - If a listing still doesn't fit, files are set aside until it does. The one with the most unstored bytes goes first, and on a tie the later one in the sorted listing. Its description then counts as one piece. A listing that wouldn't fit without any of the files that have unstored bytes is refused as `over_quota`.
 - If the files that remain total more than the whole quota, more are set aside until they don't: largest first, with ties as above.

@@ -51,9 +51,9 @@ A plain `send` trusts the server's disk, and doesn't read back what's stored. If
 
 That does what `send` does, and also restores each of the folder's blocks that the server has lost, for every submission of the team that has it. It takes none of the quota, and ids and completion times stay as they were. But the folder is sent too, so `send --repair` from an old copy makes that copy the team's newest submission. Send your current folder again afterward.
 
-For more teams, put commas between the pairs. Each may store 32 GiB, which `--quota-mib` changes. A block counts once, however often it's sent, but no one tree may be larger than the quota. Files that don't fit are set aside as `no_room`, and the rest are stored. To finish without them, skip or remove them and send again. If all of that folder's new bytes fit, it's taken whole, even if its description takes the team over its quota. A team that's over can begin no other submission until the quota is raised. Connections aren't encrypted, so use a network that you trust, or a tunnel. A send needs about 30 KB/s, and more if its listing is long: 240,000 files need about 55, and fail at 40. To make a backup, stop the server and copy the whole data folder. The store's own backup tool, which the log mentions, doesn't know about data/packs, where the files' bytes are.
+For more teams, put commas between the pairs. Each may store 32 GiB, which `--quota-mib` changes. A block counts once, however often it's sent, but no one tree may be larger than the quota. Files that don't fit are set aside as `no_room`, and the rest are stored. To finish without them, skip or remove them and send again. If all of that folder's new bytes fit, it's taken whole, even if its description takes the team over its quota. A team that's over can begin no other submission until the quota is raised. So mend the other entries that were named before you send again. Connections aren't encrypted, so use a network that you trust, or a tunnel. A send needs about 30 KB/s, and more if its listing is long: 240,000 files need about 55, and fail at 40. To make a backup, stop the server and copy the whole data folder. The store's own backup tool, which the log mentions, doesn't know about data/packs, where the files' bytes are.
 
-PROTOCOL.md describes the protocol, and NOTES.md has the limits and the open questions.
+PROTOCOL.md describes the protocol, and NOTES.md has the limits.
 
 ## What's proved
 The proofs take the store, the disk and SHA-256 at their word. They're about calls that return, so they don't rule out a panic.

@@ -284,6 +284,17 @@ test "a parcel that keeps failing is divided until the bad file is alone" {
   })
 }
 
+test "a parcel that's blocked as unsupported is named so, and is still stored if it passes" {
+  with_server(() => {
+    expect submit("red", [file("a", "hi")]) == "OK red/1"
+    expect ask("red", "FAIL red/1 0-1 unsupported") == "OK retry"
+    expect ask("red", "FAIL red/1 0-1 unsupported") == "OK blocked"
+    expect ask("red", "STATUS red/1") == "OK incomplete 0/1\nunsupported a 0 2\nEND"
+    expect put("red", "red/1 0-1", "hi") == "OK stored"
+    expect ask("red", "STATUS red/1").starts_with("OK complete ")
+  })
+}
+
 test "late failures don't take back a stored parcel" {
   with_server(() => {
     expect submit("red", [file("a", "1"), file("b", "2")]) == "OK red/1"

@@ -108,6 +108,22 @@ test "a refusal or a missing folder is an error, and not an incomplete submissio
   })
 }
 
+test "a missing token is a bad option, and only a team's token can send" {
+  with_project(() => {
+    unset = host("red").run_command("--server server:8090 send app", program: "client")
+    expect unset.exit_code == 2 and unset.stderr == "client: TOKEN isn't set\n"
+
+    for name in ["stranger", "ann"] {
+      host(name).write_file("app/a", "text")
+      refused = client(name, "send app")
+      expect refused.exit_code == 3 and refused.stderr == "client: the server refused: denied\n"
+    }
+
+    listed = client("ann", "list")
+    expect listed.exit_code == 0 and listed.stdout == ""
+  })
+}
+
 fn has_project(folder: Str) -> Bool {
   List.filled_by(8, i => i).all(i => host("ann").read_file("{folder}/src/{i}.txt") == "file {i}")
 }
@@ -263,6 +279,32 @@ test "a skipped file that appears while a video is being read doesn't reach the 
 
     expect sent.exit_code == 0 and sent.stdout.lines()[1..] == ["  skipped: z/dev.log"]
     expect is_on_server("demo.mp4") and not is_on_server("dev.log")
+  })
+}
+
+test "empty folders that appear while a video is being read arrive" {
+  with_quota("100", () => {
+    host("red").write_file("app/z/demo.mp4", "v".repeat(20 * mib))
+    sent = send_during(during_video, "send app", () => {
+      host("red").run_function(() => io.make_folders("app/z/new/deeper"))
+    }) else panic("the video is read")
+
+    expect sent.exit_code == 0 and sent.stdout.starts_with("red/1 complete ")
+    expect_fetched_as(1, "app")
+    expect names_in("inbox/red-1/z/new") == ["deeper"]
+  })
+}
+
+test "an entry that appears while a video is being read has changed, even if its path is too long" {
+  deep = "z/" + "{"d".repeat(199)}/".repeat(20)
+  too_long = deep + "x".repeat(4_097 - deep.size)
+  with_quota("100", () => {
+    host("red").write_file("app/{deep}demo.mp4", "v".repeat(20 * mib))
+    sent = send_during(during_video + 40, "send app", () => {
+      host("red").write_file("app/{too_long}", "text")
+    }) else panic("the video is read")
+
+    expect sent.stdout == "red/1 incomplete 101/102\n  changed: {too_long}\n"
   })
 }
 
@@ -548,6 +590,20 @@ test "a file's bytes can't take such a team over its quota" {
   })
 }
 
+test "a team that spends its allowance on a listing that can't complete needs a larger quota" {
+  with_quota_filled(() => {
+    make_link("app/abs", "/etc")
+    sent = client("red", "send app --skip dataset")
+    expect sent.exit_code == 1
+    expect sent.stdout == "red/2 incomplete 301/302\n  unsafe_link: abs\n  skipped: dataset\n"
+
+    mended = "send app --skip dataset --skip abs"
+    expect_over_quota(mended)
+    scenarios.start(["--listen", "0.0.0.0:8090", "--data", "data", "--quota-mib", "2"])
+    expect client("red", mended).stdout.starts_with("red/3 complete ")
+  })
+}
+
 fn expect_over_quota(command: Str) {
   refused = client("red", command)
   expect refused.exit_code == 3 and refused.stderr.contains("the server refused: over_quota")
@@ -659,6 +715,22 @@ test "a repair is made even for a file that's now set aside, or a listing that's
     scenarios.start(["--listen", "0.0.0.0:8090", "--data", "data", "--quota-mib", quota])
     expect client("red", "send next --repair").exit_code == exit_code
     expect_fetched_as(1, "app")
+  })
+}
+
+test "a repair from an old copy mends a later submission, and makes that copy the newest" {
+  with_small_quota(() => {
+    for folder in ["old", "new"] { host("red").write_file("{folder}/a", "one") }
+    host("red").write_file("new/b", "two")
+    expect client("red", "send old").stdout.starts_with("red/1 complete ")
+    [pack_with_a] = packs().keys() else panic("there's one pack")
+    expect client("red", "send new").stdout.starts_with("red/2 complete ")
+    remove_pack(pack_with_a)
+    expect_fetch_to_name(2, "a")
+
+    expect client("red", "send old --repair").stdout.starts_with("red/3 complete ")
+    expect_fetched_as(2, "new")
+    expect client("red", "send new").stdout.starts_with("red/4 complete ")
   })
 }
 
@@ -878,6 +950,34 @@ test "a link keeps its exact target, and another target makes a new submission" 
   })
 }
 
+test "a target or an executable bit that changes after it's listed arrives as it was listed" {
+  with_small_quota(() => {
+    for folder in ["app", "listed"] {
+      host("red").write_file("{folder}/run.sh", "echo hi\n")
+      make_link("{folder}/latest", "run.sh")
+    }
+
+    set_mode("app/run.sh", 0o755)
+    main_host().pause(2s)
+    (sent, _) = tasks.all(
+      () => client("red", "send app"),
+      () => {
+        wait(1s)
+        set_mode("app/run.sh", 0o644)
+        make_link("app/latest", "other")
+      },
+    )
+
+    expect sent.stdout.starts_with("red/1 complete ")
+    expect_fetched_as(1, "listed")
+    expect mode_on("ann", "inbox/red-1/run.sh") == 0o755
+
+    expect client("red", "send app").stdout.starts_with("red/2 complete ")
+    expect_fetched_as(2, "app")
+    expect mode_on("ann", "inbox/red-2/run.sh") == 0o644
+  })
+}
+
 test "each unsafe link is named, and keeps the submission incomplete until it's skipped" {
   with_small_quota(() => {
     host("red").write_file("app/a.txt", "alpha")
@@ -1061,6 +1161,23 @@ test "one folder is fetched as a tree of its own, but never over one that's ther
     expect client("ann", "fetch red/1 --into in").exit_code == 0
     expect contents_on("ann", "in/red-1") == contents_on("red", "app")
     expect names_in("in") == ["empty@red-1", "js@red-1", "red-1", "web@red-1"]
+  })
+}
+
+test "of two folders with the same last name, the second needs another destination" {
+  with_small_quota(() => {
+    for path in ["a/web/x", "b/web/y"] { host("red").write_file("app/{path}", path) }
+    expect client("red", "send app").exit_code == 0
+    expect fetch_only("a/web").stdout.ends_with("saved as in/web@red-1\n")
+    expect names_in("in/web@red-1") == ["x"]
+
+    before = contents_on("ann", "in")
+    expect fetch_only("b/web").exit_code == 3
+    expect contents_on("ann", "in") == before
+
+    fetched = client("ann", "fetch red/1 --only b/web --into other")
+    expect fetched.stdout.ends_with("saved as other/web@red-1\n")
+    expect names_in("other/web@red-1") == ["y"]
   })
 }
 

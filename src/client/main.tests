@@ -15,16 +15,52 @@ import ./tunnel { Tunnel }
 
 with scenarios
 
-const server_settings: [Str] = [
-  "--listen", "0.0.0.0:8090", "--data", "data",
+const roster: [Str] = [
   "TEAMS=red:red-0123456789abcdef,blue:blue-0123456789abcdef,green:green-0123456789abcdef",
   "ORGANIZERS=ann:ann-0123456789abcdef",
 ]
 
-// The team red and the organizer ann each have a machine. Red's has a folder of eight files.
+// With no quota, the server has its default.
+fn server_arguments(quota_mib: Int?) -> List<Text> {
+  var arguments: List<Text> = ["--listen", "0.0.0.0:8090", "--data", "data"]
+  if quota_mib is some(quota) { arguments.extend(["--quota-mib", "{quota}"]) }
+  arguments
+}
+
+// Each team and organizer has an empty machine of its own. `data` has the files that the server's
+// data folder begins with.
+fn with_server(
+  quota_mib: Int? = none,
+  data: [(Str, [u8])] = [],
+  tunnel: Tunnel? = none,
+  scene: fn(),
+) {
+  arguments = server_arguments(quota_mib)
+  paths = data.map(((name, _)) => "data/{name}")
+  scenarios.run(
+    server_program.main,
+    settings: roster + arguments.map(word => word[..]),
+    files: List.filled_by(data.size, i => (paths[i][..], data[i].1)),
+    other_programs: name => match (name, tunnel) {
+      ("tunnel", some(line)) => line.run()
+      else => main()
+    },
+    () => {
+      if tunnel is not none { host("tunnel").start_service("", program: "tunnel") }
+      scene()
+    },
+  )
+}
+
+fn restart_server(quota_mib: Int) { scenarios.start(server_arguments(quota_mib)) }
+
+fn write_project() {
+  for i in 0..8 { host("red").write_file("app/src/{i}.txt", "file {i}") }
+}
+
 fn with_project(scene: fn()) {
-  scenarios.run(server_program.main, settings: server_settings, other_programs: _ => main(), () => {
-    for i in 0..8 { host("red").write_file("app/src/{i}.txt", "file {i}") }
+  with_server(() => {
+    write_project()
     scene()
   })
 }
@@ -257,7 +293,7 @@ fn move(from: Str, to: Str) {
 test "a file that's moved while a video is being read is named, and the next send has it" {
   (from, other) = each(("a", "z"), ("z", "a"))
   to: Text = each("{other}/notes.txt", "notes.txt")
-  with_quota("100", () => {
+  with_server(() => {
     write_notes_and_video(from, other)
     sent = send_during(during_video, "send app", () => move("{from}/notes.txt", to))
       else panic("the video is read")
@@ -271,7 +307,7 @@ test "a file that's moved while a video is being read is named, and the next sen
 }
 
 test "a skipped file that appears while a video is being read doesn't reach the server" {
-  with_quota("100", () => {
+  with_server(() => {
     write_notes_and_video("a", "z")
     sent = send_during(during_video, "send app --skip '*.log'", () => {
       host("red").write_file("app/z/dev.log", "secret")
@@ -283,7 +319,7 @@ test "a skipped file that appears while a video is being read doesn't reach the 
 }
 
 test "empty folders that appear while a video is being read arrive" {
-  with_quota("100", () => {
+  with_server(() => {
     host("red").write_file("app/z/demo.mp4", "v".repeat(20 * mib))
     sent = send_during(during_video, "send app", () => {
       host("red").run_function(() => io.make_folders("app/z/new/deeper"))
@@ -298,7 +334,7 @@ test "empty folders that appear while a video is being read arrive" {
 test "an entry that appears while a video is being read has changed, even if its path is too long" {
   deep = "z/" + "{"d".repeat(199)}/".repeat(20)
   too_long = deep + "x".repeat(4_097 - deep.size)
-  with_quota("100", () => {
+  with_server(() => {
     host("red").write_file("app/{deep}demo.mp4", "v".repeat(20 * mib))
     sent = send_during(during_video + 40, "send app", () => {
       host("red").write_file("app/{too_long}", "text")
@@ -309,7 +345,7 @@ test "an entry that appears while a video is being read has changed, even if its
 }
 
 test "a folder that can't be looked at again is named, and its neighbors are stored" {
-  with_quota("100", () => {
+  with_server(() => {
     write_notes_and_video("z", "a")
     sent = send_during(during_video, "send app", () => {
       host("red").edit_disk(disk => { disk.denied = ["app/z"] })
@@ -334,7 +370,7 @@ fn is_at_or_above(path: Str, other: Str) -> Bool { "{other}/".starts_with("{path
 
 test "whenever and wherever a file is moved, it's sent or named, and no other is blamed" {
   (relocation, operation) = (each(Relocation.all), each(1..=100))
-  with_small_quota(() => {
+  with_server(() => {
     for path in ["a/keep", "m/keep", "z/keep", "m/in/notes.txt"] {
       host("red").write_file("app/{path}", path)
     }
@@ -370,20 +406,6 @@ test "whenever and wherever a file is moved, it's sent or named, and no other is
 const old_data = embed "old_data/"
 const data_before_links = embed "data_before_links/"
 
-fn with_data(files: [(Str, [u8])], scene: fn()) {
-  scenarios.run(
-    server_program.main,
-    autostart: false,
-    settings: server_settings,
-    other_programs: _ => main(),
-    () => {
-      for (name, bytes) in files { main_host().write_file("data/{name}", bytes) }
-      scenarios.start([])
-      scene()
-    },
-  )
-}
-
 // Each of the old folders has an interrupted submission of these files.
 fn write_interrupted(team: Str, folder: Str) {
   for (name, text) in [("a", "alpha"), ("b", "beta"), ("c", "gamma")] {
@@ -392,11 +414,11 @@ fn write_interrupted(team: Str, folder: Str) {
 }
 
 test "what an earlier version stored can be fetched, and what it began can be finished" {
-  with_data(old_data, () => {
+  with_server(data: old_data, () => {
     expect client("ann", "list").stdout
       == "red/1 complete 2027-01-08T16:05:59.821Z\nred/2 incomplete 2/3\n"
 
-    for i in 0..8 { host("red").write_file("app/src/{i}.txt", "file {i}") }
+    write_project()
     host("red").write_file("app/empty", "")
     host("red").write_file("app/my video.mp4", "v".repeat(256 << 10) + "end")
     host("red").edit_disk(disk => { disk.folders["app/logs"] = true })
@@ -409,7 +431,7 @@ test "what an earlier version stored can be fetched, and what it began can be fi
 }
 
 test "what was sent before links and executable files could be is fetched and finished" {
-  with_data(data_before_links, () => {
+  with_server(data: data_before_links, () => {
     expect client("ann", "list").stdout
       == "blue/1 incomplete 2/3\ngreen/1 incomplete 1/2\nred/1 complete 2027-01-08T17:19:32.252Z\n"
 
@@ -429,7 +451,7 @@ test "what was sent before links and executable files could be is fetched and fi
 }
 
 test "a folder that an earlier version couldn't finish for its link needs no bytes sent again" {
-  with_data(data_before_links, () => {
+  with_server(data: data_before_links, () => {
     host("green").write_file("app/notes.txt", "notes")
     make_link("app/latest", "notes.txt", machine: "green")
     size = packs().values().sum()
@@ -466,14 +488,6 @@ fn expect_fetched_as(number: Int, folder: Path, team: Str = "red") {
 
 // ## The quota
 
-// Starts the server with a quota of this many MiB. Red's machine is empty.
-fn with_quota(quota_mib: Str, scene: fn()) {
-  settings = server_settings + ["--quota-mib", quota_mib]
-  scenarios.run(server_program.main, settings: settings, other_programs: _ => main(), scene)
-}
-
-fn with_small_quota(scene: fn()) { with_quota("10", scene) }
-
 const mib = 1 << 20
 
 fn write_random(path: Str, size: Size, seed: u64) {
@@ -491,7 +505,7 @@ fn packs() -> Map<Text, Int> {
 }
 
 test "small edits don't use up the quota" {
-  with_small_quota(() => {
+  with_server(quota_mib: 10, () => {
     write_random("app/a", 3 * mib, 1)
     for number in 1..=20 {
       host("red").write_file("app/note", [u8(number)])
@@ -513,7 +527,7 @@ fn expect_incomplete(report: Str) {
 }
 
 test "a file that doesn't fit is named, and the others are stored" {
-  with_small_quota(() => {
+  with_server(quota_mib: 10, () => {
     for i in 0..200 { write_random("app/src/{i}", 1_000, u64(i)) }
     write_random("app/demo.mp4", 12 * mib, 200)
     for _ in 0..2 {
@@ -522,14 +536,14 @@ test "a file that doesn't fit is named, and the others are stored" {
 
     expect client("ann", "fetch red/1 --into inbox").exit_code == 1
 
-    scenarios.start(["--listen", "0.0.0.0:8090", "--data", "data", "--quota-mib", "20"])
+    restart_server(quota_mib: 20)
     expect client("red", "send app").stdout.starts_with("red/2 complete ")
     expect_fetched_as(2, "app")
   })
 }
 
 test "of two files that are as large, the later one is set aside" {
-  with_small_quota(() => {
+  with_server(quota_mib: 10, () => {
     write_random("app/a", 6 * mib, 1)
     write_random("app/b", 6 * mib, 2)
     write_random("app/c", 3 * mib, 3)
@@ -539,7 +553,7 @@ test "of two files that are as large, the later one is set aside" {
 }
 
 test "a stored file isn't set aside for a new one, and a copy of it counts toward the tree" {
-  with_small_quota(() => {
+  with_server(quota_mib: 10, () => {
     write_random("app/clip", 6 * mib, 1)
     expect client("red", "send app").stdout.starts_with("red/1 complete ")
     write_random("app/data", 5 * mib, 2)
@@ -553,7 +567,7 @@ test "a stored file isn't set aside for a new one, and a copy of it counts towar
 
 // Fills a quota of 1 MiB but for 8,042 bytes, which is too few for the description of src.
 fn with_quota_filled(scene: fn()) {
-  with_quota("1", () => {
+  with_server(quota_mib: 1, () => {
     for i in 0..300 { write_random("app/src/{i.zero_pad(3)}", 100, u64(i)) }
     for i in 0..200 {
       write_random("app/dataset/{i.zero_pad(3)}", 10_000, u64(300 + i))
@@ -599,7 +613,7 @@ test "a team that spends its allowance on a listing that can't complete needs a 
 
     mended = "send app --skip dataset --skip abs"
     expect_over_quota(mended)
-    scenarios.start(["--listen", "0.0.0.0:8090", "--data", "data", "--quota-mib", "2"])
+    restart_server(quota_mib: 2)
     expect client("red", mended).stdout.starts_with("red/3 complete ")
   })
 }
@@ -618,7 +632,7 @@ fn flip_every_bit(pack: Str) {
 
 // Sends first/ as red/1 and second/ as red/2, and damages what the second added.
 fn with_second_pack_damaged(scene: fn()) {
-  with_small_quota(() => {
+  with_server(() => {
     for (folder, text) in [("first", "beta"), ("second", "gamma")] {
       host("red").write_file("{folder}/a.txt", "alpha")
       host("red").write_file("{folder}/b.txt", text)
@@ -662,7 +676,7 @@ test "a fetch names the file that's damaged, and its team can repair it" {
 }
 
 test "a damaged file's path is given whole, and can't control the organizer's terminal" {
-  with_small_quota(() => {
+  with_server(() => {
     deep = "{"d".repeat(199)}/".repeat(20)
     host("red").write_file("app/{deep}100% \u{1b}[2J", "text")
     expect client("red", "send app").exit_code == 0
@@ -676,7 +690,7 @@ fn remove_pack(pack: Str) {
 }
 
 test "a repair puts back all of a folder, once, and takes none of the quota" {
-  with_small_quota(() => {
+  with_server(quota_mib: 10, () => {
     write_random("app/video", 9 * mib, 1)
     host("red").write_file("app/empty", "")
     host("red").edit_disk(disk => { disk.folders["app/logs"] = true })
@@ -702,7 +716,7 @@ test "a repair puts back all of a folder, once, and takes none of the quota" {
 }
 
 test "a repair is made even for a file that's now set aside, or a listing that's refused" {
-  with_small_quota(() => {
+  with_server(quota_mib: 10, () => {
     write_random("app/video", 2 * mib - 6_000, 1)
     expect client("red", "send app").exit_code == 0
     for path, _ in packs() { remove_pack(path) }
@@ -711,15 +725,15 @@ test "a repair is made even for a file that's now set aside, or a listing that's
     video = host("red").read_file_bytes("app/video") else panic("the video is there")
     host("red").write_file("next/video", video[..7 * (256 << 10)] + List.filled(11 * mib, u8(0)))
     host("red").write_file("next/end", video[7 * (256 << 10)..])
-    (quota, exit_code) = each(("10", 1), ("2", 3))
-    scenarios.start(["--listen", "0.0.0.0:8090", "--data", "data", "--quota-mib", quota])
+    (quota, exit_code) = each((10, 1), (2, 3))
+    restart_server(quota_mib: quota)
     expect client("red", "send next --repair").exit_code == exit_code
     expect_fetched_as(1, "app")
   })
 }
 
 test "a repair from an old copy mends a later submission, and makes that copy the newest" {
-  with_small_quota(() => {
+  with_server(() => {
     for folder in ["old", "new"] { host("red").write_file("{folder}/a", "one") }
     host("red").write_file("new/b", "two")
     expect client("red", "send old").stdout.starts_with("red/1 complete ")
@@ -795,7 +809,7 @@ fn send_letters(edit sent: List<List<Letter>>, letters: [Letter], is_repair: Boo
 }
 
 fn play(events: [Event]) {
-  with_small_quota(() => {
+  with_server(() => {
     var sent = List<List<Letter>>()
     for event in events {
       match event {
@@ -853,7 +867,7 @@ test "only whether its owner may run a file travels, and the umask applies" {
 }
 
 test "a changed executable bit makes a new submission, which shares its bytes and their repair" {
-  with_small_quota(() => {
+  with_server(quota_mib: 10, () => {
     write_random("app/tool", 9 * mib, 1)
     host("red").write_file("app/e", "")
     set_mode("app/tool", 0o644)
@@ -878,7 +892,7 @@ test "a changed executable bit makes a new submission, which shares its bytes an
 }
 
 test "an executable file that doesn't fit is set aside" {
-  with_small_quota(() => {
+  with_server(quota_mib: 10, () => {
     write_random("app/tool", 11 * mib, 1)
     set_mode("app/tool", 0o755)
     expect_incomplete("red/1 incomplete 0/1\n  no_room: tool\n")
@@ -915,7 +929,7 @@ fn make_link(path: Str, target: [u8], machine: Str = "red") {
 }
 
 test "a project's links arrive, and lead to what they did" {
-  with_small_quota(() => {
+  with_server(() => {
     host("red").write_file("app/README", "read me")
     host("red").write_file("app/node_modules/vite/cli.js", "#!/bin/sh\necho hi\n")
     set_mode("app/node_modules/vite/cli.js", 0o755)
@@ -932,7 +946,7 @@ test "a project's links arrive, and lead to what they did" {
 }
 
 test "a link keeps its exact target, and another target makes a new submission" {
-  with_small_quota(() => {
+  with_server(() => {
     for folder in ["first", "second"] {
       make_link("{folder}/d/up", "..")
       make_link("{folder}/d/self", ".")
@@ -951,7 +965,7 @@ test "a link keeps its exact target, and another target makes a new submission" 
 }
 
 test "a target or an executable bit that changes after it's listed arrives as it was listed" {
-  with_small_quota(() => {
+  with_server(() => {
     for folder in ["app", "listed"] {
       host("red").write_file("{folder}/run.sh", "echo hi\n")
       make_link("{folder}/latest", "run.sh")
@@ -979,7 +993,7 @@ test "a target or an executable bit that changes after it's listed arrives as it
 }
 
 test "each unsafe link is named, and keeps the submission incomplete until it's skipped" {
-  with_small_quota(() => {
+  with_server(() => {
     host("red").write_file("app/a.txt", "alpha")
     make_link("app/abs", "/etc/passwd")
     make_link("app/d/out", "../../x")
@@ -1000,7 +1014,7 @@ test "each unsafe link is named, and keeps the submission incomplete until it's 
 }
 
 test "a target that's too long once its bytes are escaped is named, and the longest one arrives" {
-  with_small_quota(() => {
+  with_server(() => {
     make_link("app/a", List.filled(1_024, u8(0xe9)))
     expect_incomplete("red/1 incomplete 0/1\n  unsupported: a\n")
 
@@ -1032,7 +1046,7 @@ fn is_on_server(text: Str) -> Bool {
 }
 
 test "what's skipped is named, doesn't reach the server, and may change as it likes" {
-  with_small_quota(() => {
+  with_server(() => {
     for path in ["app.js", "logs/keep.txt", "src/build/x"] {
       for folder in ["app", "rest"] { host("red").write_file("{folder}/{path}", "public") }
     }
@@ -1072,7 +1086,7 @@ test "a bad pattern is a bad option, and nothing is sent" {
 }
 
 test "a pattern with ** is a bad option, and the message says what to write" {
-  with_small_quota(() => {
+  with_server(() => {
     for path in [".env", "web/.env", "apps/api/.env"] {
       host("red").write_file("app/{path}", "key")
     }
@@ -1089,7 +1103,7 @@ test "a pattern with ** is a bad option, and the message says what to write" {
 }
 
 test "skipped entries come after what's missing, in the listing's order, and a link to one is sent" {
-  with_small_quota(() => {
+  with_server(() => {
     for path in ["a/-x", "a.b/-x", "a-x\u{1b}", "bad"] { host("red").write_file("app/{path}", "") }
     make_link("app/link", "a/-x")
     host("red").edit_disk(disk => { disk.denied = ["app/bad"] })
@@ -1127,7 +1141,7 @@ fn names_in(folder: Path) -> List<Text> {
 
 // Sends red/1, which has names that begin as its web folder's does. Ann has an empty folder, `in`.
 fn with_web_project(scene: fn()) {
-  with_small_quota(() => {
+  with_server(() => {
     for path in ["README", "web.txt", "web2/x", "web/index.html"] {
       host("red").write_file("app/{path}", path)
     }
@@ -1165,7 +1179,7 @@ test "one folder is fetched as a tree of its own, but never over one that's ther
 }
 
 test "of two folders with the same last name, the second needs another destination" {
-  with_small_quota(() => {
+  with_server(() => {
     for path in ["a/web/x", "b/web/y"] { host("red").write_file("app/{path}", path) }
     expect client("red", "send app").exit_code == 0
     expect fetch_only("a/web").stdout.ends_with("saved as in/web@red-1\n")
@@ -1202,7 +1216,7 @@ test "a folder with an empty name, . or .. is a bad option" {
 }
 
 test "a folder's name may be odd, and can't control the organizer's terminal" {
-  with_small_quota(() => {
+  with_server(() => {
     host("red").write_file("app/-a b/100% \u{1b}[2J/x", "text")
     expect client("red", "send app").exit_code == 0
     expect fetch_only("'-a b/100% \u{1b}[2J'").stdout.ends_with("as in/100% \u{fffd}[2J@red-1\n")
@@ -1221,7 +1235,7 @@ test "a folder of an incomplete submission isn't fetched, even if all of it is s
 }
 
 test "only damage inside a folder stops its fetch, which names the file as it was listed" {
-  with_small_quota(() => {
+  with_server(() => {
     host("red").write_file("app/src/a", "hello")
     expect client("red", "send app").exit_code == 0
     earlier = packs()
@@ -1248,7 +1262,7 @@ test "only damage inside a folder stops its fetch, which names the file as it wa
 }
 
 test "a folder's links and executable files arrive" {
-  with_small_quota(() => {
+  with_server(() => {
     host("red").write_file("app/tools/cli/run.sh", "#!/bin/sh\necho hi\n")
     set_mode("app/tools/cli/run.sh", 0o755)
     make_link("app/tools/bin/run", "../cli/run.sh")
@@ -1263,7 +1277,7 @@ test "a folder's links and executable files arrive" {
 
 test "a link that climbs out of the folder is named, and is fetched only with one further up" {
   (path, target) = each(("a", "../x"), ("a", ".."), ("a", "../web/b"), ("js/a", "../../x"))
-  with_small_quota(() => {
+  with_server(() => {
     make_link("app/apps/web/{path}", target)
     expect client("red", "send app").exit_code == 0
     fetched = fetch_only("apps/web")
@@ -1291,7 +1305,7 @@ test "of several fetches at once, each tree is saved whole by just one" {
 test "a folder is found in what an earlier version stored" {
   (data, paths): ([(Str, [u8])], List<Text>) =
     each((old_data[..], List.filled_by(8, i => "{i}.txt")), (data_before_links[..], ["main.txt"]))
-  with_data(data, () => {
+  with_server(data: data, () => {
     expect fetch_only("src").exit_code == 0
     expect names_in("in/src@red-1") == paths
   })
@@ -1299,25 +1313,13 @@ test "a folder is found in what an earlier version stored" {
 
 // ## A slow line
 
-fn with_tunnel(tunnel: Tunnel, scene: fn()) {
-  scenarios.run(
-    server_program.main,
-    settings: server_settings,
-    other_programs: name => if name == "tunnel" { tunnel.run() } else { main() },
-    () => {
-      host("tunnel").start_service("", program: "tunnel")
-      scene()
-    },
-  )
-}
-
 fn send_through_tunnel(options: Str = "") -> CommandResult {
   arguments = "TOKEN=red-0123456789abcdef --server tunnel:8090 send app {options}"
   host("red").run_command(arguments, program: "client")
 }
 
 test "a slow upload through a tunnel completes" {
-  with_tunnel(Tunnel { rate: each(40_000, 60_000), buffer: 2 * mib }, () => {
+  with_server(tunnel: Tunnel { rate: each(40_000, 60_000), buffer: 2 * mib }, () => {
     write_random("app/video", 30 * mib, 1)
     sent = send_through_tunnel()
     expect sent.exit_code == 0 and sent.stdout.starts_with("red/1 complete ")
@@ -1331,7 +1333,7 @@ type Load = full_parcels | long_listing | full_repair
 test "at 30 KB/s any request is waited for, however much of it a tunnel holds" {
   set_time_limit(120s)
   load = each(Load.all)
-  with_tunnel(Tunnel { rate: 30_000, buffer: each(64 << 10, 2 * mib, 8 * mib) }, () => {
+  with_server(tunnel: Tunnel { rate: 30_000, buffer: each(64 << 10, 2 * mib, 8 * mib) }, () => {
     match load {
       :full_parcels => write_random("app/video", 63 * (256 << 10), 1)
       :long_listing => for i in 0..1_200 {
@@ -1467,7 +1469,7 @@ test "a fetch doesn't write a file's later block through a link" {
 }
 
 test "a fetch doesn't take a link for a folder on a disk that ignores case" {
-  with_small_quota(() => {
+  with_server(() => {
     make_link("app/D", ".")
     make_link("app/d/up", "..")
     expect client("red", "send app").exit_code == 0
@@ -1527,7 +1529,7 @@ test "two links that each stay inside can't be joined to lead out" {
 }
 
 test "those two links would lead out if they were made" {
-  with_small_quota(() => {
+  with_server(() => {
     make_link("tree/a/a", "..", machine: "ann")
     make_link("tree/b", "a/a/..", machine: "ann")
     expect leads_out("tree", "b") and not leads_out("tree", "a/a")

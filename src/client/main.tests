@@ -70,6 +70,20 @@ fn client(name: Str, command: Str) -> CommandResult {
   host(name).run_command(arguments, program: "client")
 }
 
+// Runs red's `send`, and makes a change once the folder is listed and before any parcel is read.
+fn send_and_change(command: Str, change: concurrent fn()) -> CommandResult {
+  main_host().pause(2s)  // The client lists its folder while the server is paused.
+  (sent, _) = tasks.all(
+    () => client("red", command),
+    () => {
+      wait(1s)
+      change()
+    },
+  )
+
+  sent
+}
+
 test "a folder is sent, and sending it again changes nothing" {
   with_project(() => {
     first = client("red", "send app")
@@ -81,15 +95,9 @@ test "a folder is sent, and sending it again changes nothing" {
 
 test "a file that changes after it's listed is named, and all the others are stored" {
   with_project(() => {
-    // The client lists its folder while the server is paused.
-    main_host().pause(2s)
-    (sent, _) = tasks.all(
-      () => client("red", "send app"),
-      () => {
-        wait(1s)
-        host("red").write_file("app/src/5.txt", each("FILE 5", "file", "file 5 and more"))
-      },
-    )
+    sent = send_and_change("send app", () => {
+      host("red").write_file("app/src/5.txt", each("FILE 5", "file", "file 5 and more"))
+    })
 
     expect sent.exit_code == 1
     expect sent.stdout == "red/1 incomplete 8/9\n  changed: src/5.txt (bytes 0 to 5)\n"
@@ -102,14 +110,9 @@ test "of a large file that changes, only the part in the spoiled parcel is missi
   with_project(() => {
     video = "v".repeat(5 << 20)
     host("red").write_file("app/src/3.mp4", video)
-    main_host().pause(2s)
-    (sent, _) = tasks.all(
-      () => client("red", "send app"),
-      () => {
-        wait(1s)
-        host("red").write_file("app/src/3.mp4", "{video[1..]}!")
-      },
-    )
+    sent = send_and_change("send app", () => {
+      host("red").write_file("app/src/3.mp4", "{video[1..]}!")
+    })
 
     // Its last nine blocks began in one parcel with the five files that follow it.
     expect sent.stdout
@@ -689,6 +692,10 @@ fn remove_pack(pack: Str) {
   main_host().edit_disk(disk => { _ = disk.files.swap_remove(pack) })
 }
 
+fn remove_every_pack() {
+  for path, _ in packs() { remove_pack(path) }
+}
+
 test "a repair puts back all of a folder, once, and takes none of the quota" {
   with_server(quota_mib: 10, () => {
     write_random("app/video", 9 * mib, 1)
@@ -698,7 +705,7 @@ test "a repair puts back all of a folder, once, and takes none of the quota" {
     expect sent.starts_with("red/1 complete ")
 
     scenarios.send_sigterm()
-    for path, _ in packs() { remove_pack(path) }
+    remove_every_pack()
     scenarios.start([])
     expect_fetch_to_name(1, "video")
 
@@ -719,7 +726,7 @@ test "a repair is made even for a file that's now set aside, or a listing that's
   with_server(quota_mib: 10, () => {
     write_random("app/video", 2 * mib - 6_000, 1)
     expect client("red", "send app").exit_code == 0
-    for path, _ in packs() { remove_pack(path) }
+    remove_every_pack()
 
     // The video's last block is now a file of its own, and the rest begins one that's too large.
     video = host("red").read_file_bytes("app/video") else panic("the video is there")
@@ -751,15 +758,10 @@ test "a repair from an old copy mends a later submission, and makes that copy th
 test "a file that changes during a repair is named, and its neighbors are restored" {
   with_project(() => {
     expect client("red", "send app").exit_code == 0
-    for path, _ in packs() { remove_pack(path) }
-    main_host().pause(2s)
-    (repaired, _) = tasks.all(
-      () => client("red", "send app --repair"),
-      () => {
-        wait(1s)
-        host("red").write_file("app/src/5.txt", each("FILE 5", "file"))
-      },
-    )
+    remove_every_pack()
+    repaired = send_and_change("send app --repair", () => {
+      host("red").write_file("app/src/5.txt", each("FILE 5", "file"))
+    })
 
     expect repaired.exit_code == 3
     expect repaired.stderr == "client: can't repair src/5.txt: changed\n"
@@ -880,7 +882,7 @@ test "a changed executable bit makes a new submission, which shares its bytes an
     expect packs() == stored
 
     scenarios.send_sigterm()
-    for path, _ in packs() { remove_pack(path) }
+    remove_every_pack()
     scenarios.start([])
     expect client("red", "send app --repair").stdout.starts_with("red/2 complete ")
     for (number, tool_mode) in [(1, 0o644), (2, 0o755)] {
@@ -972,15 +974,10 @@ test "a target or an executable bit that changes after it's listed arrives as it
     }
 
     set_mode("app/run.sh", 0o755)
-    main_host().pause(2s)
-    (sent, _) = tasks.all(
-      () => client("red", "send app"),
-      () => {
-        wait(1s)
-        set_mode("app/run.sh", 0o644)
-        make_link("app/latest", "other")
-      },
-    )
+    sent = send_and_change("send app", () => {
+      set_mode("app/run.sh", 0o644)
+      make_link("app/latest", "other")
+    })
 
     expect sent.stdout.starts_with("red/1 complete ")
     expect_fetched_as(1, "listed")
@@ -1056,14 +1053,9 @@ test "what's skipped is named, doesn't reach the server, and may change as it li
     }
 
     command = "send app --skip .env --skip .git/ --skip '*.log' --skip ./build --skip nothing"
-    main_host().pause(2s)
-    (sent, _) = tasks.all(
-      () => client("red", command),
-      () => {
-        wait(1s)
-        host("red").write_file("app/logs/dev.log", "secret, and growing")
-      },
-    )
+    sent = send_and_change(command, () => {
+      host("red").write_file("app/logs/dev.log", "secret, and growing")
+    })
 
     expect sent.exit_code == 0 and sent.stdout.starts_with("red/1 complete ")
     skipped = [".env", ".git", "build", "logs/dev.log", "src/.env"]
@@ -1122,7 +1114,7 @@ test "skipped entries come after what's missing, in the listing's order, and a l
 test "a repair leaves out what's skipped" {
   with_project(() => {
     expect client("red", "send app").exit_code == 0
-    for path, _ in packs() { remove_pack(path) }
+    remove_every_pack()
     expect client("red", "send app --repair --skip 5.txt").stdout.starts_with("red/2 complete ")
     expect packs().values() == [7 * "file 0".size]
     expect_fetch_to_name(1, "src/5.txt")
@@ -1253,7 +1245,7 @@ test "only damage inside a folder stops its fetch, which names the file as it wa
     expect fetch_only("src", number: 2).exit_code == 0
     expect contents_on("ann", "in/src@red-2") == contents_on("red", "app/src")
 
-    for path, _ in packs() { remove_pack(path) }
+    remove_every_pack()
     fetched = fetch_only("src")
     expect fetched.exit_code == 3
     expect fetched.stderr.starts_with("client: src/a is damaged or missing on the server. ")
@@ -1343,7 +1335,7 @@ test "at 30 KB/s any request is waited for, however much of it a tunnel holds" {
       :full_repair => {
         write_random("app/video", 15 * (256 << 10), 1)
         expect client("red", "send app").exit_code == 0
-        for path, _ in packs() { remove_pack(path) }
+        remove_every_pack()
       }
     }
 

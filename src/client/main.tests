@@ -8,9 +8,9 @@ import sim
 import system
 import tasks
 import unix { FileControl }
-import server/listener
 import server/scenarios { CommandResult, host, main_host, wait }
 import /src/main as server_program
+import ./stand_in { StandIn }
 import ./tunnel { Tunnel }
 
 with scenarios
@@ -50,6 +50,10 @@ fn with_server(
       scene()
     },
   )
+}
+
+fn with_stand_in(stand_in: StandIn, scene: fn()) {
+  scenarios.run(() => stand_in.run(), other_programs: _ => main(), scene)
 }
 
 fn restart_server(quota_mib: Int) { scenarios.start(server_arguments(quota_mib)) }
@@ -1345,36 +1349,16 @@ test "at 30 KB/s any request is waited for, however much of it a tunnel holds" {
   })
 }
 
-// Answers as if it had been sent a file of one byte, until a request that begins with `last`.
-fn falls_silent(last: Str) -> u8 {
-  _ = listener.serve(
-    "0.0.0.0",
-    8090,
-    listener.Options { idle_timeout: forever },
-    _ => {},
-    connection => loop {
-      word = copy connection.read_line(100).utf8_lossy().cut(' ').0
-      if word == last {
-        loop { _ = connection.read_some(100) }
-      }
-
-      connection.send(match word {
-        "HELLO" => "OK team red\n"
-        "SUBMIT" => "OK red/1\n"
-        "PLAN" => "OK\n0-1 waiting\nEND\n"
-        "PARCEL" => "OK\nfile a 0 1 {codec.hex(sha256.sha256("a"))}\nEND\n"
-        else => ""
-      })
-    },
-    (_, _) => {},
-  )
-
-  0
-}
-
 test "a server that goes silent is given up on after the time that NOTES.md gives" {
   (last, limit) = each(("HELLO", 2m), ("SUBMIT", 12m), ("PLAN", 2m), ("PARCEL", 2m), ("PUT", 12m))
-  scenarios.run(() => falls_silent(last), other_programs: _ => main(), () => {
+  replies: Map<Text, Text> = Map.of_pairs([
+    ("HELLO", "OK team red\n"),
+    ("SUBMIT", "OK red/1\n"),
+    ("PLAN", "OK\n0-1 waiting\nEND\n"),
+    ("PARCEL", "OK\nfile a 0 1 {codec.hex(sha256.sha256("a"))}\nEND\n"),
+  ])
+
+  with_stand_in(StandIn { replies, falls_silent_at: last }, () => {
     host("red").write_file("app/a", "a")
     start = Clock.monotonic()
     sent = client("red", "send app")
@@ -1385,34 +1369,19 @@ test "a server that goes silent is given up on after the time that NOTES.md give
 
 // ## A server that can't be trusted
 
-// Says that any submission is complete, and answers FETCH with these rows.
-fn stand_in(rows: [Text]) -> u8 {
-  _ = listener.serve(
-    "0.0.0.0",
-    8090,
-    listener.Options {},
-    _ => {},
-    connection => loop {
-      request = connection.read_line(100).utf8_lossy()
-      connection.send(match request.cut(' ').0 {
-        "HELLO" => "OK organizer ann\n"
-        "STATUS" => "OK complete 2027-01-01T00:00:00Z\nEND\n"
-        else => "OK\n{rows.map(row => "{row}\n").join("")}END\n"
-      })
-    },
-    (_, _) => {},
-  )
-
-  0
-}
-
 fn empty_row(kind: Str, path: Str, offset: Int = 0) -> Text {
   "{kind} {path} {offset} 0 {codec.hex(sha256.sha256(""))}"
 }
 
-// Runs `scene` with the exit code of a fetch from the stand-in.
+// Runs `scene` with the exit code of a fetch from a server that sends these rows.
 fn after_fetch_of(rows: [Text], options: Str = "", scene: fn(Int)) {
-  scenarios.run(() => stand_in(rows), other_programs: _ => main(), () => {
+  replies: Map<Text, Text> = Map.of_pairs([
+    ("HELLO", "OK organizer ann\n"),
+    ("STATUS", "OK complete 2027-01-01T00:00:00Z\nEND\n"),
+    ("FETCH", "OK\n{rows.map(row => "{row}\n").join("")}END\n"),
+  ])
+
+  with_stand_in(StandIn { replies }, () => {
     scene(client("ann", "fetch red/1 --into inbox {options}").exit_code)
   })
 }

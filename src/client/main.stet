@@ -37,7 +37,7 @@ data Fetching {
   only: cli.AnyText?,  // save just what's inside this folder of it, such as apps/web
 }
 
-fn main() -> u8 {
+pub fn main() -> u8 {
   options = cli.read<Options>("client") catch e { return cli.report(e) }
   token = settings.secret("TOKEN") else return io.report(2, "client: TOKEN isn't set")
   run(Server { address: options.server, token }, options.command) catch e {

@@ -2,91 +2,23 @@
 import codec
 import file_details
 import io
-import random
 import sha256
 import sim
 import system
 import tasks
-import unix { FileControl }
-import server/scenarios { CommandResult, host, main_host, wait }
-import /src/main as server_program
-import ./stand_in { StandIn }
-import ./tunnel { Tunnel }
+import server/scenarios { CommandResult, host, main_host }
+import ./scenes/helpers/folders {
+  contents_on, make_link, mib, mode_on, names_in, set_mode, write_project, write_random,
+}
+import ./scenes/helpers/programs {
+  client, expect_fetch_to_name, expect_fetched_as, expect_incomplete, fetch_only, restart_server,
+  send_and_change, with_project, with_server, with_stand_in,
+}
+import ./scenes/helpers/server_disk { is_on_server, packs, remove_every_pack, remove_pack }
+import ./scenes/helpers/stand_in { StandIn }
+import ./scenes/helpers/tunnel { Tunnel }
 
 with scenarios
-
-const roster: [Str] = [
-  "TEAMS=red:red-0123456789abcdef,blue:blue-0123456789abcdef,green:green-0123456789abcdef",
-  "ORGANIZERS=ann:ann-0123456789abcdef",
-]
-
-// With no quota, the server has its default.
-fn server_arguments(quota_mib: Int?) -> List<Text> {
-  var arguments: List<Text> = ["--listen", "0.0.0.0:8090", "--data", "data"]
-  if quota_mib is some(quota) { arguments.extend(["--quota-mib", "{quota}"]) }
-  arguments
-}
-
-// Each team and organizer has an empty machine of its own. `data` has the files that the server's
-// data folder begins with.
-fn with_server(
-  quota_mib: Int? = none,
-  data: [(Str, [u8])] = [],
-  tunnel: Tunnel? = none,
-  scene: fn(),
-) {
-  arguments = server_arguments(quota_mib)
-  paths = data.map(((name, _)) => "data/{name}")
-  scenarios.run(
-    server_program.main,
-    settings: roster + arguments.map(word => word[..]),
-    files: List.filled_by(data.size, i => (paths[i][..], data[i].1)),
-    other_programs: name => match (name, tunnel) {
-      ("tunnel", some(line)) => line.run()
-      else => main()
-    },
-    () => {
-      if tunnel is not none { host("tunnel").start_service("", program: "tunnel") }
-      scene()
-    },
-  )
-}
-
-fn with_stand_in(stand_in: StandIn, scene: fn()) {
-  scenarios.run(() => stand_in.run(), other_programs: _ => main(), scene)
-}
-
-fn restart_server(quota_mib: Int) { scenarios.start(server_arguments(quota_mib)) }
-
-fn write_project() {
-  for i in 0..8 { host("red").write_file("app/src/{i}.txt", "file {i}") }
-}
-
-fn with_project(scene: fn()) {
-  with_server(() => {
-    write_project()
-    scene()
-  })
-}
-
-fn client(name: Str, command: Str) -> CommandResult {
-  arguments = "TOKEN={name}-0123456789abcdef --server server:8090 {command}"
-  host(name).run_command(arguments, program: "client")
-}
-
-// Runs red's `send`, and makes a change once the folder is listed and before any parcel is read.
-fn send_and_change(command: Str, change: concurrent fn()) -> CommandResult {
-  main_host().pause(2s)  // The client lists its folder while the server is paused.
-  (sent, _) = tasks.all(
-    () => client("red", command),
-    () => {
-      wait(1s)
-      change()
-    },
-  )
-
-  sent
-}
 
 test "a folder is sent, and sending it again changes nothing" {
   with_project(() => {
@@ -468,48 +400,7 @@ test "a folder that an earlier version couldn't finish for its link needs no byt
   })
 }
 
-type Found = folder | file(List<u8>) | link(List<u8>)
-
-// Each path below the folder, and what's there.
-fn contents_on(machine: Str, folder: Path) -> List<(Text, Found)> {
-  host(machine).run_function(() => {
-    root = io.Folder.open_to_read(folder)
-    walked = root.walk(enter: _ => true).sorted_by(entry => entry.name[..])
-    walked.map(entry => {
-      found: Found = match entry.stat.kind {
-        :folder => :folder
-        :link => :link(file_details.link_target_in(root, entry.name))
-        else => :file(root.read(entry.name))
-      }
-
-      (copy entry.name, found)
-    })
-  })
-}
-
-// Fetches one of a team's submissions, and compares it with a folder on the team's machine.
-fn expect_fetched_as(number: Int, folder: Path, team: Str = "red") {
-  expect client("ann", "fetch {team}/{number} --into inbox").exit_code == 0
-  expect contents_on("ann", "inbox/{team}-{number}") == contents_on(team, folder)
-}
-
 // ## The quota
-
-const mib = 1 << 20
-
-fn write_random(path: Str, size: Size, seed: u64) {
-  var rng = random.new(seed)
-  host("red").write_file(path, rng.bytes(size))
-}
-
-// Each pack's path and size.
-fn packs() -> Map<Text, Int> {
-  main_host().edit_disk(disk => {
-    Map.of_pairs(disk.files.filter_map((path, bytes) => {
-      if path.contains("packs/") { some((copy path, bytes.size)) } else { none }
-    }))
-  })
-}
 
 test "small edits don't use up the quota" {
   with_server(quota_mib: 10, () => {
@@ -526,11 +417,6 @@ test "small edits don't use up the quota" {
 
     expect packs().values().sum() == 3 * mib + 20
   })
-}
-
-fn expect_incomplete(report: Str) {
-  sent = client("red", "send app")
-  expect sent.exit_code == 1 and sent.stdout == report
 }
 
 test "a file that doesn't fit is named, and the others are stored" {
@@ -660,13 +546,6 @@ test "damage to a later pack doesn't spoil an earlier submission" {
   with_second_pack_damaged(() => expect_fetched_as(1, "first"))
 }
 
-fn expect_fetch_to_name(number: Int, path: Str) {
-  fetched = client("ann", "fetch red/{number} --into inbox")
-  expect fetched.exit_code == 3
-  expect fetched.stderr.starts_with("client: {path} is damaged or missing on the server. ")
-  expect fetched.stderr.contains("team can repair it")
-}
-
 test "a fetch names the file that's damaged, and its team can repair it" {
   with_second_pack_damaged(() => {
     expect_fetch_to_name(2, "b.txt")
@@ -690,14 +569,6 @@ test "a damaged file's path is given whole, and can't control the organizer's te
     for path, _ in packs() { flip_every_bit(path) }
     expect_fetch_to_name(1, "{deep}100% \\x1b[2J")
   })
-}
-
-fn remove_pack(pack: Str) {
-  main_host().edit_disk(disk => { _ = disk.files.swap_remove(pack) })
-}
-
-fn remove_every_pack() {
-  for path, _ in packs() { remove_pack(path) }
 }
 
 test "a repair puts back all of a folder, once, and takes none of the quota" {
@@ -851,14 +722,6 @@ test "one repair mends every submission that has the block" {
 
 // ## Executable files
 
-fn set_mode(path: Path, mode: Int) {
-  host("red").run_function(() => file_details.chmod(path, mode))
-}
-
-fn mode_on(machine: Str, path: Path) -> Int? {
-  host(machine).run_function(() => file_details.metadata(path, follow: false)?.mode)
-}
-
 test "only whether its owner may run a file travels, and the umask applies" {
   with_project(() => {
     (mode, fetched_mode) = each((0o500, 0o755), (0o6777, 0o755), (0o677, 0o666), (0o400, 0o666))
@@ -921,18 +784,6 @@ test "a fetch fails on a disk where an executable file couldn't be run" {
 }
 
 // ## Links
-
-// Makes a link with any target, in place of whatever has its path.
-fn make_link(path: Str, target: [u8], machine: Str = "red") {
-  host(machine).run_function(() => {
-    here = io.Folder.open_to_edit(".")
-    here.make_folders(path.cut_last('/').0)
-    here.remove_tree(path)
-    here.with_parent(path, (parent, name) => {
-      expect FileControl.any_link_in(target, parent.handle, name) is :done
-    })
-  })
-}
 
 test "a project's links arrive, and lead to what they did" {
   with_server(() => {
@@ -1042,10 +893,6 @@ test "a fetch doesn't write through a link that's in or in place of a leftover d
 
 // ## Leaving things out
 
-fn is_on_server(text: Str) -> Bool {
-  main_host().edit_disk(disk => disk.files.any((_, bytes) => bytes.contains(text)))
-}
-
 test "what's skipped is named, doesn't reach the server, and may change as it likes" {
   with_server(() => {
     for path in ["app.js", "logs/keep.txt", "src/build/x"] {
@@ -1126,14 +973,6 @@ test "a repair leaves out what's skipped" {
 }
 
 // ## One folder
-
-fn fetch_only(folder: Str, number: Int = 1) -> CommandResult {
-  client("ann", "fetch red/{number} --only {folder} --into in")
-}
-
-fn names_in(folder: Path) -> List<Text> {
-  host("ann").run_function(() => io.list_names(folder)).sorted()
-}
 
 // Sends red/1, which has names that begin as its web folder's does. Ann has an empty folder, `in`.
 fn with_web_project(scene: fn()) {

@@ -1,14 +1,14 @@
-// These tests run the real client against the real server, on simulated machines.
+// These tests run the real client against the real server, on simulated machines. They cover plain
+// sends and fetches, and scenes/ has a file for each other subject.
 import codec
 import file_details
 import io
 import sha256
-import sim
 import system
 import tasks
 import server/scenarios { CommandResult, host, main_host }
 import ./scenes/helpers/folders {
-  contents_on, make_link, mib, mode_on, names_in, set_mode, write_project, write_random,
+  contents_on, make_link, mib, mode_on, names_in, set_mode, write_random,
 }
 import ./scenes/helpers/programs {
   client, expect_fetch_to_name, expect_fetched_as, expect_incomplete, fetch_only, restart_server,
@@ -200,320 +200,6 @@ test "sending again finishes an upload that left a file out, and was then cut of
     expect_sending_again_to_finish()
     expect client("ann", "list").stdout.contains("red/2 complete ")
   })
-}
-
-// ## While the folder is being listed
-
-// Runs `send`, and makes a change just before the file operation with this number. Returns none if
-// the client has fewer.
-fn send_during(operation: Int, command: Str, change: concurrent fn()) -> CommandResult? {
-  (sent, changed) =
-    sim.pause_at_file_operation(operation, 1m, () => client("red", command), _ => change())
-  if changed is none { none } else { sent }
-}
-
-// The video has so many blocks that this is a read of one, whichever folder is listed first.
-const during_video = 60
-
-fn write_notes_and_video(notes_folder: Str, video_folder: Str) {
-  host("red").write_file("app/{notes_folder}/notes.txt", "notes")
-  host("red").write_file("app/{video_folder}/demo.mp4", "v".repeat(20 * mib))
-  for folder in ["a", "z"] { host("red").write_file("app/{folder}/keep", folder) }
-}
-
-fn move(from: Str, to: Str) {
-  host("red").run_function(() => {
-    app = io.Folder.open_to_edit("app")
-    if to.cut_last('/') is (parent, some(_)) { app.make_folders(parent) }
-    app.rename(from, to)
-  })
-}
-
-test "a file that's moved while a video is being read is named, and the next send has it" {
-  (from, other) = each(("a", "z"), ("z", "a"))
-  to: Text = each("{other}/notes.txt", "notes.txt")
-  with_server(() => {
-    write_notes_and_video(from, other)
-    sent = send_during(during_video, "send app", () => move("{from}/notes.txt", to))
-      else panic("the video is read")
-    expect sent.exit_code == 1
-    named = sent.stdout.lines()[1..]
-    expect named.has("  changed: {to}") and named.all(row => row.contains("notes.txt"))
-
-    expect client("red", "send app").stdout.starts_with("red/2 complete ")
-    expect_fetched_as(2, "app")
-  })
-}
-
-test "a skipped file that appears while a video is being read doesn't reach the server" {
-  with_server(() => {
-    write_notes_and_video("a", "z")
-    sent = send_during(during_video, "send app --skip '*.log'", () => {
-      host("red").write_file("app/z/dev.log", "secret")
-    }) else panic("the video is read")
-
-    expect sent.exit_code == 0 and sent.stdout.lines()[1..] == ["  skipped: z/dev.log"]
-    expect is_on_server("demo.mp4") and not is_on_server("dev.log")
-  })
-}
-
-test "empty folders that appear while a video is being read arrive" {
-  with_server(() => {
-    host("red").write_file("app/z/demo.mp4", "v".repeat(20 * mib))
-    sent = send_during(during_video, "send app", () => {
-      host("red").run_function(() => io.make_folders("app/z/new/deeper"))
-    }) else panic("the video is read")
-
-    expect sent.exit_code == 0 and sent.stdout.starts_with("red/1 complete ")
-    expect_fetched_as(1, "app")
-    expect names_in("inbox/red-1/z/new") == ["deeper"]
-  })
-}
-
-test "an entry that appears while a video is being read has changed, even if its path is too long" {
-  deep = "z/" + "{"d".repeat(199)}/".repeat(20)
-  too_long = deep + "x".repeat(4_097 - deep.size)
-  with_server(() => {
-    host("red").write_file("app/{deep}demo.mp4", "v".repeat(20 * mib))
-    sent = send_during(during_video + 40, "send app", () => {
-      host("red").write_file("app/{too_long}", "text")
-    }) else panic("the video is read")
-
-    expect sent.stdout == "red/1 incomplete 101/102\n  changed: {too_long}\n"
-  })
-}
-
-test "a folder that can't be looked at again is named, and its neighbors are stored" {
-  with_server(() => {
-    write_notes_and_video("z", "a")
-    sent = send_during(during_video, "send app", () => {
-      host("red").edit_disk(disk => { disk.denied = ["app/z"] })
-    }) else panic("the video is read")
-
-    expect sent.stdout == "red/1 incomplete 82/83\n  unreadable: z\n"
-  })
-}
-
-// Each moves m/in/notes.txt once. Whichever way the folders are listed, one of a and z is before m.
-table Relocation | from: Str        | to: Str          | lands_at: Str {
-  to_earlier     | "m/in/notes.txt" | "a/notes.txt"    | "a/notes.txt"
-  to_later       | "m/in/notes.txt" | "z/notes.txt"    | "z/notes.txt"
-  to_the_top     | "m/in/notes.txt" | "notes.txt"      | "notes.txt"
-  renamed        | "m/in/notes.txt" | "m/in/todo.txt"  | "m/in/todo.txt"
-  to_new_folders | "m/in/notes.txt" | "z/b/c/todo.txt" | "z/b/c/todo.txt"
-  with_folder    | "m/in"           | "z/in"           | "z/in/notes.txt"
-  below_old_link | "m/in/notes.txt" | "z/old/todo.txt" | "z/old/todo.txt"
-}
-
-fn is_at_or_above(path: Str, other: Str) -> Bool { "{other}/".starts_with("{path}/") }
-
-test "whenever and wherever a file is moved, it's sent or named, and no other is blamed" {
-  (relocation, operation) = (each(Relocation.all), each(1..=100))
-  with_server(() => {
-    for path in ["a/keep", "m/keep", "z/keep", "m/in/notes.txt"] {
-      host("red").write_file("app/{path}", path)
-    }
-
-    // With all of the bytes stored, no parcel is read, so only the listing can tell.
-    make_link("app/z/old", "keep")
-    expect client("red", "send app").exit_code == 0
-    sent = send_during(operation, "send app", () => {
-      if relocation is :below_old_link { host("red").run_function(() => io.remove("app/z/old")) }
-      move(relocation.from, relocation.to)
-    }) else return
-
-    expect operation < 100  // So no operation was left out.
-    places = ["m/in/notes.txt", relocation.lands_at]
-    named = sent.stdout.lines()[1..].map(row => copy row.trim_prefix("  changed: "))
-    expect named.all(path => places.any(place => is_at_or_above(path, place)))
-    expect not named.any(path => path is "a" | "m" | "z")
-    expect sent.exit_code == if named.is_empty() { 0 } else { 1 }
-    if not named.is_empty() { return }
-
-    id = sent.stdout.cut(' ').0
-    expect client("ann", "fetch {id} --into in").exit_code == 0
-    tree = "in/{id.replace("/", "-")}"
-    expect places.any(place => host("ann").read_file("{tree}/{place}") == "m/in/notes.txt")
-  })
-}
-
-// ## Upgrades
-
-// The servers of commits e3e169a and c0ff13d wrote these folders. Only the two files with which the
-// store reserves disk space are left out. Never write them again with a later server, which would
-// hide a change.
-const old_data = embed "old_data/"
-const data_before_links = embed "data_before_links/"
-
-// Each of the old folders has an interrupted submission of these files.
-fn write_interrupted(team: Str, folder: Str) {
-  for (name, text) in [("a", "alpha"), ("b", "beta"), ("c", "gamma")] {
-    host(team).write_file("{folder}/{name}.txt", text)
-  }
-}
-
-test "what an earlier version stored can be fetched, and what it began can be finished" {
-  with_server(data: old_data, () => {
-    expect client("ann", "list").stdout
-      == "red/1 complete 2027-01-08T16:05:59.821Z\nred/2 incomplete 2/3\n"
-
-    write_project()
-    host("red").write_file("app/empty", "")
-    host("red").write_file("app/my video.mp4", "v".repeat(256 << 10) + "end")
-    host("red").edit_disk(disk => { disk.folders["app/logs"] = true })
-    expect_fetched_as(1, "app")
-
-    write_interrupted("red", "next")
-    expect client("red", "send next").stdout.starts_with("red/2 complete ")
-    expect_fetched_as(2, "next")
-  })
-}
-
-test "what was sent before links and executable files could be is fetched and finished" {
-  with_server(data: data_before_links, () => {
-    expect client("ann", "list").stdout
-      == "blue/1 incomplete 2/3\ngreen/1 incomplete 1/2\nred/1 complete 2027-01-08T17:19:32.252Z\n"
-
-    // The team could run run.sh, but that wasn't listed.
-    for (path, text) in [("src/main.txt", "main"), ("empty", ""), ("run.sh", "echo hi\n")] {
-      host("red").write_file("app/{path}", text)
-    }
-
-    host("red").edit_disk(disk => { disk.folders["app/logs"] = true })
-    expect_fetched_as(1, "app")
-    expect mode_on("ann", "inbox/red-1/run.sh") == 0o644
-
-    write_interrupted("blue", "app")
-    expect client("blue", "send app").stdout.starts_with("blue/1 complete ")
-    expect_fetched_as(1, "app", team: "blue")
-  })
-}
-
-test "a folder that an earlier version couldn't finish for its link needs no bytes sent again" {
-  with_server(data: data_before_links, () => {
-    host("green").write_file("app/notes.txt", "notes")
-    make_link("app/latest", "notes.txt", machine: "green")
-    size = packs().values().sum()
-    expect client("green", "send app").stdout.starts_with("green/2 complete ")
-    expect packs().values().sum() == size
-    expect_fetched_as(2, "app", team: "green")
-  })
-}
-
-// ## The quota
-
-test "small edits don't use up the quota" {
-  with_server(quota_mib: 10, () => {
-    write_random("app/a", 3 * mib, 1)
-    for number in 1..=20 {
-      host("red").write_file("app/note", [u8(number)])
-      expect client("red", "send app").stdout.starts_with("red/{number} complete ")
-    }
-
-    for number in 1..=20 {
-      host("red").write_file("app/note", [u8(number)])
-      expect_fetched_as(number, "app")
-    }
-
-    expect packs().values().sum() == 3 * mib + 20
-  })
-}
-
-test "a file that doesn't fit is named, and the others are stored" {
-  with_server(quota_mib: 10, () => {
-    for i in 0..200 { write_random("app/src/{i}", 1_000, u64(i)) }
-    write_random("app/demo.mp4", 12 * mib, 200)
-    for _ in 0..2 {
-      expect_incomplete("red/1 incomplete 201/202\n  no_room: demo.mp4\n")
-    }
-
-    expect client("ann", "fetch red/1 --into inbox").exit_code == 1
-
-    restart_server(quota_mib: 20)
-    expect client("red", "send app").stdout.starts_with("red/2 complete ")
-    expect_fetched_as(2, "app")
-  })
-}
-
-test "of two files that are as large, the later one is set aside" {
-  with_server(quota_mib: 10, () => {
-    write_random("app/a", 6 * mib, 1)
-    write_random("app/b", 6 * mib, 2)
-    write_random("app/c", 3 * mib, 3)
-    write_random("app/note", 5, 4)
-    expect_incomplete("red/1 incomplete 37/38\n  no_room: b\n")
-  })
-}
-
-test "a stored file isn't set aside for a new one, and a copy of it counts toward the tree" {
-  with_server(quota_mib: 10, () => {
-    write_random("app/clip", 6 * mib, 1)
-    expect client("red", "send app").stdout.starts_with("red/1 complete ")
-    write_random("app/data", 5 * mib, 2)
-    expect_incomplete("red/2 incomplete 24/25\n  no_room: data\n")
-
-    host("red").edit_disk(disk => { _ = disk.files.swap_remove("app/data") })
-    write_random("app/clip2", 6 * mib, 1)
-    expect_incomplete("red/3 incomplete 24/25\n  no_room: clip2\n")
-  })
-}
-
-// Fills a quota of 1 MiB but for 8,042 bytes, which is too few for the description of src.
-fn with_quota_filled(scene: fn()) {
-  with_server(quota_mib: 1, () => {
-    for i in 0..300 { write_random("app/src/{i.zero_pad(3)}", 100, u64(i)) }
-    for i in 0..200 {
-      write_random("app/dataset/{i.zero_pad(3)}", 10_000, u64(300 + i))
-    }
-
-    aside = List.filled_by(103, i => "  no_room: dataset/{(97 + i).zero_pad(3)}\n")
-    for _ in 0..2 {
-      expect_incomplete("red/1 incomplete 399/502\n{aside.join("")}")
-    }
-
-    scene()
-  })
-}
-
-test "a team whose files were set aside can finish without them, once" {
-  with_quota_filled(() => {
-    if each(false, true) { write_random("app/src/000", 100, 500) }
-    sent = client("red", "send app --skip dataset")
-    expect sent.exit_code == 0 and sent.stdout.starts_with("red/2 complete ")
-    expect client("ann", "fetch red/2 --into inbox").exit_code == 0
-    expect names_in("inbox/red-2") == ["src"]
-    expect contents_on("ann", "inbox/red-2/src") == contents_on("red", "app/src")
-
-    expect client("red", "send app --skip dataset").stdout == sent.stdout
-    expect_over_quota("send app --skip dataset --skip 001")
-  })
-}
-
-test "a file's bytes can't take such a team over its quota" {
-  with_quota_filled(() => {
-    write_random("app/src/big", 20_000, 500)
-    expect_over_quota("send app --skip dataset")
-    expect client("ann", "list").stdout == "red/1 incomplete 399/502\n"
-  })
-}
-
-test "a team that spends its allowance on a listing that can't complete needs a larger quota" {
-  with_quota_filled(() => {
-    make_link("app/abs", "/etc")
-    sent = client("red", "send app --skip dataset")
-    expect sent.exit_code == 1
-    expect sent.stdout == "red/2 incomplete 301/302\n  unsafe_link: abs\n  skipped: dataset\n"
-
-    mended = "send app --skip dataset --skip abs"
-    expect_over_quota(mended)
-    restart_server(quota_mib: 2)
-    expect client("red", mended).stdout.starts_with("red/3 complete ")
-  })
-}
-
-fn expect_over_quota(command: Str) {
-  refused = client("red", command)
-  expect refused.exit_code == 3 and refused.stderr.contains("the server refused: over_quota")
 }
 
 // ## Damage
@@ -1134,15 +820,6 @@ test "of several fetches at once, each tree is saved whole by just one" {
     expect names_in("in") == ["js@red-1", "web@red-1"]
     expect contents_on("ann", "in/web@red-1") == contents_on("red", "app/web")
     expect contents_on("ann", "in/js@red-1") == contents_on("red", "app/web/js")
-  })
-}
-
-test "a folder is found in what an earlier version stored" {
-  (data, paths): ([(Str, [u8])], List<Text>) =
-    each((old_data[..], List.filled_by(8, i => "{i}.txt")), (data_before_links[..], ["main.txt"]))
-  with_server(data: data, () => {
-    expect fetch_only("src").exit_code == 0
-    expect names_in("in/src@red-1") == paths
   })
 }
 

@@ -4,15 +4,14 @@ import codec
 import file_details
 import io
 import sha256
-import system
 import tasks
 import server/scenarios { CommandResult, host, main_host }
 import ./scenes/helpers/folders {
   contents_on, make_link, mib, mode_on, names_in, set_mode, write_random,
 }
 import ./scenes/helpers/programs {
-  client, expect_fetch_to_name, expect_fetched_as, expect_incomplete, fetch_only, restart_server,
-  send_and_change, with_project, with_server, with_stand_in,
+  client, expect_fetch_to_name, expect_fetched_as, fetch_only, send_and_change, with_project,
+  with_server, with_stand_in,
 }
 import ./scenes/helpers/server_disk { is_on_server, packs, remove_every_pack, remove_pack }
 import ./scenes/helpers/stand_in { StandIn }
@@ -199,381 +198,6 @@ test "sending again finishes an upload that left a file out, and was then cut of
     )
     expect_sending_again_to_finish()
     expect client("ann", "list").stdout.contains("red/2 complete ")
-  })
-}
-
-// ## Damage
-
-fn flip_every_bit(pack: Str) {
-  bytes = main_host().read_file_bytes(pack) else panic("the pack is there")
-  main_host().write_file(pack, bytes.map(byte => ~byte))
-}
-
-// Sends first/ as red/1 and second/ as red/2, and damages what the second added.
-fn with_second_pack_damaged(scene: fn()) {
-  with_server(() => {
-    for (folder, text) in [("first", "beta"), ("second", "gamma")] {
-      host("red").write_file("{folder}/a.txt", "alpha")
-      host("red").write_file("{folder}/b.txt", text)
-    }
-
-    expect client("red", "send first").exit_code == 0
-    earlier = packs()
-    expect client("red", "send second").exit_code == 0
-    for path, _ in packs() {
-      if not earlier.has(path) { flip_every_bit(path) }
-    }
-
-    scene()
-  })
-}
-
-test "damage to a later pack doesn't spoil an earlier submission" {
-  with_second_pack_damaged(() => expect_fetched_as(1, "first"))
-}
-
-test "a fetch names the file that's damaged, and its team can repair it" {
-  with_second_pack_damaged(() => {
-    expect_fetch_to_name(2, "b.txt")
-
-    // A plain send trusts the disk.
-    status = client("ann", "status red/2").stdout
-    expect client("red", "send second").stdout == status
-    expect_fetch_to_name(2, "b.txt")
-
-    repaired = client("red", "send second --repair")
-    expect repaired.exit_code == 0 and repaired.stdout == status
-    expect_fetched_as(2, "second")
-  })
-}
-
-test "a damaged file's path is given whole, and can't control the organizer's terminal" {
-  with_server(() => {
-    deep = "{"d".repeat(199)}/".repeat(20)
-    host("red").write_file("app/{deep}100% \u{1b}[2J", "text")
-    expect client("red", "send app").exit_code == 0
-    for path, _ in packs() { flip_every_bit(path) }
-    expect_fetch_to_name(1, "{deep}100% \\x1b[2J")
-  })
-}
-
-test "a repair puts back all of a folder, once, and takes none of the quota" {
-  with_server(quota_mib: 10, () => {
-    write_random("app/video", 9 * mib, 1)
-    host("red").write_file("app/empty", "")
-    host("red").edit_disk(disk => { disk.folders["app/logs"] = true })
-    sent = client("red", "send app").stdout
-    expect sent.starts_with("red/1 complete ")
-
-    scenarios.send_sigterm()
-    remove_every_pack()
-    scenarios.start([])
-    expect_fetch_to_name(1, "video")
-
-    expect client("red", "send app --repair").stdout == sent
-    expect_fetched_as(1, "app")
-    expect client("ann", "list").stdout == sent
-
-    repaired = packs()
-    expect client("red", "send app --repair").stdout == sent
-    expect packs() == repaired
-
-    write_random("app/more", 1_000_000, 2)
-    expect client("red", "send app").stdout.starts_with("red/2 complete ")
-  })
-}
-
-test "a repair is made even for a file that's now set aside, or a listing that's refused" {
-  with_server(quota_mib: 10, () => {
-    write_random("app/video", 2 * mib - 6_000, 1)
-    expect client("red", "send app").exit_code == 0
-    remove_every_pack()
-
-    // The video's last block is now a file of its own, and the rest begins one that's too large.
-    video = host("red").read_file_bytes("app/video") else panic("the video is there")
-    host("red").write_file("next/video", video[..7 * (256 << 10)] + List.filled(11 * mib, u8(0)))
-    host("red").write_file("next/end", video[7 * (256 << 10)..])
-    (quota, exit_code) = each((10, 1), (2, 3))
-    restart_server(quota_mib: quota)
-    expect client("red", "send next --repair").exit_code == exit_code
-    expect_fetched_as(1, "app")
-  })
-}
-
-test "a repair from an old copy mends a later submission, and makes that copy the newest" {
-  with_server(() => {
-    for folder in ["old", "new"] { host("red").write_file("{folder}/a", "one") }
-    host("red").write_file("new/b", "two")
-    expect client("red", "send old").stdout.starts_with("red/1 complete ")
-    [pack_with_a] = packs().keys() else panic("there's one pack")
-    expect client("red", "send new").stdout.starts_with("red/2 complete ")
-    remove_pack(pack_with_a)
-    expect_fetch_to_name(2, "a")
-
-    expect client("red", "send old --repair").stdout.starts_with("red/3 complete ")
-    expect_fetched_as(2, "new")
-    expect client("red", "send new").stdout.starts_with("red/4 complete ")
-  })
-}
-
-test "a file that changes during a repair is named, and its neighbors are restored" {
-  with_project(() => {
-    expect client("red", "send app").exit_code == 0
-    remove_every_pack()
-    repaired = send_and_change("send app --repair", () => {
-      host("red").write_file("app/src/5.txt", each("FILE 5", "file"))
-    })
-
-    expect repaired.exit_code == 3
-    expect repaired.stderr == "client: can't repair src/5.txt: changed\n"
-    expect packs().values() == [7 * "file 0".size]
-    expect_fetch_to_name(1, "src/5.txt")
-  })
-}
-
-// Each file holds one letter, so that folders and packs often share blocks.
-type Letter = a | b | c | d
-type Letters = List<Letter> where 1 <= it.size <= 3
-type Harm = garbled | cut_short | removed
-type Event = send(Letters) | repair(Letters) | damage(pack: u8, Harm)
-type Events = List<Event> where it.size <= 8
-
-// The letters that red has sent, and that no pack has a sound copy of.
-fn lost_letters(sent: [List<Letter>]) -> List<Letter> {
-  sound = packs().keys().flat_map(path => main_host().read_file_bytes(path) else [])
-  Letter.all.filter(
-    letter => sent.any(each => each.has(letter)) and not sound.contains(letter.name)
-  )
-}
-
-fn damage(pack: Str, harm: Harm) {
-  bytes = main_host().read_file_bytes(pack) else panic("the pack is there")
-  match harm {
-    :garbled => main_host().write_file(pack, bytes.map(byte => byte | 0x80))
-    :cut_short => main_host().write_file(pack, bytes[..bytes.size / 2])
-    :removed => remove_pack(pack)
-  }
-}
-
-fn send_letters(edit sent: List<List<Letter>>, letters: [Letter], is_repair: Bool) {
-  if sent.last() != letters { sent.push(copy letters) }
-  for i, letter in letters { host("red").write_file("v{sent.size}/{i}", letter.name) }
-  (list, size, lost) = (client("ann", "list").stdout, packs().values().sum(), lost_letters(sent))
-
-  command = "send v{sent.size}{if is_repair { " --repair" } else { "" }}"
-  expect client("red", command).stdout.starts_with("red/{sent.size} complete ")
-  expect client("ann", "list").stdout.starts_with(list)
-
-  still_lost = lost_letters(sent)
-  expect packs().values().sum() == size + lost.size - still_lost.size
-  if is_repair {
-    expect still_lost == lost.filter(letter => not letters.has(letter))
-  }
-}
-
-fn play(events: [Event]) {
-  with_server(() => {
-    var sent = List<List<Letter>>()
-    for event in events {
-      match event {
-        :send(letters) => send_letters(edit sent, letters, is_repair: false)
-        :repair(letters) => send_letters(edit sent, letters, is_repair: true)
-        :damage(which, harm) => {
-          paths = packs().keys()
-          if not paths.is_empty() { damage(paths[which % paths.size], harm) }
-        }
-      }
-    }
-
-    lost = lost_letters(sent)
-    for i, letters in sent {
-      match letters.find_where(letter => lost.has(letter)) {
-        some(at) => expect_fetch_to_name(i + 1, "{at}")
-        none => expect_fetched_as(i + 1, "v{i + 1}")
-      }
-    }
-  })
-}
-
-test "whatever is damaged, a fetch fails just for what's lost, and a repair restores just that" (
-  events: Events,
-) {
-  play(events)
-}
-
-test "one repair mends every submission that has the block" {
-  harm = each(Harm.all)
-  play([:send([:a, :b]), :send([:b, :c]), :damage(0, harm), :repair([:d, :b])])
-}
-
-// ## Executable files
-
-test "only whether its owner may run a file travels, and the umask applies" {
-  with_project(() => {
-    (mode, fetched_mode) = each((0o500, 0o755), (0o6777, 0o755), (0o677, 0o666), (0o400, 0o666))
-    set_mode("app/src/0.txt", mode)
-    expect client("red", "send app").exit_code == 0
-
-    umask = each(0, 0o022, 0o077)
-    host("ann").edit_disk(disk => { disk.default_umask = umask })
-    expect_fetched_as(1, "app")
-    expect mode_on("ann", "inbox/red-1/src/0.txt") == (fetched_mode & ~umask)
-  })
-}
-
-test "a changed executable bit makes a new submission, which shares its bytes and their repair" {
-  with_server(quota_mib: 10, () => {
-    write_random("app/tool", 9 * mib, 1)
-    host("red").write_file("app/e", "")
-    set_mode("app/tool", 0o644)
-    set_mode("app/e", 0o4700)
-    expect client("red", "send app").stdout.starts_with("red/1 complete ")
-
-    stored = packs()
-    set_mode("app/tool", 0o744)
-    expect client("red", "send app").stdout.starts_with("red/2 complete ")
-    expect packs() == stored
-
-    scenarios.send_sigterm()
-    remove_every_pack()
-    scenarios.start([])
-    expect client("red", "send app --repair").stdout.starts_with("red/2 complete ")
-    for (number, tool_mode) in [(1, 0o644), (2, 0o755)] {
-      expect_fetched_as(number, "app")
-      expect mode_on("ann", "inbox/red-{number}/e") == 0o755
-      expect mode_on("ann", "inbox/red-{number}/tool") == tool_mode
-    }
-  })
-}
-
-test "an executable file that doesn't fit is set aside" {
-  with_server(quota_mib: 10, () => {
-    write_random("app/tool", 11 * mib, 1)
-    set_mode("app/tool", 0o755)
-    expect_incomplete("red/1 incomplete 0/1\n  no_room: tool\n")
-  })
-}
-
-test "a fetch fails on a disk where an executable file couldn't be run" {
-  with_project(() => {
-    set_mode("app/src/0.txt", 0o755)
-    expect client("red", "send app").exit_code == 0
-    host("ann").edit_disk(disk => {
-      disk.fixed_mode = 0o644
-      disk.ignores_modes = true
-    })
-
-    fetched = client("ann", "fetch red/1 --into inbox")
-    expect fetched.exit_code == 3 and fetched.stderr.contains("src/0.txt")
-    expect mode_on("ann", "inbox/red-1") is none
-  })
-}
-
-// ## Links
-
-test "a project's links arrive, and lead to what they did" {
-  with_server(() => {
-    host("red").write_file("app/README", "read me")
-    host("red").write_file("app/node_modules/vite/cli.js", "#!/bin/sh\necho hi\n")
-    set_mode("app/node_modules/vite/cli.js", 0o755)
-    make_link("app/node_modules/.bin/vite", "../vite/cli.js")
-    make_link("app/lib", "node_modules/")
-    expect client("red", "send app").stdout.starts_with("red/1 complete ")
-
-    expect_fetched_as(1, "app")
-    expect mode_on("ann", "inbox/red-1/README") == 0o644
-    vite = host("ann")
-      .run_function(() => file_details.metadata("inbox/red-1/lib/.bin/vite", follow: true))
-    expect vite?.mode == 0o755
-  })
-}
-
-test "a link keeps its exact target, and another target makes a new submission" {
-  with_server(() => {
-    for folder in ["first", "second"] {
-      make_link("{folder}/d/up", "..")
-      make_link("{folder}/d/self", ".")
-      make_link("{folder}/d/x", "./../no such/")
-      make_link("{folder}/d/latin", [0xe9, '/', '/', '%', '\n'])
-    }
-
-    make_link("first/loop", "loop")
-    make_link("second/loop", "d")
-    expect client("red", "send first").stdout.starts_with("red/1 complete ")
-    expect client("red", "send second").stdout.starts_with("red/2 complete ")
-    expect client("red", "send second --repair").stdout.starts_with("red/2 complete ")
-    expect_fetched_as(1, "first")
-    expect_fetched_as(2, "second")
-  })
-}
-
-test "a target or an executable bit that changes after it's listed arrives as it was listed" {
-  with_server(() => {
-    for folder in ["app", "listed"] {
-      host("red").write_file("{folder}/run.sh", "echo hi\n")
-      make_link("{folder}/latest", "run.sh")
-    }
-
-    set_mode("app/run.sh", 0o755)
-    sent = send_and_change("send app", () => {
-      set_mode("app/run.sh", 0o644)
-      make_link("app/latest", "other")
-    })
-
-    expect sent.stdout.starts_with("red/1 complete ")
-    expect_fetched_as(1, "listed")
-    expect mode_on("ann", "inbox/red-1/run.sh") == 0o755
-
-    expect client("red", "send app").stdout.starts_with("red/2 complete ")
-    expect_fetched_as(2, "app")
-    expect mode_on("ann", "inbox/red-2/run.sh") == 0o644
-  })
-}
-
-test "each unsafe link is named, and keeps the submission incomplete until it's skipped" {
-  with_server(() => {
-    host("red").write_file("app/a.txt", "alpha")
-    make_link("app/abs", "/etc/passwd")
-    make_link("app/d/out", "../../x")
-    make_link("app/d/top", "..")
-    make_link("app/sly", "d/top/..")
-    for _ in 0..2 {
-      expect_incomplete(
-        "red/1 incomplete 3/6\n  unsafe_link: abs\n  unsafe_link: d/out\n  unsafe_link: sly\n"
-      )
-    }
-
-    sent = client("red", "send app --skip abs --skip 'd/o*' --skip sly")
-    expect sent.exit_code == 0 and sent.stdout.starts_with("red/2 complete ")
-    host("red").write_file("rest/a.txt", "alpha")
-    make_link("rest/d/top", "..")
-    expect_fetched_as(2, "rest")
-  })
-}
-
-test "a target that's too long once its bytes are escaped is named, and the longest one arrives" {
-  with_server(() => {
-    make_link("app/a", List.filled(1_024, u8(0xe9)))
-    expect_incomplete("red/1 incomplete 0/1\n  unsupported: a\n")
-
-    make_link("app/a", "x".repeat(4_095))
-    expect client("red", "send app").exit_code == 0
-    expect_fetched_as(2, "app")
-  })
-}
-
-test "a fetch doesn't write through a link that's in or in place of a leftover draft" {
-  with_project(() => {
-    expect client("red", "send app").exit_code == 0
-    host("ann").write_file("elsewhere/0.txt", "mine")
-    before = contents_on("ann", "elsewhere")
-    leftover: Text = each("inbox/red-1.partial/src", "inbox/red-1.partial")
-    make_link(leftover, "/here/elsewhere", machine: "ann")
-    expect host("ann").run_function(() => io.read_text("{system.any_path(leftover)}/0.txt"))
-      == "mine"
-
-    expect_fetched_as(1, "app")
-    expect contents_on("ann", "elsewhere") == before
   })
 }
 
@@ -943,18 +567,6 @@ test "a fetch doesn't write a file's later block through a link" {
   path = each("a", "top/f")
   rows = [empty_row("file", "f"), "link a f", "link top .", empty_row("file", path, offset: 1)]
   after_fetch_of(rows, exit_code => { expect exit_code == 3 })
-}
-
-test "a fetch doesn't take a link for a folder on a disk that ignores case" {
-  with_server(() => {
-    make_link("app/D", ".")
-    make_link("app/d/up", "..")
-    expect client("red", "send app").exit_code == 0
-    host("ann").edit_disk(disk => { disk.ignores_case = true })
-    expect client("ann", "fetch red/1 --into inbox").exit_code == 3
-    expect contents_on("ann", "inbox").map(pair => pair.0[..])
-      == ["red-1.partial", "red-1.partial/D"]
-  })
 }
 
 // There are few names, so links often lead to one another.

@@ -38,7 +38,7 @@ pub fn listing_of(files: [File]) -> Listing {
 pub data Submitted { files: List<File>, aside: Set<Int> }
 pub data Model { stored: Set<(u8, Int)> = Set(), used: Int = 0, submitted: List<Submitted> = [] }
 
-fn Model.unstored(self, file: File) -> Int {
+fn Model.unstored_bytes(self, file: File) -> Int {
   file.parts().sum(part => if @stored.has(part) { 0 } else { part.1 })
 }
 
@@ -53,15 +53,16 @@ fn Submitted.description(self) -> Int {
 }
 
 // What the team would have used, with this listing and its new bytes.
-pub fn Model.used_with(self, next: Submitted) -> Int {
-  @used + next.description() + next.kept().sum(i => @unstored(next.files[i]))
+pub fn Model.used_with_description_and_bytes(self, next: Submitted) -> Int {
+  @used + next.description() + next.kept().sum(i => @unstored_bytes(next.files[i]))
 }
 
 // The least quota under which this is taken. If the newest submission has files set aside, a whole
 // listing needs no room for its description.
 pub fn Model.least_quota(self, next: Submitted) -> Int {
   is_let_off = next.aside.is_empty() and @submitted.last() is some(newest) and newest.aside.size > 0
-  max(@used_with(next) - if is_let_off { next.description() } else { 0 }, next.tree_size())
+  let_off = if is_let_off { next.description() } else { 0 }
+  max(@used_with_description_and_bytes(next) - let_off, next.tree_size())
 }
 
 // Returns none if the listing doesn't fit.
@@ -70,9 +71,9 @@ pub fn Model.fit(self, files: [File], quota: Size) -> Submitted? {
   if @least_quota(next) <= quota { return next }
 
   next.aside.extend(next.kept().filter(i => files[i].size() > quota))
-  while @used_with(next) > quota {
-    with_new_bytes = next.kept().filter(i => @unstored(files[i]) > 0)
-    next.aside.add(try with_new_bytes.max_by(i => (@unstored(files[i]), i)))
+  while @used_with_description_and_bytes(next) > quota {
+    with_new_bytes = next.kept().filter(i => @unstored_bytes(files[i]) > 0)
+    next.aside.add(try with_new_bytes.max_by(i => (@unstored_bytes(files[i]), i)))
   }
 
   while next.tree_size() > quota {

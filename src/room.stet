@@ -3,15 +3,15 @@ import /share/entries { Entry }
 import ./listing { footprint_of, is_reduction, Listing }
 
 // An entry, and how many of its bytes the team hasn't stored yet.
-data Item { entry: Entry, unstored: Size } where unstored <= entry.size()
+data Item { entry: Entry, unstored_bytes: Size } where unstored_bytes <= entry.size()
 
-fn Item.cost(self) -> Size { footprint_of(@entry) + @unstored }
-fn Item.set_aside(self) -> Item { Item { entry: @entry.set_aside(), unstored: 0 } }
+fn Item.cost(self) -> Size { footprint_of(@entry) + @unstored_bytes }
+fn Item.set_aside(self) -> Item { Item { entry: @entry.set_aside(), unstored_bytes: 0 } }
 
-// `unstored` has a count of bytes for each entry, and `room` is what's left of the quota. Returns
-// none if the listing doesn't fit even without the files that have unstored bytes.
-pub fn fit(listing: Listing, unstored: [Size], room: Int, quota: Size) -> Listing? {
-  require unstored.size == listing.entries.size
+// `unstored_bytes` has a count of bytes for each entry, and `room` is what's left of the quota.
+// Returns none if the listing doesn't fit even without the files that have unstored bytes.
+pub fn fit(listing: Listing, unstored_bytes: [Size], room: Int, quota: Size) -> Listing? {
+  require unstored_bytes.size == listing.entries.size
   claim if result is some(fitted) {
     is_reduction(fitted.entries, listing.entries) and fitted.fingerprint == listing.fingerprint
   }
@@ -21,18 +21,18 @@ pub fn fit(listing: Listing, unstored: [Size], room: Int, quota: Size) -> Listin
 
   // The room holds its description, and the unstored bytes of the files that stay.
   claim every counts: List<Size> {
-    if result is some(fitted) and stay_unstored(counts, unstored, fitted.entries) {
+    if result is some(fitted) and stay_unstored(counts, unstored_bytes, fitted.entries) {
       fitted.footprint + counts.sum() <= room
     }
   }
 
   // A file that's larger than the whole quota can't stay, so no other has to make room for it.
-  var items = List.filled_by(unstored.size, i => {
-    item = Item { entry: listing.entries[i], unstored: unstored[i] }
+  var items = List.filled_by(unstored_bytes.size, i => {
+    item = Item { entry: listing.entries[i], unstored_bytes: unstored_bytes[i] }
     if item.entry.size() > quota { item.set_aside() } else { item }
   })
 
-  trim(edit items, room, item => item.cost(), item => item.unstored)
+  trim(edit items, room, item => item.cost(), item => item.unstored_bytes)
   prove is_reduction(items.map(item => item.entry), listing.entries)
   if items.sum(item => item.cost()) > room {
     prove every i, item in items { item.cost() <= footprint_of(listing.entries[i]) }
@@ -46,20 +46,20 @@ pub fn fit(listing: Listing, unstored: [Size], room: Int, quota: Size) -> Listin
   prove items.sum(item => item.entry.size()) <= quota
   kept = items.map(item => item.entry)
   prove every counts: List<Size> {
-    if stay_unstored(counts, unstored, kept) {
+    if stay_unstored(counts, unstored_bytes, kept) {
       kept.sum(entry => footprint_of(entry)) + counts.sum() <= room
     }
   } by {
-    if stay_unstored(counts, unstored, kept) { costs_at_least(afforded, kept, counts) }
+    if stay_unstored(counts, unstored_bytes, kept) { costs_at_least(afforded, kept, counts) }
   }
 
   listing.reduced_to(kept)
 }
 
 // Each count is at most its entry's unstored bytes, and is 0 if the entry has been set aside.
-pub spec fn stay_unstored(counts: [Size], unstored: [Size], kept: [Entry]) -> Bool {
-  counts.size == unstored.size == kept.size
-    and every i, count in counts { count <= unstored[i] and count <= kept[i].size() }
+pub spec fn stay_unstored(counts: [Size], unstored_bytes: [Size], kept: [Entry]) -> Bool {
+  counts.size == unstored_bytes.size == kept.size
+    and every i, count in counts { count <= unstored_bytes[i] and count <= kept[i].size() }
 }
 
 // Sets items aside until their weights add up to no more than `limit`. The one of the highest rank

@@ -347,7 +347,7 @@ pub fn State.submit(
 
   // No file's bytes can get a listing refused, if there's room for its description.
   claim if fails {
-    (old self).used_with(team, listing) > quota
+    (old self).used_with_description(team, listing) > quota
       or not (old self).is_newest(SubmissionId { team, number: 9_999 })
   }
 
@@ -499,7 +499,7 @@ fn State.fit(self, team: Str, listing: Listing, quota: Size) -> Listing? {
   }
 
   claim if @has_room_for_all(team, listing, quota) { result == listing }
-  claim if result is none { @used_with(team, listing) > quota }
+  claim if result is none { @used_with_description(team, listing) > quota }
   claim if @is_valid() and @may_overdraw_for(team, listing, quota) { result == listing }
   claim if @is_valid() and result is some(fitted) { @can_afford(team, fitted, quota) }
 
@@ -615,21 +615,22 @@ fn State.add_parcels(edit self, id: SubmissionId, listed: [Piece]) -> Size {
   proved require @piece_count(id) == listed.size and @lists(id, 0, listed.size, listed)
   claim if (old self).is_tiled(id, 0) { @has_blocks(id) and @asks_only_for_new_bytes(id) }
   claim if (old self).is_tiled(id, 0) {
-    @is_tiled(id, listed.size) and result + unstored(@parcels, id, listed.size) == listed.size
+    @is_tiled(id, listed.size)
+      and result + unstored_piece_count(@parcels, id, listed.size) == listed.size
   }
 
   claim every other: SubmissionId { other == id or @has_same_parcels(old self, other) }
 
   var verified_count: Size = 0
   spans = planner.plan(listed)
-  proof none_unstored(@parcels, id, listed.size)
+  proof no_unstored_pieces(@parcels, id, listed.size)
   for at, span in spans {
     invariant if (old self).is_tiled(id, 0) {
       end = spans.get(at - 1)?.end else 0
       @is_tiled(id, end)
         and @has_blocks(id)
         and @asks_only_for_new_bytes(id)
-        and verified_count + unstored(@parcels, id, listed.size) == end
+        and verified_count + unstored_piece_count(@parcels, id, listed.size) == end
     }
 
     if @has_all_bytes(id, span, listed) {
@@ -657,8 +658,10 @@ fn State.put_parcel(edit self, id: SubmissionId, parcel: Parcel) {
   claim @parcels.differs_only_at(old @parcels, part_key(id, parcel.span.first))
   claim @parcel_at(id, parcel.span.first) == parcel
   claim if parcel.span.first < @piece_count(id) {
-    unstored(@parcels, id, @piece_count(id)) - unstored(old @parcels, id, @piece_count(id))
-      == unstored_in(parcel) - unstored_in((old self).parcel_at(id, parcel.span.first))
+    unstored_piece_count(@parcels, id, @piece_count(id))
+        - unstored_piece_count(old @parcels, id, @piece_count(id))
+      == unstored_pieces_in(parcel)
+        - unstored_pieces_in((old self).parcel_at(id, parcel.span.first))
   }
 
   @parcels.put(part_key(id, parcel.span.first), parcel)

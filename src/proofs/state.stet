@@ -169,12 +169,12 @@ spec fn State.has_listing(self, id: SubmissionId, listing: Listing) -> Bool {
 }
 
 // What the team would have used, once this listing's description was saved.
-spec fn State.used_with(self, team: Str, listing: Listing) -> Int {
+spec fn State.used_with_description(self, team: Str, listing: Listing) -> Int {
   (@usage.row(team)?.bytes else 0) + submission_overhead + listing.footprint
 }
 
 spec fn State.has_room_for_all(self, team: Str, listing: Listing, quota: Size) -> Bool {
-  @used_with(team, listing) + listing.pieces.sum(piece => piece.length) <= quota
+  @used_with_description(team, listing) + listing.pieces.sum(piece => piece.length) <= quota
 }
 
 spec fn State.unstored_length(self, team: Str, pieces: [Piece]) -> Int {
@@ -191,7 +191,7 @@ proof fn unstored_at_most(state: State, team: Str, listed: [Entry]) {
 }
 
 // What the team would have used with this listing's unstored bytes, and without its description.
-spec fn State.used_with_bytes(self, team: Str, listing: Listing) -> Int {
+spec fn State.used_with_unstored_bytes(self, team: Str, listing: Listing) -> Int {
   (@usage.row(team)?.bytes else 0)
     + listing.entries.sum(entry => @unstored_length(team, entry.pieces()))
 }
@@ -208,13 +208,13 @@ spec fn State.is_out_of_room(self, team: Str) -> Bool {
 
 spec fn State.may_overdraw_for(self, team: Str, listing: Listing, quota: Size) -> Bool {
   @is_out_of_room(team)
-    and @used_with_bytes(team, listing) <= quota
+    and @used_with_unstored_bytes(team, listing) <= quota
     and listing.pieces.sum(piece => piece.length) <= quota
 }
 
 spec fn State.can_afford(self, team: Str, listing: Listing, quota: Size) -> Bool {
   description = if @is_out_of_room(team) { 0 } else { submission_overhead + listing.footprint }
-  @used_with_bytes(team, listing) + description <= quota
+  @used_with_unstored_bytes(team, listing) + description <= quota
 }
 
 // ## Parcels
@@ -276,7 +276,7 @@ spec fn State.has_same_parcels(self, other: State, id: SubmissionId) -> Bool {
 
 pub spec fn State.is_complete(self, id: SubmissionId) -> Bool { @row(id)?.completed_at is not none }
 
-spec fn unstored_in(parcel: Parcel?) -> Int {
+spec fn unstored_pieces_in(parcel: Parcel?) -> Int {
   if parcel is some(Parcel { span, progress }) and progress is not :stored {
     span.end - span.first
   } else {
@@ -285,17 +285,18 @@ spec fn unstored_in(parcel: Parcel?) -> Int {
 }
 
 // How many pieces are in the unstored parcels that begin before `end`.
-spec fn unstored(parcels: Parcels, id: SubmissionId, end: Size) -> Int {
+spec fn unstored_piece_count(parcels: Parcels, id: SubmissionId, end: Size) -> Int {
   claim result >= 0
 
   if end == 0 { return 0 }
-  unstored(parcels, id, end - 1) + unstored_in(parcels.row((id.team, id.number, end - 1)))
+  unstored_piece_count(parcels, id, end - 1)
+    + unstored_pieces_in(parcels.row((id.team, id.number, end - 1)))
 }
 
 // The count of verified pieces is right, and the mark goes by it.
 spec fn State.is_counted(self, id: SubmissionId) -> Bool {
   if @row(id) is some(Submission { piece_count, omission_count, verified_count, .. }) {
-    verified_count + unstored(@parcels, id, piece_count) == piece_count
+    verified_count + unstored_piece_count(@parcels, id, piece_count) == piece_count
       and @is_complete(id) == (verified_count == piece_count and omission_count == 0)
   }
 }
@@ -307,24 +308,25 @@ pub proof fn is_complete_when_verified(state: State, id: SubmissionId) {
     == ((every number: Int { state.omission_at(id, number) is none })
       and every first: Int { state.parcel_at(id, first)?.progress is none | some(:stored) })
 
-  none_unstored(state.parcels, id, state.piece_count(id))
+  no_unstored_pieces(state.parcels, id, state.piece_count(id))
 }
 
-proof fn none_unstored(parcels: Parcels, id: SubmissionId, end: Size) {
-  claim (unstored(parcels, id, end) == 0)
-    == every first in 0..end { unstored_in(parcels.row((id.team, id.number, first))) == 0 }
+proof fn no_unstored_pieces(parcels: Parcels, id: SubmissionId, end: Size) {
+  claim (unstored_piece_count(parcels, id, end) == 0) == every first in 0..end {
+    unstored_pieces_in(parcels.row((id.team, id.number, first))) == 0
+  }
 
-  if end > 0 { none_unstored(parcels, id, end - 1) }
+  if end > 0 { no_unstored_pieces(parcels, id, end - 1) }
 }
 
-proof fn same_unstored(a: Parcels, b: Parcels, id: SubmissionId, end: Size) {
+proof fn same_unstored_pieces(a: Parcels, b: Parcels, id: SubmissionId, end: Size) {
   claim if every first: Int {
     a.row((id.team, id.number, first)) == b.row((id.team, id.number, first))
   } {
-    unstored(a, id, end) == unstored(b, id, end)
+    unstored_piece_count(a, id, end) == unstored_piece_count(b, id, end)
   }
 
-  if end > 0 { same_unstored(a, b, id, end - 1) }
+  if end > 0 { same_unstored_pieces(a, b, id, end - 1) }
 }
 
 // ## Bytes
@@ -480,6 +482,6 @@ proof fn stays_valid(state: State, earlier: State, id: SubmissionId) {
     if other != id and earlier.is_sound(other) { state.is_sound(other) }
   } by {
     same_order(state, earlier, other)
-    same_unstored(state.parcels, earlier.parcels, other, state.piece_count(other))
+    same_unstored_pieces(state.parcels, earlier.parcels, other, state.piece_count(other))
   }
 }

@@ -1,0 +1,309 @@
+// The change that takes a team's listing, and begins or resumes a submission with it.
+part of state
+
+const max_submissions = 10_000  // for each team
+
+// A listing that's the same as the team's newest resumes that submission, unless more of it would
+// now fit. Any other begins a new one. Either way, a parcel counts as stored if the team has
+// already sent all of its bytes.
+pub fn State.submit(
+  edit self,
+  team: Str,
+  listing: Listing,
+  quota: Size,
+  now: Moment,
+) -> SubmissionId {
+  claim if succeeds and (old self).is_valid() { @is_valid() and @follows(old self) }
+  claim if succeeds { @leaves_other_teams(old self, team) }
+  claim identical(@blocks, old @blocks)
+
+  // No file's bytes can get a listing refused, if there's room for its description.
+  claim if fails {
+    (old self).used_with_description(team, listing) > quota
+      or not (old self).is_newest(SubmissionId { team, number: 9_999 })
+  }
+
+  claim if succeeds {
+    result.team == team and @row(result)?.fingerprint == listing.fingerprint
+  }
+
+  // Whether it's new or resumed, the team is asked for no parcel whose bytes it has all sent.
+  claim if succeeds and (old self).is_valid() { @asks_only_for_new_bytes(result) }
+
+  // No team can give organizers a tree that's larger than its quota, or over 10,000 submissions.
+  claim if succeeds and (old self).row(result) is none {
+    every pieces: List<Piece> {
+      if @lists(result, 0, @piece_count(result), pieces) {
+        pieces.sum(piece => piece.length) <= quota
+      }
+    }
+  }
+
+  claim if succeeds and (old self).row(result) is none { result.number <= 10_000 }
+
+  // A new submission has each entry of this listing, whole or else named as having no room.
+  claim if succeeds and (old self).row(result) is none {
+    any kept: Listing {
+      is_reduction(kept.entries, listing.entries) and @has_listing(result, kept)
+    }
+  }
+
+  // Nothing is set aside if there's room for all of its bytes.
+  claim if succeeds and (old self).row(result) is none {
+    if (old self).has_room_for_all(team, listing, quota) { @has_listing(result, listing) }
+  }
+
+  // A team whose files were set aside can always go on with a listing whose new bytes fit.
+  claim if (old self).is_valid() and (old self).may_overdraw_for(team, listing, quota) {
+    if succeeds {
+      (old self).row(result) is not none or @has_listing(result, listing)
+    } else {
+      not (old self).is_newest(SubmissionId { team, number: 9_999 })
+    }
+  }
+
+  // A new submission's unstored bytes always fit. So does its description, unless it's such a
+  // team's.
+  claim if succeeds and (old self).is_valid() and (old self).row(result) is none {
+    any kept: Listing {
+      @has_listing(result, kept) and (old self).can_afford(team, kept, quota)
+    }
+  }
+
+  newest = @newest_id(team)
+  if @resumes(newest, listing, quota) {
+    @resume(newest, now)
+    return newest
+  }
+
+  if newest.number >= max_submissions { fail Rejection.over_quota }
+
+  fitted = @fit(team, listing, quota) else fail Rejection.over_quota
+  id = SubmissionId { team, number: newest.number + 1 }
+  @begin(id, fitted, now)
+  id
+}
+
+// ## The quota
+
+fn State.resumes(self, newest: SubmissionId, listing: Listing, quota: Size) -> Bool {
+  claim if result { @row(newest)?.fingerprint == listing.fingerprint }
+
+  if @submissions.get(key(newest))?.fingerprint != listing.fingerprint { return false }
+  aside_count = count_set_aside(@omissions_of(newest))
+  if aside_count == 0 { return true }
+
+  fitted = @fit(newest.team, listing, quota) else return true
+  count_set_aside(fitted.omissions) >= aside_count
+}
+
+// Returns what a new submission would keep of the listing, or none if there's no room for one.
+fn State.fit(self, team: Str, listing: Listing, quota: Size) -> Listing? {
+  claim if result is some(fitted) {
+    is_reduction(fitted.entries, listing.entries)
+      and fitted.fingerprint == listing.fingerprint
+      and fitted.pieces.sum(piece => piece.length) <= quota
+  }
+
+  claim if @has_room_for_all(team, listing, quota) { result == listing }
+  claim if result is none { @used_with_description(team, listing) > quota }
+  claim if @is_valid() and @may_overdraw_for(team, listing, quota) { result == listing }
+  claim if @is_valid() and result is some(fitted) { @can_afford(team, fitted, quota) }
+
+  left = quota - @used_bytes(team)
+  tree_size = entries.total_length(listing.pieces)
+
+  // Most listings would fit even if all of their blocks were new, so none has to be looked up.
+  proof unstored_at_most(self, team, listing.entries)
+  if submission_overhead + listing.footprint + tree_size <= left { return listing }
+
+  // Setting files aside leaves next to no room, so the team's next listing needs none for its
+  // description. That one has no file set aside, so the team can't go over its quota twice.
+  unstored_counts = listing.entries.map(entry => @unstored_bytes(team, entry.pieces()))
+  prove unstored_counts.sum()
+    == listing.entries.sum(entry => @unstored_length(team, entry.pieces()))
+  if unstored_counts.sum() <= left and tree_size <= quota and @has_files_set_aside(team) {
+    return listing
+  }
+
+  fitted = try room.fit(listing, unstored_counts, left - submission_overhead, quota)
+  proof {
+    counts = fitted.entries.map(entry => Size(@unstored_length(team, entry.pieces())))
+    prove room.stay_unstored(counts, unstored_counts, fitted.entries)
+    prove counts.sum() == fitted.entries.sum(entry => @unstored_length(team, entry.pieces()))
+  }
+
+  fitted
+}
+
+fn State.has_files_set_aside(self, team: Str) -> Bool {
+  claim if @is_valid() { result == @is_out_of_room(team) }
+
+  newest = @newest_id(team)
+  prove every id: SubmissionId {
+    if id.team == team and @row(id) is not none and @is_newest(id) { id == newest }
+  }
+
+  prove if @is_valid() { @has_whole_listing(newest) }
+  @omissions_of(newest).any(omission => omission.fault is :no_room)
+}
+
+// A block counts as often as it's listed.
+fn State.unstored_bytes(self, team: Str, pieces: [Piece]) -> Size {
+  claim result <= pieces.sum(piece => piece.length) and result == @unstored_length(team, pieces)
+
+  pieces.sum(piece => if @blocks.has(block_key(team, piece)) { 0 } else { piece.length })
+}
+
+// ## Beginning
+
+fn State.begin(edit self, id: SubmissionId, listing: Listing, now: Moment) {
+  claim succeeds and (old self).row(id) is none
+  claim if (old self).is_valid() { @is_valid() and @follows(old self) }
+  claim @leaves_other_teams(old self, id.team)
+  claim identical(@blocks, old @blocks)
+  claim @row(id)?.fingerprint == listing.fingerprint and @has_listing(id, listing)
+  claim if (old self).is_valid() { @asks_only_for_new_bytes(id) }
+
+  @add_listing(id, listing)
+  verified_count = @add_parcels(id, listing.pieces)
+  @count_verified(id, verified_count, now)
+
+  // Only this submission has changed.
+  prove every other: SubmissionId { other == id or @has_same_listing(old self, other) }
+  prove every other: SubmissionId { other == id or @has_same_parcels(old self, other) }
+  proof stays_valid(self, old self, id)
+}
+
+fn State.add_listing(edit self, id: SubmissionId, listing: Listing) {
+  claim (old self).row(id) is none
+  claim @usage.differs_only_at(old @usage, id.team)
+    and @usage.row(id.team)?.bytes
+      == (old @usage.row(id.team)?.bytes else 0) + submission_overhead + listing.footprint
+  claim @submissions.differs_only_at(old @submissions, key(id))
+  claim @row(id) is some(added)
+    and added.fingerprint == listing.fingerprint
+    and added.verified_count == 0
+    and added.completed_at is none
+  claim @has_listing(id, listing)
+  claim if (old self).has_whole_listing(id) { @has_whole_listing(id) }
+  claim every other: SubmissionId { other == id or @has_same_listing(old self, other) }
+
+  @submissions.insert(key(id), Submission {
+    fingerprint: listing.fingerprint,
+    piece_count: listing.pieces.size,
+    omission_count: listing.omissions.size,
+  })
+
+  insert_parts(edit @pages, id, into_pages(listing.pieces))
+  insert_parts(edit @omissions, id, listing.omissions)
+  @charge(id.team, submission_overhead + listing.footprint)
+}
+
+fn into_pages(pieces: [Piece]) -> List<Page> {
+  claim result.size == pieces.size.ceil_div(page_size)
+  claim every number, page in result {
+    page.pieces.size == min(pieces.size - number * page_size, page_size)
+  }
+
+  claim every i, piece in pieces { result[i / page_size].pieces.get(i % page_size) == piece }
+
+  List.filled_by(pieces.size.ceil_div(page_size), number => {
+    Page { pieces: copy pieces[number * page_size..].first_items(page_size) }
+  })
+}
+
+// Plans a new submission. Returns how many pieces are stored already.
+fn State.add_parcels(edit self, id: SubmissionId, listed: [Piece]) -> Size {
+  proved require @piece_count(id) == listed.size and @lists(id, 0, listed.size, listed)
+  claim if (old self).is_tiled(id, 0) { @has_blocks(id) and @asks_only_for_new_bytes(id) }
+  claim if (old self).is_tiled(id, 0) {
+    @is_tiled(id, listed.size)
+      and result + unstored_piece_count(@parcels, id, listed.size) == listed.size
+  }
+
+  claim every other: SubmissionId { other == id or @has_same_parcels(old self, other) }
+
+  var verified_count: Size = 0
+  spans = planner.plan(listed)
+  proof no_unstored_pieces(@parcels, id, listed.size)
+  for at, span in spans {
+    invariant if (old self).is_tiled(id, 0) {
+      end = spans.get(at - 1)?.end else 0
+      @is_tiled(id, end)
+        and @has_blocks(id)
+        and @asks_only_for_new_bytes(id)
+        and verified_count + unstored_piece_count(@parcels, id, listed.size) == end
+    }
+
+    if @has_all_bytes(id, span, listed) {
+      @put_parcel(id, Parcel { span, progress: :stored })
+      verified_count += span.size()
+    } else {
+      @put_parcel(id, Parcel { span })
+    }
+  }
+
+  verified_count
+}
+
+fn insert_parts<V: store.DiskRow + Equal + Copy + Owned>(
+  edit table: Table<PartKey, V, OnDisk>,
+  id: SubmissionId,
+  take rows: List<V>,
+) {
+  claim has_added(table, old table, id, old rows)
+
+  for number, row in take rows { table.insert(part_key(id, number), row) }
+}
+
+// ## Resuming
+
+// Parcels may share blocks, so those that were sent may have stored all of another's.
+fn State.resume(edit self, id: SubmissionId, now: Moment) {
+  proved require @row(id) is not none
+  claim succeeds and @has_same_listing(old self, id) and @row(id) is not none
+  claim if (old self).is_valid() { @is_valid() and @follows(old self) }
+  claim @leaves_other_teams(old self, id.team)
+  claim identical(@blocks, old @blocks)
+  claim if (old self).is_valid() { @asks_only_for_new_bytes(id) }
+
+  plan = @plan(id)
+  if plan.all(parcel => parcel.progress is :stored) { return }
+
+  listed = @all_pieces(id)
+  for at, parcel in plan {
+    invariant @row(id) is not none and @has_same_listing(old self, id)
+    invariant identical(@blocks, old @blocks)
+    invariant @changes_only(old self, id)
+    invariant if (old self).is_sound(id) and (old self).is_valid() {
+      @is_sound(id) and @keeps(old self, id)
+    }
+
+    invariant if (old self).is_valid() {
+      every i in at..plan.size { @parcel_at(id, plan[i].span.first) == plan[i] }
+    }
+
+    invariant if (old self).is_valid() {
+      every first: Int {
+        if @parcel_at(id, first) is some(left) {
+          @is_stored_or_needed(id, left) or any i in at..plan.size { plan[i] == left }
+        }
+      }
+    }
+
+    if parcel.progress is not :stored and @has_all_bytes(id, parcel.span, listed) {
+      @set_stored(id, parcel.span, now)
+    }
+  }
+
+  proof if (old self).is_valid() { stays_valid(self, old self, id) }
+}
+
+// `listed` are the pieces of the whole submission.
+fn State.has_all_bytes(self, id: SubmissionId, span: Span, listed: [Piece]) -> Bool {
+  proved require @lists(id, 0, listed.size, listed)
+  claim result == every index in span.first..span.end { @has_bytes(id, index) }
+
+  listed[span.first..span.end].all(piece => @blocks.has(block_key(id.team, piece)))
+}

@@ -90,7 +90,7 @@ fn State.resumes(self, newest: SubmissionId, listing: Listing, quota: Size) -> B
   claim if result { @row(newest)?.fingerprint == listing.fingerprint }
 
   if @submissions.get(key(newest))?.fingerprint != listing.fingerprint { return false }
-  aside_count = count_set_aside(@omissions_of(newest))
+  aside_count = @set_aside_count(newest.team)
   if aside_count == 0 { return true }
 
   fitted = @fit(newest.team, listing, quota) else return true
@@ -122,7 +122,7 @@ fn State.fit(self, team: Str, listing: Listing, quota: Size) -> Listing? {
   unstored_counts = listing.entries.map(entry => @unstored_bytes(team, entry.pieces()))
   prove unstored_counts.sum()
     == listing.entries.sum(entry => @unstored_length(team, entry.pieces()))
-  if unstored_counts.sum() <= left and tree_size <= quota and @has_files_set_aside(team) {
+  if unstored_counts.sum() <= left and tree_size <= quota and @set_aside_count(team) > 0 {
     return listing
   }
 
@@ -136,8 +136,9 @@ fn State.fit(self, team: Str, listing: Listing, quota: Size) -> Listing? {
   fitted
 }
 
-fn State.has_files_set_aside(self, team: Str) -> Bool {
-  claim if @is_valid() { result == @is_out_of_room(team) }
+// How many files the team's newest submission has set aside.
+fn State.set_aside_count(self, team: Str) -> Size {
+  claim if @is_valid() { (result > 0) == @is_out_of_room(team) }
 
   newest = @newest_id(team)
   prove every id: SubmissionId {
@@ -145,7 +146,7 @@ fn State.has_files_set_aside(self, team: Str) -> Bool {
   }
 
   prove if @is_valid() { @has_whole_listing(newest) }
-  @omissions_of(newest).any(omission => omission.fault is :no_room)
+  count_set_aside(@omissions_of(newest))
 }
 
 // A block counts as often as it's listed.

@@ -1,6 +1,37 @@
-// Decides which of a listing's files to set aside, so that the rest fit in a team's quota.
-import /share/entries { Entry }
+// The quota's rule: whether a listing is taken whole, taken with files set aside, or refused.
+part proofs/room
+
+import /share/entries { Entry, total_length }
 import ./listing { footprint_of, is_reduction, Listing }
+
+// Even an empty listing takes up some room.
+pub const submission_overhead = 4 << 10
+
+pub fn description_cost(listing: Listing) -> Size { submission_overhead + listing.footprint }
+
+// Returns what a new submission would keep of the listing, or none if there's no room for one.
+// `left` is what the team has left of its quota, and `count_unstored_bytes` gives a count for each
+// entry. The two functions read the store, so they're called only if the answer depends on them.
+pub fn fit(
+  listing: Listing,
+  quota: Size,
+  left: Int,
+  count_unstored_bytes: fn() -> List<Size>,
+  has_files_set_aside: fn() -> Bool,
+) -> Listing? {
+  // Most listings would fit even if all of their blocks were new.
+  tree_size = total_length(listing.pieces)
+  if description_cost(listing) + tree_size <= left { return listing }
+
+  // The allowance. Setting files aside leaves next to no room, so the team's next listing needs
+  // none for its description. That one has no file set aside, so the team can't go over twice.
+  unstored_bytes = count_unstored_bytes()
+  if unstored_bytes.sum() <= left and tree_size <= quota and has_files_set_aside() {
+    return listing
+  }
+
+  set_files_aside(listing, unstored_bytes, left - submission_overhead, quota)
+}
 
 // An entry, and how many of its bytes the team hasn't stored yet.
 data Item { entry: Entry, unstored_bytes: Size } where unstored_bytes <= entry.size()
@@ -10,7 +41,7 @@ fn Item.set_aside(self) -> Item { Item { entry: @entry.set_aside(), unstored_byt
 
 // `unstored_bytes` has a count of bytes for each entry, and `room` is what's left of the quota.
 // Returns none if the listing doesn't fit even without the files that have unstored bytes.
-pub fn fit(listing: Listing, unstored_bytes: [Size], room: Int, quota: Size) -> Listing? {
+fn set_files_aside(listing: Listing, unstored_bytes: [Size], room: Int, quota: Size) -> Listing? {
   require unstored_bytes.size == listing.entries.size
   claim if result is some(fitted) {
     is_reduction(fitted.entries, listing.entries) and fitted.fingerprint == listing.fingerprint
@@ -56,12 +87,6 @@ pub fn fit(listing: Listing, unstored_bytes: [Size], room: Int, quota: Size) -> 
   listing.reduced_to(kept)
 }
 
-// Each count is at most its entry's unstored bytes, and is 0 if the entry has been set aside.
-pub spec fn stay_unstored(counts: [Size], unstored_bytes: [Size], kept: [Entry]) -> Bool {
-  counts.size == unstored_bytes.size == kept.size
-    and every i, count in counts { count <= unstored_bytes[i] and count <= kept[i].size() }
-}
-
 // Sets items aside until their weights add up to no more than `limit`. The one of the highest rank
 // goes first, and on a tie the later one. One whose rank is 0 stays.
 fn trim(
@@ -95,25 +120,5 @@ fn trim(
     aside = items[i].set_aside()
     total += weight(aside) - weight(items[i])
     items[i] = aside
-  }
-}
-
-proof fn costs_at_most(items: [Item], listed: [Entry]) {
-  require items.size == listed.size,
-    every i, item in items { item.cost() <= footprint_of(listed[i]) }
-  claim items.sum(item => item.cost()) <= listed.sum(entry => footprint_of(entry))
-
-  if items.size > 0 {
-    costs_at_most(items[..items.size - 1], listed[..items.size - 1])
-  }
-}
-
-proof fn costs_at_least(items: [Item], kept: [Entry], counts: [Size]) {
-  require items.size == kept.size == counts.size,
-    every i, item in items { footprint_of(kept[i]) + counts[i] <= item.cost() }
-  claim kept.sum(entry => footprint_of(entry)) + counts.sum() <= items.sum(item => item.cost())
-
-  if items.size > 0 {
-    costs_at_least(items[..items.size - 1], kept[..items.size - 1], counts[..items.size - 1])
   }
 }

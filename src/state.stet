@@ -18,7 +18,7 @@ import ./listing {
 import ./packs { Location, PackName }
 import ./parcels { Parcel }
 import ./rejection { Rejection }
-import ./room
+import ./room { submission_overhead }
 import ./verification { passes_check }
 
 // A listing's pieces are saved in pages, so that a large listing is a few rows and a small parcel
@@ -37,9 +37,6 @@ pub data Submission {
 
 // What a team has stored, in listings and packs.
 pub data Usage { bytes: Size }
-
-// Even an empty listing takes up some room.
-const submission_overhead = 4 << 10
 
 // A team, the number of its submission, and a position in that submission.
 pub type PartKey = (Text, Int, Int)

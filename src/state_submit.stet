@@ -97,7 +97,7 @@ fn State.resumes(self, newest: SubmissionId, listing: Listing, quota: Size) -> B
   count_set_aside(fitted.omissions) >= aside_count
 }
 
-// Returns what a new submission would keep of the listing, or none if there's no room for one.
+// Puts the team's own counts to the rule in room.stet.
 fn State.fit(self, team: Str, listing: Listing, quota: Size) -> Listing? {
   claim if result is some(fitted) {
     is_reduction(fitted.entries, listing.entries)
@@ -110,27 +110,20 @@ fn State.fit(self, team: Str, listing: Listing, quota: Size) -> Listing? {
   claim if @is_valid() and @may_overdraw_for(team, listing, quota) { result == listing }
   claim if @is_valid() and result is some(fitted) { @can_afford(team, fitted, quota) }
 
-  left = quota - @used_bytes(team)
-  tree_size = entries.total_length(listing.pieces)
-
-  // Most listings would fit even if all of their blocks were new, so none has to be looked up.
   proof unstored_at_most(self, team, listing.entries)
-  if submission_overhead + listing.footprint + tree_size <= left { return listing }
+  fitted = try room.fit(
+    listing,
+    quota,
+    quota - @used_bytes(team),
+    count_unstored_bytes: () => @unstored_bytes_of_each(team, listing.entries),
+    has_files_set_aside: () => @set_aside_count(team) > 0,
+  )
 
-  // Setting files aside leaves next to no room, so the team's next listing needs none for its
-  // description. That one has no file set aside, so the team can't go over its quota twice.
-  unstored_counts = listing.entries.map(entry => @unstored_bytes(team, entry.pieces()))
-  prove unstored_counts.sum()
-    == listing.entries.sum(entry => @unstored_length(team, entry.pieces()))
-  if unstored_counts.sum() <= left and tree_size <= quota and @set_aside_count(team) > 0 {
-    return listing
-  }
-
-  fitted = try room.fit(listing, unstored_counts, left - submission_overhead, quota)
   proof {
-    counts = fitted.entries.map(entry => Size(@unstored_length(team, entry.pieces())))
-    prove room.stay_unstored(counts, unstored_counts, fitted.entries)
-    prove counts.sum() == fitted.entries.sum(entry => @unstored_length(team, entry.pieces()))
+    listed_counts = listing.entries.map(entry => Size(@unstored_length(team, entry.pieces())))
+    kept_counts = fitted.entries.map(entry => Size(@unstored_length(team, entry.pieces())))
+    prove room.stay_unstored(kept_counts, listed_counts, fitted.entries)
+    prove kept_counts.sum() == fitted.entries.sum(entry => @unstored_length(team, entry.pieces()))
   }
 
   fitted
@@ -147,6 +140,13 @@ fn State.set_aside_count(self, team: Str) -> Size {
 
   prove if @is_valid() { @has_whole_listing(newest) }
   count_set_aside(@omissions_of(newest))
+}
+
+fn State.unstored_bytes_of_each(self, team: Str, listed: [Entry]) -> List<Size> {
+  claim result == listed.map(entry => Size(@unstored_length(team, entry.pieces())))
+  claim result.sum() == listed.sum(entry => @unstored_length(team, entry.pieces()))
+
+  listed.map(entry => @unstored_bytes(team, entry.pieces()))
 }
 
 // A block counts as often as it's listed.
@@ -198,7 +198,7 @@ fn State.add_listing(edit self, id: SubmissionId, listing: Listing) {
 
   insert_parts(edit @pages, id, into_pages(listing.pieces))
   insert_parts(edit @omissions, id, listing.omissions)
-  @charge(id.team, submission_overhead + listing.footprint)
+  @charge(id.team, room.description_cost(listing))
 }
 
 fn into_pages(pieces: [Piece]) -> List<Page> {

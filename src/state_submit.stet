@@ -13,24 +13,55 @@ pub fn State.submit(
   quota: Size,
   now: Moment,
 ) -> SubmissionId {
+  // Like every change, it keeps the store valid and leaves other teams alone. It stores no bytes.
   claim if succeeds and (old self).is_valid() { @is_valid() and @follows(old self) }
   claim if succeeds { @leaves_other_teams(old self, team) }
   claim identical(@blocks, old @blocks)
 
-  // No file's bytes can get a listing refused, if there's room for its description.
+  // It's refused only if the team has all its submissions, or no room even for the description.
   claim if fails {
-    (old self).used_with_description(team, listing) > quota
-      or not (old self).is_newest(SubmissionId { team, number: 9_999 })
+    (old self).has_most_submissions(team) or (old self).used_with_description(team, listing) > quota
   }
 
+  // Whether it's new or resumed, the submission is the team's own and of this listing, and the team
+  // is asked for no parcel whose bytes it has all sent.
   claim if succeeds {
     result.team == team and @row(result)?.fingerprint == listing.fingerprint
   }
 
-  // Whether it's new or resumed, the team is asked for no parcel whose bytes it has all sent.
   claim if succeeds and (old self).is_valid() { @asks_only_for_new_bytes(result) }
 
-  // No team can give organizers a tree that's larger than its quota, or over 10,000 submissions.
+  // A new submission has each entry of the listing, whole or else named as having no room.
+  claim if succeeds and (old self).row(result) is none {
+    any kept: Listing {
+      is_reduction(kept.entries, listing.entries) and @has_listing(result, kept)
+    }
+  }
+
+  // Nothing is set aside if there's room for the description and all of the bytes.
+  claim if succeeds and (old self).row(result) is none {
+    if (old self).has_room_for_all(team, listing, quota) { @has_listing(result, listing) }
+  }
+
+  // Nor is it under the allowance: a team whose files were set aside can go on with a listing whose
+  // new bytes fit, unless it has all its submissions.
+  claim if (old self).is_valid() and (old self).may_overdraw_for(team, listing, quota) {
+    if succeeds {
+      (old self).row(result) is not none or @has_listing(result, listing)
+    } else {
+      (old self).has_most_submissions(team)
+    }
+  }
+
+  // A new submission keeps to three limits. First, its unstored bytes fit in what the team has
+  // left, and so does its description, except under the allowance.
+  claim if succeeds and (old self).is_valid() and (old self).row(result) is none {
+    any kept: Listing {
+      @has_listing(result, kept) and (old self).can_afford(team, kept, quota)
+    }
+  }
+
+  // Second, the tree that organizers get is no larger than the quota.
   claim if succeeds and (old self).row(result) is none {
     every pieces: List<Piece> {
       if @lists(result, 0, @piece_count(result), pieces) {
@@ -39,36 +70,8 @@ pub fn State.submit(
     }
   }
 
+  // Third, no team gets more than 10,000.
   claim if succeeds and (old self).row(result) is none { result.number <= 10_000 }
-
-  // A new submission has each entry of this listing, whole or else named as having no room.
-  claim if succeeds and (old self).row(result) is none {
-    any kept: Listing {
-      is_reduction(kept.entries, listing.entries) and @has_listing(result, kept)
-    }
-  }
-
-  // Nothing is set aside if there's room for all of its bytes.
-  claim if succeeds and (old self).row(result) is none {
-    if (old self).has_room_for_all(team, listing, quota) { @has_listing(result, listing) }
-  }
-
-  // A team whose files were set aside can always go on with a listing whose new bytes fit.
-  claim if (old self).is_valid() and (old self).may_overdraw_for(team, listing, quota) {
-    if succeeds {
-      (old self).row(result) is not none or @has_listing(result, listing)
-    } else {
-      not (old self).is_newest(SubmissionId { team, number: 9_999 })
-    }
-  }
-
-  // A new submission's unstored bytes always fit. So does its description, unless it's such a
-  // team's.
-  claim if succeeds and (old self).is_valid() and (old self).row(result) is none {
-    any kept: Listing {
-      @has_listing(result, kept) and (old self).can_afford(team, kept, quota)
-    }
-  }
 
   newest = @newest_id(team)
   if @resumes(newest, listing, quota) {
@@ -85,17 +88,6 @@ pub fn State.submit(
 }
 
 // ## The quota
-
-fn State.resumes(self, newest: SubmissionId, listing: Listing, quota: Size) -> Bool {
-  claim if result { @row(newest)?.fingerprint == listing.fingerprint }
-
-  if @submissions.get(key(newest))?.fingerprint != listing.fingerprint { return false }
-  aside_count = @set_aside_count(newest.team)
-  if aside_count == 0 { return true }
-
-  fitted = @fit(newest.team, listing, quota) else return true
-  count_set_aside(fitted.omissions) >= aside_count
-}
 
 // Puts the team's own counts to the rule in room.stet.
 fn State.fit(self, team: Str, listing: Listing, quota: Size) -> Listing? {
@@ -259,6 +251,18 @@ fn insert_parts<V: store.DiskRow + Equal + Copy + Owned>(
 }
 
 // ## Resuming
+
+// The same listing begins a new submission only if that would have fewer files set aside.
+fn State.resumes(self, newest: SubmissionId, listing: Listing, quota: Size) -> Bool {
+  claim if result { @row(newest)?.fingerprint == listing.fingerprint }
+
+  if @submissions.get(key(newest))?.fingerprint != listing.fingerprint { return false }
+  aside_count = @set_aside_count(newest.team)
+  if aside_count == 0 { return true }
+
+  fitted = @fit(newest.team, listing, quota) else return true
+  count_set_aside(fitted.omissions) >= aside_count
+}
 
 // Parcels may share blocks, so those that were sent may have stored all of another's.
 fn State.resume(edit self, id: SubmissionId, now: Moment) {

@@ -168,6 +168,16 @@ spec fn State.has_listing(self, id: SubmissionId, listing: Listing) -> Bool {
     and every i, omission in listing.omissions { @omission_at(id, i) == omission }
 }
 
+// ## The quota
+
+// The team has a 10,000th submission. This doesn't use `max_submissions`, so that a slip in that
+// constant can't change the claims too.
+spec fn State.has_most_submissions(self, team: Str) -> Bool {
+  any number: Int {
+    number >= 10_000 and @submissions.row((team, number)) is not none
+  }
+}
+
 // What the team would have used, once this listing's description was saved.
 spec fn State.used_with_description(self, team: Str, listing: Listing) -> Int {
   (@usage.row(team)?.bytes else 0) + submission_overhead + listing.footprint

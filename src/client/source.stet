@@ -21,9 +21,6 @@ pub type Source {
 // The tree is walked twice, since an entry may move from a folder that the first walk hasn't
 // reached to one that it has left. The second reads no file, so it finds all that appeared while
 // any was read.
-type Walk = reading | checking
-
-// Each name is looked up by itself, because `walk` gives up on a folder if one lookup in it fails.
 pub fn Source.scan(folder: Path, skip: [Pattern] = []) -> Source {
   // No entry that matches is listed, opened or looked into, and no other is said to be skipped.
   claim if succeeds {
@@ -34,46 +31,73 @@ pub fn Source.scan(folder: Path, skip: [Pattern] = []) -> Source {
     every path in result.skipped { is_skipped(path, skip) }
   }
 
-  claim before describe(_, path, _) { not is_skipped(path, skip) }
-  claim before describe_again(_, path, _, _) { not is_skipped(path, skip) }
+  claim before describe(_, path) { not is_skipped(path, skip) }
+  claim before describe_again(_, path, _) { not is_skipped(path, skip) }
+  claim before paths_in(_, path) { not is_skipped(path, skip) }
 
   root = io.Folder.open_to_read(folder)
-  var contents = Map<Text, Content>(), skipped = Set<Text>()
-  for walk in Walk.all {
-    invariant every path, _ in contents { not is_skipped(path, skip) }
-    invariant every path in skipped { is_skipped(path, skip) }
+  var findings = Findings {}
+  findings.walk(root, skip, (path, _) => describe(root, path))
+  findings.walk(root, skip, (path, earlier) => describe_again(root, path, earlier))
+  Source.of(root, findings)
+}
 
-    var pending = root.list_names()
-    while pending.pop() is some(path) {
-      invariant every seen, _ in contents { not is_skipped(seen, skip) }
-      invariant every seen in skipped { is_skipped(seen, skip) }
+// What the walks have found. Each folder comes before what's inside it.
+data Findings { contents: Map<Text, Content> = Map(), skipped: Set<Text> = Set() }
 
-      if is_skipped(path, skip) {
-        skipped.add(path)
-        continue
-      }
+spec fn Findings.obeys(self, skip: [Pattern]) -> Bool {
+  (every path, _ in @contents { not is_skipped(path, skip) })
+    and every path in @skipped { is_skipped(path, skip) }
+}
 
-      contents[path] = match walk {
-        :reading => describe(root, path, edit pending)
-        :checking => describe_again(root, path, contents.get(path), edit pending)
-      } catch e {
-        Content.omitted(fault_of(e.reason))
-      }
+// `look` is given each path that isn't skipped, and what an earlier walk found there. Each name is
+// looked up by itself, because std's `walk` gives up on a folder if one lookup in it fails.
+fn Findings.walk(
+  edit self,
+  root: io.Folder,
+  skip: [Pattern],
+  look: fn(Str, read Content?) -> Content fails io.Error,
+) {
+  proved require @obeys(skip)
+  claim @obeys(skip)
+
+  var pending = root.list_names()
+  while pending.pop() is some(path) {
+    invariant @obeys(skip)
+
+    if is_skipped(path, skip) {
+      @skipped.add(path)
+      continue
+    }
+
+    @contents[path] = {
+      content = look(path, @contents.get(path))
+      if content is :folder { pending.append(paths_in(root, path)) }
+      content
+    } catch e {
+      Content.omitted(fault_of(e.reason))
     }
   }
+}
+
+fn paths_in(root: io.Folder, folder: Str) -> List<Text> {
+  root.list_names(folder).map(name => "{folder}/{name}")
+}
+
+// A folder that only the second walk found to be faulty is named in place of what's inside it.
+fn Source.of(take root: io.Folder, findings: Findings) -> Source {
+  claim every entry in result.listing { findings.contents.has(entry.path) }
+  claim every path in result.skipped { findings.skipped.has(path) }
 
   var listing = List<Entry>(), listed_sizes = Map<Text, Int>(), folders = Set<Text>()
-  for path, content in contents {
-    invariant every entry in listing { not is_skipped(entry.path, skip) }
-
-    // A folder that only the second walk found to be faulty is named in place of what's inside it.
+  for path, content in findings.contents {
     if path.cut_last('/') is (parent, some(_)) and not folders.has(parent) { continue }
     if content is :folder { folders.add(path) }
     if content is :file(size, _, _) { listed_sizes[path] = size }
     listing.push(Entry { path, content })
   }
 
-  Source { root, listing, skipped: skipped.keys().sorted_by(tree_order_key), listed_sizes }
+  Source { root, listing, skipped: findings.skipped.keys().sorted_by(tree_order_key), listed_sizes }
 }
 
 fn is_skipped(path: Str, skip: [Pattern]) -> Bool { skip.any(pattern => pattern.matches(path)) }
@@ -86,37 +110,41 @@ fn fault_of(reason: FsError) -> Fault {
   }
 }
 
-// If the entry is a folder, this adds what's in it to `pending`.
-fn describe(root: io.Folder, path: Str, edit pending: List<Text>) -> Content {
-  if path.size > max_path_size { return :omitted(:unsupported) }
-  stat = root.stat(path) else return :omitted(:changed)
-  if stat.kind is :file { return describe_file(root, path) }
-  if stat.kind is :link { return describe_link(root, path) }
-  if stat.kind is :folder { enter(root, path, edit pending) } else { :omitted(:unsupported) }
+// What's at a path. One that's too long can't be listed whatever it is, so it's `unsupported`.
+type Presence = folder | file | link | unsupported | gone
+
+fn look_up(root: io.Folder, path: Str) -> Presence {
+  if path.size > max_path_size { return :unsupported }
+  stat = root.stat(path) else return :gone
+  match stat.kind {
+    :folder => :folder
+    :file => :file
+    :link => :link
+    else => :unsupported
+  }
 }
 
-// `earlier` is what the first walk found at this path. A new folder is entered, so that each file
-// that was moved into it is named.
-fn describe_again(
-  root: io.Folder,
-  path: Str,
-  earlier: read Content?,
-  edit pending: List<Text>,
-) -> Content {
+fn describe(root: io.Folder, path: Str) -> Content {
+  match look_up(root, path) {
+    :folder => :folder
+    :file => describe_file(root, path)
+    :link => describe_link(root, path)
+    :unsupported => :omitted(:unsupported)
+    :gone => :omitted(:changed)
+  }
+}
+
+// `earlier` is what the first walk found at this path. A new folder is listed, so that each file
+// that was moved into it is named. Anything else that's new or of another kind has changed, even if
+// it's unsupported too: this walk only asks what has changed, and leaves the rest to the next send.
+fn describe_again(root: io.Folder, path: Str, earlier: read Content?) -> Content {
   if earlier is some(:omitted(fault)) { return :omitted(fault) }
-  if path.size > max_path_size { return :omitted(:changed) }
-  stat = root.stat(path) else return :omitted(:changed)
-  match (stat.kind, earlier) {
-    (:folder, none | some(:folder)) => enter(root, path, edit pending)
+  match (look_up(root, path), earlier) {
+    (:folder, none | some(:folder)) => :folder
     (:file, some(:file(size, digests, is_executable))) => :file(size, digests, is_executable)
     (:link, some(:link(target))) => :link(target)
     else => :omitted(:changed)
   }
-}
-
-fn enter(root: io.Folder, path: Str, edit pending: List<Text>) -> Content {
-  pending.append(root.list_names(path).map(name => "{path}/{name}"))
-  :folder
 }
 
 // It's for the server to say whether the link is safe.

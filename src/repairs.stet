@@ -1,10 +1,10 @@
 // Puts back blocks that the server's disk has lost. It goes by blocks and not by submissions, so it
 // mends all that have them, and works for a team that has no room for another.
-import server/rules
 import server/store
 import /share/entries { one_of_each_block, Piece }
 import ./access { Caller }
-import ./packs { Lost, PackName, Packs }
+import ./packs { Lost, Packs }
+import ./recording { record_pack }
 import ./rejection { Rejection }
 import ./state { database, State }
 import ./turns
@@ -27,7 +27,10 @@ pub fn repair(caller: Caller, pieces: [Piece], bytes: [u8], packs: Packs) -> Siz
     any find_lost(for_team, _, _) returned lost { for_team == team and lost == packed }
   }
 
-  claim before record_pack(_, recorded, _, _) { last Packs.save returned name and name == recorded }
+  claim before record_pack(recorded, _, _) { last Packs.save returned name and name == recorded }
+
+  // A repair that the store has taken keeps its pack.
+  claim every record_pack(_) returned pack_use { pack_use is :used }
 
   team = caller.own_team()
   if not passes_check(pieces, bytes) { fail Rejection.mismatch }
@@ -36,25 +39,13 @@ pub fn repair(caller: Caller, pieces: [Piece], bytes: [u8], packs: Packs) -> Siz
   turns.one_at_a_time(caller, () => {
     lost = find_lost(team, pieces, packs)
     if not lost.is_empty() {
-      record_pack(team, packs.save(extract(lost, pieces, bytes)), lost, packs)
+      pack = packs.save(extract(lost, pieces, bytes))
+      _ = record_pack(pack, packs, (state, _) => {
+        state.restore_blocks(team, pack, lost)
+        :used
+      })
     }
 
     lost.size
   })
-}
-
-fn record_pack(team: Str, pack: PackName, packed: [Piece], packs: Packs) {
-  // A pack is removed only if the store is known not to refer to it.
-  claim before Packs.discard(_, removed) {
-    removed == pack and any mark_restored(_) failed e { e.had_no_effect() }
-  }
-
-  mark_restored(team, pack, packed) catch e {
-    if e.had_no_effect() { packs.discard(pack) }
-    fail e
-  }
-}
-
-fn mark_restored(team: Str, pack: PackName, packed: [Piece]) {
-  database.change(rules.no_caller(), (state, _) => state.restore_blocks(team, pack, packed))
 }

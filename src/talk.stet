@@ -8,6 +8,7 @@ import /share/wire { max_line_size }
 import ./access { Caller, Roster }
 import ./packs { Packs }
 import ./queries
+import ./recording
 import ./rejection { Rejection }
 import ./repairs
 import ./request
@@ -28,7 +29,7 @@ pub data Setup { roster: Roster, packs: Packs, quota: Size }
 pub fn handle_connection(edit connection: Connection, setup: Setup) {
   // No request writes or removes a pack in any other way.
   claim never uses files except [files.read, Packs.save, Packs.discard, saved_state.Store]
-  claim never uses Packs.discard except [uploads.record_pack, repairs.record_pack]
+  claim never uses Packs.discard except [recording.record_pack]
 
   caller = sign_in(edit connection, setup.roster) else return
   is_seated = turns.with_seat(caller, () => {

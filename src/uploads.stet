@@ -1,6 +1,5 @@
 // The requests that change a submission. Each returns only once its change is on disk.
 import cores
-import error
 import server/listener { Connection }
 import server/rules
 import server/store
@@ -10,9 +9,10 @@ import /share/planner
 import /share/wire { Outcome }
 import ./access { Caller, may_change }
 import ./listing { footprint_of, Listing, max_footprint }
-import ./packs { PackName, Packs }
+import ./packs { Packs }
+import ./recording { record_pack }
 import ./rejection { Rejection }
-import ./state { database, PackUse, State }
+import ./state { database, State }
 import ./turns
 import ./verification { extract, passes_check }
 
@@ -77,8 +77,9 @@ pub spec fn was_checked(id: SubmissionId, span: Span, bytes: [u8], verdict: Bool
 
 pub fn put(caller: Caller, id: SubmissionId, span: Span, bytes: [u8], packs: Packs) -> Outcome {
   claim before Packs.save(_, _) { was_checked(id, span, bytes, true) }
-  claim before record_pack(for_id, for_span, recorded, _, _) {
-    for_id == id and for_span == span and last Packs.save returned name and name == recorded
+  claim before record_pack(recorded, _, _) { last Packs.save returned name and name == recorded }
+  claim before State.store_parcel(_, for_id, for_span, _, _, _) {
+    for_id == id and for_span == span and may_change(caller, id.team)
   }
 
   // Bytes that pass are never held against a parcel.
@@ -95,39 +96,10 @@ pub fn put(caller: Caller, id: SubmissionId, span: Span, bytes: [u8], packs: Pac
     new_pieces = store.read_state(database.state(), state => state.new_pieces(id.team, pieces))
     packed = entries.one_of_each_block(new_pieces)
     pack = packs.save(extract(packed, pieces, bytes))
-    if record_pack(id, span, pack, packed, packs) is not :outdated { return :stored }
+    pack_use =
+      record_pack(pack, packs, (state, now) => state.store_parcel(id, span, pack, packed, now))
+    if pack_use is not :outdated { return :stored }
   }
-}
-
-fn record_pack(
-  id: SubmissionId,
-  span: Span,
-  pack: PackName,
-  packed: [Piece],
-  packs: Packs,
-) -> PackUse {
-  // A pack is removed only if the store is known not to refer to it.
-  claim before Packs.discard(_, removed) {
-    removed == pack
-      and (mark_stored returned :unneeded | :outdated or any mark_stored(_) failed e {
-        e is Rejection(_) or (e is error.Error(failure) and failure.had_no_effect())
-      })
-  }
-
-  pack_use = mark_stored(id, span, pack, packed) catch e {
-    may_be_saved = e is error.Error(failure) and not failure.had_no_effect()
-    if not may_be_saved { packs.discard(pack) }
-    fail e
-  }
-
-  if pack_use is not :used { packs.discard(pack) }
-  pack_use
-}
-
-fn mark_stored(id: SubmissionId, span: Span, pack: PackName, packed: [Piece]) -> PackUse {
-  database.change(rules.no_caller(), (state, tx) => {
-    state.store_parcel(id, span, pack, packed, tx.now)
-  })
 }
 
 pub fn record_failure(caller: Caller, id: SubmissionId, span: Span, fault: Fault) -> Outcome {

@@ -10,6 +10,7 @@ import ./packs { Lost, Packs }
 import ./parcels { Parcel, progress_word }
 import ./rejection { Rejection }
 import ./repairs
+import ./reply { Reply }
 import ./state { database, Submission }
 import ./turns
 
@@ -67,23 +68,22 @@ pub fn fetch(
 ) {
   caller.check_may_see(id)
   (first, end) = store.read_state(database.state(), state => state.bounds_of(id, folder))
-  var unsent = copy "OK\n".bytes, next = first
+  var reply = Reply("OK"), next = first
   while next < end {
     page = store.read_state(database.state(), state => state.located_page(id, next, end))
     for (piece, location) in page {
-      unsent.extend("{wire.piece_line(piece)}\n")
-      unsent.extend(packs.read(piece, location) catch Lost(lost) {
+      bytes = packs.read(piece, location) catch Lost(lost) {
         Log.line("can't fetch {id}: {lost.cause}")
         fail Rejection.lost(piece.path)
-      })
+      }
 
-      send_if_large(edit connection, edit unsent)
+      reply.add_row(edit connection, wire.piece_line(piece), bytes)
     }
 
     next += page.size
   }
 
-  connection.send(concat([unsent, "END\n"]))
+  reply.end(edit connection)
 }
 
 // A short request has a parcel's worth of bytes read and hashed, so it takes a turn.
@@ -95,18 +95,7 @@ pub fn check(edit connection: Connection, caller: Caller, pieces: [Piece], packs
 }
 
 fn send_rows<T>(edit connection: Connection, head: Str, rows: [T], line: fn(T) -> Text) {
-  var unsent = "{head}\n".into_bytes()
-  for row in rows {
-    unsent.extend("{line(row)}\n")
-    send_if_large(edit connection, edit unsent)
-  }
-
-  connection.send(concat([unsent, "END\n"]))
-}
-
-// Rows are gathered, since each send is a system call.
-fn send_if_large(edit connection: Connection, edit unsent: List<u8>) {
-  if unsent.size < 64 << 10 { return }
-  connection.send(unsent)
-  unsent.clear()
+  var reply = Reply(head)
+  for row in rows { reply.add_row(edit connection, line(row)) }
+  reply.end(edit connection)
 }

@@ -120,6 +120,9 @@ pub fn parse_piece(line: Str) -> Piece? {
   }
 }
 
+// A parcel's progress, as a row of PLAN gives it. Each case's name is its word.
+pub type Stage = waiting | retry | blocked | stored
+
 // What became of a parcel that a client sent, or said that it couldn't read.
 pub type Outcome = stored | retry | divided(Span, Span) | blocked
 

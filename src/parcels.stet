@@ -5,6 +5,7 @@
 // the bad file is alone.
 import /share/entries { Fault, Piece }
 import /share/ids { Span }
+import /share/wire { Stage }
 
 pub type Progress =
   | waiting
@@ -12,11 +13,11 @@ pub type Progress =
   | blocked(Fault)  // It holds just one entry, and keeps failing. It's still stored if it passes.
   | stored
 
-pub table progress_word(progress: Progress) -> Str {
-  :waiting    => "waiting"
-  :retry      => "retry"
-  :blocked(_) => "blocked"
-  :stored     => "stored"
+pub table stage_of(progress: Progress) -> Stage {
+  :waiting    => :waiting
+  :retry      => :retry
+  :blocked(_) => :blocked
+  :stored     => :stored
 }
 
 pub data Parcel { span: Span, progress: Progress = :waiting }

@@ -3,7 +3,7 @@ fn after_second_failure(names: Str) -> List<Text> {
   pieces = names.char_list()
     .map(name => Piece { kind: :file, path: "{name}", offset: 0, length: 1, digest: [0; 32] })
   parcel = Parcel { span: Span { first: 10, end: 10 + pieces.size }, progress: :retry }
-  parcel.after_failure(pieces, :changed).map(part => "{part.span} {progress_word(part.progress)}")
+  parcel.after_failure(pieces, :changed).map(part => "{part.span} {stage_of(part.progress).name}")
 }
 
 expect after_second_failure("abcd") == ["10-12 waiting", "12-14 waiting"]

@@ -7,7 +7,7 @@ import /share/wire
 import ./access { Caller }
 import ./obstacles
 import ./packs { Lost, Packs }
-import ./parcels { Parcel, progress_word }
+import ./parcels { Parcel, stage_of }
 import ./rejection { Rejection }
 import ./repairs
 import ./reply { Reply }
@@ -36,7 +36,7 @@ pub fn plan(edit connection: Connection, caller: Caller, id: SubmissionId) {
   })
 }
 
-fn parcel_line(parcel: Parcel) -> Text { "{parcel.span} {progress_word(parcel.progress)}" }
+fn parcel_line(parcel: Parcel) -> Text { "{parcel.span} {stage_of(parcel.progress).name}" }
 
 pub fn contents(edit connection: Connection, caller: Caller, id: SubmissionId, span: Span) {
   caller.check_may_see(id)

@@ -1,7 +1,7 @@
 // Sends a folder, in the parcels that the server asks for.
 import tasks
 import /share/ids { Span, SubmissionId }
-import /share/wire { Outcome }
+import /share/wire { Outcome, Stage }
 import ./session { Server, ServerError, Session }
 import ./source { Source }
 
@@ -13,10 +13,10 @@ pub fn send(server: Server, folder: Source) -> SubmissionId {
 
   // What an earlier run left blocked gets one more try. There's a second round only if another
   // client has been dividing the same parcels.
-  var spans = spans_to_send(server, id, ["waiting", "retry", "blocked"])
+  var spans = spans_to_send(server, id, [:waiting, :retry, :blocked])
   while not spans.is_empty() {
     send_in_parallel(server, folder, id, spans)
-    spans = spans_to_send(server, id, ["waiting", "retry"])
+    spans = spans_to_send(server, id, [:waiting, :retry])
   }
 
   id
@@ -29,13 +29,13 @@ fn submit(server: Server, folder: Source) -> SubmissionId {
   SubmissionId.read(reply) else fail ServerError.unexpected(reply)
 }
 
-fn spans_to_send(server: Server, id: SubmissionId, wanted: [Str]) -> List<Span> {
+fn spans_to_send(server: Server, id: SubmissionId, wanted: [Stage]) -> List<Span> {
   var session = server.connect(), spans = List<Span>()
   _ = session.ask("PLAN {id}")
   while session.next_row() is some(row) {
-    [word, progress] = row.split(' ').list() else fail ServerError.unexpected(row)
-    span = Span.read(word) else fail ServerError.unexpected(row)
-    if wanted.has(progress) { spans.push(span) }
+    [span_word, stage_word] = row.split(' ').list() else fail ServerError.unexpected(row)
+    span = Span.read(span_word) else fail ServerError.unexpected(row)
+    if Stage.from_name(stage_word) is some(stage) and wanted.has(stage) { spans.push(span) }
   }
 
   spans

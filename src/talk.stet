@@ -6,6 +6,7 @@ import server/saved_state
 import /share/entries { total_length }
 import /share/wire { max_line_size }
 import ./access { Caller, Roster }
+import ./bodies
 import ./packs { Packs }
 import ./queries
 import ./recording
@@ -83,7 +84,7 @@ fn answer_request(edit connection: Connection, caller: Caller, setup: Setup) {
       connection.send("OK {id}\n")
     }
     :put(id, span, length) => {
-      bytes = uploads.read_parcel(edit connection, length)
+      bytes = bodies.read_bytes(edit connection, length)
       outcome = uploads.put(caller, id, span, bytes, setup.packs)
       connection.send("OK {wire.outcome_words(outcome)}\n")
     }
@@ -92,12 +93,12 @@ fn answer_request(edit connection: Connection, caller: Caller, setup: Setup) {
       connection.send("OK {wire.outcome_words(outcome)}\n")
     }
     :check(piece_count) => {
-      pieces = uploads.read_pieces(edit connection, piece_count)
+      pieces = bodies.read_pieces(edit connection, piece_count)
       queries.check(edit connection, caller, pieces, setup.packs)
     }
     :repair(piece_count) => {
-      pieces = uploads.read_pieces(edit connection, piece_count)
-      bytes = uploads.read_parcel(edit connection, total_length(pieces))
+      pieces = bodies.read_pieces(edit connection, piece_count)
+      bytes = bodies.read_bytes(edit connection, total_length(pieces))
       connection.send("OK {repairs.repair(caller, pieces, bytes, setup.packs)}\n")
     }
     :plan(id) => queries.plan(edit connection, caller, id)

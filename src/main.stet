@@ -38,7 +38,7 @@ claim before State.visible_to(_, caller) inside handle_connection {
   Roster.identify returned :valid(caller)
 }
 
-claim before State.summary(_, id) inside handle_connection { reader_of(id.team) }
+claim before State.submission(_, id) inside handle_connection { reader_of(id.team) }
 claim before State.plan(_, id) inside handle_connection { reader_of(id.team) }
 claim before State.contents(_, id, _) inside handle_connection { reader_of(id.team) }
 claim before State.all_pieces(_, id) inside handle_connection { reader_of(id.team) }

@@ -56,7 +56,7 @@ pub fn contents_are_private(a: State, b: State, id: SubmissionId, span: Span) ->
 pub fn status_is_private(a: State, b: State, id: SubmissionId) -> Bool fails nothing {
   claim if look_alike(a, b, id.team) { result }
 
-  answer(() => a.summary(id)) == answer(() => b.summary(id))
+  answer(() => a.submission(id)) == answer(() => b.submission(id))
     and answer(() => a.all_pieces(id)) == answer(() => b.all_pieces(id))
     and a.omissions_of(id) == b.omissions_of(id)
 }

@@ -48,7 +48,7 @@ pub fn status(edit connection: Connection, caller: Caller, id: SubmissionId) {
   caller.check_may_see(id)
   turns.one_at_a_time(caller, () => {
     (submission, found) =
-      store.read_state(database.state(), state => (state.summary(id), obstacles.find(state, id)))
+      store.read_state(database.state(), state => (state.submission(id), obstacles.find(state, id)))
     send_rows(edit connection, "OK {summary(submission)}", found, obstacle_line)
   })
 }

@@ -97,9 +97,7 @@ pub fn State.visible_to(self, caller: Caller) -> List<((Text, Int), Submission)>
   }
 }
 
-pub fn State.summary(self, id: SubmissionId) -> Submission { @submission(id) }
-
-fn State.submission(self, id: SubmissionId) -> Submission {
+pub fn State.submission(self, id: SubmissionId) -> Submission {
   @submissions.get(key(id)) else fail Rejection.no_submission
 }
 

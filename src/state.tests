@@ -318,7 +318,7 @@ fn play(steps: [Step]) {
       :send_parcels => if model.submitted.last() is some(newest) {
         id = SubmissionId { team: "red", number: model.submitted.size }
         send_parcels(edit state, id)
-        expect (state.summary(id).completed_at is none) == (newest.aside.size > 0)
+        expect (state.submission(id).completed_at is none) == (newest.aside.size > 0)
         model.send_parcels()
       }
     }
@@ -344,7 +344,7 @@ test "under one quota, a team goes over by one description at most, and never by
 
     state = draft
     if is_sent { send_parcels(edit state, id) }
-    entry_count = state.summary(id).piece_count + state.summary(id).omission_count
+    entry_count = state.submission(id).piece_count + state.submission(id).omission_count
     expect state.used_bytes("red") - (4_096 + 65 * entry_count) <= limit.bytes()
   }
 }

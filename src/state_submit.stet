@@ -13,9 +13,10 @@ pub fn State.submit(
   quota: Size,
   now: Moment,
 ) -> SubmissionId {
-  // Like every change, it keeps the store valid and leaves other teams alone. It stores no bytes.
+  // Like every change, it keeps the store valid and keeps to its own team. It stores no bytes.
   claim if succeeds and (old self).is_valid() { @is_valid() and @follows(old self) }
   claim if succeeds { @leaves_other_teams(old self, team) }
+  claim before State.submission(id: used) { used.team == team }
   claim identical(@blocks, old @blocks)
 
   // It's refused only if the team has all its submissions, or no room even for the description.

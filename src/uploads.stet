@@ -62,6 +62,7 @@ pub fn put(caller: Caller, id: SubmissionId, span: Span, bytes: [u8], packs: Pac
 
 pub fn record_failure(caller: Caller, id: SubmissionId, span: Span, fault: Fault) -> Outcome {
   claim before State.record_failure(id: used) { may_change(caller, used.team) }
+  claim before State.submission(id: used) { may_change(caller, used.team) }
 
   caller.check_may_change(id)
   database.change(rules.no_caller(), (state, _) => state.record_failure(id, span, fault))

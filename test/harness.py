@@ -45,17 +45,43 @@ def client(name, *arguments, exit_code=0):
     return done.stdout.splitlines()
 
 
-def ask(name, request):
-    """Returns the first line of the reply."""
-    with socket.create_connection(("127.0.0.1", PORT), timeout=120) as connection:
-        connection.sendall(f"HELLO {token(name)}\n{request}".encode())
-        with connection.makefile() as replies:
-            assert replies.readline() == f"OK team {name}\n"
-            return replies.readline().strip()
+class Session:
+    """A connection that has given the name's token. `greeting` is what the server said to that."""
+
+    def __init__(self, name):
+        self.connection = socket.create_connection(("127.0.0.1", PORT), timeout=120)
+        self.replies = self.connection.makefile()
+        self.send(f"HELLO {token(name)}\n")
+        self.greeting = self.replies.readline().strip()
+
+    def __enter__(self):
+        return self
+
+    def __exit__(self, *_):
+        self.replies.close()
+        self.connection.close()
+
+    def send(self, text):
+        self.connection.sendall(text.encode())
+
+    def ask(self, request, body=""):
+        """Returns the reply's first line, and if that's a bare OK, the lines up to END."""
+        self.send(f"{request}\n{body}")
+        lines = [next(self.replies).strip()]
+        while lines[0] == "OK" and lines[-1] != "END":
+            lines.append(next(self.replies).strip())
+        return lines
 
 
-def submit(name, lines):
-    return ask(name, "\n".join([f"SUBMIT {len(lines)}", *lines, ""]))
+def ask(team, request, body=""):
+    """Returns the first line of the reply, on a connection of its own."""
+    with Session(team) as session:
+        assert session.greeting == f"OK team {team}"
+        return session.ask(request, body)[0]
+
+
+def submit(team, lines):
+    return ask(team, f"SUBMIT {len(lines)}", "".join(f"{line}\n" for line in lines))
 
 
 def contents(path):

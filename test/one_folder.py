@@ -2,13 +2,11 @@
 """Fetches single folders through the built programs, on a real disk and from the largest listings.
 """
 import os
-import socket
 import subprocess
 from concurrent.futures import ThreadPoolExecutor
-from contextlib import contextmanager
 from pathlib import Path
 
-from harness import PORT, client, make_project, start_server, submit, token, tree
+from harness import Session, client, make_project, start_server, submit, tree
 
 
 def check_a_folder_runs_as_it_arrives():
@@ -49,28 +47,11 @@ def check_a_pipe_elsewhere_stops_the_fetch():
     ]
 
 
-@contextmanager
-def session(name):
-    """Gives a function that sends a request, and returns the lines of its reply."""
-    with socket.create_connection(("127.0.0.1", PORT), timeout=120) as connection:
-        with connection.makefile() as replies:
-
-            def ask(request):
-                connection.sendall(f"{request}\n".encode())
-                lines = [next(replies).strip()]
-                while lines[0] == "OK" and lines[-1] != "END":
-                    lines.append(next(replies).strip())
-                return lines
-
-            ask(f"HELLO {token(name)}")
-            yield ask
-
-
 def store_empty_entries(team, lines):
     assert submit(team, lines) == f"OK {team}/1"
-    with session(team) as ask:
-        for row in ask(f"PLAN {team}/1")[1:-1]:
-            assert ask(f"PUT {team}/1 {row.split()[0]} 0") == ["OK stored"]
+    with Session(team) as session:
+        for row in session.ask(f"PLAN {team}/1")[1:-1]:
+            assert session.ask(f"PUT {team}/1 {row.split()[0]} 0") == ["OK stored"]
 
 
 def check_the_most_entries():
@@ -80,11 +61,11 @@ def check_the_most_entries():
     store_empty_entries("team0", ["folder a", *inside, "folder b", "file b/x 0"])
     client("ann", "fetch", "team0/1", "--only", "b", "--into", "in")
     assert os.listdir("in/b@team0-1") == ["x"]
-    with session("ann") as ask:
-        assert [row.split()[1] for row in ask("FETCH team0/1 a")[1:-1]] == paths
+    with Session("ann") as session:
+        assert [row.split()[1] for row in session.ask("FETCH team0/1 a")[1:-1]] == paths
         for path in paths[::1_001]:
-            assert ask(f"FETCH team0/1 {path}") == ["OK", "END"]
-            assert ask(f"FETCH team0/1 {path}x") == ["ERR no_folder"]
+            assert session.ask(f"FETCH team0/1 {path}") == ["OK", "END"]
+            assert session.ask(f"FETCH team0/1 {path}x") == ["ERR no_folder"]
 
 
 def check_many_searches_of_the_largest_pages():
@@ -94,14 +75,14 @@ def check_many_searches_of_the_largest_pages():
     store_empty_entries("team1", [f"folder {longest}", "folder a", *links])
 
     def search(_):
-        with session("team1") as ask:
-            return [ask(f"FETCH team1/1 {path}") for path in [longest, "a/2000"]]
+        with Session("team1") as session:
+            return [session.ask(f"FETCH team1/1 {path}") for path in [longest, "a/2000"]]
 
     with ThreadPoolExecutor(60) as pool:
         assert list(pool.map(search, range(60))) == [[["OK", "END"], ["ERR no_folder"]]] * 60
 
-    with session("ann") as ask:
-        assert ask("FETCH team1/1 a") == ["OK", *links, "END"]
+    with Session("ann") as session:
+        assert session.ask("FETCH team1/1 a") == ["OK", *links, "END"]
 
 
 server = start_server()

@@ -37,7 +37,7 @@ def check_the_most_parcels_are_resumed():
     text = "x" * (252 << 10)  # Sixteen of these make a parcel.
     files = copies_of(text, 2**17)
     assert submit("team1", files) == "OK team1/1"
-    assert ask("team1", f"PUT team1/1 0-16 {16 * len(text)}\n{16 * text}") == "OK stored"
+    assert ask("team1", f"PUT team1/1 0-16 {16 * len(text)}", 16 * text) == "OK stored"
     assert submit("team1", files) == "OK team1/1"
     assert client("ann", "status", "team1/1")[0].startswith("team1/1 complete ")
 
@@ -48,7 +48,7 @@ def check_the_largest_description_goes_over_once():
     for _ in range(2):
         assert submit("team2", copies_of("x", MOST_FILES)) == "OK team2/2"
 
-    assert ask("team2", "STATUS team2/2\n") == f"OK incomplete 0/{MOST_FILES}"
+    assert ask("team2", "STATUS team2/2") == f"OK incomplete 0/{MOST_FILES}"
     assert submit("team2", []) == "ERR over_quota"
 
 

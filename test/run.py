@@ -2,11 +2,10 @@
 """Runs the built server and client on real sockets and files, and at the largest sizes."""
 import os
 import shutil
-import socket
 from concurrent.futures import ThreadPoolExecutor
 from contextlib import ExitStack
 
-from harness import CROWD, PORT, client, make_project, start_server, submit, token, tree
+from harness import CROWD, Session, client, make_project, start_server, submit, tree
 
 DIGEST = "ab" * 32
 
@@ -72,14 +71,13 @@ def check_the_largest_listings():
 def hog(connections, name, request):
     """Opens more connections than the server has room for, and leaves a request on each."""
     for _ in range(150):
-        connection = connections.enter_context(socket.create_connection(("127.0.0.1", PORT), 120))
-        connection.sendall(f"HELLO {token(name)}\n".encode())
-        if connection.recv(100).startswith(b"OK "):
-            connection.sendall(request)
+        session = connections.enter_context(Session(name))
+        if session.greeting.startswith("OK "):
+            session.send(request)
 
 
 def check_no_caller_can_shut_out_the_others():
-    unfinished = [b"", b"LI", b"SUBMIT 2\nfolder a\n", b"PUT blue/1 0-1 9\nx", b"FETCH red/2\n"]
+    unfinished = ["", "LI", "SUBMIT 2\nfolder a\n", "PUT blue/1 0-1 9\nx", "FETCH red/2\n"]
     for name in ["blue", "ann", "stranger"]:
         for request in unfinished:
             with ExitStack() as connections:

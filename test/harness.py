@@ -6,6 +6,7 @@ import random
 import resource
 import socket
 import subprocess
+from contextlib import contextmanager
 from pathlib import Path
 
 PORT = int(os.environ["PORT"])
@@ -17,7 +18,10 @@ def token(name):
     return f"{name}-0123456789abcdef"
 
 
-def start_server(*options, max_files=None):
+@contextmanager
+def running_server(*options, max_files=None):
+    """Gives the server's process, on the folder `data`, and kills it at the end."""
+
     def limit_files():
         if max_files:
             resource.setrlimit(resource.RLIMIT_NOFILE, (max_files, max_files))
@@ -29,8 +33,12 @@ def start_server(*options, max_files=None):
         stdout=subprocess.PIPE,
         preexec_fn=limit_files,
     )
-    assert server.stdout.readline().startswith(b"listening")
-    return server
+    try:
+        assert server.stdout.readline().startswith(b"listening")
+        yield server
+    finally:
+        server.kill()
+        server.wait()
 
 
 def client(name, *arguments, exit_code=0):

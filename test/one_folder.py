@@ -6,7 +6,7 @@ import subprocess
 from concurrent.futures import ThreadPoolExecutor
 from pathlib import Path
 
-from harness import Session, client, make_project, start_server, submit, tree
+from harness import Session, client, make_project, running_server, submit, tree
 
 
 def check_a_folder_runs_as_it_arrives():
@@ -85,12 +85,9 @@ def check_many_searches_of_the_largest_pages():
         assert session.ask("FETCH team1/1 a") == ["OK", *links, "END"]
 
 
-server = start_server()
-try:
+with running_server():
     check_a_folder_runs_as_it_arrives()
     check_a_name_that_is_not_utf8()
     check_a_pipe_elsewhere_stops_the_fetch()
     check_the_most_entries()
     check_many_searches_of_the_largest_pages()
-finally:
-    server.kill()

@@ -2,7 +2,7 @@
 """Takes the built server to the limits of a team's quota."""
 from hashlib import sha256
 
-from harness import ask, client, start_server, submit
+from harness import ask, client, running_server, submit
 
 MOST_FILES = (32 << 20) // (5 + 64)
 
@@ -52,15 +52,10 @@ def check_the_largest_description_goes_over_once():
     assert submit("team2", []) == "ERR over_quota"
 
 
-server = start_server()
-try:
+with running_server():
     check_the_most_submissions()
     check_the_most_files_set_aside()
     check_the_most_parcels_are_resumed()
-    server.kill()
-    server.wait()
 
-    server = start_server("--quota-mib", "40")
+with running_server("--quota-mib", "40"):
     check_the_largest_description_goes_over_once()
-finally:
-    server.kill()

@@ -5,7 +5,7 @@ import shutil
 from concurrent.futures import ThreadPoolExecutor
 from contextlib import ExitStack
 
-from harness import CROWD, Session, client, make_project, start_server, submit, tree
+from harness import CROWD, Session, client, make_project, running_server, submit, tree
 
 DIGEST = "ab" * 32
 
@@ -85,13 +85,10 @@ def check_no_caller_can_shut_out_the_others():
                 assert client("red", "send", "small")[0].startswith("red/3 complete ")
 
 
-server = start_server()
-try:
+with running_server():
     check_a_pipe_is_reported_and_the_rest_is_stored()
-    server.kill()
-    server.wait()
 
-    server = start_server()
+with running_server() as server:
     check_the_tree_arrives_whole()
     check_lost_packs_are_repaired()
     check_many_teams_at_once()
@@ -100,7 +97,5 @@ try:
     server.terminate()
     assert server.wait(30) == 0
 
-    server = start_server(max_files=300)  # That's room for about 120 connections.
+with running_server(max_files=300):  # That's room for about 120 connections.
     check_no_caller_can_shut_out_the_others()
-finally:
-    server.kill()

@@ -6,7 +6,7 @@ import stat
 import subprocess
 from pathlib import Path
 
-from harness import client, start_server, submit, tree
+from harness import client, running_server, submit, tree
 
 
 def write(path, text, mode=0o644):
@@ -98,11 +98,8 @@ def check_targets_count_toward_the_largest_listing():
 
 
 os.umask(0o022)
-server = start_server()
-try:
+with running_server():
     check_a_project_runs_as_it_arrives()
     check_every_short_target()
     check_the_most_of_the_longest_links()
     check_targets_count_toward_the_largest_listing()
-finally:
-    server.kill()

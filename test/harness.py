@@ -13,6 +13,18 @@ PORT = int(os.environ["PORT"])
 ADDRESS = f"127.0.0.1:{PORT}"
 CROWD = [f"team{i}" for i in range(12)]
 
+MAX_LISTING = 32 << 20
+
+
+def footprint(path_size, target_size=0):
+    """What an entry of one piece takes of MAX_LISTING, as NOTES.md gives it."""
+    return path_size + target_size + 64
+
+
+def most_entries(path_size, target_size=0, taken=0):
+    """How many such entries a listing may have, beside others whose footprints total `taken`."""
+    return (MAX_LISTING - taken) // footprint(path_size, target_size)
+
 
 def token(name):
     return f"{name}-0123456789abcdef"

@@ -6,7 +6,7 @@ import subprocess
 from concurrent.futures import ThreadPoolExecutor
 from pathlib import Path
 
-from harness import Session, client, make_project, running_server, submit, tree
+from harness import Session, client, make_project, most_entries, running_server, submit, tree
 
 
 def check_a_folder_runs_as_it_arrives():
@@ -55,7 +55,7 @@ def store_empty_entries(team, lines):
 
 
 def check_the_most_entries():
-    count = (32 << 20) // (7 + 64) - 3
+    count = most_entries(7) - 3
     paths = [f"a/{i:05x}" for i in range(count)]
     inside = [f"folder {path}" for path in paths]
     store_empty_entries("team0", ["folder a", *inside, "folder b", "file b/x 0"])
@@ -69,7 +69,7 @@ def check_the_most_entries():
 
 
 def check_many_searches_of_the_largest_pages():
-    count = (32 << 20) // (4_096 + 4_095 + 64) - 1
+    count = most_entries(4_096, 4_095) - 1
     longest = "%20" * 4_096
     links = [f"link a/{i:04}{'x' * 4_090} {'x' * 4_095}" for i in range(count)]
     store_empty_entries("team1", [f"folder {longest}", "folder a", *links])

@@ -2,9 +2,9 @@
 """Takes the built server to the limits of a team's quota."""
 from hashlib import sha256
 
-from harness import ask, client, running_server, submit
+from harness import ask, client, footprint, most_entries, running_server, submit
 
-MOST_FILES = (32 << 20) // (5 + 64)
+MOST_FILES = most_entries(5)
 
 
 def check_the_most_submissions():
@@ -19,7 +19,7 @@ def check_the_most_submissions():
 
 def check_the_most_files_set_aside():
     files = [f"file {i:05x} {256 << 10} {'ab' * 32}" for i in range(MOST_FILES)]
-    fitting = ((32 << 30) - 4_096 - len(files) * (5 + 64)) // (256 << 10)
+    fitting = ((32 << 30) - 4_096 - len(files) * footprint(5)) // (256 << 10)
     for _ in range(2):
         assert submit("team0", files) == "OK team0/1"
 

@@ -5,7 +5,7 @@ import shutil
 from concurrent.futures import ThreadPoolExecutor
 from contextlib import ExitStack
 
-from harness import CROWD, Session, client, make_project, running_server, submit, tree
+from harness import CROWD, Session, client, make_project, most_entries, running_server, submit, tree
 
 DIGEST = "ab" * 32
 
@@ -51,7 +51,7 @@ def check_many_teams_at_once():
 
 
 def check_the_largest_listings():
-    most_files = [f"file {i:05x} 1 {DIGEST}" for i in range((32 << 20) // (5 + 64))]
+    most_files = [f"file {i:05x} 1 {DIGEST}" for i in range(most_entries(5))]
     assert submit("blue", most_files) == "OK blue/1"
     assert len(client("ann", "status", "blue/1", exit_code=1)) == 1 + len(most_files)
     assert submit("blue", [*most_files, "folder extra"]) == "ERR too_large"

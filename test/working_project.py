@@ -6,7 +6,7 @@ import stat
 import subprocess
 from pathlib import Path
 
-from harness import client, running_server, submit, tree
+from harness import client, footprint, most_entries, running_server, submit, tree
 
 
 def write(path, text, mode=0o644):
@@ -77,7 +77,7 @@ def open_deep_folder(root, create=False):
 
 def check_the_most_of_the_longest_links():
     target = "../" * 16 + " " * (4_095 - 3 * 16)
-    count = ((32 << 20) - 16 * (4_096 + 64)) // (4_096 + 4_095 + 64)
+    count = most_entries(4_096, 4_095, taken=16 * footprint(4_096))
     os.mkdir("long")
     folder = open_deep_folder("long", create=True)
     for i in range(count):
@@ -90,7 +90,7 @@ def check_the_most_of_the_longest_links():
 
 
 def check_targets_count_toward_the_largest_listing():
-    most = (32 << 20) // (4 + 4_095 + 64)
+    most = most_entries(4, 4_095)
     for team, first in [("team1", "x"), ("team2", "/")]:
         lines = [f"link {i:04} {first}{'x' * 4_094}" for i in range(most + 1)]
         assert submit(team, lines[:-1]) == f"OK {team}/1"

@@ -40,9 +40,9 @@ def check_a_pipe_elsewhere_stops_the_fetch():
     os.makedirs("piped/src")
     Path("piped/src/a").write_text("hello")
     os.mkfifo("piped/pipe")
-    client("red", "send", "piped", exit_code=1)
-    assert client("ann", "fetch", "red/2", "--only", "src", "--into", "in", exit_code=1) == [
-        "red/2 incomplete 2/3",
+    client("team2", "send", "piped", exit_code=1)
+    assert client("ann", "fetch", "team2/1", "--only", "src", "--into", "in", exit_code=1) == [
+        "team2/1 incomplete 2/3",
         "  unsupported: pipe",
     ]
 

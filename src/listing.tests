@@ -13,7 +13,7 @@ test "a listing has to be a tree" {
 }
 
 test "an entry that couldn't be described is kept apart from the pieces" {
-  listing = Listing([Entry { path: "link", content: :omitted(:unsupported) }, file("a", "1")])
+  listing = Listing([Entry { path: "pipe", content: :omitted(:unsupported) }, file("a", "1")])
   expect listing.pieces.size == 1
-  expect listing.omissions == [Omission { path: "link", fault: :unsupported }]
+  expect listing.omissions == [Omission { path: "pipe", fault: :unsupported }]
 }

@@ -427,7 +427,7 @@ fn divide_copies(failure_count: Int) {
   expect put("red", "red/1 0-1", "a") == "OK stored"
 }
 
-test "so does a parcel that has failed or is blocked, and the time of completion then stays" {
+test "the same listing stores a failed or blocked parcel whose bytes were sent, and completes once" {
   with_server(() => {
     divide_copies(each(1, 2))
     expect submit("red", letter_files([:a, :a])) == "OK red/1"
